@@ -1,0 +1,19 @@
+test "each way to write a measurement" {
+  text = each("0.7 +- 0.05", "0.7+/-0.05", " 0.7 ± 0.05 ", "0.65 to 0.75")
+  expect Bounds.read(text) == Bounds { low: 0.65, high: 0.75 }
+}
+
+expect Bounds.read("-3") == Bounds { low: -3.0, high: -3.0 }
+expect Bounds.read("-3 +- 1") == Bounds { low: -4.0, high: -2.0 }
+expect Bounds.read("-5 to -1") == Bounds { low: -5.0, high: -1.0 }
+
+test "what isn't a measurement" {
+  text = each("", "wet", "2 to 1", "1 +- -1", "1 +-", "to 3", "NaN", "1e39", "0 to Infinity", "1 m")
+  expect Bounds.read(text) is none
+}
+
+test "both ends are inside, and their neighbors aren't" {
+  bounds = Bounds { low: 1.0, high: 2.0 }
+  expect bounds.has(1.0) and bounds.has(2.0)
+  expect not bounds.has(each(F32(1).nextafter(0.0), F32(2).nextafter(3.0), F32.nan()))
+}

@@ -1,0 +1,44 @@
+const crossroads: Str = embed "../examples/crossroads.json"
+
+// Returns why the example is refused once a piece of its text is replaced.
+fn refusal(before: Str, after: Str) -> Text {
+  _ = parse(crossroads.replace(before, after)) catch e { return "{e}" }
+  "accepted"
+}
+
+test "a scene is read with its defaults" {
+  scene = parse(crossroads)
+  expect scene.grip == Bounds { low: 0.62, high: 0.78 }
+  expect scene.impact.bounce == Bounds { low: 0.0, high: 0.3 }
+  expect scene.cars[0].locked_wheels == [:front_left, :front_right]
+  expect scene.cars[0].wheelbase().is_near(2.82, 1e-5)
+  expect scene.cars[1].track().is_near(1.4875, 1e-5)
+}
+
+test "an exact measurement can be a number" {
+  expect parse(crossroads.replace(`"0.7 +- 0.08"`, "0.7")).grip == Bounds { low: 0.7, high: 0.7 }
+}
+
+test "a mistake is refused, with its place" {
+  expect refusal("0.7 +- 0.08", "0.7 +- 0.7") == `"grip": must be from 0.02 to 2`
+  expect refusal("1520 +- 40", "1.52") == `"cars[0].mass_kg": must be from 100 to 100000 kg`
+  expect refusal("4.1", "4100") == `"cars[1].length_m": must be from 0.5 to 30 m`
+  expect refusal("20 to 110", "110 to 20").contains(`"cars[0].speed_kmh": must be a number, "VALUE`)
+  expect refusal("2.1 +- 0.1", "2.3 +- 0.1") == `"cars[0]": the contact is outside the car`
+  expect refusal("front_right", "front_left") == `"cars[0]": a locked wheel is listed twice`
+  expect refusal("4.1,", `4.1, "wheelbase_m": 5,`).contains("wheelbase is longer than the car")
+  expect refusal("4.1,", `4.1, "track_m": 2,`).contains("track is wider than the car")
+  expect refusal(`"Sedan"`, `"Hatchback"`).contains("the two cars need different names")
+  expect refusal(`"Sedan"`, `"Se\ndan"`).contains("must be one line of printable text")
+}
+
+test "a misspelled measurement doesn't fall back on its default" {
+  expect refusal("speed_kmh", "speed_mph").contains("speed_mph isn't allowed here")
+}
+
+test "damaged input is read or refused, without a panic" (position: u16, new_byte: u8?) {
+  var source = copy crossroads.bytes
+  at = Int(position) % source.size
+  if new_byte is some(byte) { source[at] = byte } else { source.truncate(at) }
+  _ = parse(source) catch _ { return }
+}
