@@ -1,5 +1,7 @@
 // Scenes for the other modules' tests.
-import ./scene as scenes { Scene }
+import random
+import ./bounds { Bounds }
+import ./scene as scenes { Car, Contact, Impact, Rest, Scene, Wheel }
 
 pub const crossroads_file: Str = embed "../examples/crossroads.json"
 
@@ -8,3 +10,80 @@ pub fn crossroads() -> Scene { parsed(crossroads_file) }
 pub fn parsed(file: Str) -> Scene {
   scenes.parse(file) catch e { panic("a bad sample: {e}") }
 }
+
+fn between(edit rng: random.Rng, low: F64, high: F64) -> F32 {
+  F32(low + (high - low) * rng.float())
+}
+
+// Returns bounds from `low` to `high`, or sometimes one exact value between them.
+fn some_bounds(edit rng: random.Rng, low: F64, high: F64) -> Bounds {
+  if rng.chance(0.8) { return Bounds { low: F32(low), high: F32(high) } }
+  value = between(edit rng, low, high)
+  Bounds { low: value, high: value }
+}
+
+fn any_car(edit rng: random.Rng, name: Str) -> Car {
+  length_m = between(edit rng, 2.5, 12.0)
+  width_m = between(edit rng, 1.4, 2.6)
+  Car {
+    name,
+    mass_kg: some_bounds(edit rng, 600.0, 9000.0),
+    length_m,
+    width_m,
+    locked_wheels: rng.sample(Wheel.all, rng.below(5)),
+    rolling_drag: some_bounds(edit rng, 0.1, 0.6),
+    speed_kmh: some_bounds(edit rng, -10.0, 90.0),
+    heading_deg: some_bounds(edit rng, -360.0, 360.0),
+    contact: Contact {
+      forward_m: Bounds { low: -length_m / 2.0, high: length_m / 2.0 },
+      left_m: Bounds { low: -width_m / 2.0, high: width_m / 2.0 },
+    },
+    rest: Rest {
+      x_m: Bounds { low: -15.0, high: between(edit rng, 0.0, 30.0) },
+      y_m: Bounds { low: between(edit rng, -30.0, 0.0), high: 15.0 },
+      heading_deg: Bounds { low: between(edit rng, -200.0, 0.0), high: 150.0 },
+    },
+  }
+}
+
+// Returns a scene in which any two vehicles meet in any way. Its bounds are so wide that some
+// versions fit.
+pub fn any_scene(seed: u64) -> Scene {
+  var rng = random.new(seed)
+  Scene {
+    grip: some_bounds(edit rng, 0.3, 1.2),
+    impact: Impact {
+      x_m: some_bounds(edit rng, -2.0, 2.0),
+      y_m: some_bounds(edit rng, -2.0, 2.0),
+      direction_deg: some_bounds(edit rng, -180.0, 180.0),
+      bounce: some_bounds(edit rng, 0.0, 1.0),
+      friction: some_bounds(edit rng, 0.0, 2.0),
+    },
+    cars: [any_car(edit rng, "First"), any_car(edit rng, "Second")],
+  }
+}
+
+// A car of 1,000 kg runs square into the back of a parked one at 72 km/h, and both skid. They leave
+// together at 10 m/s, and so slide 10² / (2 × 0.5 × 9.81) = 10.19 m.
+pub const rear_end_file: Str = """
+  \{
+    "grip": 0.5,
+    "impact": \{ "x_m": 0, "y_m": 0, "direction_deg": 0, "bounce": 0 },
+    "cars": [
+      \{
+        "name": "Behind", "mass_kg": 1000, "length_m": 4, "width_m": 2, "speed_kmh": 72,
+        "locked_wheels": ["front_left", "front_right", "rear_left", "rear_right"],
+        "heading_deg": 0, "contact": \{ "forward_m": 2, "left_m": 0 },
+        "rest": \{ "x_m": "8.2 +- 0.5", "y_m": "0 +- 0.5", "heading_deg": "0 +- 5" }
+      },
+      \{
+        "name": "Parked", "mass_kg": 1000, "length_m": 4, "width_m": 2, "speed_kmh": 0,
+        "locked_wheels": ["front_left", "front_right", "rear_left", "rear_right"],
+        "heading_deg": 0, "contact": \{ "forward_m": -2, "left_m": 0 },
+        "rest": \{ "x_m": "12.2 +- 1", "y_m": "0 +- 1", "heading_deg": "360 +- 5" }
+      }
+    ]
+  }
+  """
+
+pub fn rear_end() -> Scene { parsed(rear_end_file) }
