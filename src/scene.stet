@@ -52,8 +52,10 @@ pub data Car {
   contact: Contact,
   rest: Rest,
 }
-  where (wheelbase_m else length_m) <= length_m, "the wheelbase is longer than the car",
-    (track_m else width_m) <= width_m, "the track is wider than the car",
+  where length_m / 3.0 <= (wheelbase_m else length_m) <= length_m,
+    "the wheelbase must be from a third of the car's length to all of it",
+    width_m / 3.0 <= (track_m else width_m) <= width_m,
+    "the track must be from a third of the car's width to all of it",
     Set.of(locked_wheels).size == locked_wheels.size, "a locked wheel is listed twice",
     contact.forward_m.is_within(-length_m / 2.0, length_m / 2.0)
       and contact.left_m.is_within(-width_m / 2.0, width_m / 2.0), "the contact is outside the car"

@@ -26,8 +26,10 @@ test "a mistake is refused, with its place" {
   expect refusal("20 to 110", "110 to 20").contains(`"cars[0].speed_kmh": must be a number, "VALUE`)
   expect refusal("2.1 +- 0.1", "2.3 +- 0.1") == `"cars[0]": the contact is outside the car`
   expect refusal("front_right", "front_left") == `"cars[0]": a locked wheel is listed twice`
-  expect refusal("4.1,", `4.1, "wheelbase_m": 5,`).contains("wheelbase is longer than the car")
-  expect refusal("4.1,", `4.1, "track_m": 2,`).contains("track is wider than the car")
+  expect refusal("4.1,", `4.1, "wheelbase_m": 5,`).contains("the wheelbase must be from")
+  expect refusal("4.1,", `4.1, "wheelbase_m": 1,`).contains("the wheelbase must be from")
+  expect refusal("4.1,", `4.1, "track_m": 2,`).contains("the track must be from")
+  expect refusal("4.1,", `4.1, "track_m": 0.5,`).contains("the track must be from")
   expect refusal(`"Sedan"`, `"Hatchback"`).contains("the two cars need different names")
   expect refusal(`"Sedan"`, `"Se\ndan"`).contains("must be one line of printable text")
 }
