@@ -1,0 +1,61 @@
+// The plain version of the whole simulation. It replays one version at a time, and has the last
+// word on whether that version fits.
+import ./bounds { Bounds }
+import ./impact
+import ./scene { Rest, Scene }
+import ./slide { Pose, Slide }
+import ./versions { Version }
+
+// The six bounds on where the cars stopped: x, y and heading of the first car, then of the second.
+pub type RestBound = Int where 0 <= it < 6
+
+pub type Verdict = fits | no_impact | misses_one(RestBound) | misses_several
+
+// Returns where both cars stop, or none if the version has no impact.
+pub fn rests(scene: Scene, version: Version) -> [Pose; 2]? {
+  motions = try impact.collide(scene, version)
+  [Slide(scene, version, 0, motions[0]).rest(), Slide(scene, version, 1, motions[1]).rest()]
+}
+
+// A car at rest doesn't show how many times it spun. This adds or takes off whole turns, to bring
+// a heading as near as it can be to the measured one.
+pub fn nearest_heading(heading_deg: F32, measured: Bounds) -> F32 {
+  heading_deg - 360.0 * ((heading_deg - measured.middle()) / 360.0 + 0.5).floor()
+}
+
+// Says whether the pose meets the bounds on x, y and heading.
+pub fn bounds_met(rest: Rest, pose: Pose) -> [Bool; 3] {
+  [
+    rest.x_m.has(pose.x_m),
+    rest.y_m.has(pose.y_m),
+    rest.heading_deg.has(nearest_heading(pose.heading_deg, rest.heading_deg)),
+  ]
+}
+
+pub fn judge(scene: Scene, stops: [Pose; 2]?) -> Verdict {
+  claim (result is :fits) == (stops is some(poses) and stops_within(scene, poses))
+
+  poses = stops else return :no_impact
+  first = bounds_met(scene.cars[0].rest, poses[0])
+  second = bounds_met(scene.cars[1].rest, poses[1])
+  met = [first[0], first[1], first[2], second[0], second[1], second[2]]
+  missed = met.find(false) else return :fits
+  if met.count(is_met => not is_met) == 1 { :misses_one(missed) } else { :misses_several }
+}
+
+spec fn is_between(value: F32, bounds: Bounds) -> Bool { bounds.low <= value <= bounds.high }
+
+spec fn stops_at(pose: Pose, rest: Rest) -> Bool {
+  is_between(pose.x_m, rest.x_m)
+    and is_between(pose.y_m, rest.y_m)
+    and is_between(nearest_heading(pose.heading_deg, rest.heading_deg), rest.heading_deg)
+}
+
+pub spec fn stops_within(scene: Scene, poses: [Pose; 2]) -> Bool {
+  stops_at(poses[0], scene.cars[0].rest) and stops_at(poses[1], scene.cars[1].rest)
+}
+
+// Returns the verdicts on `count` versions, from the one numbered `first`.
+pub fn verdicts(scene: Scene, seed: u64, first: Size, count: Size) -> List<Verdict> {
+  List.filled_by(count, at => judge(scene, rests(scene, versions.draw(scene, seed, first + at))))
+}

@@ -1,0 +1,36 @@
+import ./samples
+
+fn verdict_with(before: Str, after: Str) -> Verdict {
+  verdicts(samples.parsed(samples.rear_end_file.replace(before, after)), 1, 0, 1)[0]
+}
+
+test "the rear-end crash stops where the textbook says" {
+  scene = samples.rear_end()
+  poses = rests(scene, versions.draw(scene, 1, 0)) else panic("no impact")
+  expect poses[0].x_m.is_near(8.194, 0.005) and poses[1].x_m.is_near(12.194, 0.005)
+  expect judge(scene, poses) == :fits
+}
+
+test "each bound is enough to reject a version" {
+  expect verdict_with(`"8.2 +- 0.5"`, `"8.21 to 9"`) == :misses_one(0)
+  expect verdict_with(`"0 +- 0.5"`, `"0.01 to 1"`) == :misses_one(1)
+  expect verdict_with(`"0 +- 5"`, `"180 +- 179"`) == :misses_one(2)
+  expect verdict_with(`"12.2 +- 1"`, `"11 to 12.18"`) == :misses_one(3)
+  expect verdict_with(`"0 +- 1"`, `"-1 to -0.01"`) == :misses_one(4)
+  expect verdict_with(`"360 +- 5"`, `"354 +- 5"`) == :misses_one(5)
+}
+
+expect verdict_with(`"speed_kmh": 72`, `"speed_kmh": 90`) == :misses_several
+expect verdict_with(`"speed_kmh": 72`, `"speed_kmh": 0`) == :no_impact
+
+test "a heading only moves by whole turns, to the measured one" {
+  turns = F32(each(-3..=3))
+  (heading, low, high) =
+    each((F32(355), F32(350), F32(370)), (5.0, -10.0, 10.0), (-170.0, -190.0, 0.0))
+  expect nearest_heading(heading + 360.0 * turns, Bounds { low, high }) == heading
+}
+
+test "a version with no number in it never fits" {
+  nowhere = Pose { x_m: F32.nan(), y_m: F32.nan(), heading_deg: F32.nan() }
+  expect judge(samples.rear_end(), [nowhere, nowhere]) == :misses_several
+}
