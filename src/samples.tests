@@ -2,6 +2,9 @@
 import random
 import ./bounds { Bounds }
 import ./scene as scenes { Car, Contact, Impact, Rest, Scene, Wheel }
+import ./search { Fit }
+import ./slide { Pose }
+import ./versions
 
 pub const crossroads_file: Str = embed "../examples/crossroads.json"
 
@@ -87,3 +90,11 @@ pub const rear_end_file: Str = """
   """
 
 pub fn rear_end() -> Scene { parsed(rear_end_file) }
+
+// Returns a made-up fit of the crossroads scene, which was never simulated.
+pub fn fit_with_speeds(number: Size, first_kmh: F32, second_kmh: F32) -> Fit {
+  var version = versions.draw(crossroads(), 1, number)
+  version.cars[0].speed_kmh = first_kmh
+  version.cars[1].speed_kmh = second_kmh
+  Fit { number, version, rests: [Pose { x_m: 0.0, y_m: 0.0, heading_deg: 0.0 }; 2] }
+}

@@ -1,0 +1,25 @@
+import ./samples
+
+fn range(low: F32, high: F32) -> Bounds { Bounds { low, high } }
+
+test "unsorted speeds from 0 to 80, for each car" {
+  fits = List.filled_by(81, i => samples.fit_with_speeds(i, F32((i * 7 + 3) % 81), F32(-i)))
+  expect summarize(fits, 0)
+    == Speeds { all: range(0.0, 80.0), middle: range(2.0, 78.0), median: 40.0 }
+  expect summarize(fits, 1).all == range(-80.0, 0.0)
+}
+
+test "one fit, and two" {
+  fits = [samples.fit_with_speeds(0, 50.0, 5.0), samples.fit_with_speeds(1, 40.0, 5.0)]
+  expect summarize(fits[..1], 0).all == range(50.0, 50.0)
+  expect summarize(fits, 0)
+    == Speeds { all: range(40.0, 50.0), middle: range(40.0, 50.0), median: 45.0 }
+  expect extremes(fits, 1) == (0, 0)
+}
+
+test "fits that run up against the searched range" {
+  speeds = Speeds { all: range(0.5, 20.5), middle: range(1.0, 20.0), median: 10.0 }
+  expect speeds.ends_reached(range(0.0, 30.0)).is_empty()
+  expect speeds.ends_reached(range(0.0, 21.0)) == [21.0]
+  expect speeds.ends_reached(range(0.25, 21.0)) == [0.25, 21.0]
+}
