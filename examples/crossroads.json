@@ -16,7 +16,7 @@
       "speed_kmh": "20 to 110",
       "heading_deg": "0 +- 3",
       "contact": { "forward_m": "2.1 +- 0.1", "left_m": "0 +- 0.2" },
-      "rest": { "x_m": "10 +- 0.5", "y_m": "5 +- 0.5", "heading_deg": "80 +- 10" }
+      "rest": { "x_m": "13.6 +- 0.5", "y_m": "5.5 +- 0.5", "heading_deg": "25 +- 10" }
     },
     {
       "name": "Hatchback",
@@ -27,7 +27,7 @@
       "speed_kmh": "0 to 90",
       "heading_deg": "90 +- 3",
       "contact": { "forward_m": "-0.8 +- 0.15", "left_m": "0.7 +- 0.1" },
-      "rest": { "x_m": "10 +- 0.5", "y_m": "10 +- 0.5", "heading_deg": "300 +- 10" }
+      "rest": { "x_m": "13 +- 0.5", "y_m": "12.2 +- 0.5", "heading_deg": "193 +- 10" }
     }
   ]
 }

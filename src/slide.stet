@@ -156,14 +156,15 @@ fn Slide.run(edit self, visit: fn(Pose)) {
   }
 }
 
-pub fn Slide.rest(take self) -> Pose {
-  @run(_ => {})
-  @pose()
+pub fn Slide.rest(self) -> Pose {
+  var slide = self
+  slide.run(_ => {})
+  slide.pose()
 }
 
 // Returns the car's pose at the start and after each step.
-pub fn Slide.path(take self) -> List<Pose> {
-  var poses: List<Pose> = [@pose()]
-  @run(pose => poses.push(pose))
+pub fn Slide.path(self) -> List<Pose> {
+  var slide = self, poses: List<Pose> = [@pose()]
+  slide.run(pose => poses.push(pose))
   poses
 }

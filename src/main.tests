@@ -1,0 +1,45 @@
+// These tests run the real main on a simulated machine.
+import server/scenarios { CommandResult, run_command }
+import ./samples
+
+fn with_tool(commands: fn()) {
+  fits = samples.rear_end_file.replace(": 72", `: "65 to 80"`)
+  too_fast = samples.rear_end_file.replace(": 72", `: "90 to 99"`)
+  slippery = samples.rear_end_file.replace(`"grip": 0.5`, `"grip": 0`)
+  scenarios.run(
+    main,
+    autostart: false,
+    files: [("fits", fits), ("too-fast", too_fast), ("slippery", slippery)],
+    commands,
+  )
+}
+
+test "a search that finds fits" with scenarios {
+  with_tool(() => {
+    result = run_command("fits -n 500")
+    expect result.exit_code == 0 and result.stderr == ""
+    expect result.stdout.contains("70.2 to 73.8")
+    expect run_command("fits -n 500") == result
+    expect run_command("fits -n 500 --seed 2").stdout.contains("from seed 2")
+  })
+}
+
+test "a search that finds nothing exits with 1" with scenarios {
+  with_tool(() => {
+    result = run_command("too-fast -n 50")
+    expect result.exit_code == 1 and result.stdout.contains("NOTHING FITS")
+  })
+}
+
+test "bad input exits with 2" with scenarios {
+  with_tool(() => {
+    expect run_command("x")
+      == CommandResult { exit_code: 2, stderr: "speeds: \"x\": no such file or folder\n" }
+    expect run_command("slippery") == CommandResult {
+      exit_code: 2,
+      stderr: "speeds: slippery: \"grip\": must be from 0.02 to 2\n",
+    }
+
+    expect run_command("fits -n 0").exit_code == 2
+  })
+}

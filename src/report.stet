@@ -1,0 +1,111 @@
+// The report on a search, as plain text.
+import unicode
+import ./bounds { Bounds }
+import ./measurements
+import ./scene { Scene }
+import ./search { Findings, Fit }
+import ./speeds
+
+pub fn write(scene: Scene, seed: u64, findings: Findings) -> Text {
+  answer = if findings.fits.is_empty() {
+    nothing_fits(scene, findings)
+  } else {
+    speed_ranges(scene, findings.fits)
+  }
+
+  ["{scene.title}\n", answer, counts(scene, seed, findings), stated_bounds(scene)].join("\n")
+}
+
+// The ends are rounded outward, so that no accepted speed is outside what's printed.
+fn range_text(range: Bounds) -> Text {
+  low = (F64(range.low) * 10.0).floor() / 10.0
+  high = (F64(range.high) * 10.0).ceil() / 10.0
+  "{fixed(low, 1)} to {fixed(high, 1)}"
+}
+
+fn fixed(value: F64, places: Int) -> Text { (value.round_to(places) + 0.0).to_fixed(places) }
+
+fn speed_ranges(scene: Scene, fits: [Fit]) -> Text {
+  var rows: List<List<Text>> = [["Speed at impact, km/h", "All that fit", "Middle 95%", "Median"]]
+  var warnings = ""
+  for index in 0..2 {
+    car = scene.cars[index]
+    found = speeds.summarize(fits, index)
+    rows.push([car.name, range_text(found.all), range_text(found.middle), fixed(found.median, 1)])
+    for end in found.ends_reached(car.speed_kmh) {
+      warnings.add("WARNING: {car.name} fits near {end} km/h, where the search of its speed ends. ")
+      warnings.add("Speeds beyond that weren't tried.\n")
+    }
+  }
+
+  unicode.format_table(rows, [:left, :right, :right, :right]) + sample_note(fits.size) + warnings
+}
+
+// Of n + 1 fits, each is as likely as any other to be the slowest or the fastest.
+fn sample_note(fit_count: Size) -> Text {
+  if fit_count < 100 {
+    return "WARNING: Few versions fit, so these ranges are likely too narrow. Raise --tries.\n"
+  }
+
+  odds = ((fit_count + 1) / 2).with_commas()
+  "Another version that fits has about 1 chance in {odds} of being outside a car's full range.\n"
+}
+
+fn nothing_fits(scene: Scene, findings: Findings) -> Text {
+  verdict = """
+    NOTHING FITS. No version that was tried meets every bound, so there are no speeds to report.
+    No bound was loosened. A fit may still exist: narrow bounds can need more --tries.
+
+    """
+  verdict + clue(scene, findings)
+}
+
+fn clue(scene: Scene, findings: Findings) -> Text {
+  if findings.no_impact == findings.tried {
+    return "The cars never collide. Check their headings, their speeds and the impact direction.\n"
+  }
+
+  if findings.misses_one.find_max_by(count => count) is some(bound)
+      and findings.misses_one[bound] > 0 {
+    label = measurements.of_rest_bound(bound).label(scene)
+    return "Of the versions that miss just one bound, the most miss {label}. Check that first.\n"
+  }
+
+  "Every version with an impact misses at least two bounds.\n"
+}
+
+fn counts(scene: Scene, seed: u64, findings: Findings) -> Text {
+  var rows: List<List<Text>> = [
+    ["Versions tried, from seed {seed}", findings.tried.with_commas()],
+    ["Accepted, and confirmed by a plain replay", findings.fits.size.with_commas()],
+    ["Rejected", findings.rejected().with_commas()],
+    ["  the cars don't collide", findings.no_impact.with_commas()],
+    ["  misses two or more bounds", findings.misses_several.with_commas()],
+  ]
+  for bound in 0..6 {
+    label = measurements.of_rest_bound(bound).label(scene)
+    rows.push(["  misses only {label}", findings.misses_one[bound].with_commas()])
+  }
+
+  unicode.format_table(rows, [:left, :right])
+}
+
+// Lists all that the search assumed, since some of it may be a default.
+fn stated_bounds(scene: Scene) -> Text {
+  var rows: List<List<Text>> = [["Bounds used"]]
+  for measurement in measurements.all() {
+    rows.push([measurement.label(scene), "{measurement.bounds(scene)} {measurement.unit()}".trim()])
+  }
+
+  for car in scene.cars {
+    locked = car.locked_wheels.map(wheel => wheel.name).join(", ")
+    rows.push(["{car.name} length, width", "{car.length_m}, {car.width_m} m"])
+    rows.push([
+      "{car.name} wheelbase, track",
+      "{fixed(car.wheelbase(), 2)}, {fixed(car.track(), 2)} m",
+    ])
+    rows.push(["{car.name} locked wheels", if locked.is_empty() { "none" } else { locked }])
+  }
+
+  unicode.format_table(rows, [])
+}

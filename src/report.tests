@@ -1,0 +1,36 @@
+import ./samples
+
+fn report_with(before: Str, after: Str, tries: Size) -> Text {
+  scene = samples.parsed(samples.rear_end_file.replace(before, after))
+  write(scene, 1, search.search(scene, 1, tries))
+}
+
+expect range_text(Bounds { low: 50.09, high: 60.01 }) == "50.0 to 60.1"
+expect range_text(Bounds { low: -3.01, high: -0.01 }) == "-3.1 to 0.0"
+
+test "a printed range covers the real one, by less than a tenth at each end" (a: i32, b: i32) {
+  range = Bounds { low: F32(min(a, b)) / 5e6, high: F32(max(a, b)) / 5e6 }
+  (low, some(high)) = range_text(range).cut_text(" to ") else panic("not a range")
+  expect 0.0 <= F64(range.low) - (low.to_float() else F64.nan()) < 0.1
+  expect 0.0 <= (high.to_float() else F64.nan()) - F64(range.high) < 0.1
+}
+
+test "when nothing fits there are no speeds, and there's a clue" {
+  (before, after, expected) = each(
+    (`"8.2 +- 0.5"`, `"8.21 to 9"`, "the most miss Behind rest x. Check that first."),
+    (": 72", ": 0", "The cars never collide."),
+    (": 72", ": 90", "misses at least two bounds."),
+  )
+  report = report_with(before, after, 5)
+  expect report.contains("NOTHING FITS") and report.contains(expected)
+  expect not report.contains("Speed at impact")
+}
+
+test "a range that the search cut short has a warning" {
+  expect report_with(": 72", `: "65 to 72"`, 200).contains("WARNING: Behind fits near 72 km/h")
+}
+
+test "a range from few fits has a warning" {
+  expect report_with(": 72", ": 72", 99).contains("WARNING: Few versions fit")
+  expect not report_with(": 72", ": 72", 100).contains("WARNING")
+}
