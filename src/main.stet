@@ -10,7 +10,7 @@ import ./search
 // scene. Exits with 0 if some fit, 1 if none does, 2 for bad input and 3 if output was lost.
 data Options {
   scene: cli.File,            // the measurements, as JSON
-  tries: Tries = 10_000_000,  // how many versions to try
+  tries: Tries = 50_000_000,  // how many versions to try
   seed: u64 = 1,              // which series of versions to draw
 }
 

@@ -1,6 +1,7 @@
 // Tries many versions of a scene on all cores, and keeps those that fit.
 import parallel
-import ./plain { Verdict }
+import ./lanes/verdicts
+import ./plain
 import ./scene { Scene }
 import ./slide { Pose }
 import ./versions { Version }
@@ -46,7 +47,7 @@ fn confirm(scene: Scene, seed: u64, number: Size) -> Fit {
 
 fn search_batch(scene: Scene, seed: u64, first: Size, count: Size) -> Findings {
   var findings = Findings {}
-  for at, verdict in plain.verdicts(scene, seed, first, count) {
+  for at, verdict in verdicts.verdicts(scene, seed, first, count) {
     findings.tried += 1
     match verdict {
       :fits => findings.fits.push(confirm(scene, seed, first + at))

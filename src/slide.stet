@@ -147,24 +147,25 @@ fn Slide.coast(edit self, seconds: F32) {
 
 // It begins with half a step, so that the tires always act in the middle of one. Otherwise they'd
 // lag behind a spinning car, and its rest would be out by a percent or two.
-fn Slide.run(edit self, visit: fn(Pose)) {
-  if @is_moving() { @coast(step_seconds / 2.0) }
-  while @is_moving() {
-    @brake()
-    @coast(step_seconds)
-    visit(@pose())
+fn Slide.run(self, visit: fn(Pose)) -> Pose {
+  var slide = self
+  if slide.is_moving() { slide.coast(step_seconds / 2.0) }
+  while slide.is_moving() {
+    slide.brake()
+    slide.coast(step_seconds)
+    visit(slide.pose())
   }
+
+  slide.pose()
 }
 
 pub fn Slide.rest(self) -> Pose {
-  var slide = self
-  slide.run(_ => {})
-  slide.pose()
+  @run(_ => {})
 }
 
 // Returns the car's pose at the start and after each step.
 pub fn Slide.path(self) -> List<Pose> {
-  var slide = self, poses: List<Pose> = [@pose()]
-  slide.run(pose => poses.push(pose))
+  var poses: List<Pose> = [@pose()]
+  _ = @run(pose => poses.push(pose))
   poses
 }

@@ -35,47 +35,39 @@ inline fn mix(state: u64) -> u64 {
   second ^ (second >> 31)
 }
 
-// Returns two shares, each at least 0 and less than 1.
-inline fn shares(start: u64, position: u64) -> (F32, F32) {
-  word = mix(start +% position *% golden_gamma)
-  (share(u32.wrap(word)), share(u32.wrap(word >> 32)))
-}
-
+// Returns a number that's at least 0 and less than 1.
 inline fn share(bits: u32) -> F32 { F32(i32.wrap(bits >> 8)) * (1.0 / 16_777_216.0) }
 
-inline fn pick(bounds: Bounds, share_of_width: F32) -> F32 {
-  value = bounds.low + (bounds.high - bounds.low) * share_of_width
+inline fn pick(bounds: Bounds, bits: u32) -> F32 {
+  value = bounds.low + (bounds.high - bounds.low) * share(bits)
   if value < bounds.high { value } else { bounds.high }  // Rounding mustn't carry it past the end.
 }
 
-pub inline fn draw(scene: Scene, seed: u64, number: Int) -> Version {
-  start = mix(seed) +% u64.wrap(number) *% words_per_version *% golden_gamma
-  (grip, direction) = shares(start, 1)
-  (x, y) = shares(start, 2)
-  (bounce, friction) = shares(start, 3)
-  Version {
-    grip: pick(scene.grip, grip),
-    x_m: pick(scene.impact.x_m, x),
-    y_m: pick(scene.impact.y_m, y),
-    direction_deg: pick(scene.impact.direction_deg, direction),
-    bounce: pick(scene.impact.bounce, bounce),
-    friction: pick(scene.impact.friction, friction),
-    cars: [draw_car(scene.cars[0], start, 4), draw_car(scene.cars[1], start, 7)],
-  }
+// Returns the generator's state just before the version's words.
+pub inline fn start_of(seed: u64, number: Int) -> u64 {
+  mix(seed) +% u64.wrap(number) *% words_per_version *% golden_gamma
 }
 
-inline fn draw_car(car: Car, start: u64, position: u64) -> CarVersion {
-  (speed, mass) = shares(start, position)
-  (heading, drag) = shares(start, position +% 1)
-  (forward, left) = shares(start, position +% 2)
-  CarVersion {
-    speed_kmh: pick(car.speed_kmh, speed),
-    mass_kg: pick(car.mass_kg, mass),
-    heading_deg: pick(car.heading_deg, heading),
-    rolling_drag: pick(car.rolling_drag, drag),
-    forward_m: pick(car.contact.forward_m, forward),
-    left_m: pick(car.contact.left_m, left),
-  }
+// Draws two values from one of a version's words, which are counted from 1.
+pub inline fn draw_pair(start: u64, word: u64, first: Bounds, second: Bounds) -> (F32, F32) {
+  bits = mix(start +% word *% golden_gamma)
+  (pick(first, u32.wrap(bits)), pick(second, u32.wrap(bits >> 32)))
+}
+
+pub fn draw(scene: Scene, seed: u64, number: Int) -> Version {
+  start = start_of(seed, number)
+  (grip, direction_deg) = draw_pair(start, 1, scene.grip, scene.impact.direction_deg)
+  (x_m, y_m) = draw_pair(start, 2, scene.impact.x_m, scene.impact.y_m)
+  (bounce, friction) = draw_pair(start, 3, scene.impact.bounce, scene.impact.friction)
+  cars = [draw_car(scene.cars[0], start, 4), draw_car(scene.cars[1], start, 7)]
+  Version { grip, x_m, y_m, direction_deg, bounce, friction, cars }
+}
+
+fn draw_car(car: Car, start: u64, word: u64) -> CarVersion {
+  (speed_kmh, mass_kg) = draw_pair(start, word, car.speed_kmh, car.mass_kg)
+  (heading_deg, rolling_drag) = draw_pair(start, word + 1, car.heading_deg, car.rolling_drag)
+  (forward_m, left_m) = draw_pair(start, word + 2, car.contact.forward_m, car.contact.left_m)
+  CarVersion { speed_kmh, mass_kg, heading_deg, rolling_drag, forward_m, left_m }
 }
 
 // Returns true if every value that the version starts from is inside its stated bounds.

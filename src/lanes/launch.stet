@@ -1,0 +1,174 @@
+// Applies a block of impacts, one in each lane.
+//
+// This repeats the arithmetic of src/impact.stet and `Slide.new` without branches. It has to keep
+// their order of operations, so that each lane rounds exactly as the plain version does.
+import cpu/simd512
+import /src/bounds { Bounds }
+import /src/impact { kmh_per_mps }
+import /src/scene { Car, Scene }
+import /src/slide { rolling_slip, wheel_braking }
+import /src/versions
+
+// This is several vectors wide, so that one's square roots run while the next one's begin.
+pub const lane_count = 64
+
+pub type Lane = Int where 0 <= it < lane_count
+pub type Row = [F32; lane_count]
+
+pub const zeros: Row = [0.0; lane_count]
+
+// One of the two cars in each of a block's versions, as it leaves the impact.
+pub data Launches {
+  x_m: Row = zeros,
+  y_m: Row = zeros,
+  heading_deg: Row = zeros,
+  facing_x: Row = zeros,
+  facing_y: Row = zeros,
+  forward: Row = zeros,
+  left: Row = zeros,
+  spin: Row = zeros,
+  // A tire's braking with full grip, and a rolling one's lengthwise.
+  gripping: Row = zeros,
+  rolling: Row = zeros,
+}
+
+pub data Block {
+  has_impact: [u32; lane_count] = [0; lane_count],
+  cars: [Launches; 2] = [Launches {}, Launches {}],
+}
+
+// Where each lane's random numbers begin.
+type Starts = [u64; lane_count]
+
+inline fn draw_rows(starts: Starts, word: u64, first: Bounds, second: Bounds) -> (Row, Row) {
+  var firsts = zeros, seconds = zeros
+  for k in 0..lane_count {
+    (firsts[k], seconds[k]) = versions.draw_pair(starts[k], word, first, second)
+  }
+
+  (firsts, seconds)
+}
+
+// The rows that both cars need.
+type Meeting { grip: Row, x_m: Row, y_m: Row, direction_deg: Row }
+
+// A car as it meets the other. `along` is the impact's direction, whose angle from the car's
+// heading has this cosine and sine, and `across` is square to it.
+type Bodies {
+  speed: Row = zeros,
+  cos: Row = zeros,
+  sin: Row = zeros,
+  lever_along: Row = zeros,
+  lever_across: Row = zeros,
+  per_mass: Row = zeros,
+  per_inertia: Row = zeros,
+}
+
+// Draws a car's numbers, from the given word on, and puts it on the road.
+inline fn Launches.place(
+  edit self,
+  car: Car,
+  meeting: Meeting,
+  starts: Starts,
+  word: u64,
+) -> Bodies {
+  (speed_kmh, mass_kg) = draw_rows(starts, word, car.speed_kmh, car.mass_kg)
+  (heading_deg, drag) = draw_rows(starts, word + 1, car.heading_deg, car.rolling_drag)
+  (forward_m, left_m) = draw_rows(starts, word + 2, car.contact.forward_m, car.contact.left_m)
+  for k in 0..lane_count {
+    (cos, sin) = (heading_deg[k].to_radians().cos(), heading_deg[k].to_radians().sin())
+    @x_m[k] = meeting.x_m[k] - (forward_m[k] * cos - left_m[k] * sin)
+    @y_m[k] = meeting.y_m[k] - (forward_m[k] * sin + left_m[k] * cos)
+    @heading_deg[k] = heading_deg[k]
+    @facing_x[k] = cos
+    @facing_y[k] = sin
+
+    grip = meeting.grip[k]
+    @gripping[k] = grip * wheel_braking
+    @rolling[k] = (if drag[k] < grip { drag[k] } else { grip }) * wheel_braking * rolling_slip
+  }
+
+  var bodies = Bodies {}
+  gyration = car.gyration()
+  for k in 0..lane_count {
+    angle = (meeting.direction_deg[k] - heading_deg[k]).to_radians()
+    (cos, sin) = (angle.cos(), angle.sin())
+    bodies.speed[k] = speed_kmh[k] / kmh_per_mps
+    bodies.cos[k] = cos
+    bodies.sin[k] = sin
+    bodies.lever_along[k] = forward_m[k] * sin - left_m[k] * cos
+    bodies.lever_across[k] = forward_m[k] * cos + left_m[k] * sin
+    bodies.per_mass[k] = 1.0 / mass_kg[k]
+    bodies.per_inertia[k] = bodies.per_mass[k] / gyration
+  }
+
+  bodies
+}
+
+// Returns the xx, xy and yy of the car's mobility.
+inline fn Bodies.mobility(self, k: Lane) -> (F32, F32, F32) {
+  (along, across) = (@lever_along[k], @lever_across[k])
+  (
+    @per_mass[k] + along * along * @per_inertia[k],
+    along * across * @per_inertia[k],
+    @per_mass[k] + across * across * @per_inertia[k],
+  )
+}
+
+inline fn closing_speed(a: Bodies, b: Bodies, k: Lane) -> F32 {
+  a.speed[k] * a.cos[k] - b.speed[k] * b.cos[k]
+}
+
+// Returns the impulse on `b`, along and across, by the time that the cars stop closing.
+inline fn crushing_impulse(a: Bodies, b: Bodies, k: Lane, friction: F32) -> (F32, F32) {
+  closing = closing_speed(a, b, k)
+  scraping = b.speed[k] * b.sin[k] - a.speed[k] * a.sin[k]
+  (a_xx, a_xy, a_yy) = a.mobility(k)
+  (b_xx, b_xy, b_yy) = b.mobility(k)
+  (xx, xy, yy) = (a_xx + b_xx, a_xy + b_xy, a_yy + b_yy)
+
+  scale = 1.0 / (xx * yy - xy * xy)
+  stuck_along = (yy * closing - xy * scraping) * scale
+  stuck_across = (xx * scraping - xy * closing) * scale
+  sticks = (stuck_across.abs() <= friction * stuck_along) & (stuck_along > 0.0)
+
+  slope = if stuck_across < 0.0 { -friction } else { friction }
+  push = closing / (xx + slope * xy)
+  (if sticks { stuck_along } else { push }, if sticks { stuck_across } else { slope * push })
+}
+
+// `sign` is 1 for the car that gets the impulse, and -1 for the one that gets its opposite.
+inline fn Launches.push(edit self, car: Bodies, sign: F32, alongs: Row, acrosses: Row) {
+  for k in 0..lane_count {
+    (along, across) = (sign * alongs[k], sign * acrosses[k])
+    @forward[k] = car.speed[k] + (along * car.cos[k] - across * car.sin[k]) * car.per_mass[k]
+    @left[k] = (along * car.sin[k] + across * car.cos[k]) * car.per_mass[k]
+    @spin[k] = (along * car.lever_along[k] + across * car.lever_across[k]) * car.per_inertia[k]
+  }
+}
+
+// Fills the block with the versions numbered from `first`.
+pub simd fn Block.launch(edit self, scene: Scene, seed: u64, first: Size) {
+  simd512.enable()
+
+  var starts: Starts = [0; lane_count]
+  for k in 0..lane_count { starts[k] = versions.start_of(seed, first + k) }
+  (grip, direction_deg) = draw_rows(starts, 1, scene.grip, scene.impact.direction_deg)
+  (x_m, y_m) = draw_rows(starts, 2, scene.impact.x_m, scene.impact.y_m)
+  (bounce, friction) = draw_rows(starts, 3, scene.impact.bounce, scene.impact.friction)
+  meeting = Meeting { grip, x_m, y_m, direction_deg }
+  a = @cars[0].place(scene.cars[0], meeting, starts, 4)
+  b = @cars[1].place(scene.cars[1], meeting, starts, 7)
+
+  var alongs = zeros, acrosses = zeros
+  for k in 0..lane_count {
+    has_impact = (closing_speed(a, b, k) > 0.0) & (a.lever_across[k] > b.lever_across[k])
+    @has_impact[k] = if has_impact { 1 } else { 0 }
+    (along, across) = crushing_impulse(a, b, k, friction[k])
+    alongs[k] = along * (1.0 + bounce[k])
+    acrosses[k] = across * (1.0 + bounce[k])
+  }
+
+  @cars[0].push(a, -1.0, alongs, acrosses)
+  @cars[1].push(b, 1.0, alongs, acrosses)
+}
