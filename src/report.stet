@@ -1,6 +1,7 @@
 // The report on a search, as plain text.
 import unicode
 import ./bounds { Bounds }
+import ./influence
 import ./measurements
 import ./scene { Scene }
 import ./search { Findings, Fit }
@@ -10,7 +11,7 @@ pub fn write(scene: Scene, seed: u64, findings: Findings) -> Text {
   answer = if findings.fits.is_empty() {
     nothing_fits(scene, findings)
   } else {
-    speed_ranges(scene, findings.fits)
+    [speed_ranges(scene, findings.fits), limits(scene, findings.fits)].join("\n")
   }
 
   ["{scene.title}\n", answer, counts(scene, seed, findings), stated_bounds(scene)].join("\n")
@@ -43,12 +44,31 @@ fn speed_ranges(scene: Scene, fits: [Fit]) -> Text {
 
 // Of n + 1 fits, each is as likely as any other to be the slowest or the fastest.
 fn sample_note(fit_count: Size) -> Text {
-  if fit_count < 100 {
+  if fit_count < influence.min_fits {
     return "WARNING: Few versions fit, so these ranges are likely too narrow. Raise --tries.\n"
   }
 
   odds = ((fit_count + 1) / 2).with_commas()
   "Another version that fits has about 1 chance in {odds} of being outside a car's full range.\n"
+}
+
+fn limits(scene: Scene, fits: [Fit]) -> Text {
+  if fits.size < influence.min_fits {
+    return "It takes {influence.min_fits} fits to say which measurement limits the answer most.\n"
+  }
+
+  ranked = influence.rank(scene, fits)
+  most = ranked.first() else return "No one measurement clearly limits the answer most.\n"
+  var rows: List<List<Text>> = [
+    ["Measured three times as tightly, it narrows", scene.cars[0].name, scene.cars[1].name],
+  ]
+  for found in ranked.first_items(5) {
+    percents = found.cars.map(spread => "{fixed(spread.narrowing() * 100.0, 0)}%")
+    rows.push([found.measurement.label(scene), percents[0], percents[1]])
+  }
+
+  "The measurement that limits the answer most: {most.measurement.label(scene)}\n"
+    + unicode.format_table(rows, [:left, :right, :right])
 }
 
 fn nothing_fits(scene: Scene, findings: Findings) -> Text {

@@ -34,3 +34,10 @@ test "a range from few fits has a warning" {
   expect report_with(": 72", ": 72", 99).contains("WARNING: Few versions fit")
   expect not report_with(": 72", ": 72", 100).contains("WARNING")
 }
+
+test "the limiting measurement is named only when the fits show one" {
+  expect report_with(": 72", `: "70 to 74"`, 200)
+    .contains("limits the answer most: Behind rest x\n")
+  expect report_with(": 72", `: "70 to 74"`, 50).contains("It takes 100 fits to say")
+  expect report_with(": 72", ": 72", 100).contains("No one measurement clearly limits")
+}

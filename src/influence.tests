@@ -1,0 +1,36 @@
+import ./samples
+import ./versions { Version }
+
+// Makes up fits whose speeds follow the other values in a known way.
+fn ranked(first: fn(Version) -> F32, second: fn(Version) -> F32) -> List<Influence> {
+  scene = samples.crossroads()
+  fits = List.filled_by(1000, number => {
+    version = versions.draw(scene, 1, number)
+    samples.fit_with_speeds(number, first(version), second(version))
+  })
+
+  rank(scene, fits)
+}
+
+test "a speed that follows the grip would be three times as tight, and the other no tighter" {
+  [only] = ranked(version => version.grip * 100.0, _ => 30.1) else panic("not just one")
+  expect only.measurement == :of_scene(:grip)
+  expect only.cars[0].narrowing().is_near(2.0 / 3.0, 0.02) and only.cars[1].narrowing() == 0.0
+}
+
+test "the larger effect comes first, whichever car it's on" {
+  found = ranked(version => version.grip * 10.0, version => version.cars[0].mass_kg / 10.0)
+  expect found.map(influence => influence.measurement) == [:of_car(0, :mass), :of_scene(:grip)]
+}
+
+test "chance isn't reported as an effect" {
+  expect ranked(version => version.cars[0].speed_kmh, version => version.cars[1].speed_kmh)
+    .is_empty()
+}
+
+test "in a real search, the vaguest measurement is the one that limits the answer" {
+  (grip, expected) = each((`"0.4 to 0.6"`, "road grip"), (`"0.499 to 0.501"`, "Behind rest x"))
+  file = samples.rear_end_file.replace(": 72", `: "60 to 85"`).replace(": 0.5,", ": {grip},")
+  scene = samples.parsed(file)
+  expect rank(scene, search.search(scene, 1, 2000).fits)[0].measurement.label(scene) == expected
+}
