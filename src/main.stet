@@ -12,6 +12,7 @@ data Options {
   scene: cli.File,            // the measurements, as JSON
   tries: Tries = 50_000_000,  // how many versions to try
   seed: u64 = 1,              // which series of versions to draw
+  replay: Size?,              // print version N in full, in place of a search
 }
 
 Options is cli.Cli { scene as "SCENE", tries as "-n --tries" }
@@ -33,6 +34,12 @@ fn print(text: Str) {
 // Returns true if some version fits.
 fn run(options: Options) -> Bool {
   scene = read_scene(options.scene)
+  if options.replay is some(number) {
+    (text, fits) = report.replay(scene, options.seed, number)
+    print(text)
+    return fits
+  }
+
   findings = search.search(scene, options.seed, options.tries)
   print(report.write(scene, options.seed, findings))
   not findings.fits.is_empty()

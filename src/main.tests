@@ -43,3 +43,17 @@ test "bad input exits with 2" with scenarios {
     expect run_command("fits -n 0").exit_code == 2
   })
 }
+
+test "a replay exits with 0 only if its version fits" with scenarios {
+  with_tool(() => {
+    rejected = run_command("too-fast --replay 7")
+    expect rejected.exit_code == 1
+      and rejected.stdout.contains("Version 7 from seed 1 is rejected.")
+
+    report = run_command("fits -n 50").stdout
+    typical =
+      report.lines().first_where(line => line.starts_with("typical")) else panic("no example")
+    accepted = run_command("fits --replay {typical.words().get(1) else panic("no number")}")
+    expect accepted.exit_code == 0 and accepted.stdout.contains("from seed 1 fits.")
+  })
+}

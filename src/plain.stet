@@ -17,6 +17,12 @@ pub fn rests(scene: Scene, version: Version) -> [Pose; 2]? {
   [Slide(scene, version, 0, motions[0]).rest(), Slide(scene, version, 1, motions[1]).rest()]
 }
 
+// Returns both cars' paths, or none if the version has no impact.
+pub fn paths(scene: Scene, version: Version) -> [List<Pose>; 2]? {
+  motions = try impact.collide(scene, version)
+  [Slide(scene, version, 0, motions[0]).path(), Slide(scene, version, 1, motions[1]).path()]
+}
+
 // A car at rest doesn't show how many times it spun. This adds or takes off whole turns, to bring
 // a heading as near as it can be to the measured one.
 pub fn nearest_heading(heading_deg: F32, measured: Bounds) -> F32 {
@@ -41,6 +47,11 @@ pub fn judge(scene: Scene, stops: [Pose; 2]?) -> Verdict {
   met = [first[0], first[1], first[2], second[0], second[1], second[2]]
   missed = met.find(false) else return :fits
   if met.count(is_met => not is_met) == 1 { :misses_one(missed) } else { :misses_several }
+}
+
+// Returns true if a version whose cars stop at `poses` meets every bound, before and after.
+pub fn accepts(scene: Scene, version: Version, poses: [Pose; 2]) -> Bool {
+  version.starts_within(scene) and judge(scene, poses) is :fits
 }
 
 spec fn is_between(value: F32, bounds: Bounds) -> Bool { bounds.low <= value <= bounds.high }

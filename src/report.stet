@@ -1,17 +1,23 @@
 // The report on a search, as plain text.
+import arrays
 import unicode
 import ./bounds { Bounds }
+import ./examples
 import ./influence
-import ./measurements
+import ./measurements { Measurement }
+import ./plain
 import ./scene { Scene }
 import ./search { Findings, Fit }
+import ./slide { Pose }
 import ./speeds
+import ./versions { Version }
 
 pub fn write(scene: Scene, seed: u64, findings: Findings) -> Text {
   answer = if findings.fits.is_empty() {
     nothing_fits(scene, findings)
   } else {
-    [speed_ranges(scene, findings.fits), limits(scene, findings.fits)].join("\n")
+    fits = findings.fits
+    [speed_ranges(scene, fits), limits(scene, fits), example_paths(scene, fits)].join("\n")
   }
 
   ["{scene.title}\n", answer, counts(scene, seed, findings), stated_bounds(scene)].join("\n")
@@ -24,6 +30,7 @@ fn range_text(range: Bounds) -> Text {
   "{fixed(low, 1)} to {fixed(high, 1)}"
 }
 
+// Adding zero turns -0.0 into 0.0.
 fn fixed(value: F64, places: Int) -> Text { (value.round_to(places) + 0.0).to_fixed(places) }
 
 fn speed_ranges(scene: Scene, fits: [Fit]) -> Text {
@@ -71,6 +78,75 @@ fn limits(scene: Scene, fits: [Fit]) -> Text {
     + unicode.format_table(rows, [:left, :right, :right])
 }
 
+fn example_paths(scene: Scene, fits: [Fit]) -> Text {
+  chosen = examples.choose(scene, fits)
+  var rows: List<List<Text>> = [["Examples", "Version"]]
+  for car in scene.cars { rows[0].extend(["{car.name} km/h", "turns, deg"]) }
+  for example in chosen {
+    var row: List<Text> = [example.label, "{example.fit.number}"]
+    for car, drawn in example.fit.version.cars {
+      turn = example.fit.rests[car].heading_deg - drawn.heading_deg
+      row.extend([fixed(drawn.speed_kmh, 1), fixed(turn, 0)])
+    }
+
+    rows.push(row)
+  }
+
+  unicode.format_table(rows, [:left, :right, :right, :right, :right, :right])
+    + "\nPaths of the {chosen[0].label} version (--replay VERSION prints any other)\n"
+    + path_table(scene, chosen[0].paths, steps_per_row: 50)
+}
+
+// The last row is where both cars rest.
+fn path_table(scene: Scene, paths: [List<Pose>; 2], steps_per_row: Size) -> Text {
+  var rows: List<List<Text>> = [["Time, s"]]
+  for car in scene.cars { rows[0].extend(["{car.name} x, m", "y, m", "heading, deg"]) }
+
+  last_step = max(paths[0].size, paths[1].size) - 1
+  for index in 0..=last_step.ceil_div(steps_per_row) {
+    step = min(index * steps_per_row, last_step)
+    var row: List<Text> = [fixed(F64(step) * slide.step_seconds, 2)]
+    for path in paths {
+      pose = path[min(step, path.size - 1)]  // A car that has stopped stays there.
+      row.extend([fixed(pose.x_m, 2), fixed(pose.y_m, 2), fixed(pose.heading_deg, 1)])
+    }
+
+    rows.push(row)
+  }
+
+  unicode.format_table(rows, [unicode.Align.right; 7])
+}
+
+// Replays one version by the plain simulation, and sets each of its numbers beside its bounds.
+// Also returns true if it fits.
+pub fn replay(scene: Scene, seed: u64, number: Size) -> (Text, Bool) {
+  version = versions.draw(scene, seed, number)
+  heading = "{scene.title}\nVersion {number} from seed {seed}"
+  paths = plain.paths(scene, version)
+    else return ("{heading} is rejected: the cars don't collide.\n", false)
+
+  rests = arrays.map(paths, path => path[path.size - 1])
+  fits = plain.accepts(scene, version, rests)
+  verdict = "{heading} {if fits { "fits" } else { "is rejected" }}.\n"
+  tables = [values(scene, version, rests), path_table(scene, paths, steps_per_row: 10)]
+  ("{verdict}\n{tables.join("\n")}", fits)
+}
+
+fn values(scene: Scene, version: Version, rests: [Pose; 2]) -> Text {
+  var rows: List<List<Text>> = [["Measurement", "Value", "Bounds"]]
+  for measurement in measurements.all() {
+    value = measurement.value(scene, version, rests)
+    rows.push([measurement.label(scene), "{value}", bounds_text(scene, measurement)])
+    if not measurement.bounds(scene).has(value) { rows[rows.size - 1].push("MISSED") }
+  }
+
+  unicode.format_table(rows, [])
+}
+
+fn bounds_text(scene: Scene, measurement: Measurement) -> Text {
+  "{measurement.bounds(scene)} {measurement.unit()}".trim()
+}
+
 fn nothing_fits(scene: Scene, findings: Findings) -> Text {
   verdict = """
     NOTHING FITS. No version that was tried meets every bound, so there are no speeds to report.
@@ -114,7 +190,7 @@ fn counts(scene: Scene, seed: u64, findings: Findings) -> Text {
 fn stated_bounds(scene: Scene) -> Text {
   var rows: List<List<Text>> = [["Bounds used"]]
   for measurement in measurements.all() {
-    rows.push([measurement.label(scene), "{measurement.bounds(scene)} {measurement.unit()}".trim()])
+    rows.push([measurement.label(scene), bounds_text(scene, measurement)])
   }
 
   for car in scene.cars {

@@ -41,3 +41,25 @@ test "the limiting measurement is named only when the fits show one" {
   expect report_with(": 72", `: "70 to 74"`, 50).contains("It takes 100 fits to say")
   expect report_with(": 72", ": 72", 100).contains("No one measurement clearly limits")
 }
+
+test "a replay says that a version fits exactly when the search accepted it" (seed: u64) {
+  scene = samples.any_scene(seed)
+  accepted = search.search(scene, seed, 6).fits.map(fit => fit.number)
+  for number in 0..6 {
+    (text, fits) = replay(scene, seed, number)
+    expect fits == accepted.has(number)
+    expect fits == not (text.contains("MISSED") or text.contains("don't collide"))
+  }
+}
+
+test "a path's table runs from the impact to the rest" {
+  expect report_with(": 72", ": 72", 1).contains("""
+    Time, s  Behind x, m  y, m  heading, deg  Parked x, m  y, m  heading, deg
+       0.00        -2.00  0.00           0.0         2.00  0.00           0.0
+       0.50         2.39  0.00           0.0         6.39  0.00           0.0
+       1.00         5.55  0.00           0.0         9.55  0.00           0.0
+       1.50         7.48  0.00           0.0        11.48  0.00           0.0
+       2.00         8.19  0.00           0.0        12.19  0.00           0.0
+       2.05         8.19  0.00           0.0        12.19  0.00           0.0
+    """)
+}

@@ -38,7 +38,7 @@ fn Findings.append(edit self, take later: Findings) {
 fn confirm(scene: Scene, seed: u64, number: Size) -> Fit {
   version = versions.draw(scene, seed, number)
   rests = plain.rests(scene, version) else panic("version {number} has no impact when replayed")
-  if not (version.starts_within(scene) and plain.judge(scene, rests) is :fits) {
+  if not plain.accepts(scene, version, rests) {
     panic("version {number} doesn't fit when replayed")
   }
 

@@ -151,9 +151,9 @@ fn Slide.run(self, visit: fn(Pose)) -> Pose {
   var slide = self
   if slide.is_moving() { slide.coast(step_seconds / 2.0) }
   while slide.is_moving() {
+    visit(slide.pose())
     slide.brake()
     slide.coast(step_seconds)
-    visit(slide.pose())
   }
 
   slide.pose()
@@ -163,9 +163,22 @@ pub fn Slide.rest(self) -> Pose {
   @run(_ => {})
 }
 
-// Returns the car's pose at the start and after each step.
+fn Pose.halfway_to(self, other: Pose) -> Pose {
+  Pose {
+    x_m: (@x_m + other.x_m) / 2.0,
+    y_m: (@y_m + other.y_m) / 2.0,
+    heading_deg: (@heading_deg + other.heading_deg) / 2.0,
+  }
+}
+
+// Returns the car's pose at the impact and every `step_seconds` after it, ending with its rest.
 pub fn Slide.path(self) -> List<Pose> {
+  var mid_step = List<Pose>()
+  rest = @run(pose => mid_step.push(pose))
+  mid_step.push(rest)
+
   var poses: List<Pose> = [@pose()]
-  _ = @run(pose => poses.push(pose))
+  for at in 1..mid_step.size { poses.push(mid_step[at - 1].halfway_to(mid_step[at])) }
+  if @is_moving() { poses.push(rest) }
   poses
 }

@@ -41,6 +41,12 @@ test "a locked left wheel pulls the car to the left" {
   expect rest.heading_deg > 1.0 and rest.y_m > 0.1
 }
 
+test "a path's poses are a step apart in time" {
+  expect launched(Wheel.all, 20.0, 0.0, 0.0)
+    .path()[100].x_m
+    .is_near(-2.0 + 20.0 - 4.905 / 2.0, 1e-3)
+}
+
 test "a car that isn't moving stays where it is" {
   expect launched([], 0.0, 0.0, 0.0).path() == [Pose { x_m: -2.0, y_m: 0.0, heading_deg: 0.0 }]
 }
