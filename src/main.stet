@@ -5,6 +5,7 @@ import system
 import ./report
 import ./scene as scenes { Scene }
 import ./search
+import ./sheet
 
 // Simulates many versions of a two-car collision, and reports the speeds of those that fit the
 // scene. Exits with 0 if some fit, 1 if none does, 2 for bad input and 3 if output was lost.
@@ -13,7 +14,8 @@ data Options {
   tries: Tries = 50_000_000,  // how many versions to try
   seed: u64 = 1,              // which series of versions to draw
   replay: Size?,              // print version N in full, in place of a search
-}
+  csv: cli.File?,             // save every accepted version here
+} where replay is none or csv is none, "--replay saves no files"
 
 Options is cli.Cli { scene as "SCENE", tries as "-n --tries" }
 
@@ -25,6 +27,14 @@ type Failure = bad_input(Text) | lost_output(Text)
 fn read_scene(file: cli.File) -> Scene {
   source = io.read(file.path()) catch e { fail Failure.bad_input("{e}") }
   scenes.parse(source) catch e { fail Failure.bad_input("{file.text()}: {e}") }
+}
+
+fn refuse_overwriting(kept: cli.File, output: cli.File?) {
+  file = output else return
+  is_same = io.is_same_file(kept.path(), file.path()) catch e { fail Failure.bad_input("{e}") }
+  if is_same {
+    fail Failure.bad_input("saving {file.text()} would overwrite {kept.text()}")
+  }
 }
 
 fn print(text: Str) {
@@ -40,8 +50,15 @@ fn run(options: Options) -> Bool {
     return fits
   }
 
+  refuse_overwriting(options.scene, options.csv)
   findings = search.search(scene, options.seed, options.tries)
   print(report.write(scene, options.seed, findings))
+  if options.csv is some(file) {
+    io.save_with(file.path(), add => sheet.write(scene, findings.fits, add)) catch e {
+      fail Failure.lost_output("{e}")
+    }
+  }
+
   not findings.fits.is_empty()
 }
 

@@ -1,5 +1,5 @@
 // These tests run the real main on a simulated machine.
-import server/scenarios { CommandResult, run_command }
+import server/scenarios { CommandResult, read_file, run_command }
 import ./samples
 
 fn with_tool(commands: fn()) {
@@ -55,5 +55,29 @@ test "a replay exits with 0 only if its version fits" with scenarios {
       report.lines().first_where(line => line.starts_with("typical")) else panic("no example")
     accepted = run_command("fits --replay {typical.words().get(1) else panic("no number")}")
     expect accepted.exit_code == 0 and accepted.stdout.contains("from seed 1 fits.")
+  })
+}
+
+test "the CSV has a row for each accepted version, and none when nothing fits" with scenarios {
+  with_tool(() => {
+    report = run_command("fits -n 50 --csv out.csv").stdout
+    accepted =
+      report.lines().first_where(line => line.starts_with("Accepted")) else panic("no count")
+    rows = read_file("out.csv") else panic("no file")
+    expect rows.starts_with("version,road grip,impact x m,")
+    expect accepted.ends_with(" {rows.lines().size - 1}")
+    expect rows.lines().all(row => row.count(",") == 24)
+
+    expect run_command("too-fast -n 50 --csv out.csv").exit_code == 1
+    expect read_file("out.csv")?.lines().size == 1
+  })
+}
+
+test "an output can't replace the scene, and one that's lost exits with 3" with scenarios {
+  with_tool(() => {
+    expect run_command("fits -n 5 --csv fits")
+      == CommandResult { exit_code: 2, stderr: "speeds: saving fits would overwrite fits\n" }
+    expect run_command("fits --replay 1 --csv out.csv").exit_code == 2
+    expect run_command("fits -n 5 --csv no/folder.csv").exit_code == 3
   })
 }
