@@ -2,6 +2,7 @@
 import cli
 import io
 import system
+import ./picture
 import ./report
 import ./scene as scenes { Scene }
 import ./search
@@ -15,7 +16,8 @@ data Options {
   seed: u64 = 1,              // which series of versions to draw
   replay: Size?,              // print version N in full, in place of a search
   csv: cli.File?,             // save every accepted version here
-} where replay is none or csv is none, "--replay saves no files"
+  svg: cli.File?,             // save a picture of the paths and the speeds here
+} where replay is none or (csv is none and svg is none), "--replay saves no files"
 
 Options is cli.Cli { scene as "SCENE", tries as "-n --tries" }
 
@@ -51,10 +53,19 @@ fn run(options: Options) -> Bool {
   }
 
   refuse_overwriting(options.scene, options.csv)
+  refuse_overwriting(options.scene, options.svg)
   findings = search.search(scene, options.seed, options.tries)
   print(report.write(scene, options.seed, findings))
   if options.csv is some(file) {
     io.save_with(file.path(), add => sheet.write(scene, findings.fits, add)) catch e {
+      fail Failure.lost_output("{e}")
+    }
+
+    refuse_overwriting(file, options.svg)  // This can't be known until the file exists.
+  }
+
+  if options.svg is some(file) {
+    io.save(file.path(), picture.draw(scene, findings.fits)) catch e {
       fail Failure.lost_output("{e}")
     }
   }

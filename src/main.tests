@@ -77,7 +77,16 @@ test "an output can't replace the scene, and one that's lost exits with 3" with 
   with_tool(() => {
     expect run_command("fits -n 5 --csv fits")
       == CommandResult { exit_code: 2, stderr: "speeds: saving fits would overwrite fits\n" }
+    expect run_command("fits -n 5 --svg fits").exit_code == 2
+    expect run_command("fits -n 5 --csv both --svg both").exit_code == 2
     expect run_command("fits --replay 1 --csv out.csv").exit_code == 2
     expect run_command("fits -n 5 --csv no/folder.csv").exit_code == 3
+  })
+}
+
+test "the picture is saved" with scenarios {
+  with_tool(() => {
+    expect run_command("fits -n 50 --svg out.svg").exit_code == 0
+    expect read_file("out.svg")?.starts_with("<svg ") == true
   })
 }

@@ -1,0 +1,196 @@
+// An SVG picture of the findings: a map of the example paths, beside a plot of the speeds that fit.
+import markup
+import ./bounds { Bounds }
+import ./examples
+import ./scene { Car, CarIndex, Scene }
+import ./search { Fit }
+import ./slide { Pose }
+import ./speeds
+import ./vector { Vector }
+
+const colors: [Str; 2] = ["#1f63b5", "#c4501b"]
+
+// The fits are in random order, so the first of them are a fair sample.
+const max_dots = 3000
+
+// A square of the picture, and the ranges that its axes show.
+type Panel { left: F32, x: Bounds, y: Bounds }
+
+const panel_top: F32 = 90.0
+const panel_size: F32 = 500.0
+
+fn Panel.at(self, point: Vector) -> Vector {
+  Vector {
+    x: (@left + (point.x - @x.low) / @x.width() * panel_size).round_to(1),
+    y: (panel_top + (@y.high - point.y) / @y.width() * panel_size).round_to(1),
+  }
+}
+
+fn Panel.points(self, points: [Vector]) -> Text {
+  points.map(point => "{@at(point).x},{@at(point).y}").join(" ")
+}
+
+fn label(x: F32, y: F32, anchor: Str, text: Str, color: Str = "#333") -> Html {
+  "<text x='{x}' y='{y}' text-anchor='{anchor}' fill='{color}'>{text}</text>\n"
+}
+
+fn line(points: Str, color: Str, width: F32) -> Html {
+  "<polyline points='{points}' fill='none' stroke='{color}' stroke-width='{width}'/>\n"
+}
+
+fn shape(points: Str, color: Str, opacity: F32) -> Html {
+  "<polygon points='{points}' fill='{color}' fill-opacity='{opacity}' stroke='{color}'/>\n"
+}
+
+// Returns the round numbers in a range that's at least 1 wide.
+fn ticks(range: Bounds) -> List<F32> {
+  power = F32(10).pow((range.width() / 2.0).log10().floor())
+  step = power
+    * if range.width() > 10.0 * power {
+      2.0
+    } else if range.width() > 4.0 * power {
+      1.0
+    } else {
+      0.5
+    }
+
+  List
+    .filled_by(11, i => ((range.low / step).ceil() + F32(i)) * step)
+    .filter(tick => range.has(tick))
+}
+
+fn Panel.grid(self, x_title: Str, y_title: Str) -> List<Html> {
+  var parts = List<Html>()
+  bottom = panel_top + panel_size
+  for x in ticks(@x) {
+    parts.push(line(@points([Vector { x, y: @y.low }, Vector { x, y: @y.high }]), "#ddd", 1.0))
+    parts.push(label(@at(Vector { x, y: 0.0 }).x, bottom + 18.0, "middle", "{x.round_to(2)}"))
+  }
+
+  for y in ticks(@y) {
+    parts.push(line(@points([Vector { x: @x.low, y }, Vector { x: @x.high, y }]), "#ddd", 1.0))
+    parts.push(label(@left - 6.0, @at(Vector { x: 0.0, y }).y + 4.0, "end", "{y.round_to(2)}"))
+  }
+
+  parts.push(label(@left + panel_size / 2.0, bottom + 38.0, "middle", x_title))
+  parts.push(label(@left - 30.0, panel_top - 10.0, "start", y_title))
+  parts
+}
+
+// Returns a range of this width with the same middle, and a margin.
+fn widened(range: Bounds, width: F32) -> Bounds {
+  half = width * 0.55 + 0.5
+  Bounds { low: range.middle() - half, high: range.middle() + half }
+}
+
+fn span(values: [F32]) -> Bounds {
+  Bounds { low: values.min() else panic("no values"), high: values.max() else panic("no values") }
+}
+
+fn corners(x: Bounds, y: Bounds) -> List<Vector> {
+  [(x.low, y.low), (x.high, y.low), (x.high, y.high), (x.low, y.high)].map(
+    ((east, north)) => Vector { x: east, y: north }
+  )
+}
+
+fn center(pose: Pose) -> Vector { Vector { x: pose.x_m, y: pose.y_m } }
+
+// The outline has a pointed nose, to show which way the car faces.
+fn outline(car: Car, pose: Pose) -> List<Vector> {
+  shares: [(F32, F32); 5] = [(-0.5, -0.5), (0.4, -0.5), (0.5, 0.0), (0.4, 0.5), (-0.5, 0.5)]
+  shares.map(((forward, left)) => {
+    corner = Vector { x: forward * car.length_m, y: left * car.width_m }
+    center(pose).plus(corner.rotated(vector.direction(pose.heading_deg)))
+  })
+}
+
+type Mark { car: CarIndex, kind: MarkKind, points: List<Vector> }
+type MarkKind = path | outline(opacity: F32) | measured
+
+fn map_marks(scene: Scene, fits: [Fit]) -> List<Mark> {
+  chosen = if fits.is_empty() { [] } else { examples.choose(scene, fits) }
+  var marks = List<Mark>()
+  for index in 0..2 {
+    car = scene.cars[index]
+    for example in chosen {
+      marks.push(Mark { car: index, kind: :path, points: example.paths[index].map(center) })
+    }
+
+    if chosen.first() is some(typical) {
+      path = typical.paths[index]
+      for step, pose in path {
+        is_end = step == 0 or step == path.size - 1
+        if not is_end and step % 50 != 0 { continue }
+        kind = MarkKind.outline(if is_end { 0.35 } else { 0.04 })
+        marks.push(Mark { car: index, kind, points: outline(car, pose) })
+      }
+    }
+
+    marks.push(Mark { car: index, kind: :measured, points: corners(car.rest.x_m, car.rest.y_m) })
+  }
+
+  marks
+}
+
+fn map(scene: Scene, fits: [Fit]) -> List<Html> {
+  marks = map_marks(scene, fits)
+  meeting = corners(scene.impact.x_m, scene.impact.y_m)
+  points = marks.flat_map(mark => mark.points) + meeting
+  (x, y) = (span(points.map(point => point.x)), span(points.map(point => point.y)))
+  side = max(x.width(), y.width())  // Both axes have one scale, so that the cars keep their shape.
+  panel = Panel { left: 70.0, x: widened(x, side), y: widened(y, side) }
+
+  var parts = panel.grid("x, m", "y, m")
+  for mark in marks {
+    (drawn, color) = (panel.points(mark.points), colors[mark.car])
+    parts.push(match mark.kind {
+      :path => line(drawn, color, 1.0)
+      :outline(opacity) => shape(drawn, color, opacity)
+      :measured => shape(drawn, "#000", 0.2)
+    })
+  }
+
+  parts.push(shape(panel.points(meeting), "#000", 0.2))
+  parts
+}
+
+fn speed_plot(scene: Scene, fits: [Fit]) -> List<Html> {
+  if fits.is_empty() { return [label(910.0, 340.0, "middle", "Nothing fits.")] }
+
+  (x, y) = (speeds.summarize(fits, 0).all, speeds.summarize(fits, 1).all)
+  panel = Panel { left: 660.0, x: widened(x, x.width()), y: widened(y, y.width()) }
+  var parts = panel.grid("{scene.cars[0].name}, km/h", "{scene.cars[1].name}, km/h")
+  parts.push(shape(panel.points(corners(x, y)), "#888", 0.05))
+  for fit in fits.first_items(max_dots) {
+    dot = panel.at(Vector { x: speeds.speed_of(fit, 0), y: speeds.speed_of(fit, 1) })
+    parts.push("<circle cx='{dot.x}' cy='{dot.y}' r='2.5' fill='#2b6e4f' fill-opacity='0.5'/>\n")
+  }
+
+  shown = "{min(fits.size, max_dots).with_commas()} of {fits.size.with_commas()}"
+  parts.push(
+    label(660.0, 655.0, "start", "Dots: {shown} accepted versions. The box holds them all.")
+  )
+  parts
+}
+
+pub fn draw(scene: Scene, fits: [Fit]) -> Text {
+  legend: List<Html> = [
+    label(
+      70.0,
+      655.0,
+      "start",
+      "Lines: example paths. Outlines: the typical version, every 0.5 s.",
+    ),
+    label(70.0, 673.0, "start", "Gray boxes: the measured point of impact and centers at rest."),
+    label(320.0, 80.0, "end", scene.cars[0].name, colors[0]),
+    label(340.0, 80.0, "start", scene.cars[1].name, colors[1]),
+  ]
+  picture: Html = """
+    <svg xmlns="http://www.w3.org/2000/svg" viewBox="0 0 1200 690" font-family="sans-serif" font-size="13">
+    <rect width="1200" height="690" fill="#fff"/>
+    <text x="40" y="40" font-size="20">{scene.title}</text>
+    {map(scene, fits)}{speed_plot(scene, fits)}{legend}</svg>
+
+    """
+  picture.xml()
+}
