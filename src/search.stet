@@ -22,10 +22,33 @@ pub type Findings {
   pub readonly misses_one: [Size; 6] = [0; 6],
   pub readonly misses_several: Size = 0,
 }
+  // Every version that's tried is accepted, or rejected for just one reason.
+  claim @tried == @fits.size + @no_impact + total(@misses_one) + @misses_several
 
-pub fn Findings.rejected(self) -> Int { @no_impact + @misses_one.sum() + @misses_several }
+spec fn total(counts: [Size; 6]) -> Int {
+  counts[0] + counts[1] + counts[2] + counts[3] + counts[4] + counts[5]
+}
+
+pub fn Findings.rejected(self) -> Int {
+  claim @fits.size + result == @tried
+
+  @no_impact + @misses_one.sum() + @misses_several
+}
+
+// The fit is the version that its number names, it starts within every bound, and the plain version
+// stops its cars within every bound.
+spec fn meets_every_bound(fit: Fit, scene: Scene, seed: u64) -> Bool {
+  identical(fit.version, versions.draw(scene, seed, fit.number))
+    and fit.version.starts_within(scene)
+    and plain.rests(scene, fit.version) is some(rests)
+    and identical(rests, fit.rests)
+    and plain.stops_within(scene, rests)
+}
 
 fn Findings.append(edit self, take later: Findings) {
+  claim @tried == old @tried + (old later).tried
+  claim identical(@fits, old @fits + (old later).fits)
+
   @tried += later.tried
   @no_impact += later.no_impact
   for bound in 0..6 { @misses_one[bound] += later.misses_one[bound] }
@@ -36,6 +59,8 @@ fn Findings.append(edit self, take later: Findings) {
 // Replays a version that the search found to fit. If it doesn't, the search has a bug and may be
 // losing versions too, so no report would be safe.
 fn confirm(scene: Scene, seed: u64, number: Size) -> Fit {
+  claim meets_every_bound(result, scene, seed)
+
   version = versions.draw(scene, seed, number)
   rests = plain.rests(scene, version) else panic("version {number} has no impact when replayed")
   if not plain.accepts(scene, version, rests) {
@@ -46,6 +71,9 @@ fn confirm(scene: Scene, seed: u64, number: Size) -> Fit {
 }
 
 fn search_batch(scene: Scene, seed: u64, first: Size, count: Size) -> Findings {
+  claim result.tried == count
+  claim every fit in result.fits { meets_every_bound(fit, scene, seed) }
+
   var findings = Findings {}
   for at, verdict in verdicts.verdicts(scene, seed, first, count) {
     findings.tried += 1
@@ -62,21 +90,44 @@ fn search_batch(scene: Scene, seed: u64, first: Size, count: Size) -> Findings {
 
 // Tries the versions numbered from 0 to `tries - 1`.
 pub fn search(scene: Scene, seed: u64, tries: Size) -> Findings {
+  claim result.tried == tries
+  claim every fit in result.fits { meets_every_bound(fit, scene, seed) }
+
   search_in_waves(scene, seed, tries, batch_size, wave_size)
 }
 
 type Step = Size where it > 0
 
 fn search_in_waves(scene: Scene, seed: u64, tries: Size, batch: Step, wave: Step) -> Findings {
+  claim result.tried == tries
+  claim every fit in result.fits { meets_every_bound(fit, scene, seed) }
+
   var findings = Findings {}
   while findings.tried < tries {
-    first = findings.tried
-    count = min(wave, tries - first)
-    batches = parallel.filled_by(count.ceil_div(batch), index => {
-      search_batch(scene, seed, first + index * batch, min(batch, count - index * batch))
-    })
+    invariant findings.tried <= tries
 
-    for later in take batches { findings.append(later) }
+    findings.append(
+      search_wave(scene, seed, findings.tried, min(wave, tries - findings.tried), batch)
+    )
+  }
+
+  findings
+}
+
+fn search_wave(scene: Scene, seed: u64, first: Size, count: Size, batch: Step) -> Findings {
+  claim result.tried == count
+  claim every fit in result.fits { meets_every_bound(fit, scene, seed) }
+
+  batches = parallel.filled_by(count.ceil_div(batch), index => {
+    search_batch(scene, seed, first + index * batch, min(batch, count - index * batch))
+  })
+
+  var findings = Findings {}
+  for index, later in batches {
+    invariant findings.tried == min(index * batch, count)
+    invariant every fit in findings.fits { meets_every_bound(fit, scene, seed) }
+
+    findings.append(later)
   }
 
   findings

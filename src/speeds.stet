@@ -9,6 +9,10 @@ pub fn speed_of(fit: Fit, car: CarIndex) -> F32 { fit.version.cars[car].speed_km
 pub fn extremes(fits: [Fit], car: CarIndex) -> (Size, Size) {
   require not fits.is_empty()
 
+  claim result.0 < fits.size and result.1 < fits.size
+  claim every fit in fits { not speed_of(fit, car) < speed_of(fits[result.0], car) }
+  claim every fit in fits { not speed_of(fit, car) > speed_of(fits[result.1], car) }
+
   var slowest: Size = 0, fastest: Size = 0
   for at, fit in fits {
     if speed_of(fit, car) < speed_of(fits[slowest], car) { slowest = at }
@@ -23,6 +27,15 @@ pub data Speeds { all: Bounds, middle: Bounds, median: F32 }
 
 pub fn summarize(fits: [Fit], car: CarIndex) -> Speeds {
   require not fits.is_empty()
+
+  // No accepted speed is outside the full range, and each of its ends is an accepted speed.
+  claim every fit in fits {
+    not (fit.version.cars[car].speed_kmh < result.all.low
+      or fit.version.cars[car].speed_kmh > result.all.high)
+  }
+
+  claim any fit in fits { fit.version.cars[car].speed_kmh == result.all.low }
+  claim any fit in fits { fit.version.cars[car].speed_kmh == result.all.high }
 
   (slowest, fastest) = extremes(fits, car)
   sorted = fits.map(fit => speed_of(fit, car)).sorted_by(speed => speed)

@@ -7,6 +7,8 @@ import ./slides
 
 // Returns the verdicts on `count` versions, from the one numbered `first`.
 pub fn verdicts(scene: Scene, seed: u64, first: Size, count: Size) -> List<Verdict> {
+  claim result.size == count
+
   var blocks = List.filled(count.ceil_div(lane_count), Block {})
   for at, edit block in blocks { block.launch(scene, seed, first + at * lane_count) }
 
