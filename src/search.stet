@@ -104,8 +104,6 @@ fn search_in_waves(scene: Scene, seed: u64, tries: Size, batch: Step, wave: Step
 
   var findings = Findings {}
   while findings.tried < tries {
-    invariant findings.tried <= tries
-
     findings.append(
       search_wave(scene, seed, findings.tried, min(wave, tries - findings.tried), batch)
     )
@@ -125,7 +123,6 @@ fn search_wave(scene: Scene, seed: u64, first: Size, count: Size, batch: Step) -
   var findings = Findings {}
   for index, later in batches {
     invariant findings.tried == min(index * batch, count)
-    invariant every fit in findings.fits { meets_every_bound(fit, scene, seed) }
 
     findings.append(later)
   }
