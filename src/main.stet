@@ -11,12 +11,12 @@ import ./sheet
 // Simulates many versions of a two-car collision, and reports the speeds of those that fit the
 // scene. Exits with 0 if some fit, 1 if none does, 2 for bad input and 3 if output was lost.
 data Options {
-  scene: cli.File,            // the measurements, as JSON
-  tries: Tries = 50_000_000,  // how many versions to try
-  seed: u64 = 1,              // which series of versions to draw
-  replay: Size?,              // print version N in full, in place of a search
-  csv: cli.File?,             // save every accepted version here
-  svg: cli.File?,             // save a picture of the paths and the speeds here
+  scene: cli.File,  // the measurements, as JSON
+  tries: Tries?,    // how many versions to try: by default 50 million, or fewer if fits are common
+  seed: u64 = 1,    // which series of versions to draw
+  replay: Size?,    // print version N in full, in place of a search
+  csv: cli.File?,   // save every accepted version here
+  svg: cli.File?,   // save a picture of the paths and the speeds here
 } where replay is none or (csv is none and svg is none), "--replay saves no files"
 
 Options is cli.Cli { scene as "SCENE", tries as "-n --tries" }
@@ -54,7 +54,8 @@ fn run(options: Options) -> Bool {
 
   refuse_overwriting(options.scene, options.csv)
   refuse_overwriting(options.scene, options.svg)
-  findings = search.search(scene, options.seed, options.tries)
+  tries = options.tries else search.default_tries(scene, options.seed)
+  findings = search.search(scene, options.seed, tries)
   print(report.write(scene, options.seed, findings))
   if options.csv is some(file) {
     io.save_with(file.path(), add => sheet.write(scene, findings.fits, add)) catch e {

@@ -96,6 +96,21 @@ pub fn search(scene: Scene, seed: u64, tries: Size) -> Findings {
   search_in_waves(scene, seed, tries, batch_size, wave_size)
 }
 
+const pilot_tries = 50_000
+const usual_tries = 50_000_000
+const ample_fits = 100_000
+
+// Chooses how many versions to try when the user doesn't say. Each fit is replayed and kept, so a
+// scene that fits easily would take minutes and gigabytes at the usual number.
+pub fn default_tries(scene: Scene, seed: u64) -> Size {
+  tries_after_pilot(search(scene, seed, pilot_tries).fits.size)
+}
+
+fn tries_after_pilot(pilot_fits: Size) -> Size {
+  if pilot_fits == 0 { return usual_tries }
+  min(usual_tries, (ample_fits * pilot_tries).ceil_div(pilot_fits))
+}
+
 type Step = Size where it > 0
 
 fn search_in_waves(scene: Scene, seed: u64, tries: Size, batch: Step, wave: Step) -> Findings {

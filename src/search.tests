@@ -36,3 +36,7 @@ test "the speeds that fit a straight skid are the textbook's" {
   expect (speeds.min() else 0.0).is_near(slowest, 0.1)
   expect (speeds.max() else 0.0).is_near(fastest, 0.1)
 }
+
+expect tries_after_pilot(each(0, 1, 100)) == 50_000_000
+expect tries_after_pilot(1000) == 5_000_000
+expect tries_after_pilot(50_000) == 100_000
