@@ -1,5 +1,4 @@
 // The report on a search, as plain text.
-import arrays
 import unicode
 import ./bounds { Bounds }
 import ./examples
@@ -125,7 +124,7 @@ pub fn replay(scene: Scene, seed: u64, number: Size) -> (Text, Bool) {
   paths = plain.paths(scene, version)
     else return ("{heading} is rejected: the cars don't collide.\n", false)
 
-  rests = arrays.map(paths, path => path[path.size - 1])
+  rests = [paths[0][paths[0].size - 1], paths[1][paths[1].size - 1]]
   fits = plain.accepts(scene, version, rests)
   verdict = "{heading} {if fits { "fits" } else { "is rejected" }}.\n"
   tables = [values(scene, version, rests), path_table(scene, paths, steps_per_row: 10)]

@@ -2,7 +2,6 @@
 //
 // A tire's friction is an ellipse. A locked wheel's is a circle, so it drags against its motion
 // with the road's full grip. A rolling wheel has that grip sideways, but only its drag lengthwise.
-import arrays
 import ./impact { Motion }
 import ./scene { Car, CarIndex, Scene, Wheel }
 import ./vector { Vector }
@@ -78,7 +77,12 @@ pub fn Slide.new(scene: Scene, version: Version, index: CarIndex, motion: Motion
   facing = vector.direction(drawn.heading_deg)
   contact = Vector { x: drawn.forward_m, y: drawn.left_m }.rotated(facing)
   Slide {
-    tires: arrays.map(Wheel.all, wheel => Tire(car, wheel, version.grip, drawn.rolling_drag)),
+    tires: [
+      Tire(car, :front_left, version.grip, drawn.rolling_drag),
+      Tire(car, :front_right, version.grip, drawn.rolling_drag),
+      Tire(car, :rear_left, version.grip, drawn.rolling_drag),
+      Tire(car, :rear_right, version.grip, drawn.rolling_drag),
+    ],
     gyration: car.gyration(),
     braking_limit: braking_limit(car),
     start: Pose {

@@ -3,7 +3,6 @@
 //
 // This repeats the arithmetic of src/slide.stet without branches. It has to keep that order of
 // operations, so that each lane rounds exactly as the plain version does.
-import arrays
 import cpu/simd512
 import /src/scene { Car, CarIndex, Wheel }
 import /src/slide { Pose, negligible, rolling_slip, step_seconds, stopped_speed }
@@ -12,7 +11,7 @@ import ./launch { Block, Lane, Row, lane_count, zeros }
 // Stopped lanes are looked for this often. Until then they stand still.
 const steps_per_round = 16
 
-// What's the same about a car in every version.
+// What's the same about a car in every version. The wheels are in the order of `Wheel.all`.
 type Chassis {
   wheel_x: [F32; 4],
   wheel_y: [F32; 4],
@@ -23,15 +22,18 @@ type Chassis {
 }
 
 fn Chassis.new(car: Car) -> Chassis {
-  is_locked = arrays.map(Wheel.all, wheel => car.locked_wheels.has(wheel))
+  var is_locked = [false; 4], slip_scale = [F32(0); 4]
+  for at, wheel in Wheel.all {
+    is_locked[at] = car.locked_wheels.has(wheel)
+    slip_scale[at] = if is_locked[at] { 1.0 } else { rolling_slip }
+  }
+
+  (front, left) = (car.wheelbase() * 0.5, car.track() * 0.5)
   Chassis {
-    wheel_x: arrays.map(
-      Wheel.all,
-      wheel => car.wheelbase() * if wheel.is_front { 0.5 } else { -0.5 },
-    ),
-    wheel_y: arrays.map(Wheel.all, wheel => car.track() * if wheel.is_left { 0.5 } else { -0.5 }),
+    wheel_x: [front, front, -front, -front],
+    wheel_y: [left, -left, left, -left],
     is_locked,
-    slip_scale: arrays.map(is_locked, locked => if locked { 1.0 } else { rolling_slip }),
+    slip_scale,
     gyration: car.gyration(),
     braking_limit: slide.braking_limit(car),
   }
