@@ -107,3 +107,17 @@ fn CarItem.value(self, car: Car, drawn: CarVersion, rest: Pose) -> F32 {
     :rest_heading => plain.nearest_heading(rest.heading_deg, car.rest.heading_deg)
   }
 }
+
+// The plain version's check leaves out none of the bounds that a report lists.
+pub proof fn accepted_means_within_all(
+  scene: Scene,
+  version: Version,
+  rests: [Pose; 2],
+  measurement: Measurement,
+) {
+  claim if plain.accepts(scene, version, rests) {
+    measurement.bounds(scene).low
+      <= measurement.value(scene, version, rests)
+      <= measurement.bounds(scene).high
+  }
+}
