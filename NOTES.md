@@ -18,3 +18,23 @@
 5. The speed range that I'm given covers every accepted version, and both its ends come from one.
 6. The cars obey physics: an impact keeps momentum, and neither it nor a slide adds energy.
 7. The same scene, seed and number of tries give the same report, on any number of cores.
+
+## Other rules that a user would notice
+- A scene's numbers and the simulation are in single precision, which is about seven digits.
+- A value outside its physical range is refused, with that range. So are an unknown field, a contact
+  point outside its car, and a wheelbase or a track under a third of the car's size.
+- A rest heading matches after any number of whole turns.
+- A rolling wheel's drag counts as no more than the road's grip.
+- A car has stopped once it's slower than 2 cm/s, counting its spin.
+- A version is rejected as "the cars don't collide" if they aren't closing along the impact's
+  direction, or if that direction doesn't lead from the first car's center toward the second's.
+- Without `--tries`, a pilot of 50,000 versions picks a number that should give about 100,000 fits, up
+  to 50 million. The pilot's versions are the first of the search, and are counted once.
+- Printed speed ranges are rounded outward, to 0.1 km/h.
+- The report warns if the fits come within a tenth of their range of an end of the searched speeds,
+  unless that end is 0. It also warns if fewer than 100 versions fit, and then ranks no measurements.
+- Measurements are ranked by how much of the two speeds' variance would go if each were three times
+  as tight. Up to five are listed, leaving out any whose effect could be chance.
+- When nothing fits, `--csv` saves just the header and `--svg` just the measured places, so that no
+  earlier answer is left in those files. An output may not replace the scene or the other output.
+- `--replay` needs the search's `--seed`, saves no files, and exits with 1 if its version is rejected.
