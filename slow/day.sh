@@ -1,0 +1,37 @@
+#!/bin/sh
+# Times an expert's runs for a day's cases: slow/day.sh PROGRAM
+#
+# Each checksum covers the report, the CSV and the picture. They were made by the first release,
+# which followed every slide to its end.
+set -e
+here=$(dirname "$0")
+. "$here/../test/common.sh"
+
+program=$1
+work=$(mktemp -d)
+trap 'rm -r "$work"' EXIT
+
+run() {
+  scene=$1 expected=$2
+  shift 2
+  /usr/bin/time -q -f "%e s, %M KB: $(basename "$scene" .json)" \
+    "$program" "$scene" "$@" --csv "$work/csv" --svg "$work/svg" > "$work/report" || [ $? = 1 ]
+  found=$(cat "$work/report" "$work/csv" "$work/svg" | cksum | cut -d ' ' -f 1)
+  [ "$found" = "$expected" ] || fail "the answers for $scene have changed"
+}
+
+no_locks='s/"locked_wheels": .*/"locked_wheels": [],/'
+ice='s/"0.7 +- 0.08"/"0.1 +- 0.03"/'
+sed "$no_locks" "$crossroads" > "$work/rolling.json"
+sed "$ice" "$crossroads" > "$work/ice.json"
+sed "$no_locks; $ice" "$crossroads" > "$work/rolling_on_ice.json"
+sed '/"rest"/ { s/+- 0.5/+- 2/g; s/+- 10/+- 30/; }' "$crossroads" > "$work/rough.json"
+
+run "$here/day/side_impact.json" 201977082 -n 200000000
+run "$here/day/rear_end.json" 1124538429 -n 200000000
+run "$here/day/head_on.json" 3236093646 -n 200000000
+run "$here/day/left_turn.json" 1421520407 -n 200000000
+run "$work/rolling.json" 960961078 -n 50000000
+run "$work/ice.json" 2817057391 -n 50000000
+run "$work/rolling_on_ice.json" 1620160726 -n 50000000
+run "$work/rough.json" 2503242721
