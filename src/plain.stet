@@ -70,3 +70,26 @@ pub spec fn stops_within(scene: Scene, poses: [Pose; 2]) -> Bool {
 pub fn verdicts(scene: Scene, seed: u64, first: Size, count: Size) -> List<Verdict> {
   List.filled_by(count, at => judge(scene, rests(scene, versions.draw(scene, seed, first + at))))
 }
+
+// The numbers of the versions that fit, and how many of the others there are, by reason.
+pub data Tally {
+  fits: List<Size> = [],
+  no_impact: Size = 0,
+  misses_one: [Size; 6] = [0; 6],
+  misses_several: Size = 0,
+}
+
+pub fn Tally.add(edit self, number: Size, verdict: Verdict) {
+  match verdict {
+    :fits => @fits.push(number)
+    :no_impact => @no_impact += 1
+    :misses_one(bound) => @misses_one[bound] += 1
+    :misses_several => @misses_several += 1
+  }
+}
+
+pub fn tally(scene: Scene, seed: u64, first: Size, count: Size) -> Tally {
+  var found = Tally {}
+  for at, verdict in verdicts(scene, seed, first, count) { found.add(first + at, verdict) }
+  found
+}

@@ -1,15 +1,17 @@
 // Tries many versions of a scene on all cores, and keeps those that fit.
 import parallel
 import ./lanes/verdicts
-import ./plain
+import ./plain { Tally }
 import ./scene { Scene }
 import ./slide { Pose }
 import ./versions { Version }
 
-// A core takes a batch at a time. Batches are run in waves, so that the memory that's used doesn't
-// grow with the number of tries.
-const batch_size = 16_384
-const wave_size = 512 * batch_size
+// A core takes a batch at a time. Its lanes run half empty at the end of one, so batches are as
+// large as they can be while there are enough to share out evenly.
+fn batch_size(tries: Size) -> Step { tries.ceil_div(64).clamp(4096, 1 << 22) }
+
+// Batches are run in waves, so that the memory that's used doesn't grow with the number of tries.
+const wave_size = 1 << 32
 
 // An accepted version, and where the plain version says that its cars stop.
 pub data Fit { number: Size, version: Version, rests: [Pose; 2] }
@@ -74,18 +76,18 @@ fn search_batch(scene: Scene, seed: u64, first: Size, count: Size) -> Findings {
   claim result.tried == count
   claim every fit in result.fits { meets_every_bound(fit, scene, seed) }
 
-  var findings = Findings {}
-  for at, verdict in verdicts.verdicts(scene, seed, first, count) {
-    findings.tried += 1
-    match verdict {
-      :fits => findings.fits.push(confirm(scene, seed, first + at))
-      :no_impact => findings.no_impact += 1
-      :misses_one(bound) => findings.misses_one[bound] += 1
-      :misses_several => findings.misses_several += 1
-    }
+  Tally { fits, no_impact, misses_one, misses_several } = verdicts.tally(scene, seed, first, count)
+  if fits.size + no_impact + misses_one.sum() + misses_several != count {
+    panic("the lanes didn't judge each of {count} versions from {first} once")
   }
 
-  findings
+  Findings {
+    tried: count,
+    fits: fits.map(number => confirm(scene, seed, number)),
+    no_impact,
+    misses_one,
+    misses_several,
+  }
 }
 
 // Tries the versions numbered from 0 to `tries - 1`.
@@ -93,7 +95,7 @@ pub fn search(scene: Scene, seed: u64, tries: Size) -> Findings {
   claim result.tried == tries
   claim every fit in result.fits { meets_every_bound(fit, scene, seed) }
 
-  search_in_waves(scene, seed, tries, batch_size, wave_size)
+  search_in_waves(scene, seed, tries, batch_size(tries), wave_size)
 }
 
 const pilot_tries = 50_000

@@ -64,7 +64,7 @@ pub type Slide {
   gyration: F32,
   braking_limit: F32,
   start: Pose,
-  motion: Motion,
+  pub readonly motion: Motion,
   facing: Vector,
   // These count from the start, so that small steps aren't lost in a large coordinate.
   moved: Vector = Vector { x: 0.0, y: 0.0 },
@@ -151,13 +151,22 @@ fn Slide.coast(edit self, seconds: F32) {
 
 // It begins with half a step, so that the tires always act in the middle of one. Otherwise they'd
 // lag behind a spinning car, and its rest would be out by a percent or two.
-fn Slide.run(self, visit: fn(Pose)) -> Pose {
+pub fn Slide.begun(self) -> Slide {
   var slide = self
   if slide.is_moving() { slide.coast(step_seconds / 2.0) }
+  slide
+}
+
+pub fn Slide.step(edit self) {
+  @brake()
+  @coast(step_seconds)
+}
+
+fn Slide.run(self, visit: fn(Pose)) -> Pose {
+  var slide = @begun()
   while slide.is_moving() {
     visit(slide.pose())
-    slide.brake()
-    slide.coast(step_seconds)
+    slide.step()
   }
 
   slide.pose()

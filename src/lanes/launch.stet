@@ -6,22 +6,27 @@ import cpu/simd512
 import /src/bounds { Bounds }
 import /src/impact { kmh_per_mps }
 import /src/scene { Car, Scene }
-import /src/slide { rolling_slip, wheel_braking }
+import /src/slide { rolling_slip, step_seconds, stopped_speed, wheel_braking }
 import /src/versions
 
 // This is several vectors wide, so that one's square roots run while the next one's begin.
-pub const lane_count = 64
+pub const block_size = 64
 
-pub type Lane = Int where 0 <= it < lane_count
-pub type Row = [F32; lane_count]
+pub type Slot = Int where 0 <= it < block_size
+pub type Row = [F32; block_size]
 
-pub const zeros: Row = [0.0; lane_count]
+pub const zeros: Row = [0.0; block_size]
 
-// One of the two cars in each of a block's versions, as it leaves the impact.
+// One of the two cars in each of a block's versions, after the half step that begins its slide.
 pub data Launches {
+  // Where it was at the impact.
   x_m: Row = zeros,
   y_m: Row = zeros,
   heading_deg: Row = zeros,
+  // How far it has gone since then, and how it's moving.
+  moved_x: Row = zeros,
+  moved_y: Row = zeros,
+  turned: Row = zeros,
   facing_x: Row = zeros,
   facing_y: Row = zeros,
   forward: Row = zeros,
@@ -33,16 +38,16 @@ pub data Launches {
 }
 
 pub data Block {
-  has_impact: [u32; lane_count] = [0; lane_count],
+  has_impact: [u32; block_size] = [0; block_size],
   cars: [Launches; 2] = [Launches {}, Launches {}],
 }
 
 // Where each lane's random numbers begin.
-type Starts = [u64; lane_count]
+type Starts = [u64; block_size]
 
 inline fn draw_rows(starts: Starts, word: u64, first: Bounds, second: Bounds) -> (Row, Row) {
   var firsts = zeros, seconds = zeros
-  for k in 0..lane_count {
+  for k in 0..block_size {
     (firsts[k], seconds[k]) = versions.draw_pair(starts[k], word, first, second)
   }
 
@@ -75,7 +80,7 @@ inline fn Launches.place(
   (speed_kmh, mass_kg) = draw_rows(starts, word, car.speed_kmh, car.mass_kg)
   (heading_deg, drag) = draw_rows(starts, word + 1, car.heading_deg, car.rolling_drag)
   (forward_m, left_m) = draw_rows(starts, word + 2, car.contact.forward_m, car.contact.left_m)
-  for k in 0..lane_count {
+  for k in 0..block_size {
     (cos, sin) = (heading_deg[k].to_radians().cos(), heading_deg[k].to_radians().sin())
     @x_m[k] = meeting.x_m[k] - (forward_m[k] * cos - left_m[k] * sin)
     @y_m[k] = meeting.y_m[k] - (forward_m[k] * sin + left_m[k] * cos)
@@ -90,7 +95,7 @@ inline fn Launches.place(
 
   var bodies = Bodies {}
   gyration = car.gyration()
-  for k in 0..lane_count {
+  for k in 0..block_size {
     angle = (meeting.direction_deg[k] - heading_deg[k]).to_radians()
     (cos, sin) = (angle.cos(), angle.sin())
     bodies.speed[k] = speed_kmh[k] / kmh_per_mps
@@ -106,7 +111,7 @@ inline fn Launches.place(
 }
 
 // Returns the xx, xy and yy of the car's mobility.
-inline fn Bodies.mobility(self, k: Lane) -> (F32, F32, F32) {
+inline fn Bodies.mobility(self, k: Slot) -> (F32, F32, F32) {
   (along, across) = (@lever_along[k], @lever_across[k])
   (
     @per_mass[k] + along * along * @per_inertia[k],
@@ -115,12 +120,12 @@ inline fn Bodies.mobility(self, k: Lane) -> (F32, F32, F32) {
   )
 }
 
-inline fn closing_speed(a: Bodies, b: Bodies, k: Lane) -> F32 {
+inline fn closing_speed(a: Bodies, b: Bodies, k: Slot) -> F32 {
   a.speed[k] * a.cos[k] - b.speed[k] * b.cos[k]
 }
 
 // Returns the impulse on `b`, along and across, by the time that the cars stop closing.
-inline fn crushing_impulse(a: Bodies, b: Bodies, k: Lane, friction: F32) -> (F32, F32) {
+inline fn crushing_impulse(a: Bodies, b: Bodies, k: Slot, friction: F32) -> (F32, F32) {
   closing = closing_speed(a, b, k)
   scraping = b.speed[k] * b.sin[k] - a.speed[k] * a.sin[k]
   (a_xx, a_xy, a_yy) = a.mobility(k)
@@ -139,7 +144,7 @@ inline fn crushing_impulse(a: Bodies, b: Bodies, k: Lane, friction: F32) -> (F32
 
 // `sign` is 1 for the car that gets the impulse, and -1 for the one that gets its opposite.
 inline fn Launches.push(edit self, car: Bodies, sign: F32, alongs: Row, acrosses: Row) {
-  for k in 0..lane_count {
+  for k in 0..block_size {
     (along, across) = (sign * alongs[k], sign * acrosses[k])
     @forward[k] = car.speed[k] + (along * car.cos[k] - across * car.sin[k]) * car.per_mass[k]
     @left[k] = (along * car.sin[k] + across * car.cos[k]) * car.per_mass[k]
@@ -147,12 +152,42 @@ inline fn Launches.push(edit self, car: Bodies, sign: F32, alongs: Row, acrosses
   }
 }
 
-// Fills the block with the versions numbered from `first`.
-pub simd fn Block.launch(edit self, scene: Scene, seed: u64, first: Size) {
+// These two are the halves of the plain version's `small_turn`.
+pub inline fn half_tangent(radians: F32) -> (F32, F32) {
+  tangent = radians * (0.5 + radians * radians * (1.0 / 24.0))
+  (tangent, 1.0 / (1.0 + tangent * tangent))
+}
+
+pub inline fn small_turn(tangent: F32, scale: F32) -> (F32, F32) {
+  ((1.0 - tangent * tangent) * scale, (tangent + tangent) * scale)
+}
+
+// A car that isn't moving coasts for no time, which changes nothing.
+inline fn Launches.coast_half_step(edit self, gyration: F32) {
+  for k in 0..block_size {
+    (forward, left, spin) = (@forward[k], @left[k], @spin[k])
+    (facing_x, facing_y) = (@facing_x[k], @facing_y[k])
+    energy = forward * forward + left * left + spin * spin * gyration
+    seconds = if energy > stopped_speed * stopped_speed { step_seconds / 2.0 } else { 0.0 }
+    @moved_x[k] = forward * seconds * facing_x - left * seconds * facing_y
+    @moved_y[k] = forward * seconds * facing_y + left * seconds * facing_x
+    @turned[k] = spin * seconds
+
+    (tangent, scale) = half_tangent(spin * seconds)
+    (cos, sin) = small_turn(tangent, scale)
+    @facing_x[k] = facing_x * cos - facing_y * sin
+    @facing_y[k] = facing_x * sin + facing_y * cos
+    @forward[k] = cos * forward + sin * left
+    @left[k] = cos * left - sin * forward
+  }
+}
+
+// Fills the block with the versions that have these numbers.
+pub simd fn Block.launch(edit self, scene: Scene, seed: u64, numbers: [Size; block_size]) {
   simd512.enable()
 
-  var starts: Starts = [0; lane_count]
-  for k in 0..lane_count { starts[k] = versions.start_of(seed, first + k) }
+  var starts: Starts = [0; block_size]
+  for k in 0..block_size { starts[k] = versions.start_of(seed, numbers[k]) }
   (grip, direction_deg) = draw_rows(starts, 1, scene.grip, scene.impact.direction_deg)
   (x_m, y_m) = draw_rows(starts, 2, scene.impact.x_m, scene.impact.y_m)
   (bounce, friction) = draw_rows(starts, 3, scene.impact.bounce, scene.impact.friction)
@@ -161,7 +196,7 @@ pub simd fn Block.launch(edit self, scene: Scene, seed: u64, first: Size) {
   b = @cars[1].place(scene.cars[1], meeting, starts, 7)
 
   var alongs = zeros, acrosses = zeros
-  for k in 0..lane_count {
+  for k in 0..block_size {
     has_impact = (closing_speed(a, b, k) > 0.0) & (a.lever_across[k] > b.lever_across[k])
     @has_impact[k] = if has_impact { 1 } else { 0 }
     (along, across) = crushing_impulse(a, b, k, friction[k])
@@ -171,4 +206,6 @@ pub simd fn Block.launch(edit self, scene: Scene, seed: u64, first: Size) {
 
   @cars[0].push(a, -1.0, alongs, acrosses)
   @cars[1].push(b, 1.0, alongs, acrosses)
+  @cars[0].coast_half_step(scene.cars[0].gyration())
+  @cars[1].coast_half_step(scene.cars[1].gyration())
 }

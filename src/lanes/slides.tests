@@ -1,20 +1,21 @@
 import /src/plain
 import /src/samples
-import /src/scene { Scene }
 import /src/versions
 
 fn expect_plain_rests(scene: Scene, seed: u64, count: Size) {
-  var blocks = List.filled(count.ceil_div(lane_count), Block {})
-  for at, edit block in blocks { block.launch(scene, seed, at * lane_count) }
-
-  var queue = List<Size>(), expected = List<[Pose; 2]>()
+  var expected = Map<Size, [Pose; 2]>()
   for number in 0..count {
-    expected.push(plain.rests(scene, versions.draw(scene, seed, number)) else continue)
-    queue.push(number)
+    expected[number] = plain.rests(scene, versions.draw(scene, seed, number)) else continue
   }
 
   for car in 0..2 {
-    expect rests(scene.cars[car], car, blocks, queue) == expected.map(poses => poses[car])
+    var slides = Slides(scene, car), found = List<(Size, Pose)>()
+    for number, _ in expected { slides.add(Job { number }) }
+    while not slides.is_idle() {
+      slides.advance(scene, seed, (job, pose) => found.push((job.number, pose)))
+    }
+
+    expect found.sorted_by(rest => rest.0) == expected.map((number, poses) => (number, poses[car]))
   }
 }
 

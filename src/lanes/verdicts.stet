@@ -1,43 +1,62 @@
 // The fast version of the simulation, which judges many versions side by side.
-import /src/plain { Verdict }
+import /src/plain { Tally }
 import /src/scene { CarIndex, Scene }
-import /src/slide { Pose }
-import ./launch { Block, lane_count }
-import ./slides
+import ./job { Job }
+import ./launch { Block, block_size }
+import ./slides { Slides }
 
-// Returns the verdicts on `count` versions, from the one numbered `first`.
-pub fn verdicts(scene: Scene, seed: u64, first: Size, count: Size) -> List<Verdict> {
-  claim result.size == count
+// Sends each version from one car's lanes to the other's, until it has a verdict.
+type Judge { first: CarIndex, cars: [Slides; 2], returned: List<Job> = [], tally: Tally = Tally {} }
 
-  var blocks = List.filled(count.ceil_div(lane_count), Block {})
-  for at, edit block in blocks { block.launch(scene, seed, first + at * lane_count) }
-
-  var found = List.filled(count, Verdict.no_impact), queue = List<Size>()
-  for at in 0..count {
-    if blocks[at / lane_count].has_impact[at % lane_count] != 0 {
-      found[at] = :fits
-      queue.push(at)
-    }
-  }
-
+fn Judge.new(scene: Scene) -> Judge {
   // Most versions miss two bounds with one car, and then the other can't change their verdict. So
   // begin with the car that's likely to stop sooner.
-  sooner = if scene.cars[1].locked_wheels.size > scene.cars[0].locked_wheels.size { 1 } else { 0 }
-  for car in [sooner, 1 - sooner] {
-    for job, pose in slides.rests(scene.cars[car], car, blocks, queue) {
-      found[queue[job]] = with_misses(found[queue[job]], scene, car, pose)
-    }
-
-    queue.retain(at => found[at] is not :misses_several)
-  }
-
-  found
+  first = if scene.cars[1].locked_wheels.size > scene.cars[0].locked_wheels.size { 1 } else { 0 }
+  Judge { first, cars: [Slides(scene, 0), Slides(scene, 1)] }
 }
 
-fn with_misses(so_far: Verdict, scene: Scene, car: CarIndex, pose: Pose) -> Verdict {
-  met = plain.bounds_met(scene.cars[car].rest, pose)
-  misses = Int(not met[0]) + Int(not met[1]) + Int(not met[2])
-  if misses == 0 { return so_far }
-  if misses > 1 or so_far is not :fits { return :misses_several }
-  :misses_one(car * 3 + if not met[0] { 0 } else if not met[1] { 1 } else { 2 })
+fn Judge.send(edit self, job: Job) {
+  if job.verdict() is some(verdict) {
+    @tally.add(job.number, verdict)
+  } else {
+    @cars[if job.has_stopped[@first] { 1 - @first } else { @first }].add(job)
+  }
+}
+
+fn Judge.advance(edit self, scene: Scene, seed: u64, car: CarIndex) {
+  edit returned = @returned
+  @cars[car].advance(scene, seed, (job, pose) => {
+    returned.push(job)
+    returned[returned.size - 1].stop(scene, car, pose)
+  })
+
+  while @returned.pop() is some(job) { @send(job) }
+}
+
+// Judges `count` versions, from the one numbered `first`.
+pub fn tally(scene: Scene, seed: u64, first: Size, count: Size) -> Tally {
+  var judge = Judge(scene), block = Block {}
+  for start in first..first + count by block_size {
+    var numbers: [Size; block_size] = [0; block_size]
+    for slot in 0..block_size { numbers[slot] = start + slot }
+    block.launch(scene, seed, numbers)
+    for slot in 0..min(block_size, first + count - start) {
+      if block.has_impact[slot] == 0 {
+        judge.tally.add(numbers[slot], :no_impact)
+      } else {
+        judge.send(Job { number: numbers[slot] })
+      }
+    }
+
+    for car in [judge.first, 1 - judge.first] {
+      while judge.cars[car].is_full() { judge.advance(scene, seed, car) }
+    }
+  }
+
+  for car in [judge.first, 1 - judge.first] {
+    while not judge.cars[car].is_idle() { judge.advance(scene, seed, car) }
+  }
+
+  judge.tally.fits.sort()
+  take judge.tally
 }
