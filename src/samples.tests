@@ -98,3 +98,14 @@ pub fn fit_with_speeds(number: Size, first_kmh: F32, second_kmh: F32) -> Fit {
   version.cars[1].speed_kmh = second_kmh
   Fit { number, version, rests: [Pose { x_m: 0.0, y_m: 0.0, heading_deg: 0.0 }; 2] }
 }
+
+// Returns a point on the unit sphere, which is often near an axis or a plane between two.
+pub fn any_direction(edit rng: random.Rng) -> [F32; 3] {
+  var parts = [F32(0); 3]
+  for edit part in parts {
+    part = between(edit rng, -1.0, 1.0) * if rng.chance(0.3) { 0.1 } else { 1.0 }
+  }
+
+  length = parts[0].hypot(parts[1]).hypot(parts[2])
+  [parts[0] / length, parts[1] / length, parts[2] / length]
+}

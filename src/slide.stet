@@ -121,7 +121,7 @@ fn small_turn(radians: F32) -> Vector {
 }
 
 // Takes off the speed and the spin that the tires absorb in one step.
-fn Slide.brake(edit self) {
+pub fn Slide.brake(edit self) {
   before = Motion {
     velocity: Vector { x: significant(@motion.velocity.x), y: significant(@motion.velocity.y) },
     spin: significant(@motion.spin),
