@@ -109,3 +109,22 @@ pub fn any_direction(edit rng: random.Rng) -> [F32; 3] {
   length = parts[0].hypot(parts[1]).hypot(parts[2])
   [parts[0] / length, parts[1] / length, parts[2] / length]
 }
+
+// Like `any_scene`, on any road and with any wheels that a scene may have.
+pub fn any_extreme_scene(seed: u64) -> Scene {
+  var scene = any_scene(seed), rng = random.new(~seed)
+  grip = F32(0.02 * 100.0.pow(rng.float()))
+  scene.grip = Bounds { low: grip, high: min(grip * between(edit rng, 1.0, 1.5), 2.0) }
+  for edit car in scene.cars {
+    drag = F32(0.005 * 400.0.pow(rng.float().powi(2))).clamp(0.005, 2.0)
+    car.rolling_drag = Bounds { low: drag, high: min(drag * between(edit rng, 1.0, 3.0), 2.0) }
+    car.wheelbase_m = car.length_m * between(edit rng, 0.34, 1.0)
+    car.track_m = max(car.width_m * between(edit rng, 0.34, 1.0), 0.5)
+
+    // This keeps most slides under a few thousand steps.
+    top = 300.0 * min(drag, grip) + 5.0
+    car.speed_kmh = Bounds { low: -0.1 * min(top, 500.0), high: min(top, 500.0) }
+  }
+
+  scene
+}

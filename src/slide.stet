@@ -65,9 +65,9 @@ pub type Slide {
   braking_limit: F32,
   start: Pose,
   pub readonly motion: Motion,
-  facing: Vector,
+  pub readonly facing: Vector,
   // These count from the start, so that small steps aren't lost in a large coordinate.
-  moved: Vector = Vector { x: 0.0, y: 0.0 },
+  pub readonly moved: Vector = Vector { x: 0.0, y: 0.0 },
   turned: F32 = 0.0,
 }
 
@@ -100,9 +100,9 @@ fn Slide.energy(self) -> F32 {
   @motion.velocity.dot(@motion.velocity) + @motion.spin * @motion.spin * @gyration
 }
 
-fn Slide.is_moving(self) -> Bool { @energy() > stopped_speed * stopped_speed }
+pub fn Slide.is_moving(self) -> Bool { @energy() > stopped_speed * stopped_speed }
 
-fn Slide.pose(self) -> Pose {
+pub fn Slide.pose(self) -> Pose {
   Pose {
     x_m: @start.x_m + @moved.x,
     y_m: @start.y_m + @moved.y,

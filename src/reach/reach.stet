@@ -1,0 +1,216 @@
+// Says which bounds a sliding car is certain to miss, long before it stops.
+//
+// A `Shape` bounds the distance that's left for an ideal car. The margins here make it a bound for
+// the plain simulation, with its steps of 10 ms, its last crawl and its rounding.
+import parallel
+import /src/bounds { Bounds }
+import /src/lanes/group { Chassis, Lanes, lane_count }
+import /src/scene { Car, Scene }
+import /src/slide { rolling_slip, step_seconds, stopped_speed, wheel_braking }
+import ./shape { Shape }
+import ./tires { Tires }
+import ./fitting
+import ./sphere
+
+// The braking limit weakens a tire whose slip is under `gripping / braking_limit`. A shape covers
+// the paces from this many times that, and below that the car is said to crawl.
+const crawl: F32 = 5.0
+
+// This is more than one step's rounding can change a car's motion, as a share of its pace.
+const step_rounding: F32 = 1e-6
+
+// This is more than rounding can move a place that's within 1,000 m of the origin, in meters.
+const place_rounding: F32 = 0.001
+
+// How hard to work for a tight bound. Every effort gives a sound one.
+pub table Effort | bands: Size | spins: Size | cuts: Size | depth: Size {
+  none_at_all    | 0           | 0           | 0          | 0
+  slight         | 1           | 7           | 100        | 2
+  fair           | 4           | 15          | 250        | 4
+  full           | 8           | 31          | 350        | 5
+}
+
+// The bound for the versions whose rolling wheels' drag is in some narrow range, in proportion to
+// their grip.
+type Band {
+  shape: Shape,
+  lag: F32,    // meters to add for each m/s of pace
+  tail: F32,   // and for the crawl
+  drift: F32,  // meters that rounding can add, in proportion to the distance that's left
+  steps: F32,  // the steps that are left, for each step's worth of braking in the pace
+}
+
+fn Band.new(chassis: Chassis, rolling: Bounds, grip: Bounds, effort: Effort) -> Band {
+  tires = Tires(chassis, rolling)
+  (steps, waste) = extremes(tires, min(effort.depth, 4))
+  shape = fitting.fit(tires, crawl, steps, effort.spins, effort.cuts)
+    .made_sound(tires, crawl, effort.depth, 0.005 * steps)
+
+  // A whole step falls short of the gradient by up to half the bend times the force squared, and
+  // the fall in the pace pays for that.
+  crawl_in_steps = crawl / (4.0 * chassis.braking_limit)
+  paid = max(1.0 - waste / (2.0 * crawl_in_steps), 0.5)
+  lag = step_seconds * max(shape.upward_bend(), 0.0) / 2.0 * waste / paid
+
+  // The car goes a little farther once it crawls or stops, and the formula may be negative there.
+  fading = grip.high * wheel_braking / chassis.braking_limit
+  tail = step_seconds / (4.0 * chassis.braking_limit) * fading
+    * (steps * (crawl * crawl + 2.0) + shape.bend() / 2.0 * crawl * crawl)
+  stop = step_seconds * stopped_speed
+    * (1.0 + shape.bend() / 2.0 * stopped_speed / (4.0 * grip.low * wheel_braking))
+  Band { shape, lag, tail: tail + stop + place_rounding, drift: shape.bend() + steps, steps }
+}
+
+// Returns bounds on 1 / power for a pace of 1, and on force² / power until the car crawls.
+fn extremes(tires: Tires, depth: Size) -> (F32, F32) {
+  steps = sphere.upper_bound(depth, 0.02, patches => {
+    var found = tires.forces(patches, 1.0).least_power
+    for edit power in found { power = 1.001 / power }
+    found
+  })
+
+  waste = sphere.upper_bound(depth, 0.1, patches => {
+    forces = tires.forces(patches, crawl)
+    var found = forces.most
+    for k, edit most in found { most *= 1.001 * most / forces.least_power[k] }
+    found
+  })
+
+  (steps, waste)
+}
+
+const max_bands = 8
+
+// A number for each band. Lanes can look one up without leaving their registers.
+type Column = [F32; max_bands]
+
+const unknown: Column = [F32.nan(); max_bands]
+
+// A band whose numbers are NaN or infinite rules nothing out.
+pub type Reach {
+  gyration: F32,
+  // The rest's bounds.
+  middle_x: F32,
+  middle_y: F32,
+  half_width: F32,
+  half_height: F32,
+  // These turn `rolling / gripping` into a band's position.
+  least_share: F32,
+  bands_per_share: F32,
+  energy: Column = unknown,
+  drive: Column = unknown,
+  ahead: Column = unknown,
+  spin: Column = unknown,
+  twist: Column = unknown,
+  lag: Column = unknown,
+  tail: Column = unknown,
+  drift: Column = unknown,
+  steps: Column = unknown,
+}
+
+pub fn Reach.new(scene: Scene, car: Car, effort: Effort) -> Reach {
+  least_share = min(car.rolling_drag.low / scene.grip.high, 1.0) * rolling_slip * 0.999
+  width = min(car.rolling_drag.high / scene.grip.low, 1.0) * rolling_slip * 1.001 - least_share
+  var reach = Reach {
+    gyration: car.gyration(),
+    middle_x: car.rest.x_m.middle(),
+    middle_y: car.rest.y_m.middle(),
+    half_width: car.rest.x_m.width() / 2.0,
+    half_height: car.rest.y_m.width() / 2.0,
+    least_share,
+    bands_per_share: F32(max_bands) / width,
+  }
+
+  // Bands overlap a little, in case rounding puts a version in the next one.
+  count = if car.locked_wheels.size == 4 { min(effort.bands, 1) } else { effort.bands }
+  bands = parallel.filled_by(count, at => {
+    low = (least_share + width * F32(at) / F32(count)) * 0.9999
+    high = (least_share + width * F32(at + 1) / F32(count)) * 1.0001
+    Band(Chassis(car), Bounds { low, high }, scene.grip, effort)
+  })
+
+  if count == 0 { return reach }
+  for at in 0..max_bands {
+    Band { shape, lag, tail, drift, steps } = bands[at * count / max_bands]
+    (reach.energy[at], reach.drive[at], reach.ahead[at]) = (shape.energy, shape.drive, shape.ahead)
+    (reach.spin[at], reach.twist[at]) = (shape.spin, shape.twist)
+    (reach.lag[at], reach.tail[at], reach.drift[at], reach.steps[at]) = (lag, tail, drift, steps)
+  }
+
+  reach
+}
+
+// A car between two steps of its slide.
+pub data Sliding {
+  x_m: F32,
+  y_m: F32,
+  moved: F32,  // at least how far it has gone east or west, plus north or south
+  // Its velocity is seen on the map.
+  east: F32,
+  north: F32,
+  spin: F32,
+  stretch: F32,  // how far rounding has taken the squared length of its `facing` from 1
+  gripping: F32,
+  rolling: F32,
+}
+
+// Where a car can stop, seen from the middle of its rest's bounds. In a direction d, it's at most
+// `d·center + radius + bulge × (d·velocity)²`.
+type Region { x: F32, y: F32, radius: F32, bulge: F32, east: F32, north: F32 }
+
+inline fn Reach.region(self, car: Sliding) -> Region {
+  per_braking = 0.25 / car.gripping
+  position = (4.0 * per_braking * car.rolling - @least_share) * @bands_per_share
+  band = position.to_int_clamped(0, max_bands - 1)
+
+  spin = car.spin * car.spin * @gyration
+  energy = car.east.mul_add(car.east, car.north.mul_add(car.north, spin))
+  pace = energy.sqrt()
+  meters = step_seconds * per_braking
+
+  // A slide so long that its rounding could matter much has no bound.
+  rounding = (step_rounding * @steps[band]).mul_add(pace.mul_add(per_braking, 10.0), car.stretch)
+  drifted = rounding * (@drift[band] * meters).mul_add(energy, car.moved)
+  margin = @lag[band].mul_add(pace, @tail[band]) + if rounding < 0.05 { drifted } else { F32.nan() }
+
+  // The shape counts the speed before each step, and the car coasts at the speed after it.
+  seconds = meters.mul_add(@drive[band].mul_add(pace, @twist[band] * spin / pace), -step_seconds)
+  Region {
+    x: seconds.mul_add(car.east, car.x_m - @middle_x),
+    y: seconds.mul_add(car.north, car.y_m - @middle_y),
+    radius: meters.mul_add(@energy[band].mul_add(energy, @spin[band] * spin), margin),
+    bulge: meters * @ahead[band],
+    east: car.east,
+    north: car.north,
+  }
+}
+
+// Returns true if there's a gap between the region and the rest's bounds, in this direction or its
+// opposite.
+inline fn Reach.is_apart(self, region: Region, x: F32, y: F32) -> Bool {
+  along = x.mul_add(region.east, y * region.north)
+  extent = x.abs() * @half_width + y.abs() * @half_height
+  x.mul_add(region.x, y * region.y).abs() - extent
+    > (region.bulge * along).mul_add(along, region.radius)
+}
+
+// Returns how many of the bounds on x and y the car is certain to miss.
+pub inline fn Reach.misses(self, car: Sliding) -> u32 {
+  region = @region(car)
+  misses_x =
+    region.x.abs() - @half_width > (region.bulge * car.east).mul_add(car.east, region.radius)
+  misses_y =
+    region.y.abs() - @half_height > (region.bulge * car.north).mul_add(car.north, region.radius)
+
+  // A gap on a slant means that it misses one or the other.
+  (cos, sin, diagonal) = (F32(0.9238795), F32(0.38268343), F32(0.70710678))
+  misses_either = misses_x
+    | misses_y
+    | @is_apart(region, diagonal, diagonal)
+    | @is_apart(region, diagonal, -diagonal)
+    | @is_apart(region, cos, sin)
+    | @is_apart(region, cos, -sin)
+    | @is_apart(region, sin, cos)
+    | @is_apart(region, sin, -cos)
+  if misses_x & misses_y { 2 } else if misses_either { 1 } else { 0 }
+}
