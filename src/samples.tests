@@ -1,6 +1,7 @@
 // Scenes for the other modules' tests.
 import random
 import ./bounds { Bounds }
+import ./plain
 import ./scene as scenes { Car, Contact, Impact, Rest, Scene, Wheel }
 import ./search { Fit }
 import ./slide { Pose }
@@ -124,6 +125,22 @@ pub fn any_extreme_scene(seed: u64) -> Scene {
     // This keeps most slides under a few thousand steps.
     top = 300.0 * min(drag, grip) + 5.0
     car.speed_kmh = Bounds { low: -0.1 * min(top, 500.0), high: min(top, 500.0) }
+  }
+
+  scene
+}
+
+fn exactly(value: F32) -> Bounds { Bounds { low: value, high: value } }
+
+// Shrinks the rests' bounds to just where a version's cars stop, if they collide and stop on the
+// map.
+pub fn pinned(take scene: Scene, seed: u64, number: Size) -> Scene? {
+  poses = try plain.rests(scene, versions.draw(scene, seed, number))
+  for car, pose in poses {
+    if not (pose.x_m.abs() < 999.0 and pose.y_m.abs() < 999.0) { return none }
+    heading = plain.nearest_heading(pose.heading_deg, exactly(0.0))
+    heading_deg = Bounds { low: heading - 0.001, high: heading + 0.001 }
+    scene.cars[car].rest = Rest { x_m: exactly(pose.x_m), y_m: exactly(pose.y_m), heading_deg }
   }
 
   scene

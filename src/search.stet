@@ -1,6 +1,6 @@
 // Tries many versions of a scene on all cores, and keeps those that fit.
 import parallel
-import ./lanes/verdicts
+import ./lanes/verdicts { Plan }
 import ./plain { Tally }
 import ./scene { Scene }
 import ./slide { Pose }
@@ -72,11 +72,12 @@ fn confirm(scene: Scene, seed: u64, number: Size) -> Fit {
   Fit { number, version, rests }
 }
 
-fn search_batch(scene: Scene, seed: u64, first: Size, count: Size) -> Findings {
+fn search_batch(scene: Scene, plan: Plan, seed: u64, first: Size, count: Size) -> Findings {
   claim result.tried == count
   claim every fit in result.fits { meets_every_bound(fit, scene, seed) }
 
-  Tally { fits, no_impact, misses_one, misses_several } = verdicts.tally(scene, seed, first, count)
+  Tally { fits, no_impact, misses_one, misses_several } =
+    verdicts.tally(scene, plan, seed, first, count)
   if fits.size + no_impact + misses_one.sum() + misses_several != count {
     panic("the lanes didn't judge each of {count} versions from {first} once")
   }
@@ -119,22 +120,30 @@ fn search_in_waves(scene: Scene, seed: u64, tries: Size, batch: Step, wave: Step
   claim result.tried == tries
   claim every fit in result.fits { meets_every_bound(fit, scene, seed) }
 
+  plan = Plan(scene, seed, tries)
   var findings = Findings {}
   while findings.tried < tries {
     findings.append(
-      search_wave(scene, seed, findings.tried, min(wave, tries - findings.tried), batch)
+      search_wave(scene, plan, seed, findings.tried, min(wave, tries - findings.tried), batch)
     )
   }
 
   findings
 }
 
-fn search_wave(scene: Scene, seed: u64, first: Size, count: Size, batch: Step) -> Findings {
+fn search_wave(
+  scene: Scene,
+  plan: Plan,
+  seed: u64,
+  first: Size,
+  count: Size,
+  batch: Step,
+) -> Findings {
   claim result.tried == count
   claim every fit in result.fits { meets_every_bound(fit, scene, seed) }
 
   batches = parallel.filled_by(count.ceil_div(batch), index => {
-    search_batch(scene, seed, first + index * batch, min(batch, count - index * batch))
+    search_batch(scene, plan, seed, first + index * batch, min(batch, count - index * batch))
   })
 
   var findings = Findings {}

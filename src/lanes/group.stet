@@ -3,6 +3,7 @@
 // This repeats src/slide.stet without branches. It has to keep that order of operations, so that
 // each lane rounds exactly as the plain version does.
 import cpu/simd512
+import /src/reach/reach { Sliding }
 import /src/scene { Car, Wheel }
 import /src/slide { Pose, negligible, rolling_slip, step_seconds, stopped_speed }
 import ./launch { Launches, Slot }
@@ -91,6 +92,16 @@ pub fn Group.pose(self, lane: Lane) -> Pose {
     y_m: @start_y[lane] + @moved_y[lane],
     heading_deg: @start_heading[lane] + @turned[lane].to_degrees(),
   }
+}
+
+pub inline fn Group.sliding(self, lane: Lane) -> Sliding {
+  Sliding(
+    start: (@start_x[lane], @start_y[lane]),
+    moved: (@moved_x[lane], @moved_y[lane]),
+    facing: (@facing_x[lane], @facing_y[lane]),
+    motion: (@forward[lane], @left[lane], @spin[lane]),
+    braking: (@gripping[lane], @rolling[lane]),
+  )
 }
 
 pub inline fn Group.is_moving(self, lane: Lane, chassis: Chassis) -> Bool {

@@ -5,6 +5,7 @@
 import cpu/simd512
 import /src/bounds { Bounds }
 import /src/impact { kmh_per_mps }
+import /src/reach/reach { Sliding }
 import /src/scene { Car, Scene }
 import /src/slide { rolling_slip, step_seconds, stopped_speed, wheel_braking }
 import /src/versions
@@ -35,6 +36,16 @@ pub data Launches {
   // A tire's braking with full grip, and a rolling one's lengthwise.
   gripping: Row = zeros,
   rolling: Row = zeros,
+}
+
+pub inline fn Launches.sliding(self, lane: Slot) -> Sliding {
+  Sliding(
+    start: (@x_m[lane], @y_m[lane]),
+    moved: (@moved_x[lane], @moved_y[lane]),
+    facing: (@facing_x[lane], @facing_y[lane]),
+    motion: (@forward[lane], @left[lane], @spin[lane]),
+    braking: (@gripping[lane], @rolling[lane]),
+  )
 }
 
 pub data Block {

@@ -1,6 +1,7 @@
-// Follows one car's slides in many versions at once. When a lane's car stops, the lane takes the
-// next job from a queue, so that a long slide doesn't hold up the others.
+// Follows one car's slides in many versions at once. When enough is known about a lane's car, the
+// lane takes the next job from a queue, so that a long slide doesn't hold up the others.
 import cpu/simd512
+import /src/reach/reach { Reach }
 import /src/scene { CarIndex, Scene }
 import /src/slide { Pose }
 import ./group as groups { Chassis, Group, Lane, group_count, lane_count }
@@ -9,20 +10,32 @@ import ./launch { Block, block_size }
 
 const all_lanes: u32 = (1 << lane_count) - 1
 
+type Counts = [u32; lane_count]
+
+// The jobs of one group's lanes.
+type Crew {
+  busy: u32 = 0,  // a bit for each lane
+  jobs: [Job; lane_count] = [Job { number: 0 }; lane_count],
+  goals: Counts = [0; lane_count],
+  other_misses: Counts = [0; lane_count],
+  misses: Counts = [0; lane_count],
+}
+
 pub type Slides {
   car: CarIndex,
   chassis: Chassis,
+  reach: Reach,
   queue: List<Job> = [],
   // The jobs that are next for a lane, and their impacts.
   launched: List<Job> = [],
   block: Block = Block {},
   groups: [Group; group_count] = [Group {}; group_count],
-  jobs: [[Job; lane_count]; group_count] = [[Job { number: 0 }; lane_count]; group_count],
-  busy: [u32; group_count] = [0; group_count],  // a bit for each lane
+  crews: [Crew; group_count] = [Crew {}; group_count],
+  pub readonly rounds: Size = 0,  // added up over the lanes
 }
 
-pub fn Slides.new(scene: Scene, car: CarIndex) -> Slides {
-  Slides { car, chassis: Chassis(scene.cars[car]) }
+pub fn Slides.new(scene: Scene, car: CarIndex, reach: Reach) -> Slides {
+  Slides { car, chassis: Chassis(scene.cars[car]), reach }
 }
 
 pub inline fn Slides.add(edit self, job: Job) { @queue.push(job) }
@@ -31,7 +44,7 @@ pub inline fn Slides.add(edit self, job: Job) { @queue.push(job) }
 pub fn Slides.is_full(self) -> Bool { @queue.size >= group_count * lane_count }
 
 pub fn Slides.is_idle(self) -> Bool {
-  @queue.is_empty() and @launched.is_empty() and @busy.all(lanes => lanes == 0)
+  @queue.is_empty() and @launched.is_empty() and @crews.all(crew => crew.busy == 0)
 }
 
 fn Slides.launch(edit self, scene: Scene, seed: u64) {
@@ -46,45 +59,72 @@ fn Slides.launch(edit self, scene: Scene, seed: u64) {
 
 fn Slides.fill(edit self, scene: Scene, seed: u64) {
   for at in 0..group_count {
-    while @busy[at] != all_lanes {
+    while @crews[at].busy != all_lanes {
       if @launched.is_empty() and not @queue.is_empty() { @launch(scene, seed) }
       job = @launched.pop() else return
-      lane = Lane((~@busy[at]).trailing_zeros())
+      edit crew = @crews[at]
+      lane = Lane((~crew.busy).trailing_zeros())
       @groups[at].load(lane, @block.cars[@car], @launched.size)
-      @jobs[at][lane] = job
-      @busy[at] |= u32(1) << lane
+      crew.jobs[lane] = job
+      crew.goals[lane] = job.goal
+      crew.other_misses[lane] = job.misses[1 - @car]
+      crew.busy |= u32(1) << lane
     }
   }
 }
 
-// Returns a bit for each lane whose car has stopped.
-simd fn stopped_lanes(group: Group, chassis: Chassis) -> u32 {
+// Counts each car's certain misses. Returns a bit for each lane whose job is over, and one for each
+// of those whose version is rejected for missing two bounds.
+simd fn Crew.review(edit self, group: Group, chassis: Chassis, reach: Reach) -> (u32, u32) {
   simd512.enable()
 
-  var stopped: u32 = 0
+  for lane in 0..lane_count { @misses[lane] = reach.misses(group.sliding(lane)) }
+
+  var finished: u32 = 0, rejected: u32 = 0
   for lane in 0..lane_count {
-    stopped |= if group.is_moving(lane, chassis) { 0 } else { u32(1) << lane }
+    is_finished = (@misses[lane] >= @goals[lane]) | (not group.is_moving(lane, chassis))
+    finished |= if is_finished { u32(1) << lane } else { 0 }
   }
 
-  stopped
+  for lane in 0..lane_count {
+    rejected |= if @misses[lane] +% @other_misses[lane] >= 2 { u32(1) << lane } else { 0 }
+  }
+
+  (@busy & finished, @busy & finished & rejected)
 }
 
-// Runs one round, and passes on each job whose car has stopped.
-pub fn Slides.advance(edit self, scene: Scene, seed: u64, on_stop: fn(Job, Pose)) {
+// Runs one round, and returns how many versions it found to miss two bounds. Any other job that's
+// over is passed on with its car's misses so far, and with its rest if it has stopped.
+pub fn Slides.advance(edit self, scene: Scene, seed: u64, pass_on: fn(Job, Pose?)) -> Size {
   @fill(scene, seed)
 
   var active: u32 = 0
-  for at in 0..group_count { active |= u32(@busy[at] != 0) << at }
+  for at, crew in @crews {
+    active |= u32(crew.busy != 0) << at
+    @rounds += crew.busy.count_ones()
+  }
+
   groups.advance(edit @groups, @chassis, active)
 
-  for at in 0..group_count {
-    if @busy[at] == 0 { continue }
-    var stopped = @busy[at] & stopped_lanes(@groups[at], @chassis)
-    @busy[at] &= ~stopped
-    while stopped != 0 {
-      lane = Lane(stopped.trailing_zeros())
-      on_stop(@jobs[at][lane], @groups[at].pose(lane))
-      stopped &= stopped - 1
+  var rejections: Size = 0
+  for at, edit crew in @crews {
+    if crew.busy == 0 { continue }
+    group = @groups[at]
+    (finished, rejected) = crew.review(group, @chassis, @reach)
+    crew.busy &= ~finished
+    rejections += rejected.count_ones()
+
+    var open = finished & ~rejected
+    while open != 0 {
+      lane = Lane(open.trailing_zeros())
+      open &= open - 1
+      crew.jobs[lane].misses[@car] = u8(crew.misses[lane])
+      pass_on(
+        crew.jobs[lane],
+        if group.is_moving(lane, @chassis) { none } else { group.pose(lane) },
+      )
     }
   }
+
+  rejections
 }

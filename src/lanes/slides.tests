@@ -9,10 +9,15 @@ fn expect_plain_rests(scene: Scene, seed: u64, count: Size) {
   }
 
   for car in 0..2 {
-    var slides = Slides(scene, car), found = List<(Size, Pose)>()
+    var slides = Slides(scene, car, Reach(scene, scene.cars[car], :none_at_all))
+    var found = List<(Size, Pose)>()
     for number, _ in expected { slides.add(Job { number }) }
     while not slides.is_idle() {
-      slides.advance(scene, seed, (job, pose) => found.push((job.number, pose)))
+      rejections = slides.advance(scene, seed, (job, rest) => {
+        found.push((job.number, rest else panic("it's still moving")))
+      })
+
+      expect rejections == 0
     }
 
     expect found.sorted_by(rest => rest.0) == expected.map((number, poses) => (number, poses[car]))

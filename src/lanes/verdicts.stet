@@ -1,62 +1,107 @@
-// The fast version of the simulation, which judges many versions side by side.
+// The fast version of the simulation, which judges many versions side by side. It follows a slide
+// only until the version's verdict is certain.
+import parallel
+import cpu/simd512
 import /src/plain { Tally }
+import /src/reach/reach { Effort, Reach }
 import /src/scene { CarIndex, Scene }
-import ./job { Job }
+import ./job { Job, Order }
 import ./launch { Block, block_size }
 import ./slides { Slides }
 
-// Sends each version from one car's lanes to the other's, until it has a verdict.
-type Judge { first: CarIndex, cars: [Slides; 2], returned: List<Job> = [], tally: Tally = Tally {} }
+// How to judge a scene's versions. Any plan that's made for the scene gives the same verdicts.
+pub data Plan { reaches: [Reach; 2], order: Order }
 
-fn Judge.new(scene: Scene) -> Judge {
-  // Most versions miss two bounds with one car, and then the other can't change their verdict. So
-  // begin with the car that's likely to stop sooner.
-  first = if scene.cars[1].locked_wheels.size > scene.cars[0].locked_wheels.size { 1 } else { 0 }
-  Judge { first, cars: [Slides(scene, 0), Slides(scene, 1)] }
+// Spends a small share of the time that `tries` versions will take.
+pub fn Plan.new(scene: Scene, seed: u64, tries: Size) -> Plan {
+  effort: Effort = if tries < 20_000 {
+    :none_at_all
+  } else if tries < 5_000_000 {
+    :fair
+  } else {
+    :full
+  }
+
+  reaches = [Reach(scene, scene.cars[0], effort), Reach(scene, scene.cars[1], effort)]
+  plans = Order.all.map(order => Plan { reaches, order })
+  costs = parallel.map(plans, plan => run(scene, plan, seed, 0, min(tries / 1000, 20_000)).rounds())
+  plans[costs.find_min_by(cost => cost) else panic("there are orders")]
 }
 
-fn Judge.send(edit self, job: Job) {
-  if job.verdict() is some(verdict) {
-    @tally.add(job.number, verdict)
-  } else {
-    @cars[if job.has_stopped[@first] { 1 - @first } else { @first }].add(job)
-  }
+// Sends each version between the two cars' lanes, until it has a verdict.
+type Judge { order: Order, cars: [Slides; 2], returned: List<Job> = [], tally: Tally = Tally {} }
+
+fn Judge.rounds(self) -> Int { @cars[0].rounds + @cars[1].rounds }
+
+inline fn Judge.send(edit self, job: Job) {
+  (car, goal) = job.next_slide(@order)
+  @cars[car].add(Job { ..job, goal })
 }
 
 fn Judge.advance(edit self, scene: Scene, seed: u64, car: CarIndex) {
   edit returned = @returned
-  @cars[car].advance(scene, seed, (job, pose) => {
+  @tally.misses_several += @cars[car].advance(scene, seed, (job, rest) => {
     returned.push(job)
-    returned[returned.size - 1].stop(scene, car, pose)
+    if rest is some(pose) { returned[returned.size - 1].stop(scene, car, pose) }
   })
 
-  while @returned.pop() is some(job) { @send(job) }
+  while @returned.pop() is some(job) {
+    if job.verdict() is some(verdict) { @tally.add(job.number, verdict) } else { @send(job) }
+  }
 }
 
-// Judges `count` versions, from the one numbered `first`.
-pub fn tally(scene: Scene, seed: u64, first: Size, count: Size) -> Tally {
-  var judge = Judge(scene), block = Block {}
+// Judges the first `count` versions in a block by how they leave their impacts, and sends on those
+// that it can't.
+simd fn Judge.begin(edit self, block: Block, reaches: [Reach; 2], first: Size, count: Size) {
+  require 0 < count <= block_size
+
+  simd512.enable()
+
+  var misses = [[u32(0); block_size]; 2], colliding: u64 = 0, undecided: u64 = 0
+  for k in 0..block_size { misses[0][k] = reaches[0].misses(block.cars[0].sliding(k)) }
+  for k in 0..block_size { misses[1][k] = reaches[1].misses(block.cars[1].sliding(k)) }
+  for k in 0..block_size {
+    colliding |= if block.has_impact[k] != 0 { u64(1) << k } else { 0 }
+  }
+
+  for k in 0..block_size {
+    undecided |= if misses[0][k] +% misses[1][k] < 2 { u64(1) << k } else { 0 }
+  }
+
+  colliding &= u64.max_value() >> (block_size - count)
+  undecided &= colliding
+  @tally.no_impact += count - colliding.count_ones()
+  @tally.misses_several += (colliding & ~undecided).count_ones()
+  while undecided != 0 {
+    k = undecided.trailing_zeros()
+    undecided &= undecided - 1
+    @send(Job { number: first + k, misses: [u8(misses[0][k]), u8(misses[1][k])] })
+  }
+}
+
+fn run(scene: Scene, plan: Plan, seed: u64, first: Size, count: Size) -> Judge {
+  cars = [Slides(scene, 0, plan.reaches[0]), Slides(scene, 1, plan.reaches[1])]
+  var judge = Judge { order: plan.order, cars }, block = Block {}
   for start in first..first + count by block_size {
     var numbers: [Size; block_size] = [0; block_size]
     for slot in 0..block_size { numbers[slot] = start + slot }
     block.launch(scene, seed, numbers)
-    for slot in 0..min(block_size, first + count - start) {
-      if block.has_impact[slot] == 0 {
-        judge.tally.add(numbers[slot], :no_impact)
-      } else {
-        judge.send(Job { number: numbers[slot] })
-      }
-    }
-
-    for car in [judge.first, 1 - judge.first] {
+    judge.begin(block, plan.reaches, start, min(block_size, first + count - start))
+    for car in 0..2 {
       while judge.cars[car].is_full() { judge.advance(scene, seed, car) }
     }
   }
 
-  for car in [judge.first, 1 - judge.first] {
-    while not judge.cars[car].is_idle() { judge.advance(scene, seed, car) }
+  while not judge.cars.all(car => car.is_idle()) {
+    for car in 0..2 { judge.advance(scene, seed, car) }
   }
 
-  judge.tally.fits.sort()
-  take judge.tally
+  judge
+}
+
+// Judges `count` versions, from the one numbered `first`.
+pub fn tally(scene: Scene, plan: Plan, seed: u64, first: Size, count: Size) -> Tally {
+  var found = run(scene, plan, seed, first, count).tally
+  found.fits.sort()
+  found
 }

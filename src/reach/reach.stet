@@ -154,6 +154,28 @@ pub data Sliding {
   rolling: F32,
 }
 
+// `motion` is forward, left and spin, and `braking` is gripping and rolling.
+pub inline fn Sliding.new(
+  start: (F32, F32),
+  moved: (F32, F32),
+  facing: (F32, F32),
+  motion: (F32, F32, F32),
+  braking: (F32, F32),
+) -> Sliding {
+  (forward, left, spin) = motion
+  Sliding {
+    x_m: start.0 + moved.0,
+    y_m: start.1 + moved.1,
+    moved: moved.0.abs() + moved.1.abs(),
+    east: forward.mul_add(facing.0, -left * facing.1),
+    north: forward.mul_add(facing.1, left * facing.0),
+    spin,
+    stretch: facing.0.mul_add(facing.0, facing.1.mul_add(facing.1, -1.0)).abs(),
+    gripping: braking.0,
+    rolling: braking.1,
+  }
+}
+
 // Where a car can stop, seen from the middle of its rest's bounds. In a direction d, it's at most
 // `d·center + radius + bulge × (d·velocity)²`.
 type Region { x: F32, y: F32, radius: F32, bulge: F32, east: F32, north: F32 }
