@@ -22,8 +22,8 @@ pub fn Plan.new(scene: Scene, seed: u64, tries: Size) -> Plan {
     :full
   }
 
-  reaches = [Reach(scene, scene.cars[0], effort), Reach(scene, scene.cars[1], effort)]
-  plans = Order.all.map(order => Plan { reaches, order })
+  reaches = parallel.map(scene.cars, car => Reach(scene, car, effort))
+  plans = Order.all.map(order => Plan { reaches: [reaches[0], reaches[1]], order })
   costs = parallel.map(plans, plan => run(scene, plan, seed, 0, min(tries / 1000, 20_000)).rounds())
   plans[costs.find_min_by(cost => cost) else panic("there are orders")]
 }

@@ -40,6 +40,19 @@ fn Sample.new(tires: Tires, cap: F32, spin_angle: F32) -> Sample {
   Sample { patches, forces: tires.forces(patches, cap) }
 }
 
+// A wheel that the car is pivoting on can push it any way at all.
+fn Sample.of_pivots(tires: Tires, cap: F32) -> Sample {
+  var patches = Patches { radius: [1e-4; lane_count] }
+  spin = 1.0 / tires.ahead.hypot(tires.aside).hypot(1.0)
+  for k in 0..lane_count {
+    patches.forward[k] = spin * if k % 2 == 0 { tires.aside } else { -tires.aside }
+    patches.left[k] = spin * if k % 4 < 2 { tires.ahead } else { -tires.ahead }
+    patches.spin[k] = spin
+  }
+
+  Sample { patches, forces: tires.forces(patches, cap) }
+}
+
 fn Sample.shortfall(self, tires: Tires, compass: Compass, point: Point) -> F32 {
   var worst = -F32.infinity()
   for found in shape_at(point).shortfall(tires, @patches, @forces, compass) {
@@ -77,7 +90,8 @@ fn Ellipsoid.cut(edit self, slope: Point) {
 
 // Tries `spins` amounts of spin, and makes `cuts` cuts. No coefficient should be over `limit`.
 pub fn fit(tires: Tires, cap: F32, limit: F32, spins: Size, cuts: Size) -> Shape {
-  samples = List.filled_by(spins, i => Sample(tires, cap, graded_angle(i, spins)))
+  var samples = List.filled_by(spins, i => Sample(tires, cap, graded_angle(i, spins)))
+  samples.push(Sample.of_pivots(tires, cap))
   compass = Compass(24)
   var ellipsoid = Ellipsoid { center: [0.0; terms], axes: [[0.0; terms]; terms] }
   for i in 0..terms { ellipsoid.axes[i][i] = 2.0 * limit }

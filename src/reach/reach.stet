@@ -25,9 +25,8 @@ const place_rounding: F32 = 0.001
 // How hard to work for a tight bound. Every effort gives a sound one.
 pub table Effort | bands: Size | spins: Size | cuts: Size | depth: Size {
   none_at_all    | 0           | 0           | 0          | 0
-  slight         | 1           | 7           | 100        | 2
   fair           | 4           | 15          | 250        | 4
-  full           | 8           | 31          | 350        | 5
+  full           | 8           | 23          | 280        | 5
 }
 
 // The bound for the versions whose rolling wheels' drag is in some narrow range, in proportion to
@@ -43,8 +42,15 @@ type Band {
 fn Band.new(chassis: Chassis, rolling: Bounds, grip: Bounds, effort: Effort) -> Band {
   tires = Tires(chassis, rolling)
   (steps, waste) = extremes(tires, min(effort.depth, 4))
-  shape = fitting.fit(tires, crawl, steps, effort.spins, effort.cuts)
-    .made_sound(tires, crawl, effort.depth, 0.005 * steps)
+  fitted = fitting.fit(tires, crawl, steps, effort.spins, effort.cuts)
+
+  // The fit allows for its coarse compass, so start from a little below it.
+  shape = Shape { ..fitted, energy: fitted.energy - 0.02 * steps }.made_sound(
+    tires,
+    crawl,
+    effort.depth,
+    0.003 * steps,
+  )
 
   // A whole step falls short of the gradient by up to half the bend times the force squared, and
   // the fall in the pace pays for that.
@@ -58,7 +64,11 @@ fn Band.new(chassis: Chassis, rolling: Bounds, grip: Bounds, effort: Effort) -> 
     * (steps * (crawl * crawl + 2.0) + shape.bend() / 2.0 * crawl * crawl)
   stop = step_seconds * stopped_speed
     * (1.0 + shape.bend() / 2.0 * stopped_speed / (4.0 * grip.low * wheel_braking))
-  Band { shape, lag, tail: tail + stop + place_rounding, drift: shape.bend() + steps, steps }
+
+  // Rounding nudges the motion, which the formula feels by its bend, and the place and the facing,
+  // which matter by the length of the path. These shares come from adding that up over the steps.
+  drift = 0.75 * shape.bend() + 0.35 * steps
+  Band { shape, lag, tail: tail + stop + place_rounding, drift, steps }
 }
 
 // Returns bounds on 1 / power for a pace of 1, and on force² / power until the car crawls.
