@@ -63,12 +63,12 @@ pub type Slide {
   tires: [Tire; 4],
   gyration: F32,
   braking_limit: F32,
-  start: Pose,
+  pub readonly start: Pose,
   pub readonly motion: Motion,
   pub readonly facing: Vector,
   // These count from the start, so that small steps aren't lost in a large coordinate.
   pub readonly moved: Vector = Vector { x: 0.0, y: 0.0 },
-  turned: F32 = 0.0,
+  pub readonly turned: F32 = 0.0,
 }
 
 pub fn Slide.new(scene: Scene, version: Version, index: CarIndex, motion: Motion) -> Slide {

@@ -3,7 +3,7 @@
 // This repeats src/slide.stet without branches. It has to keep that order of operations, so that
 // each lane rounds exactly as the plain version does.
 import cpu/simd512
-import /src/reach/reach { Sliding }
+import /src/reach/sliding { Sliding }
 import /src/scene { Car, Wheel }
 import /src/slide { Pose, negligible, rolling_slip, step_seconds, stopped_speed }
 import ./launch { Launches, Slot }
@@ -95,13 +95,21 @@ pub fn Group.pose(self, lane: Lane) -> Pose {
 }
 
 pub inline fn Group.sliding(self, lane: Lane) -> Sliding {
-  Sliding(
-    start: (@start_x[lane], @start_y[lane]),
-    moved: (@moved_x[lane], @moved_y[lane]),
-    facing: (@facing_x[lane], @facing_y[lane]),
-    motion: (@forward[lane], @left[lane], @spin[lane]),
-    braking: (@gripping[lane], @rolling[lane]),
-  )
+  Sliding {
+    start_x: @start_x[lane],
+    start_y: @start_y[lane],
+    start_heading: @start_heading[lane],
+    moved_x: @moved_x[lane],
+    moved_y: @moved_y[lane],
+    turned: @turned[lane],
+    facing_x: @facing_x[lane],
+    facing_y: @facing_y[lane],
+    forward: @forward[lane],
+    left: @left[lane],
+    spin: @spin[lane],
+    gripping: @gripping[lane],
+    rolling: @rolling[lane],
+  }
 }
 
 pub inline fn Group.is_moving(self, lane: Lane, chassis: Chassis) -> Bool {

@@ -5,7 +5,7 @@
 import cpu/simd512
 import /src/bounds { Bounds }
 import /src/impact { kmh_per_mps }
-import /src/reach/reach { Sliding }
+import /src/reach/sliding { Sliding }
 import /src/scene { Car, Scene }
 import /src/slide { rolling_slip, step_seconds, stopped_speed, wheel_braking }
 import /src/versions
@@ -39,13 +39,21 @@ pub data Launches {
 }
 
 pub inline fn Launches.sliding(self, lane: Slot) -> Sliding {
-  Sliding(
-    start: (@x_m[lane], @y_m[lane]),
-    moved: (@moved_x[lane], @moved_y[lane]),
-    facing: (@facing_x[lane], @facing_y[lane]),
-    motion: (@forward[lane], @left[lane], @spin[lane]),
-    braking: (@gripping[lane], @rolling[lane]),
-  )
+  Sliding {
+    start_x: @x_m[lane],
+    start_y: @y_m[lane],
+    start_heading: @heading_deg[lane],
+    moved_x: @moved_x[lane],
+    moved_y: @moved_y[lane],
+    turned: @turned[lane],
+    facing_x: @facing_x[lane],
+    facing_y: @facing_y[lane],
+    forward: @forward[lane],
+    left: @left[lane],
+    spin: @spin[lane],
+    gripping: @gripping[lane],
+    rolling: @rolling[lane],
+  }
 }
 
 pub data Block {

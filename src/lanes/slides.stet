@@ -79,6 +79,11 @@ simd fn Crew.review(edit self, group: Group, chassis: Chassis, reach: Reach) -> 
   simd512.enable()
 
   for lane in 0..lane_count { @misses[lane] = reach.misses(group.sliding(lane)) }
+  if chassis.is_locked == [false; 4] {
+    for lane in 0..lane_count {
+      @misses[lane] = max(@misses[lane], reach.misses_rolling(group.sliding(lane), chassis))
+    }
+  }
 
   var finished: u32 = 0, rejected: u32 = 0
   for lane in 0..lane_count {

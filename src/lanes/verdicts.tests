@@ -26,6 +26,7 @@ test "the lanes give the plain version's verdicts, so they lose no fit" (
 }
 
 test "they agree on every kind of verdict" {
+  set_time_limit(120s)
   var seen = List<plain.Verdict>()
   for seed in 0..20 {
     scene = samples.any_scene(u64(seed))

@@ -7,7 +7,9 @@ import /src/bounds { Bounds }
 import /src/lanes/group { Chassis, Lanes, lane_count }
 import /src/scene { Car, Scene }
 import /src/slide { rolling_slip, step_seconds, stopped_speed, wheel_braking }
+import ./rolling { Outlook }
 import ./shape { Shape }
+import ./sliding { Sliding, Target }
 import ./tires { Tires }
 import ./fitting
 import ./sphere
@@ -39,8 +41,8 @@ type Band {
   steps: F32,  // the steps that are left, for each step's worth of braking in the pace
 }
 
-fn Band.new(chassis: Chassis, rolling: Bounds, grip: Bounds, effort: Effort) -> Band {
-  tires = Tires(chassis, rolling)
+fn Band.new(chassis: Chassis, shares: Bounds, grip: Bounds, effort: Effort) -> Band {
+  tires = Tires(chassis, shares)
   (steps, waste) = extremes(tires, min(effort.depth, 4))
   fitted = fitting.fit(tires, crawl, steps, effort.spins, effort.cuts)
 
@@ -99,11 +101,7 @@ const unknown: Column = [F32.nan(); max_bands]
 // A band whose numbers are NaN or infinite rules nothing out.
 pub type Reach {
   gyration: F32,
-  // The rest's bounds.
-  middle_x: F32,
-  middle_y: F32,
-  half_width: F32,
-  half_height: F32,
+  target: Target,
   // These turn `rolling / gripping` into a band's position.
   least_share: F32,
   bands_per_share: F32,
@@ -123,10 +121,7 @@ pub fn Reach.new(scene: Scene, car: Car, effort: Effort) -> Reach {
   width = min(car.rolling_drag.high / scene.grip.low, 1.0) * rolling_slip * 1.001 - least_share
   var reach = Reach {
     gyration: car.gyration(),
-    middle_x: car.rest.x_m.middle(),
-    middle_y: car.rest.y_m.middle(),
-    half_width: car.rest.x_m.width() / 2.0,
-    half_height: car.rest.y_m.width() / 2.0,
+    target: Target(car.rest),
     least_share,
     bands_per_share: F32(max_bands) / width,
   }
@@ -150,99 +145,72 @@ pub fn Reach.new(scene: Scene, car: Car, effort: Effort) -> Reach {
   reach
 }
 
-// A car between two steps of its slide.
-pub data Sliding {
-  x_m: F32,
-  y_m: F32,
-  moved: F32,  // at least how far it has gone east or west, plus north or south
-  // Its velocity is seen on the map.
-  east: F32,
-  north: F32,
-  spin: F32,
-  stretch: F32,  // how far rounding has taken the squared length of its `facing` from 1
-  gripping: F32,
-  rolling: F32,
+inline fn Reach.band(self, car: Sliding) -> Int {
+  position = (4.0 * (0.25 / car.gripping) * car.rolling - @least_share) * @bands_per_share
+  position.to_int_clamped(0, max_bands - 1)
 }
 
-// `motion` is forward, left and spin, and `braking` is gripping and rolling.
-pub inline fn Sliding.new(
-  start: (F32, F32),
-  moved: (F32, F32),
-  facing: (F32, F32),
-  motion: (F32, F32, F32),
-  braking: (F32, F32),
-) -> Sliding {
-  (forward, left, spin) = motion
-  Sliding {
-    x_m: start.0 + moved.0,
-    y_m: start.1 + moved.1,
-    moved: moved.0.abs() + moved.1.abs(),
-    east: forward.mul_add(facing.0, -left * facing.1),
-    north: forward.mul_add(facing.1, left * facing.0),
-    spin,
-    stretch: facing.0.mul_add(facing.0, facing.1.mul_add(facing.1, -1.0)).abs(),
-    gripping: braking.0,
-    rolling: braking.1,
-  }
+inline fn Reach.outlook(self, car: Sliding) -> Outlook {
+  spin = car.spin * car.spin * @gyration
+  pace = car.forward.mul_add(car.forward, car.left.mul_add(car.left, spin)).sqrt()
+  steps = @steps[@band(car)]
+  rounding = (step_rounding * steps).mul_add(pace.mul_add(0.25 / car.gripping, 10.0), car.stretch())
+
+  // A slide so long that its rounding could matter much has no bound.
+  Outlook { pace, steps, rounding: if rounding < 0.05 { rounding } else { F32.nan() } }
 }
 
 // Where a car can stop, seen from the middle of its rest's bounds. In a direction d, it's at most
-// `d·center + radius + bulge × (d·velocity)²`.
+// `d·(x, y) + radius + bulge × (d·(east, north))²`.
 type Region { x: F32, y: F32, radius: F32, bulge: F32, east: F32, north: F32 }
 
 inline fn Reach.region(self, car: Sliding) -> Region {
-  per_braking = 0.25 / car.gripping
-  position = (4.0 * per_braking * car.rolling - @least_share) * @bands_per_share
-  band = position.to_int_clamped(0, max_bands - 1)
-
-  spin = car.spin * car.spin * @gyration
-  energy = car.east.mul_add(car.east, car.north.mul_add(car.north, spin))
-  pace = energy.sqrt()
-  meters = step_seconds * per_braking
-
-  // A slide so long that its rounding could matter much has no bound.
-  rounding = (step_rounding * @steps[band]).mul_add(pace.mul_add(per_braking, 10.0), car.stretch)
-  drifted = rounding * (@drift[band] * meters).mul_add(energy, car.moved)
-  margin = @lag[band].mul_add(pace, @tail[band]) + if rounding < 0.05 { drifted } else { F32.nan() }
+  band = @band(car)
+  Outlook { pace, rounding, .. } = @outlook(car)
+  (energy, spin) = (pace * pace, car.spin * car.spin * @gyration)
+  meters = step_seconds * (0.25 / car.gripping)
+  drift = (@drift[band] * meters).mul_add(energy, car.distance_moved())
+  margin = rounding.mul_add(drift, @lag[band].mul_add(pace, @tail[band]))
 
   // The shape counts the speed before each step, and the car coasts at the speed after it.
-  seconds = meters.mul_add(@drive[band].mul_add(pace, @twist[band] * spin / pace), -step_seconds)
+  seconds = meters.mul_add(@drive[band].mul_add(pace, @twist[band] * (spin / pace)), -step_seconds)
   Region {
-    x: seconds.mul_add(car.east, car.x_m - @middle_x),
-    y: seconds.mul_add(car.north, car.y_m - @middle_y),
+    x: seconds.mul_add(car.east(), car.start_x + car.moved_x - @target.x),
+    y: seconds.mul_add(car.north(), car.start_y + car.moved_y - @target.y),
     radius: meters.mul_add(@energy[band].mul_add(energy, @spin[band] * spin), margin),
     bulge: meters * @ahead[band],
-    east: car.east,
-    north: car.north,
+    east: car.east(),
+    north: car.north(),
   }
 }
 
-// Returns true if there's a gap between the region and the rest's bounds, in this direction or its
-// opposite.
-inline fn Reach.is_apart(self, region: Region, x: F32, y: F32) -> Bool {
-  along = x.mul_add(region.east, y * region.north)
-  extent = x.abs() * @half_width + y.abs() * @half_height
-  x.mul_add(region.x, y * region.y).abs() - extent
-    > (region.bulge * along).mul_add(along, region.radius)
+// Takes the parts of the region's center and of the velocity that are along a direction. Returns
+// true if the region ends more than `extent` from the target's middle, that way or the opposite.
+inline fn Region.is_beyond(self, center: F32, along: F32, extent: F32) -> Bool {
+  center.abs() - extent > (@bulge * along).mul_add(along, @radius)
+}
+
+inline fn Region.has_gap(self, target: Target, x: F32, y: F32) -> Bool {
+  @is_beyond(x.mul_add(@x, y * @y), x.mul_add(@east, y * @north), target.extent(x, y))
 }
 
 // Returns how many of the bounds on x and y the car is certain to miss.
 pub inline fn Reach.misses(self, car: Sliding) -> u32 {
   region = @region(car)
-  misses_x =
-    region.x.abs() - @half_width > (region.bulge * car.east).mul_add(car.east, region.radius)
-  misses_y =
-    region.y.abs() - @half_height > (region.bulge * car.north).mul_add(car.north, region.radius)
-
-  // A gap on a slant means that it misses one or the other.
   (cos, sin, diagonal) = (F32(0.9238795), F32(0.38268343), F32(0.70710678))
-  misses_either = misses_x
-    | misses_y
-    | @is_apart(region, diagonal, diagonal)
-    | @is_apart(region, diagonal, -diagonal)
-    | @is_apart(region, cos, sin)
-    | @is_apart(region, cos, -sin)
-    | @is_apart(region, sin, cos)
-    | @is_apart(region, sin, -cos)
-  if misses_x & misses_y { 2 } else if misses_either { 1 } else { 0 }
+  sliding.count_misses(
+    region.is_beyond(region.x, region.east, @target.half_x),
+    region.is_beyond(region.y, region.north, @target.half_y),
+    region.has_gap(@target, diagonal, diagonal)
+      | region.has_gap(@target, diagonal, -diagonal)
+      | region.has_gap(@target, cos, sin)
+      | region.has_gap(@target, cos, -sin)
+      | region.has_gap(@target, sin, cos)
+      | region.has_gap(@target, sin, -cos),
+  )
+}
+
+// Another count, of all three bounds, for a car that has no locked wheel.
+pub inline fn Reach.misses_rolling(self, car: Sliding, chassis: Chassis) -> u32 {
+  rolling.misses(car, @outlook(car), chassis, @target)
 }

@@ -1,40 +1,57 @@
 import random
 import /src/impact { Motion }
+import /src/plain
 import /src/samples
 import /src/scene { Wheel }
 import /src/slide { Slide }
 import /src/vector { Vector }
 import /src/versions { Version }
 
-fn sliding(slide: Slide, version: Version) -> Sliding {
-  velocity = slide.motion.velocity.rotated(slide.facing)
+fn state_of(slide: Slide, version: Version) -> Sliding {
   Sliding {
-    x_m: slide.pose().x_m,
-    y_m: slide.pose().y_m,
-    moved: slide.moved.x.abs() + slide.moved.y.abs(),
-    east: velocity.x,
-    north: velocity.y,
+    start_x: slide.start.x_m,
+    start_y: slide.start.y_m,
+    start_heading: slide.start.heading_deg,
+    moved_x: slide.moved.x,
+    moved_y: slide.moved.y,
+    turned: slide.turned,
+    facing_x: slide.facing.x,
+    facing_y: slide.facing.y,
+    forward: slide.motion.velocity.x,
+    left: slide.motion.velocity.y,
     spin: slide.motion.spin,
-    stretch: (slide.facing.dot(slide.facing) - 1.0).abs(),
     gripping: version.grip * wheel_braking,
     rolling: min(version.cars[0].rolling_drag, version.grip) * wheel_braking * rolling_slip,
   }
 }
 
-// Shrinks the bounds to the very point where each slide ends, and asks at every step.
+fn Reach.aimed_at(self, x: F32, y: F32, heading: F32 = 0.0) -> Reach {
+  Reach { ..self, target: Target { x, y, heading, half_x: 0.0, half_y: 0.0, half_heading: 0.0 } }
+}
+
+// Shrinks the bounds to the very pose in which a slide ends, and asks at every step.
+fn expect_rest_within_reach(reach: Reach, car: Car, version: Version, start: Slide) {
+  rest = start.rest()
+  heading = plain.nearest_heading(rest.heading_deg, car.rest.heading_deg)
+  aimed = reach.aimed_at(rest.x_m, rest.y_m, heading)
+  chassis = Chassis(car)
+  var slide = start.begun()
+  while slide.is_moving() {
+    expect aimed.misses(state_of(slide, version)) == 0
+    if car.locked_wheels.is_empty() {
+      expect aimed.misses_rolling(state_of(slide, version), chassis) == 0
+    }
+
+    slide.step()
+  }
+}
+
 fn expect_rests_within_reach(scene: Scene, seed: u64, effort: Effort, count: Size) {
-  var reach = Reach { ..Reach(scene, scene.cars[0], effort), half_width: 0.0, half_height: 0.0 }
+  reach = Reach(scene, scene.cars[0], effort)
   for number in 0..count {
     version = versions.draw(scene, seed, number)
     motions = impact.collide(scene, version) else continue
-    start = Slide(scene, version, 0, motions[0])
-    rest = start.rest()
-    (reach.middle_x, reach.middle_y) = (rest.x_m, rest.y_m)
-    var slide = start.begun()
-    while slide.is_moving() {
-      expect reach.misses(sliding(slide, version)) == 0
-      slide.step()
-    }
+    expect_rest_within_reach(reach, scene.cars[0], version, Slide(scene, version, 0, motions[0]))
   }
 }
 
@@ -63,9 +80,9 @@ test "no step makes the region grow in any direction" (seed: u64) {
     velocity = Vector { x: forward * pace, y: left * pace }
     motion = Motion { velocity, spin: spin * pace / reach.gyration.sqrt() }
     var moving = Slide(scene, version, 0, motion)
-    before = reach.region(sliding(moving, version))
+    before = reach.region(state_of(moving, version))
     moving.step()
-    after = reach.region(sliding(moving, version))
+    after = reach.region(state_of(moving, version))
     for degrees in 0..360 by 30 {
       direction = vector.direction(F32(degrees))
       expect not after.extent(direction) > before.extent(direction) + 1e-5 * (before.radius + 10.0)
@@ -83,8 +100,49 @@ test "a skid is ruled out from its start, if it's much too long or short or off 
   scene = samples.rear_end()
   version = versions.draw(scene, 1, 0)
   motion = Motion { velocity: Vector { x: 10.0, y: 0.0 }, spin: 0.0 }
-  car = sliding(Slide(scene, version, 0, motion).begun(), version)
-  expect Reach { ..Reach(scene, scene.cars[0], :fair), middle_x: x, middle_y: y }.misses(car)
-    == expected
-  expect Reach { ..Reach(scene, scene.cars[0], :none_at_all), middle_x: x }.misses(car) == 0
+  car = state_of(Slide(scene, version, 0, motion).begun(), version)
+  expect Reach(scene, scene.cars[0], :fair).aimed_at(x, y).misses(car) == expected
+  expect Reach(scene, scene.cars[0], :none_at_all).aimed_at(x, y).misses(car) == 0
+}
+
+test "nor is the rest of a rolling car ruled out, from the very edge of having settled" (
+  seed: u64,
+) {
+  var scene = samples.any_extreme_scene(seed), rng = random.new(seed)
+  scene.cars[0].locked_wheels = []
+  car = scene.cars[0]
+  reach = Reach(scene, car, :fair)
+  for number in 0..20 {
+    version = versions.draw(scene, seed, number)
+    speed = car.speed_kmh.high / 3.6 * F32(0.01.pow(rng.float()))
+    most_spin = min(
+      0.05 * speed / max(car.wheelbase(), car.track()),
+      0.7 * version.grip * wheel_braking / (speed * step_seconds),
+    )
+    shares = [F32(-0.999), 0.999, F32(rng.float() - 0.5)]
+    velocity = Vector { x: speed * shares[rng.below(2)], y: 0.0699 * speed * shares[rng.below(3)] }
+    motion = Motion { velocity, spin: 0.998 * most_spin * shares[rng.below(3)] }
+    expect_rest_within_reach(reach, car, version, Slide(scene, version, 0, motion))
+  }
+}
+
+test "a car that's rolling straight misses what's off its line, or faces another way" {
+  (x, y, heading, expected) = each(
+    (F32(50), F32(0), F32(720), u32(0)),
+    (50.0, 0.0, 30.0, 1),
+    (50.0, 5.0, 0.0, 1),
+    (30.0, 5.0, 0.0, 2),
+    (90.0, -5.0, -30.0, 3),
+  )
+  scene = samples.parsed(
+    samples.rear_end_file.replace(
+      `["front_left", "front_right", "rear_left", "rear_right"]`,
+      `[], "rolling_drag": 0.1`,
+    )
+  )
+  version = versions.draw(scene, 1, 0)
+  motion = Motion { velocity: Vector { x: 10.0, y: 0.2 }, spin: 0.02 }
+  car = state_of(Slide(scene, version, 0, motion), version)
+  reach = Reach(scene, scene.cars[0], :fair).aimed_at(x, y, heading)
+  expect reach.misses_rolling(car, Chassis(scene.cars[0])) == expected
 }

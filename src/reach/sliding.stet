@@ -1,0 +1,51 @@
+// A car between two steps of its slide, and the place where it should stop.
+import /src/scene { Rest }
+
+pub data Sliding {
+  // Where it was at the impact, and how far it has gone since.
+  start_x: F32,
+  start_y: F32,
+  start_heading: F32,
+  moved_x: F32,
+  moved_y: F32,
+  turned: F32,
+  facing_x: F32,
+  facing_y: F32,
+  forward: F32,
+  left: F32,
+  spin: F32,
+  // A tire's braking with full grip, and a rolling one's lengthwise.
+  gripping: F32,
+  rolling: F32,
+}
+
+pub inline fn Sliding.east(self) -> F32 { @forward.mul_add(@facing_x, -@left * @facing_y) }
+pub inline fn Sliding.north(self) -> F32 { @forward.mul_add(@facing_y, @left * @facing_x) }
+pub inline fn Sliding.distance_moved(self) -> F32 { @moved_x.abs() + @moved_y.abs() }
+
+// How far rounding has taken the squared length of its facing from 1.
+pub inline fn Sliding.stretch(self) -> F32 {
+  @facing_x.mul_add(@facing_x, @facing_y.mul_add(@facing_y, -1.0)).abs()
+}
+
+// A rest's bounds, as their middles and how far they go to either side.
+pub data Target { x: F32, y: F32, heading: F32, half_x: F32, half_y: F32, half_heading: F32 }
+
+pub fn Target.new(rest: Rest) -> Target {
+  Target {
+    x: rest.x_m.middle(),
+    y: rest.y_m.middle(),
+    heading: rest.heading_deg.middle(),
+    half_x: rest.x_m.width() / 2.0,
+    half_y: rest.y_m.width() / 2.0,
+    half_heading: rest.heading_deg.width() / 2.0,
+  }
+}
+
+// How far the bounds on x and y go from their middle, in a direction.
+pub inline fn Target.extent(self, x: F32, y: F32) -> F32 { x.abs() * @half_x + y.abs() * @half_y }
+
+// A gap on a slant means that a car misses x or y, though not which.
+pub inline fn count_misses(misses_x: Bool, misses_y: Bool, has_gap: Bool) -> u32 {
+  if misses_x & misses_y { 2 } else if misses_x | misses_y | has_gap { 1 } else { 0 }
+}
