@@ -38,7 +38,7 @@ inline fn mix(state: u64) -> u64 {
 // Returns a number that's at least 0 and less than 1.
 inline fn share(bits: u32) -> F32 { F32(i32.wrap(bits >> 8)) * (1.0 / 16_777_216.0) }
 
-inline fn pick(bounds: Bounds, bits: u32) -> F32 {
+pub inline fn pick(bounds: Bounds, bits: u32) -> F32 {
   value = bounds.low + (bounds.high - bounds.low) * share(bits)
   if value < bounds.high { value } else { bounds.high }  // Rounding mustn't carry it past the end.
 }
@@ -48,9 +48,11 @@ pub inline fn start_of(seed: u64, number: Int) -> u64 {
   mix(seed) +% u64.wrap(number) *% words_per_version *% golden_gamma
 }
 
-// Draws two values from one of a version's words, which are counted from 1.
-pub inline fn draw_pair(start: u64, word: u64, first: Bounds, second: Bounds) -> (F32, F32) {
-  bits = mix(start +% word *% golden_gamma)
+// Returns one of a version's words, which are counted from 1.
+pub inline fn word_of(start: u64, word: u64) -> u64 { mix(start +% word *% golden_gamma) }
+
+fn draw_pair(start: u64, word: u64, first: Bounds, second: Bounds) -> (F32, F32) {
+  bits = word_of(start, word)
   (pick(first, u32.wrap(bits)), pick(second, u32.wrap(bits >> 32)))
 }
 

@@ -6,7 +6,8 @@ import cpu/simd512
 import /src/reach/sliding { Sliding }
 import /src/scene { Car, Wheel }
 import /src/slide { Pose, negligible, rolling_slip, step_seconds, stopped_speed }
-import ./launch { Launches, Slot }
+import ./draws { Slot }
+import ./launch { Launches }
 
 pub const lane_count = 16
 pub const group_count = 8

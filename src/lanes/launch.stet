@@ -3,20 +3,10 @@
 // This repeats the arithmetic of src/impact.stet and `Slide.new` without branches. It has to keep
 // their order of operations, so that each lane rounds exactly as the plain version does.
 import cpu/simd512
-import /src/bounds { Bounds }
 import /src/impact { kmh_per_mps }
-import /src/reach/sliding { Sliding }
 import /src/scene { Car, Scene }
 import /src/slide { rolling_slip, step_seconds, stopped_speed, wheel_braking }
-import /src/versions
-
-// This is several vectors wide, so that one's square roots run while the next one's begin.
-pub const block_size = 64
-
-pub type Slot = Int where 0 <= it < block_size
-pub type Row = [F32; block_size]
-
-pub const zeros: Row = [0.0; block_size]
+import ./draws { Row, Slot, Starts, block_size, zeros }
 
 // One of the two cars in each of a block's versions, after the half step that begins its slide.
 pub data Launches {
@@ -38,39 +28,9 @@ pub data Launches {
   rolling: Row = zeros,
 }
 
-pub inline fn Launches.sliding(self, lane: Slot) -> Sliding {
-  Sliding {
-    start_x: @x_m[lane],
-    start_y: @y_m[lane],
-    start_heading: @heading_deg[lane],
-    moved_x: @moved_x[lane],
-    moved_y: @moved_y[lane],
-    turned: @turned[lane],
-    facing_x: @facing_x[lane],
-    facing_y: @facing_y[lane],
-    forward: @forward[lane],
-    left: @left[lane],
-    spin: @spin[lane],
-    gripping: @gripping[lane],
-    rolling: @rolling[lane],
-  }
-}
-
 pub data Block {
   has_impact: [u32; block_size] = [0; block_size],
   cars: [Launches; 2] = [Launches {}, Launches {}],
-}
-
-// Where each lane's random numbers begin.
-type Starts = [u64; block_size]
-
-inline fn draw_rows(starts: Starts, word: u64, first: Bounds, second: Bounds) -> (Row, Row) {
-  var firsts = zeros, seconds = zeros
-  for k in 0..block_size {
-    (firsts[k], seconds[k]) = versions.draw_pair(starts[k], word, first, second)
-  }
-
-  (firsts, seconds)
 }
 
 // The rows that both cars need.
@@ -96,9 +56,9 @@ inline fn Launches.place(
   starts: Starts,
   word: u64,
 ) -> Bodies {
-  (speed_kmh, mass_kg) = draw_rows(starts, word, car.speed_kmh, car.mass_kg)
-  (heading_deg, drag) = draw_rows(starts, word + 1, car.heading_deg, car.rolling_drag)
-  (forward_m, left_m) = draw_rows(starts, word + 2, car.contact.forward_m, car.contact.left_m)
+  (speed_kmh, mass_kg) = draws.rows(starts, word, car.speed_kmh, car.mass_kg)
+  (heading_deg, drag) = draws.rows(starts, word + 1, car.heading_deg, car.rolling_drag)
+  (forward_m, left_m) = draws.rows(starts, word + 2, car.contact.forward_m, car.contact.left_m)
   for k in 0..block_size {
     (cos, sin) = (heading_deg[k].to_radians().cos(), heading_deg[k].to_radians().sin())
     @x_m[k] = meeting.x_m[k] - (forward_m[k] * cos - left_m[k] * sin)
@@ -205,11 +165,10 @@ inline fn Launches.coast_half_step(edit self, gyration: F32) {
 pub simd fn Block.launch(edit self, scene: Scene, seed: u64, numbers: [Size; block_size]) {
   simd512.enable()
 
-  var starts: Starts = [0; block_size]
-  for k in 0..block_size { starts[k] = versions.start_of(seed, numbers[k]) }
-  (grip, direction_deg) = draw_rows(starts, 1, scene.grip, scene.impact.direction_deg)
-  (x_m, y_m) = draw_rows(starts, 2, scene.impact.x_m, scene.impact.y_m)
-  (bounce, friction) = draw_rows(starts, 3, scene.impact.bounce, scene.impact.friction)
+  starts = draws.starts_of(seed, numbers)
+  (grip, direction_deg) = draws.rows(starts, 1, scene.grip, scene.impact.direction_deg)
+  (x_m, y_m) = draws.rows(starts, 2, scene.impact.x_m, scene.impact.y_m)
+  (bounce, friction) = draws.rows(starts, 3, scene.impact.bounce, scene.impact.friction)
   meeting = Meeting { grip, x_m, y_m, direction_deg }
   a = @cars[0].place(scene.cars[0], meeting, starts, 4)
   b = @cars[1].place(scene.cars[1], meeting, starts, 7)

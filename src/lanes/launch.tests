@@ -1,4 +1,5 @@
 import /src/samples
+import /src/versions
 
 test "each lane's impact is exactly the plain version's" (seed: u64, first: u32) {
   scene = samples.any_scene(seed)

@@ -4,9 +4,10 @@ import cpu/simd512
 import /src/reach/reach { Reach }
 import /src/scene { CarIndex, Scene }
 import /src/slide { Pose }
+import ./draws { block_size }
 import ./group as groups { Chassis, Group, Lane, group_count, lane_count }
 import ./job { Job }
-import ./launch { Block, block_size }
+import ./launch { Block }
 
 const all_lanes: u32 = (1 << lane_count) - 1
 
@@ -31,7 +32,8 @@ pub type Slides {
   block: Block = Block {},
   groups: [Group; group_count] = [Group {}; group_count],
   crews: [Crew; group_count] = [Crew {}; group_count],
-  pub readonly rounds: Size = 0,  // added up over the lanes
+  pub readonly no_impact: Size = 0,  // the jobs that turned out to have none
+  pub readonly rounds: Size = 0,     // added up over the lanes
 }
 
 pub fn Slides.new(scene: Scene, car: CarIndex, reach: Reach) -> Slides {
@@ -62,6 +64,11 @@ fn Slides.fill(edit self, scene: Scene, seed: u64) {
     while @crews[at].busy != all_lanes {
       if @launched.is_empty() and not @queue.is_empty() { @launch(scene, seed) }
       job = @launched.pop() else return
+      if @block.has_impact[@launched.size] == 0 {
+        @no_impact += 1
+        continue
+      }
+
       edit crew = @crews[at]
       lane = Lane((~crew.busy).trailing_zeros())
       @groups[at].load(lane, @block.cars[@car], @launched.size)
@@ -78,7 +85,7 @@ fn Slides.fill(edit self, scene: Scene, seed: u64) {
 simd fn Crew.review(edit self, group: Group, chassis: Chassis, reach: Reach) -> (u32, u32) {
   simd512.enable()
 
-  for lane in 0..lane_count { @misses[lane] = reach.misses(group.sliding(lane)) }
+  for lane in 0..lane_count { @misses[lane] = reach.misses(group.sliding(lane).course()) }
   if chassis.is_locked == [false; 4] {
     for lane in 0..lane_count {
       @misses[lane] = max(@misses[lane], reach.misses_rolling(group.sliding(lane), chassis))

@@ -5,8 +5,9 @@ import cpu/simd512
 import /src/plain { Tally }
 import /src/reach/reach { Effort, Reach }
 import /src/scene { CarIndex, Scene }
+import ./draws { block_size }
+import ./glance { Glance }
 import ./job { Job, Order }
-import ./launch { Block, block_size }
 import ./slides { Slides }
 
 // How to judge a scene's versions. Any plan that's made for the scene gives the same verdicts.
@@ -50,43 +51,39 @@ fn Judge.advance(edit self, scene: Scene, seed: u64, car: CarIndex) {
   }
 }
 
-// Judges the first `count` versions in a block by how they leave their impacts, and sends on those
-// that it can't.
-simd fn Judge.begin(edit self, block: Block, reaches: [Reach; 2], first: Size, count: Size) {
+// Counts the verdicts that a glance settles, among the first `count` of its versions, and sends on
+// the others.
+simd fn Judge.begin(edit self, seen: Glance, first: Size, count: Size) {
   require 0 < count <= block_size
 
   simd512.enable()
 
-  var misses = [[u32(0); block_size]; 2], colliding: u64 = 0, undecided: u64 = 0
-  for k in 0..block_size { misses[0][k] = reaches[0].misses(block.cars[0].sliding(k)) }
-  for k in 0..block_size { misses[1][k] = reaches[1].misses(block.cars[1].sliding(k)) }
+  var several: u64 = 0
   for k in 0..block_size {
-    colliding |= if block.has_impact[k] != 0 { u64(1) << k } else { 0 }
+    several |= if seen.misses[0][k] +% seen.misses[1][k] >= 2 { u64(1) << k } else { 0 }
   }
 
-  for k in 0..block_size {
-    undecided |= if misses[0][k] +% misses[1][k] < 2 { u64(1) << k } else { 0 }
-  }
+  wanted = u64.max_value() >> (64 - count)
+  several &= seen.colliding
+  @tally.no_impact += (wanted & seen.no_impact).count_ones()
+  @tally.misses_several += (wanted & several).count_ones()
 
-  colliding &= u64.max_value() >> (block_size - count)
-  undecided &= colliding
-  @tally.no_impact += count - colliding.count_ones()
-  @tally.misses_several += (colliding & ~undecided).count_ones()
-  while undecided != 0 {
-    k = undecided.trailing_zeros()
-    undecided &= undecided - 1
-    @send(Job { number: first + k, misses: [u8(misses[0][k]), u8(misses[1][k])] })
+  var open = wanted & ~(seen.no_impact | several)
+  while open != 0 {
+    k = open.trailing_zeros()
+    open &= open - 1
+    is_sure = u32.wrap(seen.colliding >> k) & 1
+    misses = [u8(seen.misses[0][k] * is_sure), u8(seen.misses[1][k] * is_sure)]
+    @send(Job { number: first + k, misses })
   }
 }
 
 fn run(scene: Scene, plan: Plan, seed: u64, first: Size, count: Size) -> Judge {
   cars = [Slides(scene, 0, plan.reaches[0]), Slides(scene, 1, plan.reaches[1])]
-  var judge = Judge { order: plan.order, cars }, block = Block {}
+  var judge = Judge { order: plan.order, cars }
   for start in first..first + count by block_size {
-    var numbers: [Size; block_size] = [0; block_size]
-    for slot in 0..block_size { numbers[slot] = start + slot }
-    block.launch(scene, seed, numbers)
-    judge.begin(block, plan.reaches, start, min(block_size, first + count - start))
+    seen = glance.glance(scene, plan.reaches, seed, start)
+    judge.begin(seen, start, min(block_size, first + count - start))
     for car in 0..2 {
       while judge.cars[car].is_full() { judge.advance(scene, seed, car) }
     }
@@ -96,6 +93,7 @@ fn run(scene: Scene, plan: Plan, seed: u64, first: Size, count: Size) -> Judge {
     for car in 0..2 { judge.advance(scene, seed, car) }
   }
 
+  judge.tally.no_impact += judge.cars[0].no_impact + judge.cars[1].no_impact
   judge
 }
 

@@ -66,3 +66,9 @@ test "the bounds save more than half of the steps" {
 
   expect rounds[1] * 2 < rounds[0]
 }
+
+test "they agree on cars that barely close, or don't" {
+  speeds = each(`"71.9999 to 72.0001"`, "72")
+  scene = samples.parsed(samples.rear_end_file.replace(`"speed_kmh": 0`, `"speed_kmh": ` + speeds))
+  expect_plain_tally(scene, plan_for(scene, :fair, :first_then_second), 1, 0, 100)
+}

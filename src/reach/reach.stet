@@ -9,7 +9,7 @@ import /src/scene { Car, Scene }
 import /src/slide { rolling_slip, step_seconds, stopped_speed, wheel_braking }
 import ./rolling { Outlook }
 import ./shape { Shape }
-import ./sliding { Sliding, Target }
+import ./sliding { Course, Sliding, Target }
 import ./tires { Tires }
 import ./fitting
 import ./sphere
@@ -145,16 +145,16 @@ pub fn Reach.new(scene: Scene, car: Car, effort: Effort) -> Reach {
   reach
 }
 
-inline fn Reach.band(self, car: Sliding) -> Int {
+inline fn Reach.band(self, car: Course) -> Int {
   position = (4.0 * (0.25 / car.gripping) * car.rolling - @least_share) * @bands_per_share
   position.to_int_clamped(0, max_bands - 1)
 }
 
-inline fn Reach.outlook(self, car: Sliding) -> Outlook {
+inline fn Reach.outlook(self, car: Course) -> Outlook {
   spin = car.spin * car.spin * @gyration
-  pace = car.forward.mul_add(car.forward, car.left.mul_add(car.left, spin)).sqrt()
+  pace = car.east.mul_add(car.east, car.north.mul_add(car.north, spin)).sqrt()
   steps = @steps[@band(car)]
-  rounding = (step_rounding * steps).mul_add(pace.mul_add(0.25 / car.gripping, 10.0), car.stretch())
+  rounding = (step_rounding * steps).mul_add(pace.mul_add(0.25 / car.gripping, 10.0), car.stretch)
 
   // A slide so long that its rounding could matter much has no bound.
   Outlook { pace, steps, rounding: if rounding < 0.05 { rounding } else { F32.nan() } }
@@ -164,23 +164,26 @@ inline fn Reach.outlook(self, car: Sliding) -> Outlook {
 // `d·(x, y) + radius + bulge × (d·(east, north))²`.
 type Region { x: F32, y: F32, radius: F32, bulge: F32, east: F32, north: F32 }
 
-inline fn Reach.region(self, car: Sliding) -> Region {
+inline fn Reach.region(self, car: Course) -> Region {
   band = @band(car)
   Outlook { pace, rounding, .. } = @outlook(car)
   (energy, spin) = (pace * pace, car.spin * car.spin * @gyration)
   meters = step_seconds * (0.25 / car.gripping)
-  drift = (@drift[band] * meters).mul_add(energy, car.distance_moved())
-  margin = rounding.mul_add(drift, @lag[band].mul_add(pace, @tail[band]))
+  drift = @drift[band] * meters
+  stepping = @lag[band].mul_add(pace, @tail[band])
+  per_doubt = (1.5 * drift).mul_add(pace + car.doubt, @lag[band] + 2.0 * step_seconds)
+  margin =
+    car.doubt.mul_add(per_doubt, rounding.mul_add(drift.mul_add(energy, car.moved), stepping))
 
   // The shape counts the speed before each step, and the car coasts at the speed after it.
   seconds = meters.mul_add(@drive[band].mul_add(pace, @twist[band] * (spin / pace)), -step_seconds)
   Region {
-    x: seconds.mul_add(car.east(), car.start_x + car.moved_x - @target.x),
-    y: seconds.mul_add(car.north(), car.start_y + car.moved_y - @target.y),
+    x: seconds.mul_add(car.east, car.x_m - @target.x),
+    y: seconds.mul_add(car.north, car.y_m - @target.y),
     radius: meters.mul_add(@energy[band].mul_add(energy, @spin[band] * spin), margin),
     bulge: meters * @ahead[band],
-    east: car.east(),
-    north: car.north(),
+    east: car.east,
+    north: car.north,
   }
 }
 
@@ -195,7 +198,7 @@ inline fn Region.has_gap(self, target: Target, x: F32, y: F32) -> Bool {
 }
 
 // Returns how many of the bounds on x and y the car is certain to miss.
-pub inline fn Reach.misses(self, car: Sliding) -> u32 {
+pub inline fn Reach.misses(self, car: Course) -> u32 {
   region = @region(car)
   (cos, sin, diagonal) = (F32(0.9238795), F32(0.38268343), F32(0.70710678))
   sliding.count_misses(
@@ -212,5 +215,5 @@ pub inline fn Reach.misses(self, car: Sliding) -> u32 {
 
 // Another count, of all three bounds, for a car that has no locked wheel.
 pub inline fn Reach.misses_rolling(self, car: Sliding, chassis: Chassis) -> u32 {
-  rolling.misses(car, @outlook(car), chassis, @target)
+  rolling.misses(car, @outlook(car.course()), chassis, @target)
 }

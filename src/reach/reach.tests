@@ -37,7 +37,7 @@ fn expect_rest_within_reach(reach: Reach, car: Car, version: Version, start: Sli
   chassis = Chassis(car)
   var slide = start.begun()
   while slide.is_moving() {
-    expect aimed.misses(state_of(slide, version)) == 0
+    expect aimed.misses(state_of(slide, version).course()) == 0
     if car.locked_wheels.is_empty() {
       expect aimed.misses_rolling(state_of(slide, version), chassis) == 0
     }
@@ -80,9 +80,9 @@ test "no step makes the region grow in any direction" (seed: u64) {
     velocity = Vector { x: forward * pace, y: left * pace }
     motion = Motion { velocity, spin: spin * pace / reach.gyration.sqrt() }
     var moving = Slide(scene, version, 0, motion)
-    before = reach.region(state_of(moving, version))
+    before = reach.region(state_of(moving, version).course())
     moving.step()
-    after = reach.region(state_of(moving, version))
+    after = reach.region(state_of(moving, version).course())
     for degrees in 0..360 by 30 {
       direction = vector.direction(F32(degrees))
       expect not after.extent(direction) > before.extent(direction) + 1e-5 * (before.radius + 10.0)
@@ -101,8 +101,8 @@ test "a skid is ruled out from its start, if it's much too long or short or off 
   version = versions.draw(scene, 1, 0)
   motion = Motion { velocity: Vector { x: 10.0, y: 0.0 }, spin: 0.0 }
   car = state_of(Slide(scene, version, 0, motion).begun(), version)
-  expect Reach(scene, scene.cars[0], :fair).aimed_at(x, y).misses(car) == expected
-  expect Reach(scene, scene.cars[0], :none_at_all).aimed_at(x, y).misses(car) == 0
+  expect Reach(scene, scene.cars[0], :fair).aimed_at(x, y).misses(car.course()) == expected
+  expect Reach(scene, scene.cars[0], :none_at_all).aimed_at(x, y).misses(car.course()) == 0
 }
 
 test "nor is the rest of a rolling car ruled out, from the very edge of having settled" (

@@ -58,12 +58,12 @@ pub inline fn misses(car: Sliding, outlook: Outlook, chassis: Chassis, target: T
 
   // Rounding can also leave the car a trace of spin.
   stray = (1e-6 / ahead) * farthest
-  margin = tail + rounding * (2.0 * farthest + car.distance_moved()) + 0.001
+  margin = tail + rounding * (2.0 * farthest + car.course().moved) + 0.001
   length = (farthest - nearest) / 2.0 + turn * drift + margin
   width = (turn + stray) * farthest + drift + margin
   middle = ((farthest + nearest) / 2.0).copysign(car.forward)
-  x = car.start_x + car.moved_x + middle * car.facing_x - target.x
-  y = car.start_y + car.moved_y + middle * car.facing_y - target.y
+  x = car.course().x_m + middle * car.facing_x - target.x
+  y = car.course().y_m + middle * car.facing_y - target.y
   (cos, sin) = (car.facing_x, car.facing_y)
   misses_place = sliding.count_misses(
     x.abs() - target.half_x > length * cos.abs() + width * sin.abs(),

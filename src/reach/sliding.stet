@@ -19,13 +19,33 @@ pub data Sliding {
   rolling: F32,
 }
 
-pub inline fn Sliding.east(self) -> F32 { @forward.mul_add(@facing_x, -@left * @facing_y) }
-pub inline fn Sliding.north(self) -> F32 { @forward.mul_add(@facing_y, @left * @facing_x) }
-pub inline fn Sliding.distance_moved(self) -> F32 { @moved_x.abs() + @moved_y.abs() }
+// What it takes to bound the rest of a car's slide, whichever way the car faces.
+pub data Course {
+  x_m: F32,
+  y_m: F32,
+  east: F32,
+  north: F32,
+  spin: F32,
+  gripping: F32,
+  rolling: F32,
+  moved: F32,    // at least how far it has gone east or west, plus north or south
+  stretch: F32,  // how far rounding has taken the squared length of its facing from 1
+  doubt: F32,    // how far its motion can be from this, in m/s
+}
 
-// How far rounding has taken the squared length of its facing from 1.
-pub inline fn Sliding.stretch(self) -> F32 {
-  @facing_x.mul_add(@facing_x, @facing_y.mul_add(@facing_y, -1.0)).abs()
+pub inline fn Sliding.course(self) -> Course {
+  Course {
+    x_m: @start_x + @moved_x,
+    y_m: @start_y + @moved_y,
+    east: @forward.mul_add(@facing_x, -@left * @facing_y),
+    north: @forward.mul_add(@facing_y, @left * @facing_x),
+    spin: @spin,
+    gripping: @gripping,
+    rolling: @rolling,
+    moved: @moved_x.abs() + @moved_y.abs(),
+    stretch: @facing_x.mul_add(@facing_x, @facing_y.mul_add(@facing_y, -1.0)).abs(),
+    doubt: 0.0,
+  }
 }
 
 // A rest's bounds, as their middles and how far they go to either side.

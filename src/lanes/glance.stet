@@ -1,0 +1,188 @@
+// A quick first look at a block of impacts, which settles most verdicts.
+//
+// It draws the plain version's values exactly, but works out the impact in fewer operations, which
+// round differently. So it keeps a bound on the difference, and decides only what's certain anyway.
+import cpu/simd512
+import /src/impact { kmh_per_mps }
+import /src/reach/reach { Reach }
+import /src/reach/sliding { Course }
+import /src/scene { Car, CarIndex, Scene }
+import /src/slide { rolling_slip, step_seconds, wheel_braking }
+import ./draws { Row, Slot, Starts, block_size, zeros }
+
+// The most that the two can differ in a car's motion, as a share of the sum of the cars' speeds,
+// for an impact with no friction. Friction makes the impact more sensitive, which `impulses` adds.
+const doubt_in_motion: F32 = 2e-4
+
+// The same for the closing speed, and for a contact's place as a share of the cars' sizes.
+const doubt_in_meeting: F32 = 1e-5
+
+// Each mask has a bit for each version. One that's in neither needs a closer look.
+pub data Glance { no_impact: u64, colliding: u64, misses: [[u32; block_size]; 2] }
+
+// Returns the cosine and the sine, to within 3e-7.
+inline fn direction(degrees: F32) -> (F32, F32) {
+  radians = degrees.to_radians()
+  half_turns = radians.mul_add(0.31830988, 0.5).floor()
+  x = half_turns.mul_add(8.742278e-8, half_turns.mul_add(-3.1415927, radians))
+  sign = (half_turns * 0.5).floor().mul_add(4.0, half_turns.mul_add(-2.0, 1.0))
+  (square, signed) = (x * x, x * sign)
+  cos = square.mul_add(2.3152097e-5, -0.0013853616).mul_add(square, 0.04166357)
+  sin = square.mul_add(2.6347327e-6, -0.00019822732).mul_add(square, 0.008333242)
+  (
+    cos.mul_add(square, -0.49999905).mul_add(square, 0.99999995) * sign,
+    (sin.mul_add(square, -0.16666666) * square).mul_add(signed, signed),
+  )
+}
+
+// A car as it meets the other. `along` is the impact's direction, and `across` is square to it.
+type Bodies {
+  mass_kg: Row,
+  drag: Row,
+  speed: Row = zeros,  // whichever way it's going
+  along: Row = zeros,
+  across: Row = zeros,
+  lever_along: Row = zeros,
+  lever_across: Row = zeros,
+}
+
+inline fn Bodies.new(car: Car, starts: Starts, word: u64, direction_deg: Row) -> Bodies {
+  (speed_kmh, mass_kg) = draws.rows(starts, word, car.speed_kmh, car.mass_kg)
+  (heading_deg, drag) = draws.rows(starts, word + 1, car.heading_deg, car.rolling_drag)
+  (forward_m, left_m) = draws.rows(starts, word + 2, car.contact.forward_m, car.contact.left_m)
+  var bodies = Bodies { mass_kg, drag }
+  for k in 0..block_size {
+    (cos, sin) = direction(direction_deg[k] - heading_deg[k])
+    speed = speed_kmh[k] * (1.0 / kmh_per_mps)
+    bodies.speed[k] = speed.abs()
+    bodies.along[k] = speed * cos
+    bodies.across[k] = -speed * sin
+    bodies.lever_along[k] = forward_m[k].mul_add(sin, -left_m[k] * cos)
+    bodies.lever_across[k] = forward_m[k].mul_add(cos, left_m[k] * sin)
+  }
+
+  bodies
+}
+
+// The impulse on the second car, over the product of the masses. So a car's change of velocity is
+// this times the other's mass. `doubt` is in m/s.
+type Impulses { along: Row = zeros, across: Row = zeros, doubt: Row = zeros }
+
+inline fn impulses(scene: Scene, a: Bodies, b: Bodies, bounce: Row, friction: Row) -> Impulses {
+  (per_a, per_b) = (1.0 / scene.cars[0].gyration(), 1.0 / scene.cars[1].gyration())
+  var xxs = zeros, xys = zeros, yys = zeros, found = Impulses {}
+  for k in 0..block_size {
+    (turn_a, turn_b, mass) =
+      (b.mass_kg[k] * per_a, a.mass_kg[k] * per_b, a.mass_kg[k] + b.mass_kg[k])
+    (a_x, a_y, b_x, b_y) =
+      (a.lever_along[k], a.lever_across[k], b.lever_along[k], b.lever_across[k])
+    xxs[k] = (turn_a * a_x).mul_add(a_x, (turn_b * b_x).mul_add(b_x, mass))
+    xys[k] = (turn_a * a_x).mul_add(a_y, turn_b * b_x * b_y)
+    yys[k] = (turn_a * a_y).mul_add(a_y, (turn_b * b_y).mul_add(b_y, mass))
+  }
+
+  for k in 0..block_size {
+    (xx, xy, yy) = (xxs[k], xys[k], yys[k])
+    (closing, scraping) = (a.along[k] - b.along[k], a.across[k] - b.across[k])
+    stuck_along = yy.mul_add(closing, -xy * scraping)
+    stuck_across = xx.mul_add(scraping, -xy * closing)
+    sticks = (stuck_across.abs() <= friction[k] * stuck_along) & (stuck_along > 0.0)
+    slope = if stuck_across < 0.0 { -friction[k] } else { friction[k] }
+    scale = (1.0 + bounce[k])
+      / if sticks { xx.mul_add(yy, -xy * xy) } else { slope.mul_add(xy, xx) }
+    found.along[k] = scale * if sticks { stuck_along } else { closing }
+    found.across[k] = scale * if sticks { stuck_across } else { slope * closing }
+
+    // Sticking and scraping agree where they meet, so it's no matter which one rounding picks. But
+    // scraping divides by something that friction can bring near zero.
+    least = (-friction[k]).mul_add(xy.abs(), xx)
+    doubt = friction[k].mul_add(doubt_in_motion, doubt_in_motion) * (a.speed[k] + b.speed[k]) * xx
+    found.doubt[k] = if least > 0.01 * xx { doubt / least } else { F32.nan() }
+  }
+
+  found
+}
+
+type Impacts {
+  grip: Row,
+  x_m: Row,
+  y_m: Row,
+  // The impact's direction.
+  cos: Row,
+  sin: Row,
+  cars: [Bodies; 2],
+  pushes: Impulses,
+}
+
+inline fn Impacts.new(scene: Scene, seed: u64, first: Size) -> Impacts {
+  starts = draws.starts_from(seed, first)
+  (grip, direction_deg) = draws.rows(starts, 1, scene.grip, scene.impact.direction_deg)
+  (x_m, y_m) = draws.rows(starts, 2, scene.impact.x_m, scene.impact.y_m)
+  (bounce, friction) = draws.rows(starts, 3, scene.impact.bounce, scene.impact.friction)
+  var cos = zeros, sin = zeros
+  for k in 0..block_size { (cos[k], sin[k]) = direction(direction_deg[k]) }
+
+  a = Bodies(scene.cars[0], starts, 4, direction_deg)
+  b = Bodies(scene.cars[1], starts, 7, direction_deg)
+  Impacts {
+    grip,
+    x_m,
+    y_m,
+    cos,
+    sin,
+    pushes: impulses(scene, a, b, bounce, friction),
+    cars: [a, b],
+  }
+}
+
+// Returns a car's course after the half step that begins its slide.
+inline fn Impacts.course(self, k: Slot, car: CarIndex, per_gyration: F32) -> Course {
+  (cos, sin, grip, drag) = (@cos[k], @sin[k], @grip[k], @cars[car].drag[k])
+  (lever_along, lever_across) = (@cars[car].lever_along[k], @cars[car].lever_across[k])
+  share = if car == 0 { -@cars[1].mass_kg[k] } else { @cars[0].mass_kg[k] }
+  along = @pushes.along[k].mul_add(share, @cars[car].along[k])
+  across = @pushes.across[k].mul_add(share, @cars[car].across[k])
+  torque = @pushes.along[k].mul_add(lever_along, @pushes.across[k] * lever_across)
+  ahead = along.mul_add(step_seconds / 2.0, -lever_across)
+  aside = across.mul_add(step_seconds / 2.0, lever_along)
+  Course {
+    x_m: ahead.mul_add(cos, (-aside).mul_add(sin, @x_m[k])),
+    y_m: ahead.mul_add(sin, aside.mul_add(cos, @y_m[k])),
+    east: along.mul_add(cos, -across * sin),
+    north: along.mul_add(sin, across * cos),
+    spin: torque * share * per_gyration,
+    gripping: grip * wheel_braking,
+    rolling: (if drag < grip { drag } else { grip }) * wheel_braking * rolling_slip,
+    moved: 4.0,  // No half step goes farther.
+    stretch: 0.0,
+    doubt: @pushes.doubt[k],
+  }
+}
+
+// Looks at the versions numbered from `first`.
+pub simd fn glance(scene: Scene, reaches: [Reach; 2], seed: u64, first: Size) -> Glance {
+  simd512.enable()
+
+  impacts = Impacts(scene, seed, first)
+  var misses = [[u32(0); block_size]; 2]
+  (per_a, per_b) = (1.0 / scene.cars[0].gyration(), 1.0 / scene.cars[1].gyration())
+  for k in 0..block_size {
+    misses[0][k] = reaches[0].misses(impacts.course(k, 0, per_a))
+  }
+
+  for k in 0..block_size {
+    misses[1][k] = reaches[1].misses(impacts.course(k, 1, per_b))
+  }
+
+  [a, b] = impacts.cars
+  var no_impact: u64 = 0, colliding: u64 = 0
+  near = doubt_in_meeting * scene.cars.sum(car => car.length_m + car.width_m)
+  for k in 0..block_size {
+    (closing, facing) = (a.along[k] - b.along[k], a.lever_across[k] - b.lever_across[k])
+    slow = (a.speed[k] + b.speed[k]).mul_add(doubt_in_meeting, 1e-9)
+    no_impact |= if (closing < -slow) | (facing < -near) { u64(1) << k } else { 0 }
+    colliding |= if (closing > slow) & (facing > near) { u64(1) << k } else { 0 }
+  }
+
+  Glance { no_impact, colliding, misses }
+}
