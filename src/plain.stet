@@ -14,7 +14,7 @@ pub type Verdict = fits | no_impact | misses_one(RestBound) | misses_several
 // Returns where both cars stop, or none if the version has no impact.
 pub fn rests(scene: Scene, version: Version) -> [Pose; 2]? {
   motions = try impact.collide(scene, version)
-  [Slide(scene, version, 0, motions[0]).rest(), Slide(scene, version, 1, motions[1]).rest()]
+  slide.rests(Slide(scene, version, 0, motions[0]), Slide(scene, version, 1, motions[1]))
 }
 
 // Returns both cars' paths, or none if the version has no impact.
@@ -86,6 +86,13 @@ pub fn Tally.add(edit self, number: Size, verdict: Verdict) {
     :misses_one(bound) => @misses_one[bound] += 1
     :misses_several => @misses_several += 1
   }
+}
+
+pub fn Tally.append(edit self, later: Tally) {
+  @fits.extend(later.fits)
+  @no_impact += later.no_impact
+  for bound in 0..6 { @misses_one[bound] += later.misses_one[bound] }
+  @misses_several += later.misses_several
 }
 
 pub fn tally(scene: Scene, seed: u64, first: Size, count: Size) -> Tally {

@@ -47,17 +47,6 @@ spec fn meets_every_bound(fit: Fit, scene: Scene, seed: u64) -> Bool {
     and plain.stops_within(scene, rests)
 }
 
-fn Findings.append(edit self, take later: Findings) {
-  claim @tried == old @tried + (old later).tried
-  claim identical(@fits, old @fits + (old later).fits)
-
-  @tried += later.tried
-  @no_impact += later.no_impact
-  for bound in 0..6 { @misses_one[bound] += later.misses_one[bound] }
-  @misses_several += later.misses_several
-  @fits.append(take later.fits)
-}
-
 // Replays a version that the search found to fit. If it doesn't, the search has a bug and may be
 // losing versions too, so no report would be safe.
 fn confirm(scene: Scene, seed: u64, number: Size) -> Fit {
@@ -70,25 +59,6 @@ fn confirm(scene: Scene, seed: u64, number: Size) -> Fit {
   }
 
   Fit { number, version, rests }
-}
-
-fn search_batch(scene: Scene, plan: Plan, seed: u64, first: Size, count: Size) -> Findings {
-  claim result.tried == count
-  claim every fit in result.fits { meets_every_bound(fit, scene, seed) }
-
-  Tally { fits, no_impact, misses_one, misses_several } =
-    verdicts.tally(scene, plan, seed, first, count)
-  if fits.size + no_impact + misses_one.sum() + misses_several != count {
-    panic("the lanes didn't judge each of {count} versions from {first} once")
-  }
-
-  Findings {
-    tried: count,
-    fits: fits.map(number => confirm(scene, seed, number)),
-    no_impact,
-    misses_one,
-    misses_several,
-  }
 }
 
 // Tries the versions numbered from 0 to `tries - 1`.
@@ -106,7 +76,7 @@ const ample_fits = 100_000
 // Chooses how many versions to try when the user doesn't say. Each fit is replayed and kept, so a
 // scene that fits easily would take minutes and gigabytes at the usual number.
 pub fn default_tries(scene: Scene, seed: u64) -> Size {
-  tries_after_pilot(search(scene, seed, pilot_tries).fits.size)
+  tries_after_pilot(tally(scene, seed, pilot_tries, batch_size(pilot_tries), wave_size).fits.size)
 }
 
 fn tries_after_pilot(pilot_fits: Size) -> Size {
@@ -120,38 +90,31 @@ fn search_in_waves(scene: Scene, seed: u64, tries: Size, batch: Step, wave: Step
   claim result.tried == tries
   claim every fit in result.fits { meets_every_bound(fit, scene, seed) }
 
-  plan = Plan(scene, seed, tries)
-  var findings = Findings {}
-  while findings.tried < tries {
-    findings.append(
-      search_wave(scene, plan, seed, findings.tried, min(wave, tries - findings.tried), batch)
-    )
+  Tally { fits, no_impact, misses_one, misses_several } = tally(scene, seed, tries, batch, wave)
+  if fits.size + no_impact + misses_one.sum() + misses_several != tries {
+    panic("the lanes didn't give {tries} verdicts")
   }
 
-  findings
+  Findings {
+    tried: tries,
+    fits: parallel.map(fits, number => confirm(scene, seed, number)),
+    no_impact,
+    misses_one,
+    misses_several,
+  }
 }
 
-fn search_wave(
-  scene: Scene,
-  plan: Plan,
-  seed: u64,
-  first: Size,
-  count: Size,
-  batch: Step,
-) -> Findings {
-  claim result.tried == count
-  claim every fit in result.fits { meets_every_bound(fit, scene, seed) }
+fn tally(scene: Scene, seed: u64, tries: Size, batch: Step, wave: Step) -> Tally {
+  plan = Plan(scene, seed, tries)
+  var found = Tally {}
+  for first in 0..tries by wave {
+    count = min(wave, tries - first)
+    batches = parallel.filled_by(count.ceil_div(batch), index => {
+      verdicts.tally(scene, plan, seed, first + index * batch, min(batch, count - index * batch))
+    })
 
-  batches = parallel.filled_by(count.ceil_div(batch), index => {
-    search_batch(scene, plan, seed, first + index * batch, min(batch, count - index * batch))
-  })
-
-  var findings = Findings {}
-  for index, later in batches {
-    invariant findings.tried == min(index * batch, count)
-
-    findings.append(later)
+    for later in take batches { found.append(later) }
   }
 
-  findings
+  found
 }

@@ -1,6 +1,7 @@
 // The accepted versions as CSV, one to a row, with all their digits.
 import csv
-import ./measurements
+import parallel
+import ./measurements { Measurement }
 import ./scene { Scene }
 import ./search { Fit }
 
@@ -17,9 +18,23 @@ pub fn write<E>(scene: Scene, fits: [Fit], add: fn([u8]) fails E) {
   header.end_row()
   add(header.take_text())
 
-  for fit in fits {
-    var row = "{fit.number}"
-    for column in columns { row.add(",{column.value(scene, fit.version, fit.rests)}") }
-    add(row + "\n")
+  for wave in fits.chunks(rows_per_wave) {
+    pieces = parallel.map(wave.chunks(rows_per_piece).list(), part => rows(scene, columns, part))
+    for piece in pieces { add(piece) }
   }
+}
+
+// Cores write a piece each, and only a wave of pieces is in memory at once.
+const rows_per_piece = 128
+const rows_per_wave = 16 * rows_per_piece
+
+fn rows(scene: Scene, columns: [Measurement], fits: [Fit]) -> Text {
+  var text = ""
+  for fit in fits {
+    text.add("{fit.number}")
+    for column in columns { text.add(",{column.value(scene, fit.version, fit.rests)}") }
+    text.push('\n')
+  }
+
+  text
 }

@@ -176,6 +176,21 @@ pub fn Slide.rest(self) -> Pose {
   @run(_ => {})
 }
 
+// Returns each one's `rest`. They take turns, so that the processor can work on both at once.
+pub fn rests(first: Slide, second: Slide) -> [Pose; 2] {
+  var a = first.begun(), b = second.begun()
+  while a.is_moving() and b.is_moving() {
+    a.brake()
+    b.brake()
+    a.coast(step_seconds)
+    b.coast(step_seconds)
+  }
+
+  while a.is_moving() { a.step() }
+  while b.is_moving() { b.step() }
+  [a.pose(), b.pose()]
+}
+
 fn Pose.halfway_to(self, other: Pose) -> Pose {
   Pose {
     x_m: (@x_m + other.x_m) / 2.0,

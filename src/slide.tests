@@ -67,6 +67,13 @@ test "every step of any slide loses energy, and its path ends where it rests" (s
   }
 }
 
+test "two slides that take turns end where each does alone" {
+  (long, short) =
+    (launched([:rear_left], 12.0, 3.0, 2.0), launched([], each(F32(0), F32(1)), 0.0, 0.0))
+  expect rests(long, short) == [long.rest(), short.rest()]
+  expect rests(short, long) == [short.rest(), long.rest()]
+}
+
 // The same tires, worked out another way: on the map, in double precision, with real sines and
 // steps twenty times as short. It starts where `launched` does.
 fn fine_rest(locked_wheels: [Wheel], forward: F64, left: F64, start_spin: F64) -> (F64, F64, F64) {

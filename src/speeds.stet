@@ -38,7 +38,8 @@ pub fn summarize(fits: [Fit], car: CarIndex) -> Speeds {
   claim any fit in fits { fit.version.cars[car].speed_kmh == result.all.high }
 
   (slowest, fastest) = extremes(fits, car)
-  sorted = fits.map(fit => speed_of(fit, car)).sorted_by(speed => speed)
+  var sorted = fits.map(fit => speed_of(fit, car))
+  sorted.sort_by_int(speed => Int(speed.ordered_bits()))
   tail = sorted.size / 40
   Speeds {
     all: Bounds { low: speed_of(fits[slowest], car), high: speed_of(fits[fastest], car) },
