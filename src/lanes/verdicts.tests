@@ -1,3 +1,4 @@
+import /src/reach/sliding { Target }
 import /src/samples
 import /src/bounds { Bounds }
 
@@ -51,11 +52,13 @@ test "a version fits bounds that are exactly its rests, and misses one that's a 
   number = List.filled_by(20, n => n).first_where(n => samples.pinned(scene, seed, n) is not none)
     else return
   scene = samples.pinned(scene, seed, number) else panic("it was pinned")
-  expect tally(scene, plan_for(scene, :fair, order), seed, number, 1).fits == [number]
+  var plan = plan_for(scene, :fair, order)
+  expect tally(scene, plan, seed, number, 1).fits == [number]
 
   beside = scene.cars[1].rest.y_m.high.nextafter(2000.0)
   scene.cars[1].rest.y_m = Bounds { low: beside, high: beside }
-  expect tally(scene, plan_for(scene, :fair, order), seed, number, 1).misses_one[4] == 1
+  plan.reaches[1].target = Target(scene.cars[1].rest)
+  expect tally(scene, plan, seed, number, 1).misses_one[4] == 1
 }
 
 test "the bounds save more than half of the steps" {

@@ -101,7 +101,7 @@ const unknown: Column = [F32.nan(); max_bands]
 // A band whose numbers are NaN or infinite rules nothing out.
 pub type Reach {
   gyration: F32,
-  target: Target,
+  pub target: Target,
   // These turn `rolling / gripping` into a band's position.
   least_share: F32,
   bands_per_share: F32,
