@@ -37,9 +37,18 @@ pub table Order     | leader: CarIndex | stays: Bool {
 
 // Returns the car to follow next in a job with no verdict, and how many of its misses to wait for.
 pub inline fn Job.next_slide(self, order: Order) -> (CarIndex, u8) {
-  (leader, other) = (order.leader, 1 - order.leader)
-  stays = order.stays | @has_stopped[other]
-  leads = (not @has_stopped[leader]) & (stays | (@misses[leader] == 0))
-  car = leader ^ Int(not leads)
-  (car, 2 - (@misses[1 - car] | u8(leads & (not stays))))
+  // An index that isn't a constant would take the job out of its registers.
+  ([a, b], [a_stopped, b_stopped]) = (@misses, @has_stopped)
+  (leader, leader_stopped, other, other_stopped) = if order.leader == 0 {
+    (a, a_stopped, b, b_stopped)
+  } else {
+    (b, b_stopped, a, a_stopped)
+  }
+
+  stays = order.stays | other_stopped
+  leads = (not leader_stopped) & (stays | (leader == 0))
+  (
+    order.leader ^ Int(not leads),
+    2 - (u8(leads) * (other | u8(not stays)) + u8(not leads) * leader),
+  )
 }

@@ -4,12 +4,13 @@
 // their order of operations, so that each lane rounds exactly as the plain version does.
 import cpu/simd512
 import /src/impact { kmh_per_mps }
-import /src/scene { Car, Scene }
+import /src/scene { Car, CarIndex, Scene }
 import /src/slide { rolling_slip, step_seconds, stopped_speed, wheel_braking }
 import ./draws { Row, Slot, Starts, block_size, zeros }
 
 // One of the two cars in each of a block's versions, after the half step that begins its slide.
 pub data Launches {
+  has_impact: [u32; block_size] = [0; block_size],
   // Where it was at the impact.
   x_m: Row = zeros,
   y_m: Row = zeros,
@@ -28,17 +29,13 @@ pub data Launches {
   rolling: Row = zeros,
 }
 
-pub data Block {
-  has_impact: [u32; block_size] = [0; block_size],
-  cars: [Launches; 2] = [Launches {}, Launches {}],
-}
-
-// The rows that both cars need.
-type Meeting { grip: Row, x_m: Row, y_m: Row, direction_deg: Row }
-
 // A car as it meets the other. `along` is the impact's direction, whose angle from the car's
 // heading has this cosine and sine, and `across` is square to it.
 type Bodies {
+  heading_deg: Row,
+  drag: Row,
+  forward_m: Row,
+  left_m: Row,
   speed: Row = zeros,
   cos: Row = zeros,
   sin: Row = zeros,
@@ -48,34 +45,15 @@ type Bodies {
   per_inertia: Row = zeros,
 }
 
-// Draws a car's numbers, from the given word on, and puts it on the road.
-inline fn Launches.place(
-  edit self,
-  car: Car,
-  meeting: Meeting,
-  starts: Starts,
-  word: u64,
-) -> Bodies {
+// Draws a car's numbers, from the given word on.
+inline fn Bodies.new(car: Car, direction_deg: Row, starts: Starts, word: u64) -> Bodies {
   (speed_kmh, mass_kg) = draws.rows(starts, word, car.speed_kmh, car.mass_kg)
   (heading_deg, drag) = draws.rows(starts, word + 1, car.heading_deg, car.rolling_drag)
   (forward_m, left_m) = draws.rows(starts, word + 2, car.contact.forward_m, car.contact.left_m)
-  for k in 0..block_size {
-    (cos, sin) = (heading_deg[k].to_radians().cos(), heading_deg[k].to_radians().sin())
-    @x_m[k] = meeting.x_m[k] - (forward_m[k] * cos - left_m[k] * sin)
-    @y_m[k] = meeting.y_m[k] - (forward_m[k] * sin + left_m[k] * cos)
-    @heading_deg[k] = heading_deg[k]
-    @facing_x[k] = cos
-    @facing_y[k] = sin
-
-    grip = meeting.grip[k]
-    @gripping[k] = grip * wheel_braking
-    @rolling[k] = (if drag[k] < grip { drag[k] } else { grip }) * wheel_braking * rolling_slip
-  }
-
-  var bodies = Bodies {}
+  var bodies = Bodies { heading_deg, drag, forward_m, left_m }
   gyration = car.gyration()
   for k in 0..block_size {
-    angle = (meeting.direction_deg[k] - heading_deg[k]).to_radians()
+    angle = (direction_deg[k] - heading_deg[k]).to_radians()
     (cos, sin) = (angle.cos(), angle.sin())
     bodies.speed[k] = speed_kmh[k] / kmh_per_mps
     bodies.cos[k] = cos
@@ -87,6 +65,22 @@ inline fn Launches.place(
   }
 
   bodies
+}
+
+// Puts the car on the road, with its contact at the point of impact.
+inline fn Launches.place(edit self, car: Bodies, grip: Row, x_m: Row, y_m: Row) {
+  for k in 0..block_size {
+    (cos, sin) = (car.heading_deg[k].to_radians().cos(), car.heading_deg[k].to_radians().sin())
+    @x_m[k] = x_m[k] - (car.forward_m[k] * cos - car.left_m[k] * sin)
+    @y_m[k] = y_m[k] - (car.forward_m[k] * sin + car.left_m[k] * cos)
+    @heading_deg[k] = car.heading_deg[k]
+    @facing_x[k] = cos
+    @facing_y[k] = sin
+
+    drag = if car.drag[k] < grip[k] { car.drag[k] } else { grip[k] }
+    @gripping[k] = grip[k] * wheel_braking
+    @rolling[k] = drag * wheel_braking * rolling_slip
+  }
 }
 
 // Returns the xx, xy and yy of the car's mobility.
@@ -161,17 +155,22 @@ inline fn Launches.coast_half_step(edit self, gyration: F32) {
   }
 }
 
-// Fills the block with the versions that have these numbers.
-pub simd fn Block.launch(edit self, scene: Scene, seed: u64, numbers: [Size; block_size]) {
+// Fills it with one car of the versions that have these numbers.
+pub simd fn Launches.launch(
+  edit self,
+  scene: Scene,
+  car: CarIndex,
+  seed: u64,
+  numbers: [Size; block_size],
+) {
   simd512.enable()
 
   starts = draws.starts_of(seed, numbers)
   (grip, direction_deg) = draws.rows(starts, 1, scene.grip, scene.impact.direction_deg)
   (x_m, y_m) = draws.rows(starts, 2, scene.impact.x_m, scene.impact.y_m)
   (bounce, friction) = draws.rows(starts, 3, scene.impact.bounce, scene.impact.friction)
-  meeting = Meeting { grip, x_m, y_m, direction_deg }
-  a = @cars[0].place(scene.cars[0], meeting, starts, 4)
-  b = @cars[1].place(scene.cars[1], meeting, starts, 7)
+  a = Bodies(scene.cars[0], direction_deg, starts, 4)
+  b = Bodies(scene.cars[1], direction_deg, starts, 7)
 
   var alongs = zeros, acrosses = zeros
   for k in 0..block_size {
@@ -182,8 +181,8 @@ pub simd fn Block.launch(edit self, scene: Scene, seed: u64, numbers: [Size; blo
     acrosses[k] = across * (1.0 + bounce[k])
   }
 
-  @cars[0].push(a, -1.0, alongs, acrosses)
-  @cars[1].push(b, 1.0, alongs, acrosses)
-  @cars[0].coast_half_step(scene.cars[0].gyration())
-  @cars[1].coast_half_step(scene.cars[1].gyration())
+  body = if car == 0 { a } else { b }
+  @place(body, grip, x_m, y_m)
+  @push(body, if car == 0 { -1.0 } else { 1.0 }, alongs, acrosses)
+  @coast_half_step(scene.cars[car].gyration())
 }

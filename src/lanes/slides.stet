@@ -7,7 +7,7 @@ import /src/slide { Pose }
 import ./draws { block_size }
 import ./group as groups { Chassis, Group, Lane, group_count, lane_count }
 import ./job { Job }
-import ./launch { Block }
+import ./launch { Launches }
 
 const all_lanes: u32 = (1 << lane_count) - 1
 
@@ -29,7 +29,7 @@ pub type Slides {
   queue: List<Job> = [],
   // The jobs that are next for a lane, and their impacts.
   launched: List<Job> = [],
-  block: Block = Block {},
+  block: Launches = Launches {},
   groups: [Group; group_count] = [Group {}; group_count],
   crews: [Crew; group_count] = [Crew {}; group_count],
   pub readonly no_impact: Size = 0,  // the jobs that turned out to have none
@@ -56,7 +56,7 @@ fn Slides.launch(edit self, scene: Scene, seed: u64) {
 
   var numbers: [Size; block_size] = [0; block_size]
   for slot, job in @launched { numbers[slot] = job.number }
-  @block.launch(scene, seed, numbers)
+  @block.launch(scene, @car, seed, numbers)
 }
 
 fn Slides.fill(edit self, scene: Scene, seed: u64) {
@@ -71,7 +71,7 @@ fn Slides.fill(edit self, scene: Scene, seed: u64) {
 
       edit crew = @crews[at]
       lane = Lane((~crew.busy).trailing_zeros())
-      @groups[at].load(lane, @block.cars[@car], @launched.size)
+      @groups[at].load(lane, @block, @launched.size)
       crew.jobs[lane] = job
       crew.goals[lane] = job.goal
       crew.other_misses[lane] = job.misses[1 - @car]
