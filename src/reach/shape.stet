@@ -67,7 +67,10 @@ pub simd fn Shape.shortfall(
         by_left + tires.ahead * by_spin,
         by_left - tires.ahead * by_spin,
       ]
-      var excess = along
+      loose_x = by_forward - forces.loose_aside[k] * by_spin
+      loose_y = by_left + forces.loose_ahead[k] * by_spin
+      var excess =
+        forces.loose[k].mul_add(loose_x.mul_add(loose_x, loose_y * loose_y).sqrt(), along)
       for part in 0..4 {
         excess = (-rates[part]).mul_add(forces.middle[part][k], excess)
         excess = rates[part].abs().mul_add(forces.spread[part][k], excess)

@@ -5,6 +5,13 @@ import /src/slide { Slide, wheel_braking }
 import /src/vector { Vector }
 import /src/versions
 
+fn near_pivot(edit rng: random.Rng, tires: Tires) -> [F32; 3] {
+  [x, y, _] = samples.any_direction(edit rng)
+  (forward, left) = (tires.aside.copysign(x) + 0.02 * y, tires.ahead.copysign(y) + 0.02 * x)
+  length = forward.hypot(left).hypot(1.0)
+  [forward / length, left / length, 1.0 / length]
+}
+
 test "the plain version's force is within the bounds of a patch around its motion" (seed: u64) {
   scene = samples.any_scene(seed)
   version = versions.draw(scene, seed, 0)
@@ -15,7 +22,12 @@ test "the plain version's force is within the bounds of a patch around its motio
   var rng = random.new(seed)
   for _ in 0..20 {
     (radius, cap) = (F32(0.3 * rng.float().powi(4)), F32(1.0 + 5.0 * rng.float()))
-    center = samples.any_direction(edit rng)
+    center = if rng.chance(0.3) {
+      near_pivot(edit rng, tires)
+    } else {
+      samples.any_direction(edit rng)
+    }
+
     nudge = samples.any_direction(edit rng)
     patches = Patches {
       forward: [center[0] + nudge[0] * radius; lane_count],
@@ -35,8 +47,9 @@ test "the plain version's force is within the bounds of a patch around its motio
     turn = (before.spin - braked.motion.spin) * chassis.gyration.sqrt() * 0.25 / gripping
 
     (middle, spread, rounding) = (forces.middle, forces.spread, F32(1e-4))
-    expect force.x.is_near(middle[0][0] + middle[1][0], spread[0][0] + spread[1][0] + rounding)
-    expect force.y.is_near(middle[2][0] + middle[3][0], spread[2][0] + spread[3][0] + rounding)
+    slack = forces.loose[0] + rounding
+    expect force.x.is_near(middle[0][0] + middle[1][0], spread[0][0] + spread[1][0] + slack)
+    expect force.y.is_near(middle[2][0] + middle[3][0], spread[2][0] + spread[3][0] + slack)
     expect (force.dot(force) + turn * turn).sqrt() <= forces.most[0] + rounding
     power = force.x * center[0] + force.y * center[1] + turn * center[2]
     expect power >= forces.least_power[0] - rounding
