@@ -12,8 +12,8 @@ import ./launch { Launches }
 pub const lane_count = 16
 pub const group_count = 8
 
-// Lanes are emptied and refilled this often. Until then a stopped car stands still.
-pub const steps_per_round = 16
+// The steps between two chances to empty and refill a lane. Until then a stopped car stands still.
+pub type Round = Int where 1 <= it <= 128
 
 pub type Lane = Int where 0 <= it < lane_count
 pub type Lanes = [F32; lane_count]
@@ -216,7 +216,12 @@ inline fn Group.coast(edit self) {
 //
 // A step is one long chain of operations that each wait for the last. So it's cut into stages, and
 // each tick runs every stage on a different group, like an assembly line.
-pub simd fn advance(edit groups: [Group; group_count], chassis: Chassis, active: u32) {
+pub simd fn advance(
+  edit groups: [Group; group_count],
+  chassis: Chassis,
+  round: Round,
+  active: u32,
+) {
   simd512.enable()
 
   for edit group in groups {
@@ -231,8 +236,8 @@ pub simd fn advance(edit groups: [Group; group_count], chassis: Chassis, active:
 
   // Bit n of `line` is set if the group that entered n ticks ago needs its step.
   var line: u32 = 0
-  for tick in 0..(steps_per_round + 1) * group_count {
-    is_entering = tick < steps_per_round * group_count and (active >> (tick % group_count)) & 1 != 0
+  for tick in 0..(round + 1) * group_count {
+    is_entering = tick < round * group_count and (active >> (tick % group_count)) & 1 != 0
     line = (line <<% 1) | u32(is_entering)
     if line & 0b000_0001 != 0 { groups[entered(tick, 0)].cut_motion(chassis) }
     if line & 0b000_0010 != 0 { groups[entered(tick, 1)].square_slips(chassis) }

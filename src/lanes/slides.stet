@@ -5,7 +5,7 @@ import /src/reach/reach { Reach }
 import /src/scene { CarIndex, Scene }
 import /src/slide { Pose }
 import ./draws { block_size }
-import ./group as groups { Chassis, Group, Lane, group_count, lane_count }
+import ./group as groups { Chassis, Group, Lane, Round, group_count, lane_count }
 import ./job { Job }
 import ./launch { Launches }
 
@@ -26,6 +26,7 @@ pub type Slides {
   car: CarIndex,
   chassis: Chassis,
   reach: Reach,
+  round: Round,
   queue: List<Job> = [],
   // The jobs that are next for a lane, and their impacts.
   launched: List<Job> = [],
@@ -33,11 +34,12 @@ pub type Slides {
   groups: [Group; group_count] = [Group {}; group_count],
   crews: [Crew; group_count] = [Crew {}; group_count],
   pub readonly no_impact: Size = 0,  // the jobs that turned out to have none
-  pub readonly rounds: Size = 0,     // added up over the lanes
+  pub readonly slides: Size = 0,
+  pub readonly steps: Size = 0,  // added up over the lanes
 }
 
-pub fn Slides.new(scene: Scene, car: CarIndex, reach: Reach) -> Slides {
-  Slides { car, chassis: Chassis(scene.cars[car]), reach }
+pub fn Slides.new(scene: Scene, car: CarIndex, reach: Reach, round: Round) -> Slides {
+  Slides { car, chassis: Chassis(scene.cars[car]), reach, round }
 }
 
 pub inline fn Slides.add(edit self, job: Job) { @queue.push(job) }
@@ -53,6 +55,7 @@ fn Slides.launch(edit self, scene: Scene, seed: u64) {
   rest = max(@queue.size - block_size, 0)
   @launched.extend(@queue[rest..])
   @queue.truncate(rest)
+  @slides += @launched.size
 
   var numbers: [Size; block_size] = [0; block_size]
   for slot, job in @launched { numbers[slot] = job.number }
@@ -113,10 +116,10 @@ pub fn Slides.advance(edit self, scene: Scene, seed: u64, pass_on: fn(Job, Pose?
   var active: u32 = 0
   for at, crew in @crews {
     active |= u32(crew.busy != 0) << at
-    @rounds += crew.busy.count_ones()
+    @steps += crew.busy.count_ones() * @round
   }
 
-  groups.advance(edit @groups, @chassis, active)
+  groups.advance(edit @groups, @chassis, @round, active)
 
   var rejections: Size = 0
   for at, edit crew in @crews {

@@ -9,7 +9,7 @@ fn expect_plain_rests(scene: Scene, seed: u64, count: Size) {
   }
 
   for car in 0..2 {
-    var slides = Slides(scene, car, Reach(scene, scene.cars[car], :none_at_all))
+    var slides = Slides(scene, car, Reach(scene, scene.cars[car], :none_at_all), 16)
     var found = List<(Size, Pose)>()
     for number, _ in expected { slides.add(Job { number }) }
     while not slides.is_idle() {

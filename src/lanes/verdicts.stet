@@ -7,11 +7,12 @@ import /src/reach/reach { Effort, Reach }
 import /src/scene { CarIndex, Scene }
 import ./draws { block_size }
 import ./glance { Glance }
+import ./group { Round }
 import ./job { Job, Order }
 import ./slides { Slides }
 
 // How to judge a scene's versions. Any plan that's made for the scene gives the same verdicts.
-pub data Plan { reaches: [Reach; 2], order: Order }
+pub data Plan { reaches: [Reach; 2], order: Order, round: Round = 16 }
 
 // Spends a small share of the time that `tries` versions will take.
 pub fn Plan.new(scene: Scene, seed: u64, tries: Size) -> Plan {
@@ -25,14 +26,22 @@ pub fn Plan.new(scene: Scene, seed: u64, tries: Size) -> Plan {
 
   reaches = parallel.map(scene.cars, car => Reach(scene, car, effort))
   plans = Order.all.map(order => Plan { reaches: [reaches[0], reaches[1]], order })
-  costs = parallel.map(plans, plan => run(scene, plan, seed, 0, min(tries / 1000, 20_000)).rounds())
-  plans[costs.find_min_by(cost => cost) else panic("there are orders")]
+  costs = parallel.map(plans, plan => run(scene, plan, seed, 0, min(tries / 1000, 20_000)).cost())
+  best = costs.find_min_by(cost => cost.steps) else panic("there are orders")
+
+  // A slide overruns by half a round, and each round's review costs about as much as three steps.
+  round = (6 * costs[best].steps / max(costs[best].slides, 1)).isqrt().clamp(16, 128)
+  Plan { ..plans[best], round }
 }
+
+type Cost { slides: Int, steps: Int }
 
 // Sends each version between the two cars' lanes, until it has a verdict.
 type Judge { order: Order, cars: [Slides; 2], returned: List<Job> = [], tally: Tally = Tally {} }
 
-fn Judge.rounds(self) -> Int { @cars[0].rounds + @cars[1].rounds }
+fn Judge.cost(self) -> Cost {
+  Cost { slides: @cars.sum(car => car.slides), steps: @cars.sum(car => car.steps) }
+}
 
 inline fn Judge.send(edit self, job: Job) {
   (car, goal) = job.next_slide(@order)
@@ -79,7 +88,10 @@ simd fn Judge.begin(edit self, seen: Glance, first: Size, count: Size) {
 }
 
 fn run(scene: Scene, plan: Plan, seed: u64, first: Size, count: Size) -> Judge {
-  cars = [Slides(scene, 0, plan.reaches[0]), Slides(scene, 1, plan.reaches[1])]
+  cars = [
+    Slides(scene, 0, plan.reaches[0], plan.round),
+    Slides(scene, 1, plan.reaches[1], plan.round),
+  ]
   var judge = Judge { order: plan.order, cars }
   for start in first..first + count by block_size {
     seen = glance.glance(scene, plan.reaches, seed, start)

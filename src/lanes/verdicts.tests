@@ -20,10 +20,11 @@ test "the lanes give the plain version's verdicts, so they lose no fit" (
   order: Order,
   is_extreme: Bool,
   has_bounds: Bool,
+  round: Round,
 ) {
   scene = if is_extreme { samples.any_extreme_scene(seed) } else { samples.any_scene(seed) }
   plan = plan_for(scene, if has_bounds { :fair } else { :none_at_all }, order)
-  expect_plain_tally(scene, plan, seed, first, count)
+  expect_plain_tally(scene, Plan { ..plan, round }, seed, first, count)
 }
 
 test "they agree on every kind of verdict" {
@@ -63,11 +64,11 @@ test "a version fits bounds that are exactly its rests, and misses one that's a 
 
 test "the bounds save more than half of the steps" {
   scene = samples.crossroads()
-  rounds = [Effort.none_at_all, Effort.fair].map(effort => {
-    run(scene, plan_for(scene, effort, :first_then_second), 1, 0, 1000).rounds()
+  steps = [Effort.none_at_all, Effort.fair].map(effort => {
+    run(scene, plan_for(scene, effort, :first_then_second), 1, 0, 1000).cost().steps
   })
 
-  expect rounds[1] * 2 < rounds[0]
+  expect steps[1] * 2 < steps[0]
 }
 
 test "they agree on cars that barely close, or don't" {
