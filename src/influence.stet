@@ -28,15 +28,19 @@ pub data Influence { measurement: Measurement, cars: [Spread; 2] }
 fn Influence.removed_variance(self) -> F64 { @cars.sum(car => car.overall - car.remaining) }
 
 // Returns the measurements that clearly affect a speed, with the one that limits it most first.
-pub fn rank(scene: Scene, fits: [Fit]) -> List<Influence> {
+pub fn rank(scene: Scene, seed: u64, fits: [Fit]) -> List<Influence> {
   require fits.size >= min_fits
 
   uncertain = measurements.all().filter(measurement => {
     measurement is not :of_car(_, :speed) and not measurement.bounds(scene).is_exact()
   })
 
+  thirds = parallel.map(fits, fit => Thirds(uncertain, scene, seed, fit))
   parallel
-    .map(uncertain, measurement => influence_of(measurement, scene, fits))
+    .filled_by(uncertain.size, column => {
+      cars = [spread_of(0, fits, thirds, column), spread_of(1, fits, thirds, column)]
+      Influence { measurement: uncertain[column], cars }
+    })
     .filter(influence => influence.cars.any(car => car.is_clear(fits.size)))
     .sorted_by(influence => -influence.removed_variance())
 }
@@ -53,11 +57,21 @@ fn third_of(value: F32, bounds: Bounds) -> Third {
   if position < 1.0 / 3.0 { 0 } else if position < 2.0 / 3.0 { 1 } else { 2 }
 }
 
-fn influence_of(measurement: Measurement, scene: Scene, fits: [Fit]) -> Influence {
-  bounds = measurement.bounds(scene)
-  thirds = fits.map(fit => third_of(measurement.value(scene, fit.version, fit.rests), bounds))
-  Influence { measurement, cars: [spread_of(0, fits, thirds), spread_of(1, fits, thirds)] }
+// A fit's third of each measurement, in two bits each.
+type Thirds { bits: u64 }
+
+fn Thirds.new(columns: [Measurement], scene: Scene, seed: u64, fit: Fit) -> Thirds {
+  version = fit.version(scene, seed)
+  var bits: u64 = 0
+  for column, measurement in columns {
+    third = third_of(measurement.value(scene, version, fit.rests), measurement.bounds(scene))
+    bits |= u64(third) << (2 * column)
+  }
+
+  Thirds { bits }
 }
+
+fn Thirds.get(self, column: Int) -> Third { Third((@bits >> (2 * column)) & 3) }
 
 // Welford's running mean and sum of squared deviations, which is exactly 0 for equal values.
 type Group { count: Int = 0, mean: F64 = 0.0, squares: F64 = 0.0 }
@@ -69,11 +83,11 @@ fn Group.add(edit self, value: F64) {
   @squares += deviation * (value - @mean)
 }
 
-fn spread_of(car: CarIndex, fits: [Fit], thirds: [Third]) -> Spread {
+fn spread_of(car: CarIndex, fits: [Fit], thirds: [Thirds], column: Int) -> Spread {
   var whole = Group {}, groups = [Group {}; 3]
   for at, fit in fits {
     whole.add(speeds.speed_of(fit, car))
-    groups[thirds[at]].add(speeds.speed_of(fit, car))
+    groups[thirds[at].get(column)].add(speeds.speed_of(fit, car))
   }
 
   Spread {

@@ -9,7 +9,7 @@ fn ranked(first: fn(Version) -> F32, second: fn(Version) -> F32) -> List<Influen
     samples.fit_with_speeds(number, first(version), second(version))
   })
 
-  rank(scene, fits)
+  rank(scene, 1, fits)
 }
 
 test "a speed that follows the grip would be three times as tight, and the other no tighter" {
@@ -32,5 +32,5 @@ test "in a real search, the vaguest measurement is the one that limits the answe
   (grip, expected) = each((`"0.4 to 0.6"`, "road grip"), (`"0.499 to 0.501"`, "Behind rest x"))
   file = samples.rear_end_file.replace(": 72", `: "60 to 85"`).replace(": 0.5,", ": {grip},")
   scene = samples.parsed(file)
-  expect rank(scene, search.search(scene, 1, 2000).fits)[0].measurement.label(scene) == expected
+  expect rank(scene, 1, search.search(scene, 1, 2000).fits)[0].measurement.label(scene) == expected
 }

@@ -58,7 +58,7 @@ fn run(options: Options) -> Bool {
   findings = search.search(scene, options.seed, tries)
   print(report.write(scene, options.seed, findings))
   if options.csv is some(file) {
-    io.save_with(file.path(), add => sheet.write(scene, findings.fits, add)) catch e {
+    io.save_with(file.path(), add => sheet.write(scene, options.seed, findings.fits, add)) catch e {
       fail Failure.lost_output("{e}")
     }
 
@@ -66,7 +66,7 @@ fn run(options: Options) -> Bool {
   }
 
   if options.svg is some(file) {
-    io.save(file.path(), picture.draw(scene, findings.fits)) catch e {
+    io.save(file.path(), picture.draw(scene, options.seed, findings.fits)) catch e {
       fail Failure.lost_output("{e}")
     }
   }

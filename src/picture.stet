@@ -107,8 +107,8 @@ fn outline(car: Car, pose: Pose) -> List<Vector> {
 type Mark { car: CarIndex, kind: MarkKind, points: List<Vector> }
 type MarkKind = path | outline(opacity: F32) | measured
 
-fn map_marks(scene: Scene, fits: [Fit]) -> List<Mark> {
-  chosen = if fits.is_empty() { [] } else { examples.choose(scene, fits) }
+fn map_marks(scene: Scene, seed: u64, fits: [Fit]) -> List<Mark> {
+  chosen = if fits.is_empty() { [] } else { examples.choose(scene, seed, fits) }
   var marks = List<Mark>()
   for index in 0..2 {
     car = scene.cars[index]
@@ -132,8 +132,8 @@ fn map_marks(scene: Scene, fits: [Fit]) -> List<Mark> {
   marks
 }
 
-fn map(scene: Scene, fits: [Fit]) -> List<Html> {
-  marks = map_marks(scene, fits)
+fn map(scene: Scene, seed: u64, fits: [Fit]) -> List<Html> {
+  marks = map_marks(scene, seed, fits)
   meeting = corners(scene.impact.x_m, scene.impact.y_m)
   points = marks.flat_map(mark => mark.points) + meeting
   (x, y) = (span(points.map(point => point.x)), span(points.map(point => point.y)))
@@ -173,7 +173,7 @@ fn speed_plot(scene: Scene, fits: [Fit]) -> List<Html> {
   parts
 }
 
-pub fn draw(scene: Scene, fits: [Fit]) -> Text {
+pub fn draw(scene: Scene, seed: u64, fits: [Fit]) -> Text {
   legend: List<Html> = [
     label(
       70.0,
@@ -189,7 +189,7 @@ pub fn draw(scene: Scene, fits: [Fit]) -> Text {
     <svg xmlns="http://www.w3.org/2000/svg" viewBox="0 0 1200 690" font-family="sans-serif" font-size="13">
     <rect width="1200" height="690" fill="#fff"/>
     <text x="40" y="40" font-size="20">{scene.title}</text>
-    {map(scene, fits)}{speed_plot(scene, fits)}{legend}</svg>
+    {map(scene, seed, fits)}{speed_plot(scene, fits)}{legend}</svg>
 
     """
   picture.xml()

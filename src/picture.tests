@@ -18,12 +18,12 @@ test "north is up, and east is to the right" {
 test "any findings can be drawn, with a dot for each fit" (seed: u64) {
   scene = samples.any_scene(seed)
   fits = search.search(scene, seed, 20).fits
-  svg = draw(scene, fits)
+  svg = draw(scene, seed, fits)
   expect svg.count("<circle") == fits.size and svg.contains("Nothing fits") == fits.is_empty()
   expect not svg.contains("NaN") and not svg.contains("Infinity")
 }
 
 test "a name can't add markup" {
   scene = samples.parsed(samples.rear_end_file.replace("Parked", "<b>&"))
-  expect draw(scene, search.search(scene, 1, 1).fits).contains("&lt;b&gt;&amp;, km/h")
+  expect draw(scene, 1, search.search(scene, 1, 1).fits).contains("&lt;b&gt;&amp;, km/h")
 }

@@ -16,7 +16,9 @@ pub fn write(scene: Scene, seed: u64, findings: Findings) -> Text {
     nothing_fits(scene, findings)
   } else {
     fits = findings.fits
-    [speed_ranges(scene, fits), limits(scene, fits), example_paths(scene, fits)].join("\n")
+    [speed_ranges(scene, fits), limits(scene, seed, fits), example_paths(scene, seed, fits)].join(
+      "\n"
+    )
   }
 
   ["{scene.title}\n", answer, counts(scene, seed, findings), stated_bounds(scene)].join("\n")
@@ -58,12 +60,12 @@ fn sample_note(fit_count: Size) -> Text {
   "Another version that fits has about 1 chance in {odds} of being outside a car's full range.\n"
 }
 
-fn limits(scene: Scene, fits: [Fit]) -> Text {
+fn limits(scene: Scene, seed: u64, fits: [Fit]) -> Text {
   if fits.size < influence.min_fits {
     return "It takes {influence.min_fits} fits to say which measurement limits the answer most.\n"
   }
 
-  ranked = influence.rank(scene, fits)
+  ranked = influence.rank(scene, seed, fits)
   most = ranked.first() else return "No one measurement clearly limits the answer most.\n"
   var rows: List<List<Text>> = [
     ["Measured three times as tightly, it narrows", scene.cars[0].name, scene.cars[1].name],
@@ -77,13 +79,13 @@ fn limits(scene: Scene, fits: [Fit]) -> Text {
     + unicode.format_table(rows, [:left, :right, :right])
 }
 
-fn example_paths(scene: Scene, fits: [Fit]) -> Text {
-  chosen = examples.choose(scene, fits)
+fn example_paths(scene: Scene, seed: u64, fits: [Fit]) -> Text {
+  chosen = examples.choose(scene, seed, fits)
   var rows: List<List<Text>> = [["Examples", "Version"]]
   for car in scene.cars { rows[0].extend(["{car.name} km/h", "turns, deg"]) }
   for example in chosen {
     var row: List<Text> = [example.label, "{example.fit.number}"]
-    for car, drawn in example.fit.version.cars {
+    for car, drawn in example.version.cars {
       turn = example.fit.rests[car].heading_deg - drawn.heading_deg
       row.extend([fixed(drawn.speed_kmh, 1), fixed(turn, 0)])
     }

@@ -94,10 +94,11 @@ pub fn rear_end() -> Scene { parsed(rear_end_file) }
 
 // Returns a made-up fit of the crossroads scene, which was never simulated.
 pub fn fit_with_speeds(number: Size, first_kmh: F32, second_kmh: F32) -> Fit {
-  var version = versions.draw(crossroads(), 1, number)
-  version.cars[0].speed_kmh = first_kmh
-  version.cars[1].speed_kmh = second_kmh
-  Fit { number, version, rests: [Pose { x_m: 0.0, y_m: 0.0, heading_deg: 0.0 }; 2] }
+  Fit {
+    number,
+    speeds_kmh: [first_kmh, second_kmh],
+    rests: [Pose { x_m: 0.0, y_m: 0.0, heading_deg: 0.0 }; 2],
+  }
 }
 
 // Returns a point on the unit sphere, which is often near an axis or a plane between two.

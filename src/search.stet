@@ -13,8 +13,11 @@ fn batch_size(tries: Size) -> Step { tries.ceil_div(64).clamp(4096, 1 << 22) }
 // Batches are run in waves, so that the memory that's used doesn't grow with the number of tries.
 const wave_size = 1 << 32
 
-// An accepted version, and where the plain version says that its cars stop.
-pub data Fit { number: Size, version: Version, rests: [Pose; 2] }
+// An accepted version, and where the plain version says that its cars stop. There can be millions,
+// so its other values aren't kept, and are drawn again when they're needed.
+pub data Fit { number: Size, speeds_kmh: [F32; 2], rests: [Pose; 2] }
+
+pub fn Fit.version(self, scene: Scene, seed: u64) -> Version { versions.draw(scene, seed, @number) }
 
 pub type Findings {
   pub readonly tried: Size = 0,
@@ -37,12 +40,13 @@ pub fn Findings.rejected(self) -> Int {
   @no_impact + @misses_one.sum() + @misses_several
 }
 
-// The fit is the version that its number names, it starts within every bound, and the plain version
-// stops its cars within every bound.
+// The fit has the speeds of the version that its number names, that version starts within every
+// bound, and the plain version stops its cars within every bound.
 spec fn meets_every_bound(fit: Fit, scene: Scene, seed: u64) -> Bool {
-  identical(fit.version, versions.draw(scene, seed, fit.number))
-    and fit.version.starts_within(scene)
-    and plain.rests(scene, fit.version) is some(rests)
+  version = versions.draw(scene, seed, fit.number)
+  identical(fit.speeds_kmh, [version.cars[0].speed_kmh, version.cars[1].speed_kmh])
+    and version.starts_within(scene)
+    and plain.rests(scene, version) is some(rests)
     and identical(rests, fit.rests)
     and plain.stops_within(scene, rests)
 }
@@ -58,7 +62,7 @@ fn confirm(scene: Scene, seed: u64, number: Size) -> Fit {
     panic("version {number} doesn't fit when replayed")
   }
 
-  Fit { number, version, rests }
+  Fit { number, speeds_kmh: [version.cars[0].speed_kmh, version.cars[1].speed_kmh], rests }
 }
 
 // Tries the versions numbered from 0 to `tries - 1`.

@@ -5,7 +5,7 @@ import ./measurements { Measurement }
 import ./scene { Scene }
 import ./search { Fit }
 
-pub fn write<E>(scene: Scene, fits: [Fit], add: fn([u8]) fails E) {
+pub fn write<E>(scene: Scene, seed: u64, fits: [Fit], add: fn([u8]) fails E) {
   columns = measurements.all()
 
   // A car's name goes in the header, and this writer keeps a spreadsheet from running it.
@@ -19,7 +19,8 @@ pub fn write<E>(scene: Scene, fits: [Fit], add: fn([u8]) fails E) {
   add(header.take_text())
 
   for wave in fits.chunks(rows_per_wave) {
-    pieces = parallel.map(wave.chunks(rows_per_piece).list(), part => rows(scene, columns, part))
+    pieces =
+      parallel.map(wave.chunks(rows_per_piece).list(), part => rows(scene, seed, columns, part))
     for piece in pieces { add(piece) }
   }
 }
@@ -28,11 +29,12 @@ pub fn write<E>(scene: Scene, fits: [Fit], add: fn([u8]) fails E) {
 const rows_per_piece = 128
 const rows_per_wave = 16 * rows_per_piece
 
-fn rows(scene: Scene, columns: [Measurement], fits: [Fit]) -> Text {
+fn rows(scene: Scene, seed: u64, columns: [Measurement], fits: [Fit]) -> Text {
   var text = ""
   for fit in fits {
+    version = fit.version(scene, seed)
     text.add("{fit.number}")
-    for column in columns { text.add(",{column.value(scene, fit.version, fit.rests)}") }
+    for column in columns { text.add(",{column.value(scene, version, fit.rests)}") }
     text.push('\n')
   }
 

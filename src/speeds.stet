@@ -1,9 +1,10 @@
 // What the accepted versions say about one car's speed.
+import sorted/numbers
 import ./bounds { Bounds }
 import ./scene { CarIndex }
 import ./search { Fit }
 
-pub fn speed_of(fit: Fit, car: CarIndex) -> F32 { fit.version.cars[car].speed_kmh }
+pub fn speed_of(fit: Fit, car: CarIndex) -> F32 { fit.speeds_kmh[car] }
 
 // Returns the positions in `fits` of the car's slowest and fastest versions.
 pub fn extremes(fits: [Fit], car: CarIndex) -> (Size, Size) {
@@ -30,23 +31,24 @@ pub fn summarize(fits: [Fit], car: CarIndex) -> Speeds {
 
   // No accepted speed is outside the full range, and each of its ends is an accepted speed.
   claim every fit in fits {
-    not (fit.version.cars[car].speed_kmh < result.all.low
-      or fit.version.cars[car].speed_kmh > result.all.high)
+    not (fit.speeds_kmh[car] < result.all.low or fit.speeds_kmh[car] > result.all.high)
   }
 
-  claim any fit in fits { fit.version.cars[car].speed_kmh == result.all.low }
-  claim any fit in fits { fit.version.cars[car].speed_kmh == result.all.high }
+  claim any fit in fits { fit.speeds_kmh[car] == result.all.low }
+  claim any fit in fits { fit.speeds_kmh[car] == result.all.high }
 
   (slowest, fastest) = extremes(fits, car)
-  var sorted = fits.map(fit => speed_of(fit, car))
-  sorted.sort_by_int(speed => Int(speed.ordered_bits()))
+  var sorted = fits.map(fit => speed_of(fit, car).ordered_bits())
+  numbers.sort_u32s(edit sorted)
   tail = sorted.size / 40
   Speeds {
     all: Bounds { low: speed_of(fits[slowest], car), high: speed_of(fits[fastest], car) },
-    middle: Bounds { low: sorted[tail], high: sorted[sorted.size - 1 - tail] },
-    median: (sorted[(sorted.size - 1) / 2] + sorted[sorted.size / 2]) / 2.0,
+    middle: Bounds { low: speed_at(sorted, tail), high: speed_at(sorted, sorted.size - 1 - tail) },
+    median: (speed_at(sorted, (sorted.size - 1) / 2) + speed_at(sorted, sorted.size / 2)) / 2.0,
   }
 }
+
+fn speed_at(sorted: [u32], rank: Int) -> F32 { F32.from_ordered_bits(sorted[rank]) }
 
 // Returns the ends of the searched range that the fits come so near that more may lie beyond.
 // Standing still doesn't count as an end, and nor does a speed that was given exactly.
