@@ -16,7 +16,7 @@ pub data Plan { reaches: [Reach; 2], order: Order, round: Round = 16 }
 
 // Spends a small share of the time that `tries` versions will take.
 pub fn Plan.new(scene: Scene, seed: u64, tries: Size) -> Plan {
-  effort: Effort = if tries < 20_000 {
+  effort: Effort = if tries < 80_000 {
     :none_at_all
   } else if tries < 5_000_000 {
     :fair

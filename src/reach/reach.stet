@@ -4,15 +4,15 @@
 // the plain simulation, with its steps of 10 ms, its last crawl and its rounding.
 import parallel
 import /src/bounds { Bounds }
-import /src/lanes/group { Chassis, Lanes, lane_count }
+import /src/lanes/group { Chassis }
 import /src/scene { Car, Scene }
 import /src/slide { rolling_slip, step_seconds, stopped_speed, wheel_braking }
+import ./fitting
 import ./rolling { Outlook }
 import ./shape { Shape }
 import ./sliding { Course, Sliding, Target }
-import ./tires { Tires }
-import ./fitting
 import ./sphere
+import ./tires { Tires }
 
 // The braking limit weakens a tire whose slip is under `gripping / braking_limit`. A shape covers
 // the paces from this many times that, and below that the car is said to crawl.
@@ -38,7 +38,7 @@ type Band {
   lag: F32,    // meters to add for each m/s of pace
   tail: F32,   // and for the crawl
   drift: F32,  // meters that rounding can add, in proportion to the distance that's left
-  steps: F32,  // the steps that are left, for each step's worth of braking in the pace
+  steps: F32,  // a bound on 1 / power for a pace of 1, and so on the steps that are left
 }
 
 fn Band.new(chassis: Chassis, shares: Bounds, grip: Bounds, effort: Effort) -> Band {
@@ -61,6 +61,8 @@ fn Band.new(chassis: Chassis, shares: Bounds, grip: Bounds, effort: Effort) -> B
   lag = step_seconds * max(shape.upward_bend(), 0.0) / 2.0 * waste / paid
 
   // The car goes a little farther once it crawls or stops, and the formula may be negative there.
+  // Each step takes at least `4 × gripping × power` off pace², and below `fading` the power goes as
+  // pace², so the steps of a crawl add up to this.
   fading = grip.high * wheel_braking / chassis.braking_limit
   tail = step_seconds / (4.0 * chassis.braking_limit) * fading
     * (steps * (crawl * crawl + 2.0) + shape.bend() / 2.0 * crawl * crawl)

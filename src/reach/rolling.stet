@@ -1,6 +1,6 @@
 // Says which bounds a car with no locked wheel is certain to miss, once it's rolling straight.
 //
-// A `Shape` is of little use for such a car, which it takes to be steered by an enemy. But the
+// A `Shape` is of little use for such a car, since it allows for any steering at all. But the
 // car's wheels are alike, so they only ever damp its spin. Let u be its speed along its heading,
 // and g be `gripping`. It has *settled* once these hold:
 //
