@@ -7,23 +7,7 @@ import /src/slide { Slide }
 import /src/vector { Vector }
 import /src/versions { Version }
 
-fn state_of(slide: Slide, version: Version) -> Sliding {
-  Sliding {
-    start_x: slide.start.x_m,
-    start_y: slide.start.y_m,
-    start_heading: slide.start.heading_deg,
-    moved_x: slide.moved.x,
-    moved_y: slide.moved.y,
-    turned: slide.turned,
-    facing_x: slide.facing.x,
-    facing_y: slide.facing.y,
-    forward: slide.motion.velocity.x,
-    left: slide.motion.velocity.y,
-    spin: slide.motion.spin,
-    gripping: version.grip * wheel_braking,
-    rolling: min(version.cars[0].rolling_drag, version.grip) * wheel_braking * rolling_slip,
-  }
-}
+fn state_of(slide: Slide, version: Version) -> Sliding { Sliding.of(slide, version, 0) }
 
 fn Reach.aimed_at(self, x: F32, y: F32, heading: F32 = 0.0) -> Reach {
   Reach { ..self, target: Target { x, y, heading, half_x: 0.0, half_y: 0.0, half_heading: 0.0 } }

@@ -1,5 +1,9 @@
 // A car between two steps of its slide, and the place where it should stop.
-import /src/scene { Rest }
+import /src/bounds { Bounds }
+import /src/plain
+import /src/scene { CarIndex, Rest }
+import /src/slide { Pose, Slide, rolling_slip, wheel_braking }
+import /src/versions { Version }
 
 pub data Sliding {
   // Where it was at the impact, and how far it has gone since.
@@ -17,6 +21,25 @@ pub data Sliding {
   // A tire's braking with full grip, and a rolling one's lengthwise.
   gripping: F32,
   rolling: F32,
+}
+
+// Returns what a lane would hold at this point of the plain version's slide.
+pub fn Sliding.of(slide: Slide, version: Version, car: CarIndex) -> Sliding {
+  Sliding {
+    start_x: slide.start.x_m,
+    start_y: slide.start.y_m,
+    start_heading: slide.start.heading_deg,
+    moved_x: slide.moved.x,
+    moved_y: slide.moved.y,
+    turned: slide.turned,
+    facing_x: slide.facing.x,
+    facing_y: slide.facing.y,
+    forward: slide.motion.velocity.x,
+    left: slide.motion.velocity.y,
+    spin: slide.motion.spin,
+    gripping: version.grip * wheel_braking,
+    rolling: min(version.cars[car].rolling_drag, version.grip) * wheel_braking * rolling_slip,
+  }
 }
 
 // What it takes to bound the rest of a car's slide, whichever way the car faces.
@@ -60,6 +83,12 @@ pub fn Target.new(rest: Rest) -> Target {
     half_y: rest.y_m.width() / 2.0,
     half_heading: rest.heading_deg.width() / 2.0,
   }
+}
+
+// Returns the tightest bounds that a car which stops in this pose would meet.
+pub fn Target.at(pose: Pose) -> Target {
+  heading = plain.nearest_heading(pose.heading_deg, Bounds { low: 0.0, high: 0.0 })
+  Target { x: pose.x_m, y: pose.y_m, heading, half_x: 0.0, half_y: 0.0, half_heading: 0.0 }
 }
 
 // How far the bounds on x and y go from their middle, in a direction.
