@@ -1,5 +1,6 @@
 // Tries many versions of a scene on all cores, and keeps those that fit.
 import parallel
+import ./lanes/audit
 import ./lanes/verdicts { Plan }
 import ./plain { Tally }
 import ./scene { Scene }
@@ -65,12 +66,32 @@ fn confirm(scene: Scene, seed: u64, number: Size) -> Fit {
   Fit { number, speeds_kmh: [version.cars[0].speed_kmh, version.cars[1].speed_kmh], rests }
 }
 
+// How many of a search's first versions are audited, and how many of its first fits. That's 221 of
+// each for 50 million tries, which takes under 1% of the time.
+fn audit_size(tries: Size) -> Size { tries.isqrt().ceil_div(32) }
+
+// The fits are audited too, since a lost one would most likely be like them.
+fn audit_sample(scene: Scene, plan: Plan, seed: u64, tries: Size, fits: [Size]) {
+  claim every number in 0..audit_size(tries) { audit.passes(scene, plan.reaches, seed, number) }
+  claim every number in fits.first_items(audit_size(tries)) {
+    audit.passes(scene, plan.reaches, seed, number)
+  }
+
+  sample =
+    List.filled_by(audit_size(tries), number => Size(number)) + fits.first_items(audit_size(tries))
+  passed = parallel.map(sample, number => audit.passes(scene, plan.reaches, seed, number))
+  if passed.find(false) is some(at) {
+    panic("the search could lose a fit that's like version {sample[at]}")
+  }
+}
+
 // Tries the versions numbered from 0 to `tries - 1`.
 pub fn search(scene: Scene, seed: u64, tries: Size) -> Findings {
   claim result.tried == tries
   claim every fit in result.fits { meets_every_bound(fit, scene, seed) }
+  claim audit_sample returned _
 
-  search_in_waves(scene, seed, tries, batch_size(tries), wave_size)
+  search_in_waves(scene, Plan(scene, seed, tries), seed, tries, batch_size(tries), wave_size)
 }
 
 const pilot_tries = 50_000
@@ -80,7 +101,9 @@ const ample_fits = 100_000
 // Chooses how many versions to try when the user doesn't say. Each fit is replayed and kept, so a
 // scene that fits easily would take minutes and gigabytes at the usual number.
 pub fn default_tries(scene: Scene, seed: u64) -> Size {
-  tries_after_pilot(tally(scene, seed, pilot_tries, batch_size(pilot_tries), wave_size).fits.size)
+  plan = Plan(scene, seed, pilot_tries)
+  pilot = tally(scene, plan, seed, pilot_tries, batch_size(pilot_tries), wave_size)
+  tries_after_pilot(pilot.fits.size)
 }
 
 fn tries_after_pilot(pilot_fits: Size) -> Size {
@@ -90,15 +113,24 @@ fn tries_after_pilot(pilot_fits: Size) -> Size {
 
 type Step = Size where it > 0
 
-fn search_in_waves(scene: Scene, seed: u64, tries: Size, batch: Step, wave: Step) -> Findings {
+fn search_in_waves(
+  scene: Scene,
+  plan: Plan,
+  seed: u64,
+  tries: Size,
+  batch: Step,
+  wave: Step,
+) -> Findings {
   claim result.tried == tries
   claim every fit in result.fits { meets_every_bound(fit, scene, seed) }
 
-  Tally { fits, no_impact, misses_one, misses_several } = tally(scene, seed, tries, batch, wave)
+  Tally { fits, no_impact, misses_one, misses_several } =
+    tally(scene, plan, seed, tries, batch, wave)
   if fits.size + no_impact + misses_one.sum() + misses_several != tries {
     panic("the lanes didn't give {tries} verdicts")
   }
 
+  audit_sample(scene, plan, seed, tries, fits)
   Findings {
     tried: tries,
     fits: parallel.map(fits, number => confirm(scene, seed, number)),
@@ -108,8 +140,7 @@ fn search_in_waves(scene: Scene, seed: u64, tries: Size, batch: Step, wave: Step
   }
 }
 
-fn tally(scene: Scene, seed: u64, tries: Size, batch: Step, wave: Step) -> Tally {
-  plan = Plan(scene, seed, tries)
+fn tally(scene: Scene, plan: Plan, seed: u64, tries: Size, batch: Step, wave: Step) -> Tally {
   var found = Tally {}
   for first in 0..tries by wave {
     count = min(wave, tries - first)
