@@ -79,7 +79,24 @@ pub data Tally {
   misses_several: Size = 0,
 }
 
+pub spec fn Tally.rejected(self) -> Int { @no_impact + total(@misses_one) + @misses_several }
+
+pub spec fn total(counts: [Size; 6]) -> Int {
+  counts[0] + counts[1] + counts[2] + counts[3] + counts[4] + counts[5]
+}
+
+// It accounts for `count` versions from the one numbered `first`. Its fits are among those, in
+// order, and none is there twice.
+pub spec fn Tally.covers(self, first: Int, count: Int) -> Bool {
+  @fits.size + @rejected() == count
+    and (every number in @fits { first <= number < first + count })
+    and every i in 1..@fits.size { @fits[i - 1] < @fits[i] }
+}
+
 pub fn Tally.add(edit self, number: Size, verdict: Verdict) {
+  claim @fits == if verdict is :fits { old @fits + [number] } else { old @fits }
+  claim @rejected() == (old self).rejected() + Int(verdict is not :fits)
+
   match verdict {
     :fits => @fits.push(number)
     :no_impact => @no_impact += 1
@@ -89,6 +106,8 @@ pub fn Tally.add(edit self, number: Size, verdict: Verdict) {
 }
 
 pub fn Tally.append(edit self, later: Tally) {
+  claim @fits == old @fits + later.fits and @rejected() == (old self).rejected() + later.rejected()
+
   @fits.extend(later.fits)
   @no_impact += later.no_impact
   for bound in 0..6 { @misses_one[bound] += later.misses_one[bound] }

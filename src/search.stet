@@ -29,11 +29,10 @@ pub type Findings {
   pub readonly misses_several: Size = 0,
 }
   // Every version that's tried is accepted, or rejected for just one reason.
-  claim @tried == @fits.size + @no_impact + total(@misses_one) + @misses_several
-
-spec fn total(counts: [Size; 6]) -> Int {
-  counts[0] + counts[1] + counts[2] + counts[3] + counts[4] + counts[5]
-}
+  claim @tried == @fits.size + @no_impact + plain.total(@misses_one) + @misses_several
+  // The fits are different versions, in order, and each was tried.
+  claim every i in 1..@fits.size { @fits[i - 1].number < @fits[i].number }
+  claim every fit in @fits { fit.number < @tried }
 
 pub fn Findings.rejected(self) -> Int {
   claim @fits.size + result == @tried
@@ -55,7 +54,7 @@ spec fn meets_every_bound(fit: Fit, scene: Scene, seed: u64) -> Bool {
 // Replays a version that the search found to fit. If it doesn't, the search has a bug and may be
 // losing versions too, so no report would be safe.
 fn confirm(scene: Scene, seed: u64, number: Size) -> Fit {
-  claim meets_every_bound(result, scene, seed)
+  claim result.number == number and meets_every_bound(result, scene, seed)
 
   version = versions.draw(scene, seed, number)
   rests = plain.rests(scene, version) else panic("version {number} has no impact when replayed")
@@ -126,10 +125,6 @@ fn search_in_waves(
 
   Tally { fits, no_impact, misses_one, misses_several } =
     tally(scene, plan, seed, tries, batch, wave)
-  if fits.size + no_impact + misses_one.sum() + misses_several != tries {
-    panic("the lanes didn't give {tries} verdicts")
-  }
-
   audit_sample(scene, plan, seed, tries, fits)
   Findings {
     tried: tries,
@@ -141,14 +136,33 @@ fn search_in_waves(
 }
 
 fn tally(scene: Scene, plan: Plan, seed: u64, tries: Size, batch: Step, wave: Step) -> Tally {
-  var found = Tally {}
-  for first in 0..tries by wave {
-    count = min(wave, tries - first)
-    batches = parallel.filled_by(count.ceil_div(batch), index => {
-      verdicts.tally(scene, plan, seed, first + index * batch, min(batch, count - index * batch))
-    })
+  claim result.covers(0, tries)
 
-    for later in take batches { found.append(later) }
+  var found = Tally {}, first: Size = 0
+  while first < tries {
+    invariant first <= tries and found.covers(0, first)
+
+    count = min(wave, tries - first)
+    found.append(tally_wave(scene, plan, seed, first, count, batch))
+    first += count
+  }
+
+  found
+}
+
+fn tally_wave(scene: Scene, plan: Plan, seed: u64, first: Size, count: Size, batch: Step) -> Tally {
+  claim result.covers(first, count)
+
+  batches = parallel.filled_by(count.ceil_div(batch), index => {
+    verdicts.tally(scene, plan, seed, first + index * batch, min(batch, count - index * batch))
+  })
+
+  var found = Tally {}
+  for index, later in batches {
+    invariant found.covers(first, min(index * batch, count))
+
+    prove later.covers(first + index * batch, min(batch, count - index * batch))
+    found.append(later)
   }
 
   found

@@ -11,7 +11,14 @@ pub data Job {
   goal: u8 = 2,    // how many misses are enough for its next slide
 }
 
+pub spec fn numbers_of(jobs: [Job]) -> [Int] { jobs.map(job => Int(job.number)) }
+
+// How many of the jobs are for version `n`.
+pub spec fn jobs_for(n: Int, jobs: [Job]) -> Int { jobs.count(job => job.number == n) }
+
 pub fn Job.stop(edit self, scene: Scene, car: CarIndex, pose: Pose) {
+  claim @number == old @number
+
   met = plain.bounds_met(scene.cars[car].rest, pose)
   @has_stopped[car] = true
   @misses[car] = u8(met.count(is_met => not is_met))

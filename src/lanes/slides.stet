@@ -6,8 +6,9 @@ import /src/scene { CarIndex, Scene }
 import /src/slide { Pose }
 import ./draws { block_size }
 import ./group as groups { Chassis, Group, Lane, Round, group_count, lane_count }
-import ./job { Job }
+import ./job { Job, jobs_for, numbers_of }
 import ./launch { Launches }
+import ./picking { picked }
 
 const all_lanes: u32 = (1 << lane_count) - 1
 
@@ -22,6 +23,16 @@ type Crew {
   misses: Counts = [0; lane_count],
 }
 
+// How many of its busy lanes have version `n`.
+spec fn Crew.holds(self, n: Int) -> Int { picked(@busy, numbers_of(@jobs)).count_of(n) }
+
+// A job whose slide is over, with its car's misses so far, and with its rest if it has stopped.
+pub data Ending { job: Job, rest: Pose? }
+
+pub spec fn endings_for(n: Int, endings: [Ending]) -> Int {
+  endings.count(ending => ending.job.number == n)
+}
+
 pub type Slides {
   car: CarIndex,
   chassis: Chassis,
@@ -33,25 +44,54 @@ pub type Slides {
   block: Launches = Launches {},
   groups: [Group; group_count] = [Group {}; group_count],
   crews: [Crew; group_count] = [Crew {}; group_count],
-  pub readonly no_impact: Size = 0,  // the jobs that turned out to have none
+  // The jobs that were rejected here, by reason, and their numbers.
+  pub readonly no_impact: Size = 0,
+  pub readonly misses_several: Size = 0,
+  pub readonly rejected: ProofOnly<List<Int>> = proof_only([]),
   pub readonly slides: Size = 0,
   pub readonly steps: Size = 0,  // added up over the lanes
 }
+  claim @rejected.size == @no_impact + @misses_several
+
+// How many times version `n` is waiting here, is in a lane, or has been rejected.
+pub spec fn Slides.holds(self, n: Int) -> Int {
+  jobs_for(n, @queue)
+    + jobs_for(n, @launched)
+    + @crews.sum(crew => crew.holds(n))
+    + @rejected.count_of(n)
+}
 
 pub fn Slides.new(scene: Scene, car: CarIndex, reach: Reach, round: Round) -> Slides {
+  claim every n: Int { result.holds(n) == 0 }
+
   Slides { car, chassis: Chassis(scene.cars[car]), reach, round }
 }
 
-pub inline fn Slides.add(edit self, job: Job) { @queue.push(job) }
+pub inline fn Slides.add(edit self, job: Job) {
+  claim every n: Int { @holds(n) == (old self).holds(n) + Int(job.number == n) }
+
+  @queue.push(job)
+}
 
 // Returns true if there are enough jobs to keep every lane busy for a round.
 pub fn Slides.is_full(self) -> Bool { @queue.size >= group_count * lane_count }
 
 pub fn Slides.is_idle(self) -> Bool {
+  claim if result {
+    every n: Int { @holds(n) == @rejected.count_of(n) }
+  }
+
+  prove every crew in @crews { picked(0, numbers_of(crew.jobs)).size == 0 } by {
+    picking.picks_none(numbers_of(crew.jobs))
+  }
+
   @queue.is_empty() and @launched.is_empty() and @crews.all(crew => crew.busy == 0)
 }
 
 fn Slides.launch(edit self, scene: Scene, seed: u64) {
+  claim every n: Int { @holds(n) == (old self).holds(n) }
+  claim identical(@crews, old @crews)
+
   rest = max(@queue.size - block_size, 0)
   @launched.extend(@queue[rest..])
   @queue.truncate(rest)
@@ -62,23 +102,41 @@ fn Slides.launch(edit self, scene: Scene, seed: u64) {
   @block.launch(scene, @car, seed, numbers)
 }
 
+// Gives the job to a free lane, and returns that lane.
+inline fn Crew.seat(edit self, job: Job, car: CarIndex) -> Lane {
+  claim every n: Int { @holds(n) == (old self).holds(n) + Int(job.number == n) }
+
+  lane = Lane((~@busy).trailing_zeros())
+  @jobs[lane] = job
+  @goals[lane] = job.goal
+  @other_misses[lane] = job.misses[1 - car]
+  @busy |= u32(1) << lane
+  proof picking.picks_alike(old @busy, numbers_of(old @jobs), old @busy, numbers_of(@jobs))
+  proof picking.picks_one_more(@busy, old @busy, lane, numbers_of(@jobs))
+  lane
+}
+
 fn Slides.fill(edit self, scene: Scene, seed: u64) {
+  claim every n: Int { @holds(n) == (old self).holds(n) }
+
   for at in 0..group_count {
+    invariant every n: Int { @holds(n) == (old self).holds(n) }
+    invariant @rejected.size == @no_impact + @misses_several
+
     while @crews[at].busy != all_lanes {
+      invariant every n: Int { @holds(n) == (old self).holds(n) }
+      invariant @rejected.size == @no_impact + @misses_several
+
       if @launched.is_empty() and not @queue.is_empty() { @launch(scene, seed) }
       job = @launched.pop() else return
       if @block.has_impact[@launched.size] == 0 {
         @no_impact += 1
+        @rejected = proof_only(@rejected + [Int(job.number)])
         continue
       }
 
-      edit crew = @crews[at]
-      lane = Lane((~crew.busy).trailing_zeros())
+      lane = @crews[at].seat(job, @car)
       @groups[at].load(lane, @block, @launched.size)
-      crew.jobs[lane] = job
-      crew.goals[lane] = job.goal
-      crew.other_misses[lane] = job.misses[1 - @car]
-      crew.busy |= u32(1) << lane
     }
   }
 }
@@ -86,6 +144,9 @@ fn Slides.fill(edit self, scene: Scene, seed: u64) {
 // Counts each car's certain misses. Returns a bit for each lane whose job is over, and one for each
 // of those whose version is rejected for missing two bounds.
 simd fn Crew.review(edit self, group: Group, chassis: Chassis, reach: Reach) -> (u32, u32) {
+  claim @busy == old @busy and identical(@jobs, old @jobs)
+  claim result.0 & ~@busy == 0 and result.1 & ~result.0 == 0 and result.0 >> lane_count == 0
+
   simd512.enable()
 
   for lane in 0..lane_count { @misses[lane] = reach.misses(group.sliding(lane).course()) }
@@ -108,9 +169,64 @@ simd fn Crew.review(edit self, group: Group, chassis: Chassis, reach: Reach) -> 
   (@busy & finished, @busy & finished & rejected)
 }
 
-// Runs one round, and returns how many versions it found to miss two bounds. Any other job that's
-// over is passed on with its car's misses so far, and with its rest if it has stopped.
-pub fn Slides.advance(edit self, scene: Scene, seed: u64, pass_on: fn(Job, Pose?)) -> Size {
+// Adds the job of each lane in `lanes` to `endings`.
+inline fn Crew.pass_on(
+  self,
+  lanes: u32,
+  group: Group,
+  chassis: Chassis,
+  car: CarIndex,
+  edit endings: List<Ending>,
+) {
+  claim every n: Int {
+    endings_for(n, endings)
+      == endings_for(n, old endings) + picked(lanes, numbers_of(@jobs)).count_of(n)
+  }
+
+  var open = lanes
+  while open != 0 {
+    invariant every n: Int {
+      endings_for(n, endings) + picked(open, numbers_of(@jobs)).count_of(n)
+        == endings_for(n, old endings) + picked(lanes, numbers_of(@jobs)).count_of(n)
+    }
+
+    lane = Lane(open.trailing_zeros())
+    proof picking.picks_one_more(open, open & (open - 1), lane, numbers_of(@jobs))
+    open &= open - 1
+    var job = @jobs[lane]
+    job.misses[car] = u8(@misses[lane])
+    rest = if group.is_moving(lane, chassis) { none } else { group.pose(lane) }
+    endings.push(Ending { job, rest })
+  }
+
+  proof picking.picks_none(numbers_of(@jobs))
+}
+
+// Frees one group's lanes whose jobs are over.
+inline fn Slides.retire(edit self, at: Int, edit endings: List<Ending>) {
+  claim every n: Int {
+    @holds(n) + endings_for(n, endings) == (old self).holds(n) + endings_for(n, old endings)
+  }
+
+  edit crew = @crews[at]
+  (finished, rejected) = crew.review(@groups[at], @chassis, @reach)
+  spec numbers = numbers_of(crew.jobs)
+  proof picking.picks_in_parts(crew.busy, crew.busy & ~finished, finished, numbers)
+  proof picking.picks_in_parts(finished, finished & ~rejected, rejected, numbers)
+  proof picking.picks_as_many_as_bits(rejected, numbers)
+  crew.busy &= ~finished
+  @misses_several += rejected.count_ones()
+  @rejected = proof_only(@rejected + picked(rejected, numbers))
+  crew.pass_on(finished & ~rejected, @groups[at], @chassis, @car, edit endings)
+}
+
+// Runs one round. A job that's over is added to `endings`, unless it's known to miss two bounds.
+pub fn Slides.advance(edit self, scene: Scene, seed: u64, edit endings: List<Ending>) {
+  // No job is lost or repeated.
+  claim every n: Int {
+    @holds(n) + endings_for(n, endings) == (old self).holds(n) + endings_for(n, old endings)
+  }
+
   @fill(scene, seed)
 
   var active: u32 = 0
@@ -120,26 +236,11 @@ pub fn Slides.advance(edit self, scene: Scene, seed: u64, pass_on: fn(Job, Pose?
   }
 
   groups.advance(edit @groups, @chassis, @round, active)
-
-  var rejections: Size = 0
-  for at, edit crew in @crews {
-    if crew.busy == 0 { continue }
-    group = @groups[at]
-    (finished, rejected) = crew.review(group, @chassis, @reach)
-    crew.busy &= ~finished
-    rejections += rejected.count_ones()
-
-    var open = finished & ~rejected
-    while open != 0 {
-      lane = Lane(open.trailing_zeros())
-      open &= open - 1
-      crew.jobs[lane].misses[@car] = u8(crew.misses[lane])
-      pass_on(
-        crew.jobs[lane],
-        if group.is_moving(lane, @chassis) { none } else { group.pose(lane) },
-      )
+  for at in 0..group_count {
+    invariant every n: Int {
+      @holds(n) + endings_for(n, endings) == (old self).holds(n) + endings_for(n, old endings)
     }
-  }
 
-  rejections
+    if @crews[at].busy != 0 { @retire(at, edit endings) }
+  }
 }

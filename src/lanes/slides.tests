@@ -10,16 +10,12 @@ fn expect_plain_rests(scene: Scene, seed: u64, count: Size) {
 
   for car in 0..2 {
     var slides = Slides(scene, car, Reach(scene, scene.cars[car], :none_at_all), 16)
-    var found = List<(Size, Pose)>()
+    var endings = List<Ending>()
     for number, _ in expected { slides.add(Job { number }) }
-    while not slides.is_idle() {
-      rejections = slides.advance(scene, seed, (job, rest) => {
-        found.push((job.number, rest else panic("it's still moving")))
-      })
+    while not slides.is_idle() { slides.advance(scene, seed, edit endings) }
+    expect slides.misses_several == 0
 
-      expect rejections == 0
-    }
-
+    found = endings.map(ending => (ending.job.number, ending.rest else panic("it's still moving")))
     expect found.sorted_by(rest => rest.0) == expected.map((number, poses) => (number, poses[car]))
   }
 }
