@@ -26,7 +26,61 @@ pub fn paths(scene: Scene, version: Version) -> [List<Pose>; 2]? {
 // A car at rest doesn't show how many times it spun. This adds or takes off whole turns, to bring
 // a heading as near as it can be to the measured one.
 pub fn nearest_heading(heading_deg: F32, measured: Bounds) -> F32 {
-  heading_deg - 360.0 * ((heading_deg - measured.middle()) / 360.0 + 0.5).floor()
+  // It only ever moves by whole turns.
+  claim any turns: Int { identical(result, heading_deg - 360.0 * F32(turns)) }
+
+  without_turns(heading_deg, extra_turns(heading_deg, measured))
+}
+
+fn without_turns(heading_deg: F32, turns: Int) -> F32 { heading_deg - 360.0 * F32(turns) }
+
+fn rough_turns(heading_deg: F32, measured: Bounds) -> Int {
+  ((heading_deg - measured.middle()) / 360.0 + 0.5).floor().to_int_clamped(-(1 << 40), 1 << 40)
+}
+
+fn extra_turns(heading_deg: F32, measured: Bounds) -> Int {
+  turns = rough_turns(heading_deg, measured)
+  if measured.has(without_turns(heading_deg, turns)) { return turns }
+
+  // If the bounds span about a whole turn, rounding can choose the wrong end of them.
+  if measured.has(without_turns(heading_deg, turns - 1)) { return turns - 1 }
+  if measured.has(without_turns(heading_deg, turns + 1)) { return turns + 1 }
+  turns
+}
+
+// If any number of whole turns would bring a heading within its bounds, it's brought within them.
+// This covers a car that spins up to 2,700 times.
+pub proof fn finds_any_match(heading_deg: F32, measured: Bounds, turns: Int) {
+  require heading_deg.abs() <= 1e6 and measured.is_within(-720.0, 720.0)
+  require -10_000 <= turns <= 10_000
+  require is_between(heading_deg - 360.0 * F32(turns), measured)
+
+  claim is_between(nearest_heading(heading_deg, measured), measured)
+
+  // If the rough count is two or more from a match, the bounds are so wide that it matches too.
+  spec rough = rough_turns(heading_deg, measured)
+  rough_turns_are_near(heading_deg, measured)
+  turns_round_little(heading_deg, turns)
+  turns_round_little(heading_deg, rough)
+  prove if turns >= rough + 2 { F64(turns) >= F64(rough) + 1.9 }
+  prove if turns <= rough - 2 { F64(turns) <= F64(rough) - 1.9 }
+  prove if turns >= rough + 2 { measured.has(without_turns(heading_deg, rough)) }
+  prove if turns <= rough - 2 { measured.has(without_turns(heading_deg, rough)) }
+}
+
+proof fn rough_turns_are_near(heading_deg: F32, measured: Bounds) {
+  require heading_deg.abs() <= 1e6 and measured.is_within(-720.0, 720.0)
+
+  spec turns = rough_turns(heading_deg, measured)
+  claim -3000 <= turns <= 3000
+  claim (F64(heading_deg) - F64(measured.middle()) - 360.0 * F64(turns)).abs() <= 181.0
+}
+
+proof fn turns_round_little(heading_deg: F32, turns: Int) {
+  require heading_deg.abs() <= 1e6 and -10_000 <= turns <= 10_000
+
+  spec exact = F64(heading_deg) - 360.0 * F64(turns)
+  claim (F64(without_turns(heading_deg, turns)) - exact).abs() <= 1.0
 }
 
 // Says whether the pose meets the bounds on x, y and heading.

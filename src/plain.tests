@@ -34,3 +34,24 @@ test "a version with no number in it never fits" {
   nowhere = Pose { x_m: F32.nan(), y_m: F32.nan(), heading_deg: F32.nan() }
   expect judge(samples.rear_end(), [nowhere, nowhere]) == :misses_several
 }
+
+test "bounds that span a whole turn hold a heading that's a hair past either end" {
+  (heading, low) = each((F32(-1e-6), F32(0)), (179.99998, -180.0), (-180.00002, -180.0))
+  measured = Bounds { low, high: low + 360.0 }
+  expect measured.has(nearest_heading(heading, measured))
+}
+
+test "a heading matches exactly when counting its turns one by one finds a match" (
+  hundredths: i32,
+  low: i8,
+  width: u8,
+  nudge: Nudge,
+) {
+  measured = Bounds { low: F32(low) * 2.0, high: F32(low) * 2.0 + F32(width % 21) * 20.0 }
+  at_end = measured.low + 360.0 * F32(hundredths % 5)
+  heading = each(F32(hundredths % 1_000_000) / 100.0, at_end + F32(nudge) * 1e-5)
+  matches = any turns in -30..=30 { measured.has(F32(F64(heading) - 360.0 * F64(turns))) }
+  expect measured.has(nearest_heading(heading, measured)) == matches
+}
+
+type Nudge = Int where -9 <= it <= 9
