@@ -27,6 +27,14 @@ type Tries = Int where 1 <= it < 1 << 56
 type Failure = bad_input(Text) | lost_output(Text)
 
 fn read_scene(file: cli.File) -> Scene {
+  claim if succeeds {
+    last io.read(path, _) returned source
+      and path == file.path()
+      and last scenes.parse(given) returned scene
+      and given == source
+      and identical(scene, result)
+  }
+
   source = io.read(file.path()) catch e { fail Failure.bad_input("{e}") }
   scenes.parse(source) catch e { fail Failure.bad_input("{file.text()}: {e}") }
 }
@@ -45,6 +53,32 @@ fn print(text: Str) {
 
 // Returns true if some version fits.
 fn run(options: Options) -> Bool {
+  // No bound is loosened: there's one search, of the scene just as it was read, for as many tries
+  // as were asked for.
+  claim read_scene.calls.size <= 1 and search.search.calls.size <= 1
+  claim before search.search(searched, seed, count) {
+    last read_scene returned stated
+      and identical(searched, stated)
+      and seed == options.seed
+      and (options.tries is none or options.tries == count)
+  }
+
+  // The report is on that search, and it's all that's printed.
+  claim before report.write(shown, seed, listed) {
+    last search.search(searched, _, _) returned found
+      and identical(shown, searched)
+      and identical(listed, found)
+      and seed == options.seed
+  }
+
+  claim before print(text) {
+    options.replay is not none or (last report.write returned written and text == written)
+  }
+
+  claim if succeeds and options.replay is none {
+    print returned _ and last search.search returned found and result == not found.fits.is_empty()
+  }
+
   scene = read_scene(options.scene)
   if options.replay is some(number) {
     (text, fits) = report.replay(scene, options.seed, number)
@@ -79,6 +113,12 @@ fn report_error(exit_code: u8, message: Str) -> u8 {
 }
 
 fn main() -> u8 {
+  claim run.calls.size <= 1
+  claim if run returned true { result == 0 }
+  claim if run returned false { result == 1 }
+  claim never uses search.search except [run]
+  claim never uses Stdout except [print, cli.read, cli.report]
+
   options = cli.read<Options>("speeds") catch e { return cli.report(e) }
   has_fit = run(options) catch failure {
     return match failure {

@@ -5,13 +5,22 @@ import ./examples
 import ./influence
 import ./measurements { Measurement }
 import ./plain
-import ./scene { Scene }
+import ./scene { CarIndex, Scene }
 import ./search { Findings, Fit }
 import ./slide { Pose }
 import ./speeds
 import ./versions { Version }
 
 pub fn write(scene: Scene, seed: u64, findings: Findings) -> Text {
+  // When nothing fits, it says so right under its title, and works out no speeds.
+  claim if findings.fits.is_empty() {
+    result.starts_with("{scene.title}\n\nNOTHING FITS.")
+      and speeds.summarize never called
+      and examples.choose never called
+  } else {
+    nothing_fits never called and speed_ranges returned _
+  }
+
   answer = if findings.fits.is_empty() {
     nothing_fits(scene, findings)
   } else {
@@ -24,11 +33,52 @@ pub fn write(scene: Scene, seed: u64, findings: Findings) -> Text {
   ["{scene.title}\n", answer, counts(scene, seed, findings), stated_bounds(scene)].join("\n")
 }
 
+// A range of speeds as it's printed, in tenths of a km/h.
+data Tenths { low: Int, high: Int }
+
 // The ends are rounded outward, so that no accepted speed is outside what's printed.
+fn Tenths.around(range: Bounds) -> Tenths {
+  claim if range.is_within(-500.0, 500.0) {
+    F64(result.low) <= tenths_of(range.low) and tenths_of(range.high) <= F64(result.high)
+  }
+
+  // Neither end moves by more than a tenth. The last digit is room for the claim's own rounding.
+  claim if range.is_within(-500.0, 500.0) {
+    tenths_of(range.low) - F64(result.low) <= 1.000001
+      and F64(result.high) - tenths_of(range.high) <= 1.000001
+  }
+
+  Tenths {
+    low: (F64(range.low) * 10.0).floor().to_int() else panic("a speed is finite"),
+    high: (F64(range.high) * 10.0).ceil().to_int() else panic("a speed is finite"),
+  }
+}
+
+// This doesn't round, since an F64 has bits to spare.
+spec fn tenths_of(speed_kmh: F32) -> F64 { F64(speed_kmh) * 10.0 }
+
+fn tenths_text(tenths: Int) -> Text {
+  "{if tenths < 0 { "-" } else { "" }}{tenths.abs() / 10}.{tenths.abs() % 10}"
+}
+
 fn range_text(range: Bounds) -> Text {
-  low = (F64(range.low) * 10.0).floor() / 10.0
-  high = (F64(range.high) * 10.0).ceil() / 10.0
-  "{fixed(low, 1)} to {fixed(high, 1)}"
+  Tenths { low, high } = Tenths.around(range)
+  "{tenths_text(low)} to {tenths_text(high)}"
+}
+
+// No accepted speed is outside a car's full range, once that's rounded for printing.
+pub proof fn rounded_range_covers(fits: [Fit], car: CarIndex, at: Size) {
+  require at < fits.size and every fit in fits { -500.0 <= fit.speeds_kmh[car] <= 500.0 }
+
+  claim if speeds.summarize(fits, car) returns found and Tenths.around(found.all) returns printed {
+    F64(printed.low) <= tenths_of(fits[at].speeds_kmh[car]) <= F64(printed.high)
+  }
+
+  if speeds.summarize(fits, car) returns found {
+    spec speed = fits[at].speeds_kmh[car]
+    prove -500.0 <= found.all.low <= speed <= found.all.high <= 500.0
+    prove tenths_of(found.all.low) <= tenths_of(speed) <= tenths_of(found.all.high)
+  }
 }
 
 // Adding zero turns -0.0 into 0.0.
@@ -149,6 +199,8 @@ fn bounds_text(scene: Scene, measurement: Measurement) -> Text {
 }
 
 fn nothing_fits(scene: Scene, findings: Findings) -> Text {
+  claim result.starts_with("NOTHING FITS.")
+
   verdict = """
     NOTHING FITS. No version that was tried meets every bound, so there are no speeds to report.
     No bound was loosened. A fit may still exist: narrow bounds can need more --tries.

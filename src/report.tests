@@ -8,6 +8,28 @@ fn report_with(before: Str, after: Str, tries: Size) -> Text {
 expect range_text(Bounds { low: 50.09, high: 60.01 }) == "50.0 to 60.1"
 expect range_text(Bounds { low: -3.01, high: -0.01 }) == "-3.1 to 0.0"
 
+test "every speed that a scene allows is printed as it is" {
+  for tenths in -5000..=5000 {
+    expect tenths_text(tenths) == (F64(tenths) / 10.0).to_fixed(1)
+  }
+}
+
+test "each car's row has its own full range" {
+  fits = [samples.fit_with_speeds(0, 61.27, -0.04), samples.fit_with_speeds(1, 48.99, 30.5)]
+  rows = speed_ranges(samples.crossroads(), fits).lines().map(row => row.words().list().join(" "))
+  expect rows[1].starts_with("Sedan 48.9 to 61.3 ")
+  expect rows[2].starts_with("Hatchback -0.1 to 30.5 ")
+}
+
+test "each count is on its own row" (seed: u64) {
+  scene = samples.any_scene(seed)
+  expected = plain.tally(scene, seed, 0, 60)
+  (fits, one) = (expected.fits.size, expected.misses_one)
+  rows = counts(scene, seed, search.search(scene, seed, 60)).lines()
+  expect rows.map(row => row.words().last()?.to_int() else -1)
+    == [60, fits, 60 - fits, expected.no_impact, expected.misses_several] + one.map(n => Int(n))
+}
+
 test "a printed range covers the real one, by less than a tenth at each end" (a: i32, b: i32) {
   range = Bounds { low: F32(min(a, b)) / 5e6, high: F32(max(a, b)) / 5e6 }
   (low, some(high)) = range_text(range).cut_text(" to ") else panic("not a range")
