@@ -20,9 +20,24 @@ pub Bounds is FromText {
 
   fn read(text: Str) -> Bounds? {
     (low, high) = try parse_ends(text)
-    if not (low <= high and F32(low).is_finite() and F32(high).is_finite()) { return none }
-    Bounds { low: F32(low), high: F32(high) }
+    Bounds.rounded(low, high)
   }
+}
+
+fn Bounds.rounded(low: F64, high: F64) -> Bounds? {
+  // Ends that are in order are accepted, and each moves by under one part in ten million.
+  claim if -1e9 <= low <= high <= 1e9 {
+    result is some(bounds) and is_rounded(bounds.low, low) and is_rounded(bounds.high, high)
+  }
+
+  claim if low > high { result is none }
+
+  if not (low <= high and F32(low).is_finite() and F32(high).is_finite()) { return none }
+  Bounds { low: F32(low), high: F32(high) }
+}
+
+spec fn is_rounded(end: F32, written: F64) -> Bool {
+  (F64(end) - written).abs() <= 1e-7 * written.abs() + 1e-30
 }
 
 // The ends are worked out in double precision, so that "0.7 +- 0.05" is the same as "0.65 to 0.75".
@@ -43,3 +58,65 @@ fn parse_ends(text: Str) -> (F64, F64)? {
 }
 
 fn parse_number(text: Str) -> F64? { text.trim().to_float() }
+
+// It has only the characters of a plain decimal number, such as -13.6.
+spec fn is_numeral(text: Str) -> Bool {
+  every c in text.bytes { c is '0'..='9' | '.' | '-' }
+}
+
+proof fn has_no_padding(text: Str) {
+  require is_numeral(text)
+
+  claim text.trim() == text
+}
+
+pub proof fn reads_a_number(text: Str) {
+  require is_numeral(text)
+
+  claim if text.to_float() is some(value) {
+    identical(Bounds.read(text), Bounds.rounded(value, value))
+  }
+
+  has_no_padding(text)
+  prove text.cut_text(" to ").1 is none
+  prove text.cut_text("+-").1 is none
+  prove text.cut_text("+/-").1 is none
+  prove text.cut_text("±").1 is none
+}
+
+pub proof fn reads_a_range(text: Str, low: Str, high: Str) {
+  require is_numeral(low) and is_numeral(high) and text == low + " to " + high
+
+  claim if low.to_float() is some(from) and high.to_float() is some(to) {
+    identical(Bounds.read(text), Bounds.rounded(from, to))
+  }
+
+  has_no_padding(low)
+  has_no_padding(high)
+  prove appears_at(text, " to ", low.size)
+  prove every j in 0..low.size { not appears_at(text, " to ", j) }
+  prove text.cut_text(" to ").1 is not none
+  prove text.cut_text(" to ").0.size == low.size
+  prove text.cut_text(" to ").0 == low
+  prove text.cut_text(" to ").1 == high
+}
+
+pub proof fn reads_an_uncertainty(text: Str, value: Str, uncertainty: Str) {
+  require is_numeral(value) and is_numeral(uncertainty) and text == value + " +- " + uncertainty
+
+  claim if value.to_float() is some(middle) and uncertainty.to_float() is some(half) {
+    identical(Bounds.read(text), Bounds.rounded(middle - half, middle + half))
+  }
+
+  prove every c in text.bytes { c != 't' }
+  prove every j in 0..text.size { not appears_at(text, " to ", j) }
+  prove text.cut_text(" to ").1 is none
+  prove appears_at(text, "+-", value.size + 1)
+  prove every j in 0..value.size + 1 { not appears_at(text, "+-", j) }
+  prove text.cut_text("+-").1 is not none
+  prove text.cut_text("+-").0.size == value.size + 1
+  prove text.cut_text("+-").0 == value + " "
+  prove text.cut_text("+-").1 is some(after) and after == " " + uncertainty
+  prove text.cut_text("+-").0.trim() == value
+  prove text.cut_text("+-").1 is some(after) and after.trim() == uncertainty
+}

@@ -1,5 +1,6 @@
 // These tests run the real main on a simulated machine.
-import server/scenarios { CommandResult, read_file, run_command }
+import random
+import server/scenarios { CommandResult, read_file, run_command, write_file }
 import ./samples
 
 fn with_tool(commands: fn()) {
@@ -89,4 +90,84 @@ test "the picture is saved" with scenarios {
     expect run_command("fits -n 50 --svg out.svg").exit_code == 0
     expect read_file("out.svg")?.starts_with("<svg ") == true
   })
+}
+
+// Where a measurement goes in the file, what the report calls it, and a value in hundredths.
+const fields: [(Str, Str, Int); 24] = [
+  ("<grip>", "road grip", 70),
+  ("<x>", "impact x", 100),
+  ("<y>", "impact y", -200),
+  ("<direction>", "impact direction", 300),
+  ("<bounce>", "impact bounce", 20),
+  ("<friction>", "impact friction", 400),
+  ("<A speed>", "A speed", 6000),
+  ("<A mass>", "A mass", 150_000),
+  ("<A heading>", "A heading", 500),
+  ("<A drag>", "A rolling drag", 45),
+  ("<A forward>", "A contact forward", 170),
+  ("<A left>", "A contact left", -25),
+  ("<A x>", "A rest x", -90_000),
+  ("<A y>", "A rest y", 80_000),
+  ("<A facing>", "A rest heading", 2500),
+  ("<B speed>", "B speed", -1000),
+  ("<B mass>", "B mass", 120_000),
+  ("<B heading>", "B heading", 9000),
+  ("<B drag>", "B rolling drag", 130),
+  ("<B forward>", "B contact forward", -150),
+  ("<B left>", "B contact left", -60),
+  ("<B x>", "B rest x", 1300),
+  ("<B y>", "B rest y", -1200),
+  ("<B facing>", "B rest heading", 19_300),
+]
+
+const blank_car: Str = """
+  \{
+    "name": "@", "length_m": 4, "width_m": 2, "locked_wheels": [], "speed_kmh": <@ speed>,
+    "mass_kg": <@ mass>, "heading_deg": <@ heading>, "rolling_drag": <@ drag>,
+    "contact": \{ "forward_m": <@ forward>, "left_m": <@ left> },
+    "rest": \{ "x_m": <@ x>, "y_m": <@ y>, "heading_deg": <@ facing> }
+  }
+  """
+
+const blank_scene: Str = """
+  \{
+    "grip": <grip>,
+    "impact": \{
+      "x_m": <x>, "y_m": <y>, "direction_deg": <direction>, "bounce": <bounce>, "friction": <friction>
+    },
+    "cars": [<A>, <B>]
+  }
+  """
+
+fn decimal_of(hundredths: Int) -> Text { "{F64(hundredths) / 100.0}" }
+
+test "each bound reaches the report as it was written, though nothing fits" (seed: u64)
+    with scenarios {
+  var rng = random.new(seed), expected = List<Text>()
+  var file = blank_scene
+    .replace("<A>", blank_car.replace("@", "A"))
+    .replace("<B>", blank_car.replace("@", "B"))
+  for (blank, label, usual) in fields {
+    (middle, half) = (usual + rng.between(-5, 5), rng.between(0, 5))
+    (value, range) =
+      (decimal_of(middle), "{decimal_of(middle - half)} to {decimal_of(middle + half)}")
+    spelling =
+      ["{range}", "{value} +- {decimal_of(half)}", "{value}±{decimal_of(half)}"][rng.below(3)]
+    file = file.replace(blank, if half == 0 and rng.chance(0.5) { value } else { "\"{spelling}\"" })
+    expected.push("{label} {if half == 0 { value } else { range }}")
+  }
+
+  with_tool(() => {
+    write_file("drawn", file)
+    result = run_command("drawn -n 3")
+    expect result.exit_code == 1 and result.stdout.starts_with("Two-car collision\n\nNOTHING FITS.")
+
+    (answer, some(listed)) = result.stdout.cut_text("Bounds used\n") else panic("no bounds")
+    expect not answer.contains("km/h")
+    expect listed.lines().first_items(24).map(without_unit) == expected
+  })
+}
+
+fn without_unit(row: Str) -> Text {
+  row.words().filter(word => word is not "m" | "kg" | "deg" | "km/h").join(" ")
 }

@@ -10,6 +10,10 @@ test "a scene is read with its defaults" {
   scene = parse(crossroads)
   expect scene.grip == Bounds { low: 0.62, high: 0.78 }
   expect scene.impact.bounce == Bounds { low: 0.0, high: 0.3 }
+  expect scene.impact.friction == Bounds { low: 0.4, high: 1.0 }
+  expect scene.cars[0].rolling_drag == Bounds { low: 0.01, high: 0.15 }
+  expect parse(crossroads.replace(`"speed_kmh": "20 to 110",`, "")).cars[0].speed_kmh
+    == Bounds { low: 0.0, high: 150.0 }
   expect scene.cars[0].locked_wheels == [:front_left, :front_right]
   expect scene.cars[0].wheelbase().is_near(2.82, 1e-5)
   expect scene.cars[1].track().is_near(1.4875, 1e-5)
@@ -36,6 +40,11 @@ test "a mistake is refused, with its place" {
 
 test "a misspelled measurement doesn't fall back on its default" {
   expect refusal("speed_kmh", "speed_mph").contains("speed_mph isn't allowed here")
+}
+
+test "nor does one that's null, and one that's given twice is refused" {
+  expect refusal(`"20 to 110"`, "null") == `"cars[0].speed_kmh": is null`
+  expect refusal(`"grip"`, `"grip": "0.1 to 1", "grip"`) == `"grip": appears twice`
 }
 
 test "damaged input is read or refused, without a panic" (position: u16, new_byte: u8?) {
