@@ -74,9 +74,28 @@ fn crushing_impulse(closing: Vector, mobility: Mobility, friction: F32) -> Vecto
   Vector { x: push, y: slope * push }
 }
 
+// A car's speed in the impact's direction.
+pub spec fn speed_along(car: CarVersion, direction_deg: F32) -> F32 {
+  car.speed_kmh / kmh_per_mps * vector.direction(direction_deg - car.heading_deg).x
+}
+
+// How far its contact is from its center, in that direction.
+pub spec fn contact_along(car: CarVersion, direction_deg: F32) -> F32 {
+  normal = vector.direction(direction_deg - car.heading_deg)
+  car.forward_m * normal.x + car.left_m * normal.y
+}
+
+pub spec fn has_impact(version: Version) -> Bool {
+  ([a, b], direction_deg) = (version.cars, version.direction_deg)
+  speed_along(a, direction_deg) - speed_along(b, direction_deg) > 0.0
+    and contact_along(a, direction_deg) > contact_along(b, direction_deg)
+}
+
 // Returns how each car leaves the impact, or none if this version has no impact: the cars aren't
 // closing, or the impact's direction doesn't lead from the first car toward the second.
 pub fn collide(scene: Scene, version: Version) -> [Motion; 2]? {
+  claim (result is not none) == has_impact(version)
+
   first = Body(scene.cars[0], version.cars[0], version.direction_deg)
   second = Body(scene.cars[1], version.cars[1], version.direction_deg)
   closing = first.velocity.minus(second.velocity)

@@ -39,6 +39,8 @@ inline fn mix(state: u64) -> u64 {
 inline fn share(bits: u32) -> F32 { F32(i32.wrap(bits >> 8)) * (1.0 / 16_777_216.0) }
 
 pub inline fn pick(bounds: Bounds, bits: u32) -> F32 {
+  claim if bounds.is_within(-1e6, 1e6) { bounds.low <= result <= bounds.high }
+
   value = bounds.low + (bounds.high - bounds.low) * share(bits)
   if value < bounds.high { value } else { bounds.high }  // Rounding mustn't carry it past the end.
 }
@@ -51,12 +53,14 @@ pub inline fn start_of(seed: u64, number: Int) -> u64 {
 // Returns one of a version's words, which are counted from 1.
 pub inline fn word_of(start: u64, word: u64) -> u64 { mix(start +% word *% golden_gamma) }
 
-fn draw_pair(start: u64, word: u64, first: Bounds, second: Bounds) -> (F32, F32) {
+pub fn draw_pair(start: u64, word: u64, first: Bounds, second: Bounds) -> (F32, F32) {
   bits = word_of(start, word)
   (pick(first, u32.wrap(bits)), pick(second, u32.wrap(bits >> 32)))
 }
 
 pub fn draw(scene: Scene, seed: u64, number: Int) -> Version {
+  claim result.starts_within(scene)
+
   start = start_of(seed, number)
   (grip, direction_deg) = draw_pair(start, 1, scene.grip, scene.impact.direction_deg)
   (x_m, y_m) = draw_pair(start, 2, scene.impact.x_m, scene.impact.y_m)
@@ -65,7 +69,12 @@ pub fn draw(scene: Scene, seed: u64, number: Int) -> Version {
   Version { grip, x_m, y_m, direction_deg, bounce, friction, cars }
 }
 
-fn draw_car(car: Car, start: u64, word: u64) -> CarVersion {
+pub fn draw_car(car: Car, start: u64, word: u64) -> CarVersion {
+  claim result.starts_within(car)
+
+  prove -1e6 <= -car.length_m / 2.0 and car.length_m / 2.0 <= 1e6
+  prove -1e6 <= -car.width_m / 2.0 and car.width_m / 2.0 <= 1e6
+  prove car.contact.forward_m.is_within(-1e6, 1e6) and car.contact.left_m.is_within(-1e6, 1e6)
   (speed_kmh, mass_kg) = draw_pair(start, word, car.speed_kmh, car.mass_kg)
   (heading_deg, rolling_drag) = draw_pair(start, word + 1, car.heading_deg, car.rolling_drag)
   (forward_m, left_m) = draw_pair(start, word + 2, car.contact.forward_m, car.contact.left_m)
@@ -84,7 +93,7 @@ pub fn Version.starts_within(self, scene: Scene) -> Bool {
     and @cars[1].starts_within(scene.cars[1])
 }
 
-fn CarVersion.starts_within(self, car: Car) -> Bool {
+pub fn CarVersion.starts_within(self, car: Car) -> Bool {
   car.speed_kmh.has(@speed_kmh)
     and car.mass_kg.has(@mass_kg)
     and car.heading_deg.has(@heading_deg)

@@ -12,3 +12,13 @@ expect_counts_add_up() {
   [ $(($(count Accepted) + $(count Rejected))) = "$1" ] || fail "the counts don't add up"
   [ "$reasons" = "$(count Rejected)" ] || fail "the reasons don't add up"
 }
+
+# Runs one of the programs in slow/. It makes its own build, since a test's is many times slower and
+# uses no vector instructions.
+run_optimized() {
+  work=$(mktemp -d)
+  trap 'rm -r "$work"' EXIT
+  (cd "$(dirname "$0")/.." && stet build "slow/$1" -o "$work/program")
+  shift
+  "$work/program" "$@"
+}

@@ -20,12 +20,18 @@ pub inline fn starts_of(seed: u64, numbers: [Size; block_size]) -> Starts {
 }
 
 pub inline fn starts_from(seed: u64, first: Size) -> Starts {
+  claim every k in 0..block_size { result[k] == versions.start_of(seed, first + k) }
+
   var starts: Starts = [0; block_size]
   for k in 0..block_size { starts[k] = versions.start_of(seed, first + k) }
   starts
 }
 
 pub inline fn rows(starts: Starts, word: u64, first: Bounds, second: Bounds) -> (Row, Row) {
+  claim every k in 0..block_size {
+    identical((result.0[k], result.1[k]), versions.draw_pair(starts[k], word, first, second))
+  }
+
   var firsts = zeros, seconds = zeros
   for part in 0..block_size / 16 {
     var bits = [u64(0); 16]

@@ -2,12 +2,17 @@
 //
 // It draws the plain version's values exactly, but works out the impact in fewer operations, which
 // round differently. So it keeps a bound on the difference, and decides only what's certain anyway.
+part meeting
+
+import masks
 import cpu/simd512
 import /src/impact { kmh_per_mps }
 import /src/reach/reach { Reach }
 import /src/reach/sliding { Course }
 import /src/scene { Car, CarIndex, Scene }
 import /src/slide { rolling_slip, step_seconds, wheel_braking }
+import /src/vector
+import /src/versions { CarVersion, Version }
 import ./draws { Row, Slot, Starts, block_size, zeros }
 
 // The most that the two can differ in a car's motion, as a share of the sum of the cars' speeds,
@@ -35,6 +40,26 @@ inline fn direction(degrees: F32) -> (F32, F32) {
   )
 }
 
+// Returns true if `direction` is as near as it says to the plain version's, at this angle.
+pub inline fn has_near_sines(degrees: F32) -> Bool {
+  ((cos, sin), exact) = (direction(degrees), vector.direction(degrees))
+  ((F64(cos) - F64(exact.x)).abs() <= 3e-7)
+    & ((F64(sin) - F64(exact.y)).abs() <= 3e-7)
+    & (exact.x.abs() <= 1.0)
+    & (exact.y.abs() <= 1.0)
+}
+
+// The prover can't follow a sine, so test/sines.sh tries every one of these angles.
+spec fn sines_are_near() -> Bool {
+  every degrees: F32 {
+    if -1440.0 <= degrees <= 1440.0 { has_near_sines(degrees) }
+  }
+}
+
+spec fn is_right_about(version: Version, is_apart: Bool, is_colliding: Bool) -> Bool {
+  if impact.has_impact(version) { not is_apart } else { not is_colliding }
+}
+
 // A car as it meets the other. `along` is the impact's direction, and `across` is square to it.
 type Bodies {
   mass_kg: Row,
@@ -47,6 +72,10 @@ type Bodies {
 }
 
 inline fn Bodies.new(car: Car, starts: Starts, word: u64, direction_deg: Row) -> Bodies {
+  claim every k in 0..block_size {
+    result.has(k, versions.draw_car(car, starts[k], word), direction_deg[k])
+  }
+
   (speed_kmh, mass_kg) = draws.rows(starts, word, car.speed_kmh, car.mass_kg)
   (heading_deg, drag) = draws.rows(starts, word + 1, car.heading_deg, car.rolling_drag)
   (forward_m, left_m) = draws.rows(starts, word + 2, car.contact.forward_m, car.contact.left_m)
@@ -115,6 +144,8 @@ type Impacts {
 }
 
 inline fn Impacts.new(scene: Scene, seed: u64, first: Size) -> Impacts {
+  claim every k in 0..block_size { result.has(k, versions.draw(scene, seed, first + k)) }
+
   starts = draws.starts_from(seed, first)
   (grip, direction_deg) = draws.rows(starts, 1, scene.grip, scene.impact.direction_deg)
   (x_m, y_m) = draws.rows(starts, 2, scene.impact.x_m, scene.impact.y_m)
@@ -159,8 +190,47 @@ inline fn Impacts.course(self, k: Slot, car: CarIndex, per_gyration: F32) -> Cou
   }
 }
 
+// Returns how fast the cars close and how far they face each other, each with its doubt.
+inline fn Impacts.meeting(self, scene: Scene, k: Slot) -> (F32, F32, F32, F32) {
+  (closing, facing) =
+    (@cars[0].along[k] - @cars[1].along[k], @cars[0].lever_across[k] - @cars[1].lever_across[k])
+  slow = (@cars[0].speed[k] + @cars[1].speed[k]).mul_add(doubt_in_meeting, 1e-9)
+  sizes = (scene.cars[0].length_m + scene.cars[0].width_m)
+    + (scene.cars[1].length_m + scene.cars[1].width_m)
+  (closing, slow, facing, doubt_in_meeting * sizes)
+}
+
+inline fn Impacts.is_apart(self, scene: Scene, k: Slot) -> Bool {
+  (closing, slow, facing, near) = @meeting(scene, k)
+  (closing < -slow) | (facing < -near)
+}
+
+inline fn Impacts.is_colliding(self, scene: Scene, k: Slot) -> Bool {
+  (closing, slow, facing, near) = @meeting(scene, k)
+  (closing > slow) & (facing > near)
+}
+
+inline fn Impacts.meetings(self, scene: Scene) -> (u64, u64) {
+  claim every k in 0..block_size {
+    has_bit(result.0, k) == @is_apart(scene, k) and has_bit(result.1, k) == @is_colliding(scene, k)
+  }
+
+  (masks.bitmask_x32(k => @is_apart(scene, k)), masks.bitmask_x32(k => @is_colliding(scene, k)))
+}
+
 // Looks at the versions numbered from `first`.
 pub simd fn glance(scene: Scene, reaches: [Reach; 2], seed: u64, first: Size) -> Glance {
+  // Whenever it's sure whether a version's cars collide, the plain version agrees.
+  claim if sines_are_near() {
+    every k in 0..block_size {
+      is_right_about(
+        versions.draw(scene, seed, first + k),
+        has_bit(result.no_impact, k),
+        has_bit(result.colliding, k),
+      )
+    }
+  }
+
   simd512.enable()
 
   impacts = Impacts(scene, seed, first)
@@ -174,14 +244,25 @@ pub simd fn glance(scene: Scene, reaches: [Reach; 2], seed: u64, first: Size) ->
     misses[1][k] = reaches[1].misses(impacts.course(k, 1, per_b))
   }
 
-  [a, b] = impacts.cars
-  var no_impact: u64 = 0, colliding: u64 = 0
-  near = doubt_in_meeting * scene.cars.sum(car => car.length_m + car.width_m)
-  for k in 0..block_size {
-    (closing, facing) = (a.along[k] - b.along[k], a.lever_across[k] - b.lever_across[k])
-    slow = (a.speed[k] + b.speed[k]).mul_add(doubt_in_meeting, 1e-9)
-    no_impact |= if (closing < -slow) | (facing < -near) { u64(1) << k } else { 0 }
-    colliding |= if (closing > slow) & (facing > near) { u64(1) << k } else { 0 }
+  (no_impact, colliding) = impacts.meetings(scene)
+  prove if sines_are_near() {
+    every k in 0..block_size {
+      is_right_about(
+        versions.draw(scene, seed, first + k),
+        has_bit(no_impact, k),
+        has_bit(colliding, k),
+      )
+    }
+  } by {
+    prove every k in 0..block_size {
+      is_right_about(
+        versions.draw(scene, seed, first + k),
+        impacts.is_apart(scene, k),
+        impacts.is_colliding(scene, k),
+      )
+    } by {
+      meeting_is_right(scene, versions.draw(scene, seed, first + k), impacts, k)
+    }
   }
 
   Glance { no_impact, colliding, misses }
