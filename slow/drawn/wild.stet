@@ -70,7 +70,8 @@ fn any_place(edit rng: random.Rng, far: F32) -> Bounds {
   any_bounds(edit rng, middle - 1.0, middle + 1.0, evenly)
 }
 
-fn any_start(edit rng: random.Rng) -> Scene {
+// Returns a scene whose rests say little, and whose cars may never collide.
+pub fn any_start(edit rng: random.Rng) -> Scene {
   far = [F32(0), 0.0, 100.0, 999.0][rng.below(4)]
   Scene {
     grip: any_bounds(edit rng, if rng.chance(0.5) { 0.4 } else { 0.02 }, 2.0, by_ratio),

@@ -1,3 +1,5 @@
+import random
+import /slow/drawn/wild
 import /src/bounds { Bounds }
 import /src/samples
 import /src/slide { Slide }
@@ -50,6 +52,11 @@ test "each impact is within its doubt of the plain version's" (seed: u64, is_ext
   }
 
   _ = expect_near_plain(scene, seed)
+}
+
+test "and so it is in any scene that a file allows" (seed: u64) {
+  var rng = random.new(seed)
+  for _ in 0..10 { _ = expect_near_plain(wild.any_start(edit rng), seed) }
 }
 
 test "it's sure of a real crash, and not of cars that barely close or don't" {

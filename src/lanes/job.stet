@@ -18,6 +18,11 @@ pub spec fn jobs_for(n: Int, jobs: [Job]) -> Int { jobs.count(job => job.number 
 
 pub fn Job.stop(edit self, scene: Scene, car: CarIndex, pose: Pose) {
   claim @number == old @number
+  claim every poses: [Pose; 2] {
+    if (old self).is_true_of(scene, poses) and identical(poses[car], pose) {
+      @is_true_of(scene, poses)
+    }
+  }
 
   met = plain.bounds_met(scene.cars[car].rest, pose)
   @has_stopped[car] = true
@@ -31,6 +36,30 @@ pub fn Job.verdict(self) -> Verdict? {
   if misses >= 2 { return :misses_several }
   if not (@has_stopped[0] and @has_stopped[1]) { return none }
   if misses == 0 { :fits } else { :misses_one(RestBound(@missed)) }
+}
+
+spec fn misses_of(scene: Scene, poses: [Pose; 2], car: CarIndex) -> Int {
+  met = plain.bounds_met(scene.cars[car].rest, poses[car])
+  Int(not met[0]) + Int(not met[1]) + Int(not met[2])
+}
+
+// It knows nothing false about a version whose cars stop at `poses`.
+spec fn Job.is_true_of(self, scene: Scene, poses: [Pose; 2]) -> Bool {
+  @misses[0] <= misses_of(scene, poses, 0)
+    and @misses[1] <= misses_of(scene, poses, 1)
+    and (not @has_stopped[0] or @misses[0] == misses_of(scene, poses, 0))
+    and (not @has_stopped[1] or @misses[1] == misses_of(scene, poses, 1))
+    and if (@has_stopped[0] and @misses[0] > 0) or (@has_stopped[1] and @misses[1] > 0) {
+      @missed < 6
+        and not plain.bounds_met(scene.cars[@missed / 3].rest, poses[@missed / 3])[@missed % 3]
+    }
+}
+
+// Judging a version early is safe, so long as no miss was reported falsely.
+pub proof fn verdict_is_plain(job: Job, scene: Scene, poses: [Pose; 2]) {
+  require job.is_true_of(scene, poses)
+
+  claim if job.verdict() is some(verdict) { verdict == plain.judge(scene, poses) }
 }
 
 // Which car to follow first, and whether to stay with it after its first miss. Its second could
