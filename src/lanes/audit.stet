@@ -8,7 +8,7 @@ import /src/impact
 import /src/reach/reach { Reach }
 import /src/reach/sliding { Sliding, Target }
 import /src/scene { CarIndex, Scene }
-import /src/slide { Slide }
+import /src/slide { Pose, Slide }
 import /src/versions { Version }
 import ./glance
 import ./group { Chassis }
@@ -21,29 +21,35 @@ pub fn passes(scene: Scene, reaches: [Reach; 2], seed: u64, number: Size) -> Boo
 
   for car in 0..2 {
     start = Slide(scene, version, car, motions[car])
-    rest = start.rest()
-    var aimed = reaches[car]
-    aimed.target = Target.at(rest)
-    seen = glance.glance(scene, [aimed, aimed], seed, number)
+    aimed = aim(reaches[car], start.rest())
+    seen = glance.glance(scene, [aimed else reaches[0], aimed else reaches[1]], seed, number)
     if seen.no_impact & 1 != 0 { return false }
 
-    // The margins for rounding are only meant for a rest that a scene could have.
-    if not (rest.x_m.abs() <= 1000.0 and rest.y_m.abs() <= 1000.0) { continue }
+    reach = aimed else continue
     if seen.colliding & 1 != 0 and seen.misses[car][0] > 0 { return false }
-    if is_ever_ruled_out(aimed, Chassis(scene.cars[car]), version, car, start) { return false }
+    if is_ever_ruled_out(reach, scene, version, car, start) { return false }
   }
 
   true
 }
 
+// Returns none for a rest that no scene could have, since the margins for rounding don't cover it.
+pub fn aim(reach: Reach, rest: Pose) -> Reach? {
+  if not (rest.x_m.abs() <= 1000.0 and rest.y_m.abs() <= 1000.0) { return none }
+  var aimed = reach
+  aimed.target = Target.at(rest)
+  aimed
+}
+
 // A lane is also reviewed once its car has stopped, so this asks then too.
-fn is_ever_ruled_out(
+pub fn is_ever_ruled_out(
   reach: Reach,
-  chassis: Chassis,
+  scene: Scene,
   version: Version,
   car: CarIndex,
   start: Slide,
 ) -> Bool {
+  chassis = Chassis(scene.cars[car])
   var slide = start.begun()
   loop {
     state = Sliding.of(slide, version, car)

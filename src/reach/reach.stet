@@ -189,6 +189,14 @@ inline fn Reach.region(self, car: Course) -> Region {
   }
 }
 
+// Returns how far beyond the target's middle the car can stop, in the direction of a unit vector.
+// The bound is sound because no step makes this grow, which slow/drawn checks.
+pub fn Reach.farthest(self, car: Course, x: F32, y: F32) -> F32 {
+  region = @region(car)
+  along = x * region.east + y * region.north
+  x * region.x + y * region.y + region.radius + region.bulge * along * along
+}
+
 // Takes the parts of the region's center and of the velocity that are along a direction. Returns
 // true if the region ends more than `extent` from the target's middle, that way or the opposite.
 inline fn Region.is_beyond(self, center: F32, along: F32, extent: F32) -> Bool {
