@@ -1,3 +1,5 @@
+import random
+import /slow/drawn/wild
 import ./samples
 
 fn rear_end() -> Version { versions.draw(samples.rear_end(), 1, 0) }
@@ -83,6 +85,25 @@ test "any impact keeps momentum, adds no energy, and obeys its bounce and fricti
 
     (push, scrape) = difference(after[1].momentum, before[1].momentum, version)
     expect push > -1.0 and scrape.abs() <= push * version.friction + 1.0
+  }
+}
+
+test "it keeps momentum and adds no energy in any scene that a file allows" (seed: u64) {
+  var rng = random.new(seed)
+  scene = wild.any_start(edit rng)
+  for number in 0..50 {
+    version = versions.draw(scene, seed, number)
+    motions = collide(scene, version) else continue
+    before = [0, 1].map(i => measure(scene.cars[i], version.cars[i], approach(version.cars[i])))
+    after = [0, 1].map(i => measure(scene.cars[i], version.cars[i], motions[i]))
+    rounding = 1e-5 * (before + after).sum(car => car.momentum[0].hypot(car.momentum[1]))
+    for axis in 0..2 {
+      expect after
+        .sum(car => car.momentum[axis])
+        .is_near(before.sum(car => car.momentum[axis]), rounding)
+    }
+
+    expect after.sum(car => car.energy) <= before.sum(car => car.energy) * 1.00001
   }
 }
 

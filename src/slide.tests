@@ -1,3 +1,5 @@
+import random
+import /slow/drawn/wild
 import ./samples
 
 // The car starts at (-2, 0), facing east, on a road whose grip is 0.5.
@@ -62,6 +64,22 @@ test "every step of any slide loses energy, and its path ends where it rests" (s
       before = slide.energy()
       slide.brake()
       slide.coast(step_seconds)
+      expect slide.energy() < before
+    }
+  }
+}
+
+test "so does each of the first steps, in any scene that a file allows" (seed: u64, car: CarIndex) {
+  var rng = random.new(seed)
+  scene = wild.any_start(edit rng)
+  for number in 0..4 {
+    version = versions.draw(scene, seed, number)
+    motions = impact.collide(scene, version) else continue
+    var slide = Slide(scene, version, car, motions[car]).begun()
+    for _ in 0..1000 {
+      if not slide.is_moving() { break }
+      before = slide.energy()
+      slide.step()
       expect slide.energy() < before
     }
   }
