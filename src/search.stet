@@ -88,7 +88,7 @@ fn audit_sample(scene: Scene, plan: Plan, seed: u64, tries: Size, fits: [Size]) 
 pub fn search(scene: Scene, seed: u64, tries: Size) -> Findings {
   claim result.tried == tries
   claim every fit in result.fits { meets_every_bound(fit, scene, seed) }
-  claim audit_sample returned _
+  claim search_in_waves returned _
 
   search_in_waves(scene, Plan(scene, seed, tries), seed, tries, batch_size(tries), wave_size)
 }
@@ -122,6 +122,10 @@ fn search_in_waves(
 ) -> Findings {
   claim result.tried == tries
   claim every fit in result.fits { meets_every_bound(fit, scene, seed) }
+  claim every number in 0..audit_size(tries) { audit.passes(scene, plan.reaches, seed, number) }
+  claim every at in 0..min(audit_size(tries), result.fits.size) {
+    audit.passes(scene, plan.reaches, seed, result.fits[at].number)
+  }
 
   Tally { fits, no_impact, misses_one, misses_several } =
     tally(scene, plan, seed, tries, batch, wave)
