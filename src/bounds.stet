@@ -81,7 +81,6 @@ pub proof fn reads_a_number(text: Str) {
   prove text.cut_text(" to ").1 is none
   prove text.cut_text("+-").1 is none
   prove text.cut_text("+/-").1 is none
-  prove text.cut_text("±").1 is none
 }
 
 pub proof fn reads_a_range(text: Str, low: Str, high: Str) {
@@ -94,11 +93,6 @@ pub proof fn reads_a_range(text: Str, low: Str, high: Str) {
   has_no_padding(low)
   has_no_padding(high)
   prove appears_at(text, " to ", low.size)
-  prove every j in 0..low.size { not appears_at(text, " to ", j) }
-  prove text.cut_text(" to ").1 is not none
-  prove text.cut_text(" to ").0.size == low.size
-  prove text.cut_text(" to ").0 == low
-  prove text.cut_text(" to ").1 == high
 }
 
 pub proof fn reads_an_uncertainty(text: Str, value: Str, uncertainty: Str) {
@@ -109,14 +103,8 @@ pub proof fn reads_an_uncertainty(text: Str, value: Str, uncertainty: Str) {
   }
 
   prove every c in text.bytes { c != 't' }
-  prove every j in 0..text.size { not appears_at(text, " to ", j) }
-  prove text.cut_text(" to ").1 is none
-  prove appears_at(text, "+-", value.size + 1)
-  prove every j in 0..value.size + 1 { not appears_at(text, "+-", j) }
   prove text.cut_text("+-").1 is not none
   prove text.cut_text("+-").0.size == value.size + 1
-  prove text.cut_text("+-").0 == value + " "
-  prove text.cut_text("+-").1 is some(after) and after == " " + uncertainty
   prove text.cut_text("+-").0.trim() == value
   prove text.cut_text("+-").1 is some(after) and after.trim() == uncertainty
 }

@@ -144,6 +144,7 @@ fn tally(scene: Scene, plan: Plan, seed: u64, tries: Size, batch: Step, wave: St
 
   var found = Tally {}, first: Size = 0
   while first < tries {
+    // Each wave begins just where the last one ended.
     invariant first <= tries and found.covers(0, first)
 
     count = min(wave, tries - first)
@@ -165,7 +166,6 @@ fn tally_wave(scene: Scene, plan: Plan, seed: u64, first: Size, count: Size, bat
   for index, later in batches {
     invariant found.covers(first, min(index * batch, count))
 
-    prove later.covers(first + index * batch, min(batch, count - index * batch))
     found.append(later)
   }
 

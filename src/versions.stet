@@ -72,8 +72,6 @@ pub fn draw(scene: Scene, seed: u64, number: Int) -> Version {
 pub fn draw_car(car: Car, start: u64, word: u64) -> CarVersion {
   claim result.starts_within(car)
 
-  prove -1e6 <= -car.length_m / 2.0 and car.length_m / 2.0 <= 1e6
-  prove -1e6 <= -car.width_m / 2.0 and car.width_m / 2.0 <= 1e6
   prove car.contact.forward_m.is_within(-1e6, 1e6) and car.contact.left_m.is_within(-1e6, 1e6)
   (speed_kmh, mass_kg) = draw_pair(start, word, car.speed_kmh, car.mass_kg)
   (heading_deg, rolling_drag) = draw_pair(start, word + 1, car.heading_deg, car.rolling_drag)

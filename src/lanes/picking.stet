@@ -68,10 +68,7 @@ spec fn low_bits(mask: u64, count: Int) -> u64 {
 proof fn one_more_bit(mask: u64, k: Int) {
   require 0 <= k < 32
 
-  claim low_bits(mask, k + 1).count_ones()
-      == low_bits(mask, k).count_ones() + Int(has_bit(mask, k)) by {
-    cases k
-  }
+  claim low_bits(mask, k + 1).count_ones() == low_bits(mask, k).count_ones() + Int(has_bit(mask, k))
 }
 
 proof fn picks_low_bits(mask: u64, numbers: [Int]) {
@@ -91,7 +88,7 @@ pub proof fn picks_as_many_as_bits(mask: u64, numbers: [Int]) {
   claim picked(mask, numbers).size == mask.count_ones()
 
   picks_low_bits(mask, numbers)
-  prove low_bits(mask, numbers.size) == mask by { cases numbers.size }
+  prove low_bits(mask, numbers.size) == mask
 }
 
 pub proof fn picks_first(mask: u64, first: Int, count: Int, size: Int) {
@@ -139,6 +136,4 @@ pub proof fn rises(numbers: [Size], i: Int) {
   require numbers.count_of(numbers[i]) <= 1
 
   claim numbers[i - 1] < numbers[i]
-
-  prove numbers == numbers[..i - 1] + [numbers[i - 1], numbers[i]] + numbers[i + 1..]
 }

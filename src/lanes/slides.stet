@@ -81,9 +81,7 @@ pub fn Slides.is_idle(self) -> Bool {
     every n: Int { @holds(n) == @rejected.count_of(n) }
   }
 
-  prove every crew in @crews { picked(0, numbers_of(crew.jobs)).size == 0 } by {
-    picking.picks_none(numbers_of(crew.jobs))
-  }
+  prove every crew in @crews { picked(0, numbers_of(crew.jobs)).size == 0 }
 
   @queue.is_empty() and @launched.is_empty() and @crews.all(crew => crew.busy == 0)
 }
@@ -121,12 +119,8 @@ fn Slides.fill(edit self, scene: Scene, seed: u64) {
 
   for at in 0..group_count {
     invariant every n: Int { @holds(n) == (old self).holds(n) }
-    invariant @rejected.size == @no_impact + @misses_several
 
     while @crews[at].busy != all_lanes {
-      invariant every n: Int { @holds(n) == (old self).holds(n) }
-      invariant @rejected.size == @no_impact + @misses_several
-
       if @launched.is_empty() and not @queue.is_empty() { @launch(scene, seed) }
       job = @launched.pop() else return
       if @block.has_impact[@launched.size] == 0 {
@@ -213,6 +207,8 @@ inline fn Slides.retire(edit self, at: Int, edit endings: List<Ending>) {
   spec numbers = numbers_of(crew.jobs)
   proof picking.picks_in_parts(crew.busy, crew.busy & ~finished, finished, numbers)
   proof picking.picks_in_parts(finished, finished & ~rejected, rejected, numbers)
+
+  // So the count goes up by one for each number that's added to `rejected`.
   proof picking.picks_as_many_as_bits(rejected, numbers)
   crew.busy &= ~finished
   @misses_several += rejected.count_ones()
@@ -237,10 +233,6 @@ pub fn Slides.advance(edit self, scene: Scene, seed: u64, edit endings: List<End
 
   groups.advance(edit @groups, @chassis, @round, active)
   for at in 0..group_count {
-    invariant every n: Int {
-      @holds(n) + endings_for(n, endings) == (old self).holds(n) + endings_for(n, old endings)
-    }
-
     if @crews[at].busy != 0 { @retire(at, edit endings) }
   }
 }

@@ -107,7 +107,6 @@ inline fn Judge.send_each(edit self, versions: u64, seen: Glance, first: Size) {
 
   var open = versions
   while open != 0 {
-    invariant identical(@endings, old @endings)
     invariant every n: Int {
       @holds(n) + picked(open, block(first)).count_of(n)
         == (old self).holds(n) + picked(versions, block(first)).count_of(n)
