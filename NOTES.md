@@ -13,6 +13,7 @@
 ## Rules that must always hold
 1. Every accepted version meets all the stated measurement bounds when the plain version replays it.
 2. Tried, accepted and rejected counts add up exactly, and tried is the number that I asked for.
+   Each version is counted once.
 3. When nothing fits, the report says so and gives no speeds. No bound is ever loosened for me.
 4. The fast search never throws away a version that the plain version would accept.
 5. The speed range that I'm given covers every accepted version, and both its ends come from one.
@@ -35,6 +36,7 @@
   unless that end is 0. It also warns if fewer than 100 versions fit, and then ranks no measurements.
 - Measurements are ranked by how much of the two speeds' variance would go if each were three times
   as tight. Up to five are listed, leaving out any whose effect could be chance.
+- If a replay or the audit of a sample finds the search at fault, the program stops with no report.
 - When nothing fits, `--csv` saves just the header and `--svg` just the measured places, so that no
   earlier answer is left in those files. An output may not replace the scene or the other output.
 - `--replay` needs the search's `--seed`, saves no files, and exits with 1 if its version is rejected.

@@ -66,7 +66,7 @@ fn confirm(scene: Scene, seed: u64, number: Size) -> Fit {
 }
 
 // How many of a search's first versions are audited, and how many of its first fits. That's 221 of
-// each for 50 million tries, which takes under 1% of the time.
+// each for 50 million tries, which takes about 1% of the time.
 fn audit_size(tries: Size) -> Size { tries.isqrt().ceil_div(32) }
 
 // The fits are audited too, since a lost one would most likely be like them.
