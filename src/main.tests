@@ -133,7 +133,8 @@ const blank_scene: Str = """
   \{
     "grip": <grip>,
     "impact": \{
-      "x_m": <x>, "y_m": <y>, "direction_deg": <direction>, "bounce": <bounce>, "friction": <friction>
+      "x_m": <x>, "y_m": <y>, "direction_deg": <direction>,
+      "bounce": <bounce>, "friction": <friction>
     },
     "cars": [<A>, <B>]
   }

@@ -190,7 +190,8 @@ inline fn Impacts.course(self, k: Slot, car: CarIndex, per_gyration: F32) -> Cou
   }
 }
 
-// Returns how fast the cars close and how far they face each other, each with its doubt.
+// The cars collide if two numbers are positive: how fast they close, and how far the second's
+// center is ahead of the first's. Returns each of those, followed by its doubt.
 inline fn Impacts.meeting(self, scene: Scene, k: Slot) -> (F32, F32, F32, F32) {
   (closing, facing) =
     (@cars[0].along[k] - @cars[1].along[k], @cars[0].lever_across[k] - @cars[1].lever_across[k])
@@ -245,22 +246,11 @@ pub simd fn glance(scene: Scene, reaches: [Reach; 2], seed: u64, first: Size) ->
   }
 
   (no_impact, colliding) = impacts.meetings(scene)
-  prove if sines_are_near() {
-    every k in 0..block_size {
-      is_right_about(
-        versions.draw(scene, seed, first + k),
-        has_bit(no_impact, k),
-        has_bit(colliding, k),
-      )
-    }
+  prove every k in 0..block_size {
+    version = versions.draw(scene, seed, first + k)
+    not sines_are_near() or is_right_about(version, has_bit(no_impact, k), has_bit(colliding, k))
   } by {
-    prove every k in 0..block_size {
-      is_right_about(
-        versions.draw(scene, seed, first + k),
-        impacts.is_apart(scene, k),
-        impacts.is_colliding(scene, k),
-      )
-    } by {
+    if sines_are_near() {
       meeting_is_right(scene, versions.draw(scene, seed, first + k), impacts, k)
     }
   }
