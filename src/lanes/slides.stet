@@ -81,7 +81,10 @@ pub fn Slides.is_idle(self) -> Bool {
     every n: Int { @holds(n) == @rejected.count_of(n) }
   }
 
-  prove every crew in @crews { picked(0, numbers_of(crew.jobs)).size == 0 }
+  // A crew with no busy lane holds nothing, whatever old jobs are left in it.
+  prove every crew in @crews { picked(0, numbers_of(crew.jobs)).size == 0 } by {
+    picking.picks_none(numbers_of(crew.jobs))
+  }
 
   @queue.is_empty() and @launched.is_empty() and @crews.all(crew => crew.busy == 0)
 }
