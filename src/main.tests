@@ -85,6 +85,15 @@ test "an output can't replace the scene, and one that's lost exits with 3" with 
   })
 }
 
+test "one file that's named for both outputs is left as it was" with scenarios {
+  with_tool(() => {
+    write_file("both", "yesterday's answer")
+    expect run_command("fits -n 5 --csv both --svg both")
+      == CommandResult { exit_code: 2, stderr: "speeds: saving both would overwrite both\n" }
+    expect read_file("both") == "yesterday's answer"
+  })
+}
+
 test "the picture is saved" with scenarios {
   with_tool(() => {
     expect run_command("fits -n 50 --svg out.svg").exit_code == 0
