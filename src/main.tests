@@ -94,6 +94,28 @@ test "one file that's named for both outputs is left as it was" with scenarios {
   })
 }
 
+test "a command saves all that it's asked to, or is refused and changes no file that was there"
+    with scenarios {
+  names = ["fits", "./fits", "old", "./old", "other", "new", "./new"]
+  (csv, svg) = (names[each(0..7)], names[each(0..7)])
+  with_tool(() => {
+    for name in ["old", "other"] { write_file(name, "the contents of {name}") }
+    kept = ["fits", "old", "other"].map(name => (name, read_file(name)))
+    result = run_command("fits -n 2 --csv {csv} --svg {svg}")
+
+    outputs = [csv.trim_prefix("./"), svg.trim_prefix("./")]
+    is_refused = outputs.has("fits") or outputs[0] == outputs[1]
+    expect result.exit_code == if is_refused { 2 } else { 0 }
+    for (name, contents) in kept {
+      if is_refused or not outputs.has(name) { expect read_file(name) == contents }
+    }
+
+    if is_refused { return }
+    expect read_file(outputs[0])?.starts_with("version,") == true
+    expect read_file(outputs[1])?.starts_with("<svg ") == true
+  })
+}
+
 test "the picture is saved" with scenarios {
   with_tool(() => {
     expect run_command("fits -n 50 --svg out.svg").exit_code == 0
