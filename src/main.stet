@@ -88,6 +88,7 @@ fn run(options: Options) -> Bool {
 
   refuse_overwriting(options.scene, options.csv)
   refuse_overwriting(options.scene, options.svg)
+  if options.csv is some(file) { refuse_overwriting(file, options.svg) }
   tries = options.tries else search.default_tries(scene, options.seed)
   findings = search.search(scene, options.seed, tries)
   print(report.write(scene, options.seed, findings))
@@ -96,7 +97,7 @@ fn run(options: Options) -> Bool {
       fail Failure.lost_output("{e}")
     }
 
-    refuse_overwriting(file, options.svg)  // This can't be known until the file exists.
+    refuse_overwriting(file, options.svg)  // For a new file, this couldn't be known before.
   }
 
   if options.svg is some(file) {
