@@ -59,6 +59,24 @@ test "a replay exits with 0 only if its version fits" with scenarios {
   })
 }
 
+// Returns the options that the report says to use to see a version.
+fn replay_options(report: Str, number: Str) -> Text {
+  (_, some(hint)) = report.cut_text("typical version (") else panic("no hint")
+  hint.cut_text(" prints any other)").0.replace("VERSION", number)
+}
+
+test "the report's way to replay its typical version works for a seed of the user's"
+    with scenarios {
+  with_tool(() => {
+    report = run_command("fits -n 50 --seed 2").stdout
+    typical =
+      report.lines().first_where(line => line.starts_with("typical")) else panic("no example")
+    number = typical.words().get(1) else panic("no number")
+    replayed = run_command("fits {replay_options(report, number)}")
+    expect replayed.stdout.lines()[1] == "Version {number} from seed 2 fits."
+  })
+}
+
 test "the CSV has a row for each accepted version, and none when nothing fits" with scenarios {
   with_tool(() => {
     report = run_command("fits -n 50 --csv out.csv").stdout
