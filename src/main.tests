@@ -77,6 +77,31 @@ test "the report's way to replay its typical version works for a seed of the use
   })
 }
 
+test "with any seed, each example replays as the report says, to its row of the CSV" (drawn: u64)
+    with scenarios {
+  seed = each(1, drawn)
+  with_tool(() => {
+    report = run_command("fits -n 100 --seed {seed} --csv out.csv").stdout
+    rows = (read_file("out.csv") else panic("no file")).lines().map(row => row.split(',').list())
+    for label in ["typical", "slowest Behind", "fastest Behind"] {
+      example = report.lines().first_where(line => line.starts_with(label)) else panic("no example")
+      [_, number, speed, ..] = cells(example) else panic("too few cells")
+      row = rows.first_where(row => row[0] == number) else panic("it isn't in the CSV")
+      expect speed == (row[7].to_float() else panic("no speed")).to_fixed(1)
+
+      replayed = run_command("fits {replay_options(report, number)}")
+      expect replayed.exit_code == 0
+      expect replayed.stdout.lines()[4..28].map(line => cells(line)[1]).join(",")
+        == row[1..].join(",")
+    }
+  })
+}
+
+// A table's columns are at least two spaces apart.
+fn cells(line: Str) -> List<Text> {
+  line.split_text("  ").map(cell => Text(cell.trim())).filter(cell => not cell.is_empty())
+}
+
 test "the CSV has a row for each accepted version, and none when nothing fits" with scenarios {
   with_tool(() => {
     report = run_command("fits -n 50 --csv out.csv").stdout
