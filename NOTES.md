@@ -39,4 +39,5 @@
 - If a replay or the audit of a sample finds the search at fault, the program stops with no report.
 - When nothing fits, `--csv` saves just the header and `--svg` just the measured places, so that no
   earlier answer is left in those files. An output may not replace the scene or the other output.
-- `--replay` needs the search's `--seed`, saves no files, and exits with 1 if its version is rejected.
+- `--replay` needs the search's `--seed`, which the report gives if it isn't the default. It saves no
+  files, and exits with 1 if its version is rejected.

@@ -7,16 +7,17 @@ import ./report
 import ./scene as scenes { Scene }
 import ./search
 import ./sheet
+import ./versions { default_seed }
 
 // Simulates many versions of a two-car collision, and reports the speeds of those that fit the
 // scene. Exits with 0 if some fit, 1 if none does, 2 for bad input and 3 if output was lost.
 data Options {
   scene: cli.File,  // the measurements, as JSON
-  tries: Tries?,    // how many versions to try: by default 50 million, or fewer if fits are common
-  seed: u64 = 1,    // which series of versions to draw
-  replay: Size?,    // print version N in full, in place of a search
-  csv: cli.File?,   // save every accepted version here
-  svg: cli.File?,   // save a picture of the paths and the speeds here
+  tries: Tries?,  // how many versions to try: by default 50 million, or fewer if fits are common
+  seed: u64 = default_seed,  // which series of versions to draw
+  replay: Size?,  // print version N in full, in place of a search
+  csv: cli.File?,  // save every accepted version here
+  svg: cli.File?,  // save a picture of the paths and the speeds here
 } where replay is none or (csv is none and svg is none), "--replay saves no files"
 
 Options is cli.Cli { scene as "SCENE", tries as "-n --tries" }

@@ -143,8 +143,10 @@ fn example_paths(scene: Scene, seed: u64, fits: [Fit]) -> Text {
     rows.push(row)
   }
 
+  // A version's number means nothing without its seed.
+  options = if seed == versions.default_seed { "--replay" } else { "--seed {seed} --replay" }
   unicode.format_table(rows, [:left, :right, :right, :right, :right, :right])
-    + "\nPaths of the {chosen[0].label} version (--replay VERSION prints any other)\n"
+    + "\nPaths of the {chosen[0].label} version ({options} VERSION prints any other)\n"
     + path_table(scene, chosen[0].paths, steps_per_row: 50)
 }
 

@@ -4,6 +4,8 @@
 import ./bounds { Bounds }
 import ./scene { Car, Scene }
 
+pub const default_seed: u64 = 1
+
 // These are in the scene's units.
 pub data Version {
   grip: F32,
