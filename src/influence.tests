@@ -34,3 +34,25 @@ test "in a real search, the vaguest measurement is the one that limits the answe
   scene = samples.parsed(file)
   expect rank(scene, 1, search.search(scene, 1, 2000).fits)[0].measurement.label(scene) == expected
 }
+
+// Makes up a fit whose two speeds go round a circle as this angle does. Knowing the angle to a
+// third of a turn, whichever third that is, takes `(sin 60° / (π / 3))²` off their variance of 1.
+fn circling(number: Size, degrees: F32) -> Fit {
+  samples.fit_with_speeds(number, degrees.to_radians().cos(), degrees.to_radians().sin())
+}
+
+const third_of_a_turn_removes = 0.684
+
+test "a rest heading that's unknown limits the answer, however that's written" {
+  fits = List.filled_by(360, number => {
+    var fit = circling(number, F32(number))
+    fit.rests[0].heading_deg = F32(number)
+    fit
+  })
+
+  heading = each("0 +- 180", "0 to 360", "0 +- 720", "0 +- 360")
+  scene = samples.parsed(samples.crossroads_file.replace("25 +- 10", heading))
+  most = rank(scene, 1, fits).first() else panic("nothing limits it")
+  expect most.measurement == :of_car(0, :rest_heading)
+  expect most.removed_variance().is_near(third_of_a_turn_removes, 0.01)
+}
