@@ -1,4 +1,5 @@
 import ./samples
+import ./slide { Pose }
 import ./versions { Version }
 
 // Makes up fits whose speeds follow the other values in a known way.
@@ -55,4 +56,29 @@ test "a rest heading that's unknown limits the answer, however that's written" {
   most = rank(scene, 1, fits).first() else panic("nothing limits it")
   expect most.measurement == :of_car(0, :rest_heading)
   expect most.removed_variance().is_near(third_of_a_turn_removes, 0.01)
+}
+
+type Turns = Int where 1 <= it <= 4
+
+test "any angle that could be anything is ranked by thirds of one turn" (turns: Turns, shift: u16) {
+  low = -720 + Int(shift) % (1441 - 360 * turns)
+  (before, measurement) = each(
+    (`"0 +- 10"`, Measurement.of_scene(:direction)),
+    (`"0 +- 3"`, :of_car(0, :heading)),
+    (`"90 +- 3"`, :of_car(1, :heading)),
+    (`"25 +- 10"`, :of_car(0, :rest_heading)),
+    (`"193 +- 10"`, :of_car(1, :rest_heading)),
+  )
+  scene =
+    samples.parsed(samples.crossroads_file.replace(before, "\"{low} to {low + 360 * turns}\""))
+  fits = List.filled_by(1000, number => {
+    var rests = [Pose { x_m: 0.0, y_m: 0.0, heading_deg: 0.0 }; 2]
+    if measurement is :of_car(car, :rest_heading) { rests[car].heading_deg = F32(number) * 3.6 }
+    degrees = measurement.value(scene, versions.draw(scene, 1, number), rests)
+    Fit { ..circling(number, degrees), rests }
+  })
+
+  most = rank(scene, 1, fits).first() else panic("nothing limits it")
+  expect most.measurement == measurement
+  expect most.removed_variance().is_near(third_of_a_turn_removes, 0.05)
 }
