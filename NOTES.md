@@ -35,7 +35,8 @@
 - The report warns if the fits come within a tenth of their range of an end of the searched speeds,
   unless that end is 0. It also warns if fewer than 100 versions fit, and then ranks no measurements.
 - Measurements are ranked by how much of the two speeds' variance would go if each were three times
-  as tight. Up to five are listed, leaving out any whose effect could be chance.
+  as tight. Up to five are listed, leaving out any whose effect could be chance. An angle whose
+  bounds span a turn or more is ranked as "0 to 360".
 - If a replay or the audit of a sample finds the search at fault, the program stops with no report.
 - When nothing fits, `--csv` saves just the header and `--svg` just the measured places, so that no
   earlier answer is left in those files. An output may not replace the scene or the other output.

@@ -5,6 +5,7 @@
 import parallel
 import ./bounds { Bounds }
 import ./measurements { Measurement }
+import ./plain
 import ./scene { CarIndex, Scene }
 import ./search { Fit }
 import ./speeds
@@ -57,6 +58,14 @@ fn third_of(value: F32, bounds: Bounds) -> Third {
   if position < 1.0 / 3.0 { 0 } else if position < 2.0 / 3.0 { 1 } else { 2 }
 }
 
+const one_turn = Bounds { low: 0.0, high: 360.0 }
+
+// Angles repeat, so bounds that span a turn or more all say the same thing.
+fn third_of_angle(degrees: F32, bounds: Bounds) -> Third {
+  if bounds.width() < one_turn.width() { return third_of(degrees, bounds) }
+  third_of(plain.nearest_heading(degrees, one_turn), one_turn)
+}
+
 // A fit's third of each measurement, in two bits each.
 type Thirds { bits: u64 }
 
@@ -64,7 +73,13 @@ fn Thirds.new(columns: [Measurement], scene: Scene, seed: u64, fit: Fit) -> Thir
   version = fit.version(scene, seed)
   var bits: u64 = 0
   for column, measurement in columns {
-    third = third_of(measurement.value(scene, version, fit.rests), measurement.bounds(scene))
+    (value, bounds) = (measurement.value(scene, version, fit.rests), measurement.bounds(scene))
+    third = if measurement.is_angle() {
+      third_of_angle(value, bounds)
+    } else {
+      third_of(value, bounds)
+    }
+
     bits |= u64(third) << (2 * column)
   }
 

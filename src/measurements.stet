@@ -55,6 +55,8 @@ pub fn Measurement.unit(self) -> Str {
   }
 }
 
+pub fn Measurement.is_angle(self) -> Bool { @unit() == "deg" }
+
 pub fn Measurement.bounds(self, scene: Scene) -> Bounds {
   match self {
     :of_scene(:grip) => scene.grip
