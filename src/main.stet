@@ -52,6 +52,13 @@ fn print(text: Str) {
   io.write_stdout(text) catch e { fail Failure.lost_output("the report is incomplete: {e}") }
 }
 
+spec fn is_last_search(scene: Scene, seed: u64, fits: [search.Fit]) -> Bool {
+  last search.search(searched, drawn_from, _) returned found
+    and identical(scene, searched)
+    and seed == drawn_from
+    and identical(fits, found.fits[..])
+}
+
 // Returns true if some version fits.
 fn run(options: Options) -> Bool {
   // No bound is loosened: there's one search, of the scene just as it was read, for as many tries
@@ -78,6 +85,17 @@ fn run(options: Options) -> Bool {
 
   claim if succeeds and options.replay is none {
     print returned _ and last search.search returned found and result == not found.fits.is_empty()
+  }
+
+  // The CSV and the picture are made from all of its fits too.
+  claim before sheet.write(shown, seed, fits, _) { is_last_search(shown, seed, fits) }
+  claim before picture.draw(shown, seed, fits) { is_last_search(shown, seed, fits) }
+
+  claim before report.replay(shown, seed, number) {
+    last read_scene returned stated
+      and identical(shown, stated)
+      and seed == options.seed
+      and options.replay == number
   }
 
   scene = read_scene(options.scene)

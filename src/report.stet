@@ -21,6 +21,16 @@ pub fn write(scene: Scene, seed: u64, findings: Findings) -> Text {
     nothing_fits never called and speed_ranges returned _
   }
 
+  // Its speeds, its ranking and its examples come from every fit.
+  claim before speeds.summarize(fits, _) { identical(fits, findings.fits[..]) }
+  claim before influence.rank(_, drawn_from, fits) {
+    drawn_from == seed and identical(fits, findings.fits[..])
+  }
+
+  claim before examples.choose(_, drawn_from, fits) {
+    drawn_from == seed and identical(fits, findings.fits[..])
+  }
+
   answer = if findings.fits.is_empty() {
     nothing_fits(scene, findings)
   } else {
