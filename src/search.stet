@@ -127,6 +127,11 @@ fn search_in_waves(
     audit.passes(scene, plan.reaches, seed, result.fits[at].number)
   }
 
+  // The plan that's audited is the one that the search is given.
+  claim before tally(searched, used, drawn_from, _, _, _) {
+    identical(searched, scene) and identical(used, plan) and drawn_from == seed
+  }
+
   Tally { fits, no_impact, misses_one, misses_several } =
     tally(scene, plan, seed, tries, batch, wave)
   audit_sample(scene, plan, seed, tries, fits)
