@@ -1,5 +1,6 @@
 // Follows one car's slides in many versions at once. When enough is known about a lane's car, the
 // lane takes the next job from a queue, so that a long slide doesn't hold up the others.
+import masks
 import cpu/simd512
 import /src/reach/reach { Reach }
 import /src/scene { CarIndex, Scene }
@@ -143,6 +144,9 @@ fn Slides.fill(edit self, scene: Scene, seed: u64) {
 simd fn Crew.review(edit self, group: Group, chassis: Chassis, reach: Reach) -> (u32, u32) {
   claim @busy == old @busy and identical(@jobs, old @jobs)
   claim result.0 & ~@busy == 0 and result.1 & ~result.0 == 0 and result.0 >> lane_count == 0
+  claim every lane in 0..lane_count {
+    not has_bit(result.1, lane) or Int(@misses[lane]) + Int(@other_misses[lane]) >= 2
+  }
 
   simd512.enable()
 
@@ -153,16 +157,13 @@ simd fn Crew.review(edit self, group: Group, chassis: Chassis, reach: Reach) -> 
     }
   }
 
-  var finished: u32 = 0, rejected: u32 = 0
+  var finished: u32 = 0
   for lane in 0..lane_count {
     is_finished = (@misses[lane] >= @goals[lane]) | (not group.is_moving(lane, chassis))
     finished |= if is_finished { u32(1) << lane } else { 0 }
   }
 
-  for lane in 0..lane_count {
-    rejected |= if @misses[lane] +% @other_misses[lane] >= 2 { u32(1) << lane } else { 0 }
-  }
-
+  rejected = u32(masks.bitmask_x16(lane => @misses[lane] +% @other_misses[lane] >= 2))
   (@busy & finished, @busy & finished & rejected)
 }
 

@@ -1,5 +1,6 @@
 // The fast version of the simulation, which judges many versions side by side. It follows a slide
 // only until the version's verdict is certain.
+import masks
 import parallel
 import cpu/simd512
 import /src/plain { Tally, Verdict }
@@ -123,6 +124,16 @@ inline fn Judge.send_each(edit self, versions: u64, seen: Glance, first: Size) {
   proof picking.picks_none(block(first))
 }
 
+// Returns a bit for each version that a glance rejects for its misses.
+inline fn missing_several(seen: Glance) -> u64 {
+  claim every k in 0..block_size {
+    not has_bit(result, k)
+      or (has_bit(seen.colliding, k) and Int(seen.misses[0][k]) + Int(seen.misses[1][k]) >= 2)
+  }
+
+  seen.colliding & masks.bitmask_x32(k => seen.misses[0][k] +% seen.misses[1][k] >= 2)
+}
+
 // Counts the verdicts that a glance settles, among the first `count` of its versions, and sends on
 // the others.
 simd fn Judge.begin(edit self, seen: Glance, first: Size, count: Size) {
@@ -136,14 +147,9 @@ simd fn Judge.begin(edit self, seen: Glance, first: Size, count: Size) {
 
   simd512.enable()
 
-  var several: u64 = 0
-  for k in 0..block_size {
-    several |= if seen.misses[0][k] +% seen.misses[1][k] >= 2 { u64(1) << k } else { 0 }
-  }
-
   wanted = u64.max_value() >> (64 - count)
   no_impact = wanted & seen.no_impact
-  several &= wanted & seen.colliding & ~no_impact
+  several = wanted & missing_several(seen) & ~no_impact
   open = wanted & ~(no_impact | several)
   proof picking.picks_first(wanted, first, count, block_size)
   proof picking.picks_in_parts(wanted, open, no_impact | several, block(first))
