@@ -17,7 +17,7 @@ fn affordable(scene: Scene, seed: u64) -> Size {
   (8 * 1_000_000 / steps).clamp(8, 10_000)
 }
 
-type Check = first_version_fits | tally | audit | single_steps | any_slides
+type Check = first_version_fits | tally | audit | single_steps | worst_steps | any_slides
 
 data Outcome { seed: u64, tried: Size, fits: Size, failed: List<Check> }
 
@@ -33,6 +33,9 @@ fn compare(seed: u64) -> Outcome {
     :tally => verdicts.tally(scene, plan, seed, 0, tried) == expected
     :audit => every number in 0..tried { audit.passes(scene, plan.reaches, seed, number) }
     :single_steps => every car in 0..2 { motions.steps_pass(scene, car, plan.reaches[car], seed) }
+    :worst_steps => every car in 0..2 {
+      motions.worst_steps_pass(scene, car, plan.reaches[car], seed)
+    }
     :any_slides => every car in 0..2 { motions.slides_pass(scene, car, plan.reaches[car], seed) }
   })
 
