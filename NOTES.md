@@ -4,11 +4,23 @@
 - **What does "limits the answer most" mean?** It's taken to be the measurement whose uncertainty
   accounts for most of the spread of the speeds, so the one most worth measuring again. It could
   also mean the bound that rules out most versions, so the report counts those too.
+- **Should a measurement that's all but unknown be ranked?** It's judged by the thirds of its stated
+  bounds, so it's left out if every fit falls in one of them. A rest x of "0 +- 1000" can go unnamed
+  where "-20 to 100" accepts the same versions and comes first. Cutting up the range that the fits
+  cover would name it, but the percentages would no longer mean "three times as tight".
 - **What does an uncertainty mean?** It's taken as a hard bound, and not as a standard deviation.
   Every value inside it is tried equally often, and no value outside it is ever accepted.
 - **Which physics?** The spec names none. The program uses one instant impact between two rigid
   bodies, and then four tires for each car on a flat road. An expert should review that model
-  before a report goes to court.
+  before a report goes to court, and these two points first:
+  - A rolling wheel has its full drag only while it rolls straight. At 20° of slip it has about a
+    quarter. If it kept its drag, the example's cars would typically stop 0.6 and 0.8 m from where they
+    do, and the hatchback would face 15° differently. That's more than the example's uncertainties.
+  - Steps of 10 ms are coarse for a violent spin. The example's fits end within 2 cm and 0.3° of a far
+    finer simulation, but a small car that's spun at up to 3 turns a second can be 2 m and 16° out.
+    The report doesn't warn of that. Shorter steps would slow the search in proportion.
+- **Should `--csv report.txt > report.txt` be refused?** The saved file now replaces the printed
+  report, and the program exits with 0. To notice that, it would need leave to look at /dev/stdout.
 
 ## Rules that must always hold
 1. Every accepted version meets all the stated measurement bounds when the plain version replays it.
@@ -40,5 +52,6 @@
 - If a replay or the audit of a sample finds the search at fault, the program stops with no report.
 - When nothing fits, `--csv` saves just the header and `--svg` just the measured places, so that no
   earlier answer is left in those files. An output may not replace the scene or the other output.
+  That's refused before the search, unless both name one new file, which then gets the CSV.
 - `--replay` needs the search's `--seed`, which the report gives if it isn't the default. It saves no
   files, and exits with 1 if its version is rejected.
