@@ -87,7 +87,7 @@ test "with any seed, each example replays as the report says, to its row of the 
       example = report.lines().first_where(line => line.starts_with(label)) else panic("no example")
       [_, number, speed, ..] = cells(example) else panic("too few cells")
       row = rows.first_where(row => row[0] == number) else panic("it isn't in the CSV")
-      expect speed == (row[7].to_float() else panic("no speed")).to_fixed(1)
+      expect speed == F64(row[7].to_f32() else panic("no speed")).round_to(1).to_fixed(1)
 
       replayed = run_command("fits {replay_options(report, number)}")
       expect replayed.exit_code == 0
