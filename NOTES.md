@@ -17,7 +17,7 @@
     quarter. If it kept its drag, the example's cars would typically stop 0.6 and 0.8 m from where they
     do, and the hatchback would face 15° differently. That's more than the example's uncertainties.
   - Steps of 10 ms are coarse for a violent spin. The example's fits end within 2 cm and 0.3° of a far
-    finer simulation, but a small car that's spun at up to 3 turns a second can be 2 m and 16° out.
+    finer simulation, but a small car that's spun at about 3 turns a second can be 2 m and 16° out.
     The report doesn't warn of that. Shorter steps would slow the search in proportion.
 - **Should `--csv report.txt > report.txt` be refused?** The saved file now replaces the printed
   report, and the program exits with 0. To notice that, it would need leave to look at /dev/stdout.
