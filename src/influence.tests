@@ -1,4 +1,6 @@
+import random
 import ./samples
+import ./scene { Car }
 import ./slide { Pose }
 import ./versions { Version }
 
@@ -81,4 +83,65 @@ test "any angle that could be anything is ranked by thirds of one turn" (turns: 
   most = rank(scene, 1, fits).first() else panic("nothing limits it")
   expect most.measurement == measurement
   expect most.removed_variance().is_near(third_of_a_turn_removes, 0.05)
+}
+
+// Returns bounds that hold these ones, and reach anywhere from no further to as far as `limit`.
+fn widened(edit rng: random.Rng, bounds: Bounds, limit: F32) -> Bounds {
+  Bounds {
+    low: max(bounds.low - F32(rng.float().powi(4)) * 2.0 * limit, -limit),
+    high: min(bounds.high + F32(rng.float().powi(4)) * 2.0 * limit, limit),
+  }
+}
+
+test "the same fits get the same ranking, however wide the rests' bounds are" (seed: u64) {
+  scene = samples.crossroads()
+  var rng = random.new(seed), wider = copy scene, fits = List<Fit>()
+  for edit car in wider.cars {
+    car.rest.x_m = widened(edit rng, car.rest.x_m, 1000.0)
+    car.rest.y_m = widened(edit rng, car.rest.y_m, 1000.0)
+    car.rest.heading_deg = widened(edit rng, car.rest.heading_deg, 720.0)
+  }
+
+  // Each car's speed follows all three parts of its rest, and it may have spun any number of times.
+  for number in 0..300 {
+    var rests = [any_pose(edit rng, scene.cars[0]), any_pose(edit rng, scene.cars[1])]
+    speeds_kmh = rests.map(rest => rest.x_m + rest.y_m + rest.heading_deg / 20.0)
+    for edit rest in rests { rest.heading_deg += 360.0 * F32(rng.between(-3, 3)) }
+    fits.push(Fit { number, speeds_kmh: [speeds_kmh[0], speeds_kmh[1]], rests })
+  }
+
+  expect rank(scene, seed, fits).size >= 6
+  expect rank(wider, seed, fits) == rank(scene, seed, fits)
+}
+
+type Tenth = Int where 0 <= it < 10
+
+test "what decides a speed comes first, however little of its bounds the fits cover" (
+  seed: u64,
+  tenth: Tenth,
+) {
+  scene = samples.crossroads()
+  candidates = measurements.all().filter(measurement => measurement is not :of_car(_, :speed))
+  measurement = candidates[each(0..22)]
+  bounds = measurement.bounds(scene)
+  var rng = random.new(seed), fits = List<Fit>(), number: Size = 0
+  while fits.size < min_fits {
+    rests = [any_pose(edit rng, scene.cars[0]), any_pose(edit rng, scene.cars[1])]
+    value = measurement.value(scene, versions.draw(scene, seed, number), rests)
+    tenths = (value - bounds.low) / bounds.width() * 10.0
+    if tenths.floor() == F32(tenth) { fits.push(Fit { number, speeds_kmh: [tenths, 30.0], rests }) }
+
+    number += 1
+  }
+
+  expect rank(scene, seed, fits).first()?.measurement == measurement
+}
+
+// Returns a pose that meets the car's bounds.
+fn any_pose(edit rng: random.Rng, car: Car) -> Pose {
+  Pose {
+    x_m: versions.pick(car.rest.x_m, u32(rng.below(1 << 32))),
+    y_m: versions.pick(car.rest.y_m, u32(rng.below(1 << 32))),
+    heading_deg: versions.pick(car.rest.heading_deg, u32(rng.below(1 << 32))),
+  }
 }
