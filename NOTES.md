@@ -1,13 +1,6 @@
 # Notes
 
 ## Open questions about the spec
-- **What does "limits the answer most" mean?** It's taken to be the measurement whose uncertainty
-  accounts for most of the spread of the speeds, so the one most worth measuring again. It could
-  also mean the bound that rules out most versions, so the report counts those too.
-- **Should a measurement that's all but unknown be ranked?** It's judged by the thirds of its stated
-  bounds, so it's left out if every fit falls in one of them. A rest x of "0 +- 1000" can go unnamed
-  where "-20 to 100" accepts the same versions and comes first. Cutting up the range that the fits
-  cover would name it, but the percentages would no longer mean "three times as tight".
 - **What does an uncertainty mean?** It's taken as a hard bound, and not as a standard deviation.
   Every value inside it is tried equally often, and no value outside it is ever accepted.
 - **Which physics?** The spec names none. The program uses one instant impact between two rigid
@@ -31,6 +24,8 @@
 5. The speed range that I'm given covers every accepted version, and both its ends come from one.
 6. The cars obey physics: an impact keeps momentum, and neither it nor a slide adds energy.
 7. The same scene, seed and number of tries give the same report, on any number of cores.
+8. If the same versions fit, I get the same ranking, however wide I wrote the rests' bounds.
+9. A measurement that has the same value in every fit is never listed as limiting the answer.
 
 ## Other rules that a user would notice
 - A scene's numbers and the simulation are in single precision, which is about seven digits.
@@ -46,9 +41,8 @@
 - Printed speed ranges are rounded outward, to 0.1 km/h.
 - The report warns if the fits come within a tenth of their range of an end of the searched speeds,
   unless that end is 0. It also warns if fewer than 100 versions fit, and then ranks no measurements.
-- Measurements are ranked by how much of the two speeds' variance would go if each were three times
-  as tight. Up to five are listed, leaving out any whose effect could be chance. An angle whose
-  bounds span a turn or more is ranked as "0 to 360".
+- If several gaps between the fits' angles are the widest, the ranking's order starts after the one
+  that ends first, going counterclockwise from west. West itself comes first.
 - If a replay or the audit of a sample finds the search at fault, the program stops with no report.
 - When nothing fits, `--csv` saves just the header and `--svg` just the measured places, so that no
   earlier answer is left in those files. An output may not replace the scene or the other output.

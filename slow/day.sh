@@ -1,8 +1,8 @@
 #!/bin/sh
 # Times an expert's runs for a day's cases: slow/day.sh PROGRAM
 #
-# Each checksum covers the report, the CSV and the picture. They were made by the first release,
-# which followed every slide to its end.
+# Each checksum covers the report, the CSV and the picture. Apart from the ranking of the
+# measurements, those are the first release's, which followed every slide to its end.
 set -e
 here=$(dirname "$0")
 . "$here/../test/common.sh"
@@ -29,9 +29,9 @@ sed '/"rest"/ { s/+- 0.5/+- 2/g; s/+- 10/+- 30/; }' "$crossroads" > "$work/rough
 
 run "$here/day/side_impact.json" 201977082 -n 200000000
 run "$here/day/rear_end.json" 1124538429 -n 200000000
-run "$here/day/head_on.json" 3236093646 -n 200000000
-run "$here/day/left_turn.json" 1421520407 -n 200000000
+run "$here/day/head_on.json" 452587607 -n 200000000
+run "$here/day/left_turn.json" 414854075 -n 200000000
 run "$work/rolling.json" 960961078 -n 50000000
 run "$work/ice.json" 2817057391 -n 50000000
 run "$work/rolling_on_ice.json" 1620160726 -n 50000000
-run "$work/rough.json" 2503242721
+run "$work/rough.json" 3616589841

@@ -1,11 +1,10 @@
-// Finds which measurement limits the answer most.
+// Finds which measurement limits the answer most, which is the one most worth measuring again.
 //
-// A measurement's bounds are cut into thirds, and the fits are grouped by their third. The spread
-// of the speeds inside a group is what would be left if it were measured three times as tightly.
+// The fits are put in ten groups by a measurement's values in them, and never by its stated bounds.
+// The spread of the speeds inside a group is what would be left if it were known closely.
 import parallel
-import ./bounds { Bounds }
+import ./deciles { Decile }
 import ./measurements { Measurement }
-import ./plain
 import ./scene { CarIndex, Scene }
 import ./search { Fit }
 import ./speeds
@@ -13,80 +12,60 @@ import ./speeds
 // With fewer fits than this, a ranking would be mostly chance.
 pub const min_fits = 100
 
-// The F statistic that chance alone passes about once in a thousand times, with three groups.
-const clear_effect = 7.0
+// An F statistic that chance alone passes less than once in a thousand times, with ten groups.
+const clear_effect = 3.5
 
-// The variance of one car's speed, in (km/h)²: among all the fits, and inside a group.
-pub data Spread { overall: F64, remaining: F64 }
+// The sum of the squared deviations of one car's speed, in (km/h)²: from the mean of all the fits,
+// and from the mean of each fit's group.
+pub data Spread { fit_count: Size, squares: F64, squares_in_groups: F64 }
+
+fn Spread.overall(self) -> F64 { @squares / F64(@fit_count - 1) }
+
+// Empty groups count too.
+fn Spread.remaining(self) -> F64 { @squares_in_groups / F64(@fit_count - deciles.count) }
+
+fn Spread.is_clear(self) -> Bool {
+  (@squares - @squares_in_groups) / F64(deciles.count - 1) > clear_effect * @remaining()
+}
 
 // The share by which the standard deviation would shrink.
 pub fn Spread.narrowing(self) -> F64 {
-  if @remaining < @overall { 1.0 - (@remaining / @overall).sqrt() } else { 0.0 }
+  if @remaining() < @overall() { 1.0 - (@remaining() / @overall()).sqrt() } else { 0.0 }
 }
 
 pub data Influence { measurement: Measurement, cars: [Spread; 2] }
 
-fn Influence.removed_variance(self) -> F64 { @cars.sum(car => car.overall - car.remaining) }
+fn Influence.removed_variance(self) -> F64 { @cars.sum(car => car.overall() - car.remaining()) }
 
 // Returns the measurements that clearly affect a speed, with the one that limits it most first.
 pub fn rank(scene: Scene, seed: u64, fits: [Fit]) -> List<Influence> {
   require fits.size >= min_fits
 
-  uncertain = measurements.all().filter(measurement => {
-    measurement is not :of_car(_, :speed) and not measurement.bounds(scene).is_exact()
-  })
-
-  thirds = parallel.map(fits, fit => Thirds(uncertain, scene, seed, fit))
+  candidates = measurements.all().filter(measurement => measurement is not :of_car(_, :speed))
   parallel
-    .filled_by(uncertain.size, column => {
-      cars = [spread_of(0, fits, thirds, column), spread_of(1, fits, thirds, column)]
-      Influence { measurement: uncertain[column], cars }
+    .map(candidates, measurement => {
+      Influence(measurement, fits.map(fit => value_in(fit, measurement, scene, seed)), fits)
     })
-    .filter(influence => influence.cars.any(car => car.is_clear(fits.size)))
+    .filter(influence => influence.cars.any(car => car.is_clear()))
     .sorted_by(influence => -influence.removed_variance())
 }
 
-fn Spread.is_clear(self, fit_count: Size) -> Bool {
-  between_groups = @overall * F64(fit_count - 1) - @remaining * F64(fit_count - 3)
-  between_groups / 2.0 > clear_effect * @remaining
+fn value_in(fit: Fit, measurement: Measurement, scene: Scene, seed: u64) -> F32 {
+  // `Measurement.value` moves a rest heading toward its bounds, and so they'd decide its rounding.
+  if measurement is :of_car(car, :rest_heading) { return fit.rests[car].heading_deg }
+  measurement.value(scene, fit.version(scene, seed), fit.rests)
 }
 
-type Third = u8 where it < 3
-
-fn third_of(value: F32, bounds: Bounds) -> Third {
-  position = (value - bounds.low) / bounds.width()
-  if position < 1.0 / 3.0 { 0 } else if position < 2.0 / 3.0 { 1 } else { 2 }
-}
-
-const one_turn = Bounds { low: 0.0, high: 360.0 }
-
-// Angles repeat, so bounds that span a turn or more all say the same thing.
-fn third_of_angle(degrees: F32, bounds: Bounds) -> Third {
-  if bounds.width() < one_turn.width() { return third_of(degrees, bounds) }
-  third_of(plain.nearest_heading(degrees, one_turn), one_turn)
-}
-
-// A fit's third of each measurement, in two bits each.
-type Thirds { bits: u64 }
-
-fn Thirds.new(columns: [Measurement], scene: Scene, seed: u64, fit: Fit) -> Thirds {
-  version = fit.version(scene, seed)
-  var bits: u64 = 0
-  for column, measurement in columns {
-    (value, bounds) = (measurement.value(scene, version, fit.rests), measurement.bounds(scene))
-    third = if measurement.is_angle() {
-      third_of_angle(value, bounds)
-    } else {
-      third_of(value, bounds)
-    }
-
-    bits |= u64(third) << (2 * column)
+// `values` has the measurement's value in each fit.
+fn Influence.new(measurement: Measurement, values: [F32], fits: [Fit]) -> Influence {
+  groups = if measurement.is_angle() {
+    deciles.of_angles(values)
+  } else {
+    deciles.of_numbers(values)
   }
 
-  Thirds { bits }
+  Influence { measurement, cars: [spread_of(0, fits, groups), spread_of(1, fits, groups)] }
 }
-
-fn Thirds.get(self, column: Int) -> Third { Third((@bits >> (2 * column)) & 3) }
 
 // Welford's running mean and sum of squared deviations, which is exactly 0 for equal values.
 type Group { count: Int = 0, mean: F64 = 0.0, squares: F64 = 0.0 }
@@ -98,15 +77,16 @@ fn Group.add(edit self, value: F64) {
   @squares += deviation * (value - @mean)
 }
 
-fn spread_of(car: CarIndex, fits: [Fit], thirds: [Thirds], column: Int) -> Spread {
-  var whole = Group {}, groups = [Group {}; 3]
+fn spread_of(car: CarIndex, fits: [Fit], group_of_fit: [Decile]) -> Spread {
+  var whole = Group {}, groups = [Group {}; deciles.count]
   for at, fit in fits {
     whole.add(speeds.speed_of(fit, car))
-    groups[thirds[at].get(column)].add(speeds.speed_of(fit, car))
+    groups[group_of_fit[at]].add(speeds.speed_of(fit, car))
   }
 
   Spread {
-    overall: whole.squares / F64(fits.size - 1),
-    remaining: groups.sum(group => group.squares) / F64(fits.size - 3),
+    fit_count: fits.size,
+    squares: whole.squares,
+    squares_in_groups: groups.sum(group => group.squares),
   }
 }

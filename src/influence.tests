@@ -1,4 +1,5 @@
 import random
+import ./bounds { Bounds }
 import ./samples
 import ./scene { Car }
 import ./slide { Pose }
@@ -15,10 +16,10 @@ fn ranked(first: fn(Version) -> F32, second: fn(Version) -> F32) -> List<Influen
   rank(scene, 1, fits)
 }
 
-test "a speed that follows the grip would be three times as tight, and the other no tighter" {
+test "a speed that follows the grip would be ten times as tight, and the other no tighter" {
   [only] = ranked(version => version.grip * 100.0, _ => 30.1) else panic("not just one")
   expect only.measurement == :of_scene(:grip)
-  expect only.cars[0].narrowing().is_near(2.0 / 3.0, 0.02) and only.cars[1].narrowing() == 0.0
+  expect only.cars[0].narrowing().is_near(0.9, 0.02) and only.cars[1].narrowing() == 0.0
 }
 
 test "the larger effect comes first, whichever car it's on" {
@@ -39,12 +40,12 @@ test "in a real search, the vaguest measurement is the one that limits the answe
 }
 
 // Makes up a fit whose two speeds go round a circle as this angle does. Knowing the angle to a
-// third of a turn, whichever third that is, takes `(sin 60° / (π / 3))²` off their variance of 1.
+// tenth of a turn, whichever tenth that is, takes `(sin 18° / (π / 10))²` off their variance of 1.
 fn circling(number: Size, degrees: F32) -> Fit {
   samples.fit_with_speeds(number, degrees.to_radians().cos(), degrees.to_radians().sin())
 }
 
-const third_of_a_turn_removes = 0.684
+const tenth_of_a_turn_removes = 0.968
 
 test "a rest heading that's unknown limits the answer, however that's written" {
   fits = List.filled_by(360, number => {
@@ -57,12 +58,12 @@ test "a rest heading that's unknown limits the answer, however that's written" {
   scene = samples.parsed(samples.crossroads_file.replace("25 +- 10", heading))
   most = rank(scene, 1, fits).first() else panic("nothing limits it")
   expect most.measurement == :of_car(0, :rest_heading)
-  expect most.removed_variance().is_near(third_of_a_turn_removes, 0.01)
+  expect most.removed_variance().is_near(tenth_of_a_turn_removes, 0.01)
 }
 
 type Turns = Int where 1 <= it <= 4
 
-test "any angle that could be anything is ranked by thirds of one turn" (turns: Turns, shift: u16) {
+test "any angle that could be anything is ranked by tenths of one turn" (turns: Turns, shift: u16) {
   low = -720 + Int(shift) % (1441 - 360 * turns)
   (before, measurement) = each(
     (`"0 +- 10"`, Measurement.of_scene(:direction)),
@@ -82,7 +83,7 @@ test "any angle that could be anything is ranked by thirds of one turn" (turns: 
 
   most = rank(scene, 1, fits).first() else panic("nothing limits it")
   expect most.measurement == measurement
-  expect most.removed_variance().is_near(third_of_a_turn_removes, 0.05)
+  expect most.removed_variance().is_near(tenth_of_a_turn_removes, 0.05)
 }
 
 // Returns bounds that hold these ones, and reach anywhere from no further to as far as `limit`.

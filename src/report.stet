@@ -128,7 +128,7 @@ fn limits(scene: Scene, seed: u64, fits: [Fit]) -> Text {
   ranked = influence.rank(scene, seed, fits)
   most = ranked.first() else return "No one measurement clearly limits the answer most.\n"
   var rows: List<List<Text>> = [
-    ["Measured three times as tightly, it narrows", scene.cars[0].name, scene.cars[1].name],
+    ["If it were known closely, it narrows", scene.cars[0].name, scene.cars[1].name],
   ]
   for found in ranked.first_items(5) {
     percents = found.cars.map(spread => "{fixed(spread.narrowing() * 100.0, 0)}%")
