@@ -43,6 +43,8 @@
   unless that end is 0. It also warns if fewer than 100 versions fit, and then ranks no measurements.
 - If several gaps between the fits' angles are the widest, the ranking's order starts after the one
   that ends first, going counterclockwise from west. West itself comes first.
+- The ranking counts the fits' rest headings as one value if they'd all meet one exact heading that a
+  scene could state. With whole turns and rounding, those can differ by up to 0.00006°.
 - If a replay or the audit of a sample finds the search at fault, the program stops with no report.
 - When nothing fits, `--csv` saves just the header and `--svg` just the measured places, so that no
   earlier answer is left in those files. An output may not replace the scene or the other output.

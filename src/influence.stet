@@ -3,8 +3,10 @@
 // The fits are put in ten groups by a measurement's values in them, and never by its stated bounds.
 // The spread of the speeds inside a group is what would be left if it were known closely.
 import parallel
+import ./bounds { Bounds }
 import ./deciles { Decile }
 import ./measurements { Measurement }
+import ./plain
 import ./scene { CarIndex, Scene }
 import ./search { Fit }
 import ./speeds
@@ -58,13 +60,26 @@ fn value_in(fit: Fit, measurement: Measurement, scene: Scene, seed: u64) -> F32 
 
 // `values` has the measurement's value in each fit.
 fn Influence.new(measurement: Measurement, values: [F32], fits: [Fit]) -> Influence {
-  groups = if measurement.is_angle() {
+  groups = if measurement is :of_car(_, :rest_heading) and meet_one_exact_heading(values) {
+    List.filled(values.size, Decile(0))
+  } else if measurement.is_angle() {
     deciles.of_angles(values)
   } else {
     deciles.of_numbers(values)
   }
 
   Influence { measurement, cars: [spread_of(0, fits, groups), spread_of(1, fits, groups)] }
+}
+
+// Adding whole turns rounds a heading, so some that differ by millionths of a degree all meet an
+// exact bound such as 360. The CSV would then show one value, and so they count as one.
+fn meet_one_exact_heading(headings: [F32]) -> Bool {
+  first = plain.nearest_heading(headings[0], Bounds { low: 0.0, high: 0.0 })
+  [F32(-720), -360.0, 0.0, 360.0, 720.0].any(whole_turns => {
+    exact = Bounds { low: first + whole_turns, high: first + whole_turns }
+    exact.is_within(-720.0, 720.0)
+      and headings.all(heading => exact.has(plain.nearest_heading(heading, exact)))
+  })
 }
 
 // Welford's running mean and sum of squared deviations, which is exactly 0 for equal values.

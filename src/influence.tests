@@ -1,5 +1,6 @@
 import random
 import ./bounds { Bounds }
+import ./plain
 import ./samples
 import ./scene { Car }
 import ./slide { Pose }
@@ -145,4 +146,26 @@ fn any_pose(edit rng: random.Rng, car: Car) -> Pose {
     y_m: versions.pick(car.rest.y_m, u32(rng.below(1 << 32))),
     heading_deg: versions.pick(car.rest.heading_deg, u32(rng.below(1 << 32))),
   }
+}
+
+test "a rest heading that's exact is never listed, though whole turns round others to it" {
+  scene = samples.parsed(samples.crossroads_file.replace("25 +- 10", each("360", "-720", "0 +- 5")))
+  fits = List.filled_by(200, number => {
+    var fit = samples.fit_with_speeds(number, F32(number), 30.0)
+    fit.rests[0].heading_deg = F32(number) * -5e-8
+    expect plain.bounds_met(scene.cars[0].rest, fit.rests[0])[2]
+    fit
+  })
+
+  expect rank(scene, 1, fits).is_empty()
+}
+
+test "rest headings that are only a little further apart are ranked" {
+  fits = List.filled_by(200, number => {
+    var fit = samples.fit_with_speeds(number, F32(number), 30.0)
+    fit.rests[0].heading_deg = F32(number) * -2e-7
+    fit
+  })
+
+  expect rank(samples.crossroads(), 1, fits).first()?.measurement == :of_car(0, :rest_heading)
 }
