@@ -169,3 +169,109 @@ test "rest headings that are only a little further apart are ranked" {
 
   expect rank(samples.crossroads(), 1, fits).first()?.measurement == :of_car(0, :rest_heading)
 }
+
+// A slow model of the ranking, from the words in README.md. It returns each listed measurement with
+// each car's narrowing, and the variance that it removes.
+fn model_ranking(scene: Scene, seed: u64, fits: [Fit]) -> List<(Measurement, List<F64>, F64)> {
+  n = F64(fits.size)
+  drawn = fits.map(fit => versions.draw(scene, seed, fit.number))
+  var listed = List<(Measurement, List<F64>, F64)>()
+  for measurement in measurements.all() {
+    if measurement is :of_car(_, :speed) { continue }
+    var values =
+      List.filled_by(fits.size, at => { F64(measurement.value(scene, drawn[at], fits[at].rests)) })
+
+    if measurement is :of_scene(:direction) | :of_car(_, :heading) | :of_car(_, :rest_heading) {
+      values = model_angles(values)
+    }
+
+    groups = values.map(value => 10 * values.count(other => other < value) / fits.size)
+    var narrowings = List<F64>(), removed = 0.0, is_listed = false
+    for car in 0..2 {
+      var by_group = List.filled(10, List<F64>())
+      for at, fit in fits { by_group[groups[at]].push(fit.speeds_kmh[car]) }
+      total = model_squares(fits.map(fit => F64(fit.speeds_kmh[car])))
+      inside = by_group.sum(group => model_squares(group))
+      (variance, remains) = (total / (n - 1.0), inside / (n - 10.0))
+      if (total - inside) / 9.0 > 3.5 * remains { is_listed = true }
+      narrowings.push(if remains < variance { 1.0 - (remains / variance).sqrt() } else { 0.0 })
+      removed += variance - remains
+    }
+
+    if is_listed { listed.push((measurement, narrowings, removed)) }
+  }
+
+  listed.sorted_by(row => -row.2)
+}
+
+// Returns how far round each angle is, from the one that leaves them all in the shortest arc.
+fn model_angles(angles: [F64]) -> List<F64> {
+  start = angles.min_by(from => {
+    arc = angles.map(angle => (angle - from).floor_mod(360.0)).max() else panic("no angles")
+    (arc, (from + 180.0).floor_mod(360.0))
+  }) else panic("no angles")
+
+  angles.map(angle => (angle - start).floor_mod(360.0))
+}
+
+fn model_squares(values: [F64]) -> F64 {
+  mean = values.sum() / F64(values.size)
+  values.sum(value => (value - mean) * (value - mean))
+}
+
+test "the ranking is the slow model's, with ties, empty groups and angles all round" (seed: u64) {
+  scene = samples.any_scene(seed)
+  var rng = random.new(seed), fits = List<Fit>()
+  (levels, facing) = (rng.between(1, 40), rng.between(-36, 36))
+  for number in 0..rng.between(100, 119) {
+    // The rests are whole numbers, so they often tie, and whole turns don't round them.
+    version = versions.draw(scene, seed, number)
+    var fit = samples.fit_with_speeds(number, version.grip * 20.0, version.direction_deg / 40.0)
+    for car in 0..2 {
+      (x, y, turn) = (rng.below(levels), rng.below(3), rng.below(levels))
+      heading_deg = F32(10 * (facing + turn) + 360 * rng.between(-3, 3))
+      fit.rests[car] = Pose { x_m: F32(x - 5), y_m: F32(y), heading_deg }
+      fit.speeds_kmh[car] += F32(x + turn) * 8.0 / F32(levels) + F32(y) * 2.5
+    }
+
+    fits.push(fit)
+  }
+
+  (found, expected) = (rank(scene, seed, fits), model_ranking(scene, seed, fits))
+  expect found.map(influence => influence.measurement) == expected.map(row => row.0)
+  for at, (_, narrowings, removed) in expected {
+    expect found[at].removed_variance().is_near(removed, 1e-9)
+    for car in 0..2 {
+      expect found[at].cars[car].narrowing().is_near(narrowings[car], 1e-9)
+    }
+  }
+}
+
+test "a measurement is listed only if its effect is more than 3.5 times what remains" {
+  // Two groups of 50 fits have speeds of ±1 about means that are `2 * half` apart. So 100 / 90
+  // remains, and the groups account for 100 half², which passes at half² = 0.35.
+  (half, is_listed) = each((F32(0.591), false), (F32(0.592), true))
+  fits = List.filled_by(100, number => {
+    side: F32 = if number < 50 { -1.0 } else { 1.0 }
+    var fit = samples.fit_with_speeds(0, 30.0, side * half + F32(number % 2) * 2.0)
+    fit.rests[1].y_m = side
+    fit
+  })
+
+  expect rank(samples.crossroads(), 1, fits).map(influence => influence.measurement)
+    == if is_listed { [Measurement.of_car(1, :rest_y)] } else { [] }
+}
+
+test "a measurement that has the same value in every fit is never listed" (
+  speeds_kmh: [i16; 7],
+  degrees: i16,
+) {
+  // These are all one version, so only their speeds and their whole turns differ.
+  fits = List.filled_by(100, at => {
+    var fit = samples.fit_with_speeds(0, F32(speeds_kmh[at / 15]) / 70.0, 30.1)
+    for edit rest in fit.rests { rest.heading_deg = F32(degrees) + 360.0 * F32(at / 15) }
+    fit
+  })
+
+  expect rank(samples.crossroads(), 1, fits).is_empty()
+}
