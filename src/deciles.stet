@@ -49,10 +49,47 @@ fn after_widest_gap(sorted_keys: [u32]) -> u32 {
 }
 
 fn of_keys(keys: [u32]) -> List<Decile> {
-  // A key has at least k others below it just when it's above the kth smallest.
+  require not keys.is_empty()
+
+  claim result.size == keys.size
+  claim every at, key in keys {
+    result[at] == 10 * keys.count(other => other < key) / keys.size
+  }
+
+  // A key has at least k others below it just when it's above the kth smallest. So its group is
+  // the number of groups whose top it's above.
   in_order = sorted(keys)
   tops = List.filled_by(count - 1, group => in_order[((group + 1) * keys.size).ceil_div(count) - 1])
+  prove every key in keys {
+    tops.count(top => top < key) == 10 * keys.count(other => other < key) / keys.size
+  } by {
+    spec below = in_order.count(other => other < key)
+    prove below == keys.count(other => other < key)
+    prove below < keys.size
+    sorted_splits(in_order, key)
+    prove every group in 0..9 { (tops[group] < key) == (group < 10 * below / keys.size) }
+    counts_a_prefix(tops, key, 10 * below / keys.size)
+  }
+
   keys.map(key => Decile(tops.count(top => top < key)))
+}
+
+proof fn sorted_splits(in_order: [u32], key: u32) {
+  require every i in 1..in_order.size { in_order[i - 1] <= in_order[i] }
+
+  claim every at, other in in_order { (other < key) == (at < in_order.count(each => each < key)) }
+
+  if not in_order.is_empty() { sorted_splits(in_order[..in_order.size - 1], key) }
+}
+
+proof fn counts_a_prefix(tops: [u32], key: u32, size: Int) {
+  require 0 <= size <= tops.size and every at, top in tops { (top < key) == (at < size) }
+
+  claim tops.count(top => top < key) == size
+
+  if not tops.is_empty() {
+    counts_a_prefix(tops[..tops.size - 1], key, min(size, tops.size - 1))
+  }
 }
 
 fn sorted(keys: [u32]) -> List<u32> {

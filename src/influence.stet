@@ -7,7 +7,7 @@ import ./bounds { Bounds }
 import ./deciles { Decile }
 import ./measurements { Measurement }
 import ./plain
-import ./scene { CarIndex, Scene }
+import ./scene { Car, CarIndex, Scene }
 import ./search { Fit }
 import ./speeds
 
@@ -56,6 +56,24 @@ fn value_in(fit: Fit, measurement: Measurement, scene: Scene, seed: u64) -> F32 
   // `Measurement.value` moves a rest heading toward its bounds, and so they'd decide its rounding.
   if measurement is :of_car(car, :rest_heading) { return fit.rests[car].heading_deg }
   measurement.value(scene, fit.version(scene, seed), fit.rests)
+}
+
+// The ranking sees the scene only through `value_in`, where the rests' bounds make no difference.
+pub proof fn ignores_rest_bounds(
+  fit: Fit,
+  measurement: Measurement,
+  scene: Scene,
+  other: Scene,
+  seed: u64,
+) {
+  require identical(scene.grip, other.grip) and identical(scene.impact, other.impact)
+  require every car in 0..2 {
+    identical(scene.cars[car], Car { ..other.cars[car], rest: scene.cars[car].rest })
+  }
+
+  claim identical(value_in(fit, measurement, scene, seed), value_in(fit, measurement, other, seed))
+
+  prove identical(fit.version(scene, seed), fit.version(other, seed))
 }
 
 // `values` has the measurement's value in each fit.
