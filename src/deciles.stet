@@ -64,10 +64,7 @@ fn of_keys(keys: [u32]) -> List<Decile> {
     tops.count(top => top < key) == 10 * keys.count(other => other < key) / keys.size
   } by {
     spec below = in_order.count(other => other < key)
-    prove below == keys.count(other => other < key)
-    prove below < keys.size
     sorted_splits(in_order, key)
-    prove every group in 0..9 { (tops[group] < key) == (group < 10 * below / keys.size) }
     counts_a_prefix(tops, key, 10 * below / keys.size)
   }
 
