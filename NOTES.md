@@ -1,19 +1,12 @@
 # Notes
 
 ## Open questions about the spec
-- **What does an uncertainty mean?** It's taken as a hard bound, and not as a standard deviation.
-  Every value inside it is tried equally often, and no value outside it is ever accepted.
-- **Which physics?** The spec names none. The program uses one instant impact between two rigid
-  bodies, and then four tires for each car on a flat road. An expert should review that model
-  before a report goes to court, and these two points first:
-  - A rolling wheel has its full drag only while it rolls straight. At 20° of slip it has about a
-    quarter. If it kept its drag, the example's cars would typically stop 0.6 and 0.8 m from where they
-    do, and the hatchback would face 15° differently. That's more than the example's uncertainties.
-  - Steps of 10 ms are coarse for a violent spin. The example's fits end within 2 cm and 0.3° of a far
-    finer simulation, but a small car that's spun at about 3 turns a second can be 2 m and 16° out.
-    The report doesn't warn of that. Shorter steps would slow the search in proportion.
-- **Should `--csv report.txt > report.txt` be refused?** The saved file now replaces the printed
-  report, and the program exits with 0. To notice that, it would need leave to look at /dev/stdout.
+- **Should the ranking ignore differences that are only rounding?** It goes by the order of the values,
+  however close they are. Take an exactly head-on crash, with exact headings of 0° and 180°, an exact
+  impact y and direction, and both contacts exactly on the center line. Rounding moves each rest
+  sideways by under a thousandth of a millimeter, and further at higher speeds, so a "rest y" can come
+  first though no survey could measure it. Ignoring that needs a least difference that counts, such as
+  1 mm and 0.01°, and the ticket gave none.
 
 ## Rules that must always hold
 1. Every accepted version meets all the stated measurement bounds when the plain version replays it.

@@ -44,7 +44,8 @@ pub data Car {
   wheelbase_m: Length? = none,
   track_m: Length? = none,
   locked_wheels: List<Wheel>,
-  // How much a wheel that still turns holds the car back, as a share of the weight on it.
+  // How much a wheel that still turns holds the car back while it rolls straight, as a share of the
+  // weight on it.
   rolling_drag: Drag = Bounds { low: 0.01, high: 0.15 },
   // The speeds to search.
   speed_kmh: Speed = Bounds { low: 0.0, high: 150.0 },
