@@ -3,10 +3,8 @@
 // The fits are put in ten groups by a measurement's values in them, and never by its stated bounds.
 // The spread of the speeds inside a group is what would be left if it were known closely.
 import parallel
-import ./bounds { Bounds }
 import ./deciles { Decile }
 import ./measurements { Measurement }
-import ./plain
 import ./scene { Car, CarIndex, Scene }
 import ./search { Fit }
 import ./speeds
@@ -16,6 +14,10 @@ pub const min_fits = 100
 
 // An F statistic that chance alone passes less than once in a thousand times, with ten groups.
 const clear_effect = 3.5
+
+// No survey could tell values apart that span less than these, so they count as one value.
+const least_span_m: F32 = 0.001
+const least_span_deg: F32 = 0.01
 
 // The sum of the squared deviations of one car's speed, in (km/h)²: from the mean of all the fits,
 // and from the mean of each fit's group.
@@ -78,7 +80,7 @@ pub proof fn ignores_rest_bounds(
 
 // `values` has the measurement's value in each fit.
 fn Influence.new(measurement: Measurement, values: [F32], fits: [Fit]) -> Influence {
-  groups = if measurement is :of_car(_, :rest_heading) and meet_one_exact_heading(values) {
+  groups = if is_too_close_to_measure(measurement, values) {
     List.filled(values.size, Decile(0))
   } else if measurement.is_angle() {
     deciles.of_angles(values)
@@ -89,15 +91,23 @@ fn Influence.new(measurement: Measurement, values: [F32], fits: [Fit]) -> Influe
   Influence { measurement, cars: [spread_of(0, fits, groups), spread_of(1, fits, groups)] }
 }
 
-// Adding whole turns rounds a heading, so some that differ by millionths of a degree all meet an
-// exact bound such as 360. The CSV would then show one value, and so they count as one.
-fn meet_one_exact_heading(headings: [F32]) -> Bool {
-  first = plain.nearest_heading(headings[0], Bounds { low: 0.0, high: 0.0 })
-  [F32(-720), -360.0, 0.0, 360.0, 720.0].any(whole_turns => {
-    exact = Bounds { low: first + whole_turns, high: first + whole_turns }
-    exact.is_within(-720.0, 720.0)
-      and headings.all(heading => exact.has(plain.nearest_heading(heading, exact)))
-  })
+fn is_too_close_to_measure(measurement: Measurement, values: [F32]) -> Bool {
+  if measurement.is_length() { return span(values, value => value) < least_span_m }
+
+  // Angles that are this close are all near the first, once whole turns are taken off.
+  measurement.is_angle()
+    and span(values, angle => (angle - F64(values[0]) + 180.0).floor_mod(360.0)) < least_span_deg
+}
+
+fn span(values: [F32], position_of: fn(F64) -> F64) -> F32 {
+  var low = F64.infinity(), high = -F64.infinity()
+  for value in values {
+    position = position_of(value)
+    low = min(low, position)
+    high = max(high, position)
+  }
+
+  F32(high - low)
 }
 
 // Welford's running mean and sum of squared deviations, which is exactly 0 for equal values.

@@ -160,14 +160,48 @@ test "a rest heading that's exact is never listed, though whole turns round othe
   expect rank(scene, 1, fits).is_empty()
 }
 
-test "rest headings that are only a little further apart are ranked" {
-  fits = List.filled_by(200, number => {
-    var fit = samples.fit_with_speeds(number, F32(number), 30.0)
-    fit.rests[0].heading_deg = F32(number) * -2e-7
+test "a rest heading is listed only if it spans 0.01°, wherever that is and whatever its turns" {
+  (span_deg, is_listed) = each((4e-5, false), (0.0098, false), (0.0102, true))
+  middle: F32 = each(0.0, 25.0, 180.0, -180.0)
+  fits = List.filled_by(101, number => {
+    var fit = samples.fit_with_speeds(0, F32(number), 30.0)
+    fit.rests[0].heading_deg =
+      middle + F32(number - 50) / 100.0 * F32(span_deg) + F32(number % 3 * 360)
     fit
   })
 
-  expect rank(samples.crossroads(), 1, fits).first()?.measurement == :of_car(0, :rest_heading)
+  expect rank(samples.crossroads(), 1, fits).map(influence => influence.measurement)
+    == if is_listed { [Measurement.of_car(0, :rest_heading)] } else { [] }
+}
+
+test "a rest is listed only if it spans 1 mm" {
+  (span_m, is_listed) = each((0.000999, false), (0.001, true))
+  fits = List.filled_by(101, number => {
+    var fit = samples.fit_with_speeds(0, F32(number), 30.0)
+    fit.rests[1].y_m = F32(number) / 100.0 * F32(span_m)
+    fit
+  })
+
+  expect rank(samples.crossroads(), 1, fits).map(influence => influence.measurement)
+    == if is_listed { [Measurement.of_car(1, :rest_y)] } else { [] }
+}
+
+test "the least span holds for starting lengths and angles too, and for nothing else" {
+  (before, after, measurement, is_listed) = each(
+    (`"2.1 +- 0.1"`, `"2.1 +- 0.0004"`, Measurement.of_car(0, :forward), false),
+    (`"2.1 +- 0.1"`, `"2.1 +- 0.0006"`, Measurement.of_car(0, :forward), true),
+    (`"0 +- 10"`, `"0 +- 0.004"`, Measurement.of_scene(:direction), false),
+    (`"0 +- 10"`, `"0 +- 0.006"`, Measurement.of_scene(:direction), true),
+    (`"0.7 +- 0.08"`, `"0.7 +- 0.0001"`, Measurement.of_scene(:grip), true),
+  )
+  scene = samples.parsed(samples.crossroads_file.replace(before, after))
+  fits = List.filled_by(100, number => {
+    var fit = samples.fit_with_speeds(number, 0.0, 30.0)
+    fit.speeds_kmh[0] = measurement.value(scene, fit.version(scene, 1), fit.rests)
+    fit
+  })
+
+  expect rank(scene, 1, fits).any(influence => influence.measurement == measurement) == is_listed
 }
 
 // A slow model of the ranking, from the words in README.md. It returns each listed measurement with
@@ -184,6 +218,10 @@ fn model_ranking(scene: Scene, seed: u64, fits: [Fit]) -> List<(Measurement, Lis
     if measurement is :of_scene(:direction) | :of_car(_, :heading) | :of_car(_, :rest_heading) {
       values = model_angles(values)
     }
+
+    spanned = (values.max() else panic("no fits")) - (values.min() else panic("no fits"))
+    if measurement.unit() == "m" and spanned < 0.001 { continue }
+    if measurement.unit() == "deg" and spanned < 0.01 { continue }
 
     groups = values.map(value => 10 * values.count(other => other < value) / fits.size)
     var narrowings = List<F64>(), removed = 0.0, is_listed = false
@@ -223,14 +261,15 @@ test "the ranking is the slow model's, with ties, empty groups and angles all ro
   scene = samples.any_scene(seed)
   var rng = random.new(seed), fits = List<Fit>()
   (levels, facing) = (rng.between(1, 40), rng.between(-36, 36))
+  y_step: F32 = if rng.chance(0.3) { 0.0004 } else { 1.0 }
   for number in 0..rng.between(100, 119) {
-    // The rests are whole numbers, so they often tie, and whole turns don't round them.
+    // The rests are in whole steps, so they often tie, and whole turns don't round them.
     version = versions.draw(scene, seed, number)
     var fit = samples.fit_with_speeds(number, version.grip * 20.0, version.direction_deg / 40.0)
     for car in 0..2 {
       (x, y, turn) = (rng.below(levels), rng.below(3), rng.below(levels))
       heading_deg = F32(10 * (facing + turn) + 360 * rng.between(-3, 3))
-      fit.rests[car] = Pose { x_m: F32(x - 5), y_m: F32(y), heading_deg }
+      fit.rests[car] = Pose { x_m: F32(x - 5), y_m: F32(y) * y_step, heading_deg }
       fit.speeds_kmh[car] += F32(x + turn) * 8.0 / F32(levels) + F32(y) * 2.5
     }
 

@@ -55,6 +55,7 @@ pub fn Measurement.unit(self) -> Str {
   }
 }
 
+pub fn Measurement.is_length(self) -> Bool { @unit() == "m" }
 pub fn Measurement.is_angle(self) -> Bool { @unit() == "deg" }
 
 pub fn Measurement.bounds(self, scene: Scene) -> Bounds {

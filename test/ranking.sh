@@ -102,6 +102,30 @@ Coupe rest x                           7%     3%
 road grip                              1%     0%
 END
 
+# Rounding moves these rests sideways by under a micrometer, and further at higher speeds.
+cat > straight.json <<'END'
+{
+  "title": "Straight head-on",
+  "grip": "0.7 +- 0.08",
+  "impact": { "x_m": "0 +- 0.3", "y_m": 0, "direction_deg": 0 },
+  "cars": [
+    { "name": "Sedan", "mass_kg": "1500 +- 40", "length_m": 4.6, "width_m": 1.8,
+      "locked_wheels": ["front_left", "front_right", "rear_left", "rear_right"],
+      "speed_kmh": "0 to 150", "heading_deg": 0, "contact": { "forward_m": 2, "left_m": 0 },
+      "rest": { "x_m": "-0.5 +- 0.5", "y_m": "0 +- 0.5", "heading_deg": "0 +- 10" } },
+    { "name": "Van", "mass_kg": "1900 +- 40", "length_m": 4.9, "width_m": 1.9,
+      "locked_wheels": ["front_left", "front_right", "rear_left", "rear_right"],
+      "speed_kmh": "0 to 150", "heading_deg": 180, "contact": { "forward_m": 2.2, "left_m": 0 },
+      "rest": { "x_m": "6 +- 0.5", "y_m": "0 +- 0.5", "heading_deg": "180 +- 10" } }
+  ]
+}
+END
+expect_report straight.json 200000 3235781639 <<'END'
+The measurement that limits the answer most: impact bounce
+If it were known closely, it narrows  Sedan  Van
+impact bounce                           57%  55%
+END
+
 sed 's/"20 to 110"/68/; s/"0 to 90"/35/' rough.json > known_speeds.json
 expect_report known_speeds.json 20000 1920765231 <<'END'
 No one measurement clearly limits the answer most.
