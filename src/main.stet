@@ -7,7 +7,7 @@ import ./report
 import ./scene as scenes { Scene }
 import ./search
 import ./sheet
-import ./versions { default_seed }
+import ./versions { Name, Version, default_seed }
 
 // Simulates many versions of a two-car collision, and reports the speeds of those that fit the
 // scene. Exits with 0 if some fit, 1 if none does, 2 for bad input and 3 if output was lost.
@@ -15,12 +15,18 @@ data Options {
   scene: cli.File,  // the measurements, as JSON
   tries: Tries?,  // how many versions to try: by default 50 million, or fewer if fits are common
   seed: u64 = default_seed,  // which series of versions to draw
-  replay: Size?,  // print version N in full, in place of a search
+  replay: Name?,  // print this version in full, in place of a search
+  from: cli.File?,  // take the version to replay from this saved CSV
   csv: cli.File?,  // save every accepted version here
   svg: cli.File?,  // save a picture of the paths and the speeds here
-} where replay is none or (csv is none and svg is none), "--replay saves no files"
+}
+  where replay is none or (csv is none and svg is none), "--replay saves no files",
+    from is none or replay is not none, "--from needs --replay",
+    from is not none or replay?.is_steered != true, "a steered version needs --from, with its CSV"
 
-Options is cli.Cli { scene as "SCENE", tries as "-n --tries" }
+Options is cli.Cli {
+  scene as "SCENE", tries as "-n --tries", replay as "--replay VERSION", from as "--from FILE"
+}
 
 type Tries = Int where 1 <= it < 1 << 56
 
@@ -38,6 +44,19 @@ fn read_scene(file: cli.File) -> Scene {
 
   source = io.read(file.path()) catch e { fail Failure.bad_input("{e}") }
   scenes.parse(source) catch e { fail Failure.bad_input("{file.text()}: {e}") }
+}
+
+fn read_version(scene: Scene, name: Name, file: cli.File) -> Version {
+  var finder = sheet.Finder(scene, name)
+  {
+    io.reader(file.path()).each_line(line => finder.add_line(line))
+    finder.finish()
+  } catch e {
+    fail Failure.bad_input(match e {
+      io.Error(reason) => "{reason}"
+      sheet.Fault(fault) => "{file.text()}: {fault}"
+    })
+  }
 }
 
 fn refuse_overwriting(kept: cli.File, output: cli.File?) {
@@ -91,16 +110,28 @@ fn run(options: Options) -> Bool {
   claim before sheet.write(shown, seed, fits, _) { is_last_search(shown, seed, fits) }
   claim before picture.draw(shown, seed, fits) { is_last_search(shown, seed, fits) }
 
-  claim before report.replay(shown, seed, number) {
+  claim before report.replay(shown, version, name, _) {
     last read_scene returned stated
       and identical(shown, stated)
-      and seed == options.seed
-      and options.replay == number
+      and options.replay == name
+      and if options.from is none {
+        not name.is_steered and identical(version, versions.draw(stated, options.seed, name.number))
+      } else {
+        last read_version(_, wanted, _) returned saved
+          and wanted == name
+          and identical(version, saved)
+      }
   }
 
   scene = read_scene(options.scene)
-  if options.replay is some(number) {
-    (text, fits) = report.replay(scene, options.seed, number)
+  if options.replay is some(name) {
+    (text, fits) = if options.from is some(file) {
+      report.replay(scene, read_version(scene, name, file), name, file.text())
+    } else {
+      version = versions.draw(scene, options.seed, name.number)
+      report.replay(scene, version, name, "seed {options.seed}")
+    }
+
     print(text)
     return fits
   }

@@ -246,3 +246,88 @@ test "each bound reaches the report as it was written, though nothing fits" (see
 fn without_unit(row: Str) -> Text {
   row.words().filter(word => word is not "m" | "kg" | "deg" | "km/h").join(" ")
 }
+
+// Another expert's fits of the example, and the replay of one.
+const theirs: Str = embed "../test/theirs.csv"
+const their_s7: Str = embed "../test/theirs_s7.txt"
+
+fn replay_from(file: Str, options: Str) -> CommandResult {
+  write_file("scene", samples.crossroads_file)
+  write_file("theirs.csv", file)
+  run_command("scene {options} --from theirs.csv")
+}
+
+test "a saved row is replayed from its starting values alone" with scenarios {
+  file = each(
+    Text(theirs),
+    theirs.replace(",0,0,0", ",,unknown,"),
+    "\u{feff}{theirs.replace("\n", "\r\n")}\r\n",
+    theirs.replace("S7,0.6201", `"S7","6.201E-1"`).trim_end(),
+  )
+  with_tool(() => {
+    for options in ["--replay S7", "--replay S7 --seed 9"] {
+      expect replay_from(file, options) == CommandResult { stdout: their_s7 }
+    }
+  })
+}
+
+test "a usual version's row replays as its seed does" with scenarios {
+  with_tool(() => {
+    saved = replay_from(theirs, "--replay 443012 --seed 2")
+    drawn = run_command("scene --replay 443012")
+    expect saved == CommandResult { stdout: drawn.stdout.replace("seed 1", "theirs.csv") }
+  })
+}
+
+test "a saved row is rejected for the first starting value that's outside its bounds"
+    with scenarios {
+  (file, outside) =
+    each((Text(theirs), "road grip"), (theirs.replace("S8,0.5", "S8,0.62"), "Hatchback mass"))
+  title = samples.crossroads().title
+  with_tool(() => {
+    expect replay_from(file, "--replay S8") == CommandResult {
+      exit_code: 1,
+      stdout: "{title}\nVersion S8 from theirs.csv is rejected: {outside} is outside its bounds.\n",
+    }
+  })
+}
+
+test "a saved row whose cars stop elsewhere is rejected, whatever rests it gives" with scenarios {
+  with_tool(() => {
+    result = replay_from(theirs.replace("68.48744", "60"), "--replay 443012")
+    expect result.exit_code == 1 and result.stdout.contains("MISSED")
+    expect result.stdout.lines()[1] == "Version 443012 from theirs.csv is rejected."
+  })
+}
+
+test "a saved file that can't give the version is bad input" with scenarios {
+  (before, after, message) = each(
+    ("Hatchback", "Van", "its header isn't this scene's"),
+    ("deg\n", "deg,notes\n", "its header isn't this scene's"),
+    (theirs, "", "its header isn't this scene's"),
+    ("S7,", "7,", "it has no version S7"),
+    ("S8,", "S7,", "version S7 is repeated on line 4"),
+    ("S8,", "mine,", "line 4 is malformed: it names no version"),
+    ("S8,0.5,", "S8,", "line 4 is malformed: it has 24 cells, not 25"),
+    ("S7,", "S7,1,", "line 3 is malformed: it has 26 cells, not 25"),
+    ("54.951", "NaN", "line 3 is malformed: Sedan speed km/h isn't a number"),
+    ("54.951", "", "line 3 is malformed: Sedan speed km/h isn't a number"),
+  )
+  with_tool(() => {
+    expect replay_from(theirs.replace(before, after), "--replay S7")
+      == CommandResult { exit_code: 2, stderr: "speeds: theirs.csv: {message}\n" }
+  })
+}
+
+test "options that don't go together are bad input" with scenarios {
+  (options, message) = each(
+    ("--replay S1", "needs --from"),
+    ("--from fits", "--from needs --replay"),
+    ("--replay 1 --from missing", "no such file"),
+    ("--replay T1 --from fits", "such as 7 or S7"),
+  )
+  with_tool(() => {
+    result = run_command("fits {options}")
+    expect result.exit_code == 2 and result.stdout == "" and result.stderr.contains(message)
+  })
+}

@@ -37,6 +37,9 @@ pub fn all() -> List<Measurement> {
   list
 }
 
+// Returns those that a version starts from, which are all but the rests.
+pub fn starting() -> List<Measurement> { all().filter(measurement => not measurement.is_rest()) }
+
 pub fn of_rest_bound(bound: RestBound) -> Measurement {
   :of_car(bound / 3, [CarItem.rest_x, CarItem.rest_y, CarItem.rest_heading][bound % 3])
 }
@@ -55,6 +58,7 @@ pub fn Measurement.unit(self) -> Str {
   }
 }
 
+pub fn Measurement.is_rest(self) -> Bool { self is :of_car(_, :rest_x | :rest_y | :rest_heading) }
 pub fn Measurement.is_length(self) -> Bool { @unit() == "m" }
 pub fn Measurement.is_angle(self) -> Bool { @unit() == "deg" }
 

@@ -25,3 +25,12 @@ test "each measurement has its own label and its own value" {
     == 24
   expect of_rest_bound(4).label(scene) == "Hatchback rest y"
 }
+
+test "a version's values are in the order of the starting measurements" (seed: u64) {
+  scene = samples.crossroads()
+  version = versions.draw(scene, seed, 0)
+  rests = samples.fit_with_speeds(0, 0.0, 0.0).rests
+  expect starting().map(measurement => measurement.value(scene, version, rests))
+    == version.values()[..]
+  expect Version.of(version.values()) == version
+}

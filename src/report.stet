@@ -9,7 +9,7 @@ import ./scene { CarIndex, Scene }
 import ./search { Findings, Fit }
 import ./slide { Pose }
 import ./speeds
-import ./versions { Version }
+import ./versions { Name, Version }
 
 pub fn write(scene: Scene, seed: u64, findings: Findings) -> Text {
   // When nothing fits, it says so right under its title, and works out no speeds.
@@ -181,10 +181,14 @@ fn path_table(scene: Scene, paths: [List<Pose>; 2], steps_per_row: Size) -> Text
 }
 
 // Replays one version by the plain simulation, and sets each of its numbers beside its bounds.
-// Also returns true if it fits.
-pub fn replay(scene: Scene, seed: u64, number: Size) -> (Text, Bool) {
-  version = versions.draw(scene, seed, number)
-  heading = "{scene.title}\nVersion {number} from seed {seed}"
+// Also returns true if it fits. `source` says where it's from, such as "seed 1".
+pub fn replay(scene: Scene, version: Version, name: Name, source: Str) -> (Text, Bool) {
+  heading = "{scene.title}\nVersion {name} from {source}"
+  if not version.starts_within(scene) {
+    outside = first_outside(scene, version).label(scene)
+    return ("{heading} is rejected: {outside} is outside its bounds.\n", false)
+  }
+
   paths = plain.paths(scene, version)
     else return ("{heading} is rejected: the cars don't collide.\n", false)
 
@@ -193,6 +197,15 @@ pub fn replay(scene: Scene, seed: u64, number: Size) -> (Text, Bool) {
   verdict = "{heading} {if fits { "fits" } else { "is rejected" }}.\n"
   tables = [values(scene, version, rests), path_table(scene, paths, steps_per_row: 10)]
   ("{verdict}\n{tables.join("\n")}", fits)
+}
+
+fn first_outside(scene: Scene, version: Version) -> Measurement {
+  started = version.values()
+  for at, measurement in measurements.starting() {
+    if not measurement.bounds(scene).has(started[at]) { return measurement }
+  }
+
+  panic("a starting value is outside its bounds")
 }
 
 fn values(scene: Scene, version: Version, rests: [Pose; 2]) -> Text {

@@ -68,7 +68,7 @@ test "a replay says that a version fits exactly when the search accepted it" (se
   scene = samples.any_scene(seed)
   accepted = search.search(scene, seed, 6).fits.map(fit => fit.number)
   for number in 0..6 {
-    (text, fits) = replay(scene, seed, number)
+    (text, fits) = replay(scene, versions.draw(scene, seed, number), Name { number }, "a test")
     expect fits == accepted.has(number)
     expect fits == not (text.contains("MISSED") or text.contains("don't collide"))
   }

@@ -4,18 +4,19 @@ import parallel
 import ./measurements { Measurement }
 import ./scene { Scene }
 import ./search { Fit }
+import ./versions { Name, Values, Version }
+
+fn titles(scene: Scene) -> List<Text> {
+  [Text("version")]
+    + measurements.all().map(column => Text("{column.label(scene)} {column.unit()}".trim()))
+}
 
 pub fn write<E>(scene: Scene, seed: u64, fits: [Fit], add: fn([u8]) fails E) {
   columns = measurements.all()
 
   // A car's name goes in the header, and this writer keeps a spreadsheet from running it.
   var header = csv.Writer.for_people(',', line_ending: :lf)
-  header.write_cell("version")
-  for column in columns {
-    header.write_cell("{column.label(scene)} {column.unit()}".trim())
-  }
-
-  header.end_row()
+  header.write_row(titles(scene))
   add(header.take_text())
 
   for wave in fits.chunks(rows_per_wave) {
@@ -39,4 +40,93 @@ fn rows(scene: Scene, seed: u64, columns: [Measurement], fits: [Fit]) -> Text {
   }
 
   text
+}
+
+// Why a saved file can't give the version that was asked for. Lines count from 1.
+pub type Fault =
+  | wrong_header
+  | malformed(line: Size, reason: Text)
+  | missing(Name)
+  | repeated(Name, line: Size)
+
+pub Fault is Shown {
+  fn text(self) -> Text {
+    match self {
+      :wrong_header => "its header isn't this scene's"
+      :malformed(line, reason) => "line {line} is malformed: {reason}"
+      :missing(name) => "it has no version {name}"
+      :repeated(name, line) => "version {name} is repeated on line {line}"
+    }
+  }
+}
+
+// Looks for one version in a saved file. It takes a line at a time, since there can be millions.
+pub type Finder {
+  titles: List<Text>,
+  columns: List<Measurement>,
+  wanted: Name,
+  line: Size = 0,
+  has_header: Bool = false,
+  found: Values? = none,
+}
+
+pub fn Finder.new(scene: Scene, wanted: Name) -> Finder {
+  Finder { titles: titles(scene), columns: measurements.all(), wanted }
+}
+
+pub fn Finder.add_line(edit self, bytes: [u8]) {
+  @line += 1
+  text = bytes.utf8() else fail Fault.malformed(@line, "it isn't UTF-8")
+  var reader = csv.reader(text, ',')
+  has_row = reader.next() catch e { fail Fault.malformed(@line, "{e.kind.message()}") }
+  if not has_row { return }
+
+  if not @has_header {
+    if not @is_header(reader.row) { fail Fault.wrong_header }
+    @has_header = true
+    return
+  }
+
+  (name, values) = @read_row(reader.row)
+  if name != @wanted { return }
+  if @found is not none { fail Fault.repeated(name, @line) }
+  @found = values
+}
+
+// A spreadsheet may have dropped the marks that `write` put before a name like a formula.
+fn Finder.is_header(self, cells: [Text]) -> Bool {
+  cells.size == @titles.size and every at, cell in cells {
+    cell == @titles[at] or csv.unescape_formula(cell) == @titles[at]
+  }
+}
+
+fn Finder.read_row(self, cells: [Text]) -> (Name, Values) {
+  if cells.size != @titles.size {
+    fail Fault.malformed(
+      @line,
+      "it has {cells.size.with_noun("cell", "cells")}, not {@titles.size}",
+    )
+  }
+
+  name = Name.read(cells[0]) else fail Fault.malformed(@line, "it names no version")
+  var values: Values = [0.0; versions.value_count], count = 0
+  for at, column in @columns {
+    if column.is_rest() { continue }
+    values[count] = finite_number(cells[at + 1])
+      else fail Fault.malformed(@line, "{@titles[at + 1]} isn't a number")
+    count += 1
+  }
+
+  (name, values)
+}
+
+fn finite_number(cell: Str) -> F32? {
+  number = try cell.to_f32()
+  if number.is_finite() { number } else { none }
+}
+
+// Returns the version, once every line has been added.
+pub fn Finder.finish(self) -> Version {
+  if not @has_header { fail Fault.wrong_header }
+  Version.of(@found else fail Fault.missing(@wanted))
 }

@@ -10,3 +10,31 @@ test "each fit has one row, in order, however the rows are shared out" {
   expect text.lines()[1..].map(row => row.cut(',').0.to_int() else -1)
     == fits.map(fit => Int(fit.number))
 }
+
+fn saved_text(scene: Scene, seed: u64, fits: [Fit]) -> Text {
+  var saved = List<u8>()
+  write(scene, seed, fits, bytes => saved.extend(bytes))
+  saved.into_text() else panic("it isn't text")
+}
+
+fn find(scene: Scene, name: Name, file: Str) -> Version {
+  var finder = Finder(scene, name)
+  for line in file.lines() { finder.add_line(line) }
+  finder.finish()
+}
+
+test "a saved row gives back its version to the last bit, whatever the cars are called" (
+  seed: u64,
+) {
+  var scene = samples.any_extreme_scene(seed)
+  scene.cars[0].name = each("First", `Jo's "van", red`, "=1+1", "'=x", " -é")
+  file = saved_text(scene, seed, List.filled_by(3, at => samples.fit_with_speeds(at, 0.0, 0.0)))
+  for number in 0..3 {
+    expect find(scene, Name { number }, file) == versions.draw(scene, seed, number)
+  }
+}
+
+test "any number is read as it was written" (bits: u32) {
+  number = F32.from_bits(bits)
+  expect finite_number("{number}") == if number.is_finite() { number } else { none }
+}

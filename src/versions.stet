@@ -1,6 +1,6 @@
 // A version is one way that the collision could have begun: a value for everything that's
-// uncertain. It depends only on the scene, the seed and its number, so it can always be drawn
-// again.
+// uncertain. One that's drawn depends only on the scene, the seed and its number, so it can always
+// be drawn again.
 import ./bounds { Bounds }
 import ./scene { Car, Scene }
 
@@ -24,6 +24,64 @@ pub data CarVersion {
   rolling_drag: F32,
   forward_m: F32,
   left_m: F32,
+}
+
+pub const value_count = 18
+
+// A version's values, in the order of `measurements.starting`.
+pub type Values = [F32; value_count]
+
+pub fn Version.of(values: Values) -> Version {
+  [grip, x_m, y_m, direction_deg, bounce, friction, ..] = values
+  cars = [CarVersion.of(values[6..12]), CarVersion.of(values[12..])]
+  Version { grip, x_m, y_m, direction_deg, bounce, friction, cars }
+}
+
+pub fn Version.values(self) -> Values {
+  [a, b] = @cars
+  [
+    @grip,
+    @x_m,
+    @y_m,
+    @direction_deg,
+    @bounce,
+    @friction,
+    a.speed_kmh,
+    a.mass_kg,
+    a.heading_deg,
+    a.rolling_drag,
+    a.forward_m,
+    a.left_m,
+    b.speed_kmh,
+    b.mass_kg,
+    b.heading_deg,
+    b.rolling_drag,
+    b.forward_m,
+    b.left_m,
+  ]
+}
+
+fn CarVersion.of(values: [F32]) -> CarVersion {
+  [speed_kmh, mass_kg, heading_deg, rolling_drag, forward_m, left_m] =
+    values else panic("a car has six values")
+  CarVersion { speed_kmh, mass_kg, heading_deg, rolling_drag, forward_m, left_m }
+}
+
+// What reports and saved rows call a version, such as 7 or S7. A steered one can't be drawn again.
+pub data Name { number: Size, is_steered: Bool = false }
+
+pub Name is Shown {
+  fn text(self) -> Text { "{if @is_steered { "S" } else { "" }}{@number}" }
+}
+
+pub Name is FromText {
+  misfit = "must be a version's name, such as 7 or S7"
+
+  fn read(text: Str) -> Name? {
+    is_steered = text.starts_with("S")
+    number = try if is_steered { text[1..].parse_digits(10) } else { text.to_int() }
+    Name { number: try Size.of(number), is_steered }
+  }
 }
 
 // The numbers come from SplitMix64, which can jump to any position and needs no branches, so lanes

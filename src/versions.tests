@@ -54,3 +54,8 @@ test "an exact measurement is drawn exactly" (number: Size) {
   scene = Scene { ..samples.crossroads(), grip: Bounds { low: 0.7, high: 0.7 } }
   expect draw(scene, 1, number).grip == 0.7
 }
+
+test "a name is read as it's written" (name: Name) { expect Name.read("{name}") == name }
+
+expect Name.read("S7") == Name { number: 7, is_steered: true }
+expect Name.read(each("", "S", "s7", "S-7", "SS7", "-7", "7.0", "7 ")) is none
