@@ -13,6 +13,11 @@ pub type Verdict = fits | no_impact | misses_one(RestBound) | misses_several
 
 // Returns where both cars stop, or none if the version has no impact.
 pub fn rests(scene: Scene, version: Version) -> [Pose; 2]? {
+  (try rests_and_steps(scene, version)).0
+}
+
+// Also returns how many steps that took.
+pub fn rests_and_steps(scene: Scene, version: Version) -> ([Pose; 2], Size)? {
   motions = try impact.collide(scene, version)
   slide.rests(Slide(scene, version, 0, motions[0]), Slide(scene, version, 1, motions[1]))
 }

@@ -11,6 +11,16 @@ pub const crossroads_file: Str = embed "../examples/crossroads.json"
 
 pub fn crossroads() -> Scene { parsed(crossroads_file) }
 
+// The same crash, with its rests surveyed to 5 cm and 2°.
+pub fn surveyed_file() -> Text {
+  crossroads_file
+    .replace(`+- 0.5"`, `+- 0.05"`)
+    .replace("25 +- 10", "25 +- 2")
+    .replace("193 +- 10", "193 +- 2")
+}
+
+pub fn surveyed() -> Scene { parsed(surveyed_file()) }
+
 pub fn parsed(file: Str) -> Scene {
   scenes.parse(file) catch e { panic("a bad sample: {e}") }
 }

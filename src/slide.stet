@@ -176,19 +176,29 @@ pub fn Slide.rest(self) -> Pose {
   @run(_ => {})
 }
 
-// Returns each one's `rest`. They take turns, so that the processor can work on both at once.
-pub fn rests(first: Slide, second: Slide) -> [Pose; 2] {
-  var a = first.begun(), b = second.begun()
+// Returns each one's `rest`, and how many steps the two took. They take turns, so that the
+// processor can work on both at once.
+pub fn rests(first: Slide, second: Slide) -> ([Pose; 2], Size) {
+  var a = first.begun(), b = second.begun(), steps: Size = 0
   while a.is_moving() and b.is_moving() {
     a.brake()
     b.brake()
     a.coast(step_seconds)
     b.coast(step_seconds)
+    steps += 2
   }
 
-  while a.is_moving() { a.step() }
-  while b.is_moving() { b.step() }
-  [a.pose(), b.pose()]
+  while a.is_moving() {
+    a.step()
+    steps += 1
+  }
+
+  while b.is_moving() {
+    b.step()
+    steps += 1
+  }
+
+  ([a.pose(), b.pose()], steps)
 }
 
 fn Pose.halfway_to(self, other: Pose) -> Pose {

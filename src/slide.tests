@@ -88,8 +88,9 @@ test "so does each of the first steps, in any scene that a file allows" (seed: u
 test "two slides that take turns end where each does alone" {
   (long, short) =
     (launched([:rear_left], 12.0, 3.0, 2.0), launched([], each(F32(0), F32(1)), 0.0, 0.0))
-  expect rests(long, short) == [long.rest(), short.rest()]
-  expect rests(short, long) == [short.rest(), long.rest()]
+  steps = [long, short].sum(slide => slide.path().size - 1 - Int(slide.is_moving()))
+  expect rests(long, short) == ([long.rest(), short.rest()], steps)
+  expect rests(short, long) == ([short.rest(), long.rest()], steps)
 }
 
 // The same tires, worked out another way: on the map, in double precision, with real sines and

@@ -1,0 +1,88 @@
+// Guesses how to change a version so that its cars stop where they should, from how the rests move
+// when each value is nudged. It's Levenberg and Marquardt's method, within limits.
+import /src/bounds { Bounds }
+import /src/measurements { Measurement }
+import /src/scene { Scene }
+import /src/versions { Values, value_count }
+import ./trials { Aim, Offsets, Trial, Trials }
+
+// The bounds that steering keeps each of a version's `Values` within.
+pub type Limits = List<Bounds> where it.size == value_count
+
+// Each moves a car's rest by about a centimeter. That's well above the jump that's made by one more
+// step of a slide, and small enough that the rest moves in a straight line.
+fn nudge_of(measurement: Measurement) -> F32 {
+  match measurement {
+    :of_scene(:grip | :bounce | :friction) => 0.002
+    :of_scene(:x | :y) | :of_car(_, :rest_x | :rest_y) => 0.01
+    :of_scene(:direction) | :of_car(_, :speed | :heading | :rest_heading) => 0.05
+    :of_car(_, :mass) => 3.0
+    :of_car(_, :rolling_drag) => 0.0005
+    :of_car(_, :forward | :left) => 0.003
+  }
+}
+
+const nudges: List<F32> = measurements.starting().map(nudge_of)
+
+// The slopes say little about a change of more than this many nudges.
+const long_step: F32 = 300.0
+
+// How many times a step is refined in each value.
+const sweeps = 200
+
+// How far the rests move from those of `from`, for each unit of each value.
+pub type Slopes { from: Trial, per_value: [Offsets; value_count] }
+
+pub fn Slopes.measure(scene: Scene, from: Trial, limits: Limits, edit trials: Trials) -> Slopes {
+  var per_value = [[0.0; 6]; value_count]
+  for at, limit in limits {
+    value = from.values[at]
+    var nudged = copy from.values
+    nudged[at] = if value < limit.middle() {
+      min(value + nudges[at], limit.high)
+    } else {
+      max(value - nudges[at], limit.low)
+    }
+
+    if nudged[at] == value { continue }
+
+    trial = trials.attempt(scene, nudged) else continue
+    for bound in 0..6 {
+      per_value[at][bound] = trial.moved_since(from, bound) / F64(nudged[at] - value)
+    }
+  }
+
+  Slopes { from, per_value }
+}
+
+// Returns the values that should miss least. `damping` is the cost of a long step, in square
+// meters, so more of it gives a shorter one.
+pub fn Slopes.step(self, aim: Aim, limits: Limits, damping: F64) -> Values {
+  var change = [0.0; value_count], offsets = @from.offsets
+  for _ in 0..sweeps {
+    for at, limit in limits {
+      if limit.is_exact() { continue }
+
+      // This makes the best change in one value, with the others as they are.
+      cost = damping / F64(min(limit.width(), nudges[at] * long_step)).powi(2)
+      var gradient = cost * change[at], curvature = cost
+      for bound, slope in @per_value[at] {
+        gradient += slope * aim.excess(offsets, bound)
+        curvature += slope * slope
+      }
+
+      value = F64(@from.values[at])
+      best =
+        (change[at] - gradient / curvature).clamp(F64(limit.low) - value, F64(limit.high) - value)
+      for bound, slope in @per_value[at] { offsets[bound] += slope * (best - change[at]) }
+      change[at] = best
+    }
+  }
+
+  var values = @from.values
+  for at, limit in limits {
+    values[at] = (values[at] + F32(change[at])).clamp(limit.low, limit.high)  // The sum is rounded.
+  }
+
+  values
+}

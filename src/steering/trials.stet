@@ -1,0 +1,101 @@
+// Simulates the versions that steering chooses, by the plain version, and counts every one.
+import /src/measurements
+import /src/plain { RestBound }
+import /src/scene { Scene }
+import /src/slide { Pose }
+import /src/versions { Values, Version }
+
+// A length in meters for each `RestBound`.
+pub type Offsets = [F64; 6]
+
+// A heading counts as the arc that the end of a car swings through.
+const meters_per_degree = 0.04
+
+fn scale_of(bound: RestBound) -> F64 {
+  if bound % 3 == 2 { meters_per_degree } else { 1.0 }
+}
+
+// Steering aims this far inside each bound, since its steps tend to fall a little short.
+const margin_m = 0.002
+
+// Where steering wants the cars to stop: how far each rest may be from the middle of its bounds.
+pub data Aim { room: Offsets }
+
+pub fn Aim.new(scene: Scene) -> Aim {
+  var room: Offsets = [0.0; 6]
+  for bound in 0..6 {
+    half = F64(measurements.of_rest_bound(bound).bounds(scene).width()) / 2.0 * scale_of(bound)
+    room[bound] = half - min(half / 2.0, margin_m)
+  }
+
+  Aim { room }
+}
+
+pub fn Aim.excess(self, offsets: Offsets, bound: RestBound) -> F64 {
+  offsets[bound] - offsets[bound].clamp(-@room[bound], @room[bound])
+}
+
+// Returns the sum of the squares of how far the rests miss.
+pub fn Aim.miss(self, offsets: Offsets) -> F64 {
+  var sum = 0.0
+  for bound in 0..6 { sum += @excess(offsets, bound).powi(2) }
+  sum
+}
+
+// A version whose cars collide, and how far they stop from the middles of their bounds.
+pub data Trial { values: Values, offsets: Offsets, fits: Bool }
+
+fn offsets_of(scene: Scene, version: Version, rests: [Pose; 2]) -> Offsets {
+  var offsets: Offsets = [0.0; 6]
+  for bound in 0..6 {
+    rest = measurements.of_rest_bound(bound)
+    offset = F64(rest.value(scene, version, rests)) - F64(rest.bounds(scene).middle())
+    offsets[bound] = offset * scale_of(bound)
+  }
+
+  offsets
+}
+
+// Returns how far a rest moved since an earlier trial. A heading goes the short way round.
+pub fn Trial.moved_since(self, earlier: Trial, bound: RestBound) -> F64 {
+  moved = @offsets[bound] - earlier.offsets[bound]
+  turn = 360.0 * meters_per_degree
+  if bound % 3 == 2 { moved - turn * (moved / turn).round() } else { moved }
+}
+
+pub type Trials {
+  pub readonly tried: Size = 0,
+  pub readonly accepted: List<Version> = [],
+  pub readonly rejected: Size = 0,
+  // The steps of all their slides, which stand in for a clock that's the same on any machine.
+  pub readonly steps: Size = 0,
+}
+  claim @tried == @accepted.size + @rejected
+
+pub fn Trials.new() -> Trials { Trials {} }
+
+// Returns none if the cars don't collide.
+pub fn Trials.attempt(edit self, scene: Scene, values: Values) -> Trial? {
+  claim @tried == old @tried + 1
+
+  version = Version.of(values)
+  @tried += 1
+  (rests, steps) = plain.rests_and_steps(scene, version) else {
+    @rejected += 1
+    return none
+  }
+
+  @steps += steps
+  fits = plain.accepts(scene, version, rests)
+  if fits { @accepted.push(version) } else { @rejected += 1 }
+  Trial { values, offsets: offsets_of(scene, version, rests), fits }
+}
+
+pub fn Trials.append(edit self, later: Trials) {
+  claim @tried == old @tried + later.tried
+
+  @tried += later.tried
+  @accepted.extend(later.accepted)
+  @rejected += later.rejected
+  @steps += later.steps
+}
