@@ -2,11 +2,14 @@
 import cli
 import io
 import system
+import ./fits { Fits }
 import ./picture
+import ./question { Question }
 import ./report
 import ./scene as scenes { Scene }
 import ./search
 import ./sheet
+import ./steering/steering { SteeredFit }
 import ./versions { Name, Version, default_seed }
 
 // Simulates many versions of a two-car collision, and reports the speeds of those that fit the
@@ -15,17 +18,24 @@ data Options {
   scene: cli.File,  // the measurements, as JSON
   tries: Tries?,  // how many versions to try: by default 50 million, or fewer if fits are common
   seed: u64 = default_seed,  // which series of versions to draw
+  could: Question?,  // just say whether a version fits with that car at those speeds
   replay: Name?,  // print this version in full, in place of a search
   from: cli.File?,  // take the version to replay from this saved CSV
   csv: cli.File?,  // save every accepted version here
   svg: cli.File?,  // save a picture of the paths and the speeds here
 }
   where replay is none or (csv is none and svg is none), "--replay saves no files",
+    could is none or (svg is none and replay is none),
+    "--could can't be used with --svg or --replay",
     from is none or replay is not none, "--from needs --replay",
     from is not none or replay?.is_steered != true, "a steered version needs --from, with its CSV"
 
 Options is cli.Cli {
-  scene as "SCENE", tries as "-n --tries", replay as "--replay VERSION", from as "--from FILE"
+  scene as "SCENE",
+  tries as "-n --tries",
+  could as "--could NAME=SPEEDS",
+  replay as "--replay VERSION",
+  from as "--from FILE"
 }
 
 type Tries = Int where 1 <= it < 1 << 56
@@ -71,6 +81,12 @@ fn print(text: Str) {
   io.write_stdout(text) catch e { fail Failure.lost_output("the report is incomplete: {e}") }
 }
 
+fn save_csv(file: cli.File, scene: Scene, seed: u64, fits: Fits) {
+  io.save_with(file.path(), add => sheet.write(scene, seed, fits, add)) catch e {
+    fail Failure.lost_output("{e}")
+  }
+}
+
 spec fn is_last_search(scene: Scene, seed: u64, fits: [search.Fit]) -> Bool {
   last search.search(searched, drawn_from, _) returned found
     and identical(scene, searched)
@@ -78,14 +94,13 @@ spec fn is_last_search(scene: Scene, seed: u64, fits: [search.Fit]) -> Bool {
     and identical(fits, found.fits[..])
 }
 
-// Returns true if some version fits.
-fn run(options: Options) -> Bool {
-  // No bound is loosened: there's one search, of the scene just as it was read, for as many tries
-  // as were asked for.
-  claim read_scene.calls.size <= 1 and search.search.calls.size <= 1
+// Each of these three returns true if some version fits.
+fn run_search(scene: Scene, options: Options) -> Bool {
+  // No bound is loosened: there's one search, of this very scene, for as many tries as were asked
+  // for.
+  claim search.search.calls.size <= 1
   claim before search.search(searched, seed, count) {
-    last read_scene returned stated
-      and identical(searched, stated)
+    identical(searched, scene)
       and seed == options.seed
       and (options.tries is none or options.tries == count)
   }
@@ -98,55 +113,20 @@ fn run(options: Options) -> Bool {
       and seed == options.seed
   }
 
-  claim before print(text) {
-    options.replay is not none or (last report.write returned written and text == written)
-  }
-
-  claim if succeeds and options.replay is none {
+  claim before print(text) { last report.write returned written and text == written }
+  claim if succeeds {
     print returned _ and last search.search returned found and result == not found.fits.is_empty()
   }
 
   // The CSV and the picture are made from all of its fits too.
-  claim before sheet.write(shown, seed, fits, _) { is_last_search(shown, seed, fits) }
+  claim before sheet.write(shown, seed, fits, _) { is_last_search(shown, seed, fits.usual) }
   claim before picture.draw(shown, seed, fits) { is_last_search(shown, seed, fits) }
 
-  claim before report.replay(shown, version, name, _) {
-    last read_scene returned stated
-      and identical(shown, stated)
-      and options.replay == name
-      and if options.from is none {
-        not name.is_steered and identical(version, versions.draw(stated, options.seed, name.number))
-      } else {
-        last read_version(_, wanted, _) returned saved
-          and wanted == name
-          and identical(version, saved)
-      }
-  }
-
-  scene = read_scene(options.scene)
-  if options.replay is some(name) {
-    (text, fits) = if options.from is some(file) {
-      report.replay(scene, read_version(scene, name, file), name, file.text())
-    } else {
-      version = versions.draw(scene, options.seed, name.number)
-      report.replay(scene, version, name, "seed {options.seed}")
-    }
-
-    print(text)
-    return fits
-  }
-
-  refuse_overwriting(options.scene, options.csv)
-  refuse_overwriting(options.scene, options.svg)
-  if options.csv is some(file) { refuse_overwriting(file, options.svg) }
   tries = options.tries else search.default_tries(scene, options.seed)
   findings = search.search(scene, options.seed, tries)
   print(report.write(scene, options.seed, findings))
   if options.csv is some(file) {
-    io.save_with(file.path(), add => sheet.write(scene, options.seed, findings.fits, add)) catch e {
-      fail Failure.lost_output("{e}")
-    }
-
+    save_csv(file, scene, options.seed, Fits { usual: findings.fits })
     refuse_overwriting(file, options.svg)  // For a new file, this couldn't be known before.
   }
 
@@ -157,6 +137,84 @@ fn run(options: Options) -> Bool {
   }
 
   not findings.fits.is_empty()
+}
+
+fn run_question(scene: Scene, asked: Question, options: Options) -> Bool {
+  overlap = asked.overlap(scene) catch e { fail Failure.bad_input(e.message) }
+  found = overlap.answer(scene, options.seed, options.tries)
+  print(report.could(scene, overlap, found is not none))
+  if options.csv is some(file) {
+    steered: List<SteeredFit> = if found is some(fit) { [fit] } else { [] }
+    save_csv(file, scene, options.seed, Fits { steered })
+  }
+
+  found is not none
+}
+
+fn run_replay(scene: Scene, name: Name, options: Options) -> Bool {
+  claim before report.replay(shown, version, named, _) {
+    identical(shown, scene)
+      and named == name
+      and if options.from is none {
+        identical(version, versions.draw(scene, options.seed, name.number))
+      } else {
+        last read_version(_, wanted, _) returned saved
+          and wanted == name
+          and identical(version, saved)
+      }
+  }
+
+  (text, has_fit) = if options.from is some(file) {
+    report.replay(scene, read_version(scene, name, file), name, file.text())
+  } else {
+    version = versions.draw(scene, options.seed, name.number)
+    report.replay(scene, version, name, "seed {options.seed}")
+  }
+
+  print(text)
+  has_fit
+}
+
+spec fn is_as_read(scene: Scene) -> Bool {
+  last read_scene returned stated and identical(scene, stated)
+}
+
+// Returns true if some version fits.
+fn run(options: Options) -> Bool {
+  // It does one job, with the scene just as it was read and the options as they were given.
+  claim read_scene.calls.size <= 1
+  claim run_search.calls.size + run_question.calls.size + run_replay.calls.size <= 1
+  claim before run_search(scene, given) { is_as_read(scene) and identical(given, options) }
+  claim before run_question(scene, asked, given) {
+    is_as_read(scene) and identical(given, options) and identical(options.could, some(asked))
+  }
+
+  claim before run_replay(scene, name, given) {
+    is_as_read(scene) and identical(given, options) and options.replay == name
+  }
+
+  claim if succeeds and options.replay is none and options.could is none {
+    last run_search returned has_fit and result == has_fit
+  }
+
+  claim if succeeds and options.could is not none {
+    last run_question returned has_fit and result == has_fit
+  }
+
+  claim never uses search.search except [run_search, run_question]
+  claim never uses Stdout except [run_search, run_question, run_replay]
+
+  scene = read_scene(options.scene)
+  if options.replay is some(name) { return run_replay(scene, name, options) }
+
+  refuse_overwriting(options.scene, options.csv)
+  refuse_overwriting(options.scene, options.svg)
+  if options.csv is some(file) { refuse_overwriting(file, options.svg) }
+  if options.could is some(asked) {
+    run_question(scene, asked, options)
+  } else {
+    run_search(scene, options)
+  }
 }
 
 fn report_error(exit_code: u8, message: Str) -> u8 {

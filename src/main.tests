@@ -321,6 +321,12 @@ test "a saved file that can't give the version is bad input" with scenarios {
 
 test "options that don't go together are bad input" with scenarios {
   (options, message) = each(
+    ("--could Behind=120", "overlap"),
+    ("--could Ahead=70", "no car named"),
+    ("--could Behind", "NAME=SPEEDS"),
+    ("--could Behind=70 --svg out.svg", "--could can't be used with"),
+    ("--could Behind=70 --replay 1", "--could can't be used with"),
+    ("--could Behind=70 --csv fits", "would overwrite"),
     ("--replay S1", "needs --from"),
     ("--from fits", "--from needs --replay"),
     ("--replay 1 --from missing", "no such file"),
@@ -329,5 +335,27 @@ test "options that don't go together are bad input" with scenarios {
   with_tool(() => {
     result = run_command("fits {options}")
     expect result.exit_code == 2 and result.stdout == "" and result.stderr.contains(message)
+  })
+}
+
+test "--could saves one version that fits, or just the header" with scenarios {
+  with_tool(() => {
+    expect run_command("fits -n 50 --could Behind=0+-71 --csv out.csv") == CommandResult {
+      stdout: "Two-car collision\n\nYES: a version fits with Behind at 65 to 71 km/h.\n",
+    }
+
+    [header, row] = (read_file("out.csv") else panic("no file")).lines().map(line => Text(line))
+      else panic("not one row")
+    expect row.starts_with("S1,")
+      and row.split(',').get(7)?.to_float() is some(speed)
+      and 65.0 <= speed <= 71.0
+    expect run_command("fits --replay S1 --from out.csv").exit_code == 0
+
+    expect run_command("fits -n 50 --could Behind=70 --csv out.csv") == CommandResult {
+      exit_code: 1,
+      stdout: "Two-car collision\n\nNOTHING FITS with Behind at 70 km/h, of the versions tried. A fit may still exist.\n",
+    }
+
+    expect read_file("out.csv") == "{header}\n"
   })
 }

@@ -5,6 +5,7 @@ import ./examples
 import ./influence
 import ./measurements { Measurement }
 import ./plain
+import ./question { Overlap }
 import ./scene { CarIndex, Scene }
 import ./search { Findings, Fit }
 import ./slide { Pose }
@@ -178,6 +179,20 @@ fn path_table(scene: Scene, paths: [List<Pose>; 2], steps_per_row: Size) -> Text
   }
 
   unicode.format_table(rows, [unicode.Align.right; 7])
+}
+
+// The answer to `--could`.
+pub fn could(scene: Scene, overlap: Overlap, has_fit: Bool) -> Text {
+  claim result.starts_with(
+    if has_fit { "{scene.title}\n\nYES" } else { "{scene.title}\n\nNOTHING FITS" }
+  )
+
+  asked = "{scene.cars[overlap.car].name} at {overlap.speeds_kmh} km/h"
+  if has_fit {
+    return "{scene.title}\n\nYES: a version fits with {asked}.\n"
+  }
+
+  "{scene.title}\n\nNOTHING FITS with {asked}, of the versions tried. A fit may still exist.\n"
 }
 
 // Replays one version by the plain simulation, and sets each of its numbers beside its bounds.

@@ -5,6 +5,7 @@ import ./plain
 import ./scene as scenes { Car, Contact, Impact, Rest, Scene, Wheel }
 import ./search { Fit }
 import ./slide { Pose }
+import ./steering/steering { SteeredFit }
 import ./versions
 
 pub const crossroads_file: Str = embed "../examples/crossroads.json"
@@ -109,6 +110,14 @@ pub fn fit_with_speeds(number: Size, first_kmh: F32, second_kmh: F32) -> Fit {
     speeds_kmh: [first_kmh, second_kmh],
     rests: [Pose { x_m: 0.0, y_m: 0.0, heading_deg: 0.0 }; 2],
   }
+}
+
+// The same, for a steered fit.
+pub fn steered_with_speeds(first_kmh: F32, second_kmh: F32) -> SteeredFit {
+  var version = versions.draw(crossroads(), 1, 0)
+  version.cars[0].speed_kmh = first_kmh
+  version.cars[1].speed_kmh = second_kmh
+  SteeredFit { version, rests: [Pose { x_m: 0.0, y_m: 0.0, heading_deg: 0.0 }; 2] }
 }
 
 // Returns a point on the unit sphere, which is often near an axis or a plane between two.

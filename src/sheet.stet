@@ -1,9 +1,9 @@
 // The accepted versions as CSV, one to a row, with all their digits.
 import csv
 import parallel
+import ./fits { Fits }
 import ./measurements { Measurement }
 import ./scene { Scene }
-import ./search { Fit }
 import ./versions { Name, Values, Version }
 
 fn titles(scene: Scene) -> List<Text> {
@@ -11,7 +11,7 @@ fn titles(scene: Scene) -> List<Text> {
     + measurements.all().map(column => Text("{column.label(scene)} {column.unit()}".trim()))
 }
 
-pub fn write<E>(scene: Scene, seed: u64, fits: [Fit], add: fn([u8]) fails E) {
+pub fn write<E>(scene: Scene, seed: u64, fits: Fits, add: fn([u8]) fails E) {
   columns = measurements.all()
 
   // A car's name goes in the header, and this writer keeps a spreadsheet from running it.
@@ -19,9 +19,13 @@ pub fn write<E>(scene: Scene, seed: u64, fits: [Fit], add: fn([u8]) fails E) {
   header.write_row(titles(scene))
   add(header.take_text())
 
-  for wave in fits.chunks(rows_per_wave) {
-    pieces =
-      parallel.map(wave.chunks(rows_per_piece).list(), part => rows(scene, seed, columns, part))
+  for first in 0..fits.size() by rows_per_wave {
+    end = min(first + rows_per_wave, fits.size())
+    pieces = parallel.filled_by((end - first).ceil_div(rows_per_piece), piece => {
+      start = first + piece * rows_per_piece
+      rows(scene, seed, columns, fits, start, min(start + rows_per_piece, end))
+    })
+
     for piece in pieces { add(piece) }
   }
 }
@@ -30,12 +34,19 @@ pub fn write<E>(scene: Scene, seed: u64, fits: [Fit], add: fn([u8]) fails E) {
 const rows_per_piece = 128
 const rows_per_wave = 16 * rows_per_piece
 
-fn rows(scene: Scene, seed: u64, columns: [Measurement], fits: [Fit]) -> Text {
+fn rows(
+  scene: Scene,
+  seed: u64,
+  columns: [Measurement],
+  fits: Fits,
+  start: Size,
+  end: Size,
+) -> Text {
   var text = ""
-  for fit in fits {
-    version = fit.version(scene, seed)
-    text.add("{fit.number}")
-    for column in columns { text.add(",{column.value(scene, version, fit.rests)}") }
+  for at in start..end {
+    fit = fits.named(scene, seed, at)
+    text.add("{fit.name}")
+    for column in columns { text.add(",{column.value(scene, fit.version, fit.rests)}") }
     text.push('\n')
   }
 

@@ -1,19 +1,21 @@
 import ./samples
+import ./search { Fit }
 
 test "each fit has one row, in order, however the rows are shared out" {
   count = each(0, 1, rows_per_piece + 1, rows_per_wave, 2 * rows_per_wave + rows_per_piece + 1)
   fits = List.filled_by(count, at => samples.fit_with_speeds(3 * at, 50.0, 30.0))
+  steered = List.filled(each(0, 2), samples.steered_with_speeds(40.0, 20.0))
   var saved = List<u8>()
-  write(samples.crossroads(), 1, fits, bytes => saved.extend(bytes))
+  write(samples.crossroads(), 1, Fits { usual: fits, steered }, bytes => saved.extend(bytes))
 
   text = saved.utf8() else panic("it isn't text")
-  expect text.lines()[1..].map(row => row.cut(',').0.to_int() else -1)
-    == fits.map(fit => Int(fit.number))
+  expect text.lines()[1..].map(row => Text(row.cut(',').0))
+    == fits.map(fit => "{fit.number}") + List.filled_by(steered.size, at => "S{at + 1}")
 }
 
 fn saved_text(scene: Scene, seed: u64, fits: [Fit]) -> Text {
   var saved = List<u8>()
-  write(scene, seed, fits, bytes => saved.extend(bytes))
+  write(scene, seed, Fits { usual: fits }, bytes => saved.extend(bytes))
   saved.into_text() else panic("it isn't text")
 }
 

@@ -1,5 +1,9 @@
 # Helpers for the scripts, which run the built program, $PROGRAM, in an empty folder.
 crossroads="$(dirname "$0")/../examples/crossroads.json"
+head_on="$(dirname "$0")/../slow/day/head_on.json"
+
+# Prints the example with its rests surveyed to 5 cm and 2°.
+surveyed() { sed '/"rest"/ { s/+- 0.5/+- 0.05/g; s/+- 10/+- 2/; }' "$crossroads"; }
 
 fail() { echo "$1"; exit 1; }
 

@@ -1,0 +1,27 @@
+// The accepted versions of both kinds, as one list that begins with the usual ones.
+import ./scene { Scene }
+import ./search { Fit }
+import ./slide { Pose }
+import ./steering/steering { SteeredFit }
+import ./versions { Name, Version }
+
+pub data Fits { usual: [Fit] = [], steered: [SteeredFit] = [] }
+
+// A fit of either kind, with all of its values.
+pub data NamedFit { name: Name, version: Version, rests: [Pose; 2] }
+
+pub fn Fits.size(self) -> Int { @usual.size + @steered.size }
+pub fn Fits.is_empty(self) -> Bool { @size() == 0 }
+
+pub fn Fits.named(self, scene: Scene, seed: u64, at: Size) -> NamedFit {
+  if @usual.get(at) is some(fit) {
+    return NamedFit {
+      name: Name { number: fit.number },
+      version: fit.version(scene, seed),
+      rests: fit.rests,
+    }
+  }
+
+  SteeredFit { version, rests } = @steered[at - @usual.size]
+  NamedFit { name: Name { number: at - @usual.size + 1, is_steered: true }, version, rests }
+}

@@ -1,0 +1,69 @@
+// Answers whether some version fits with one car at certain speeds.
+import ./bounds { Bounds }
+import ./scene { CarIndex, Scene }
+import ./search
+import ./steering/steering { SteeredFit }
+
+// As the user asks it, such as "Sedan=0 to 50".
+pub data Question { name: Text, speeds_kmh: Bounds }
+
+pub Question is Shown {
+  fn text(self) -> Text { "{@name}={@speeds_kmh}" }
+}
+
+pub Question is FromText {
+  misfit = `must be NAME=SPEEDS, such as "Sedan=0 to 50"`
+
+  fn read(text: Str) -> Question? {
+    (name, speeds) = text.cut_last('=')
+    Question { name, speeds_kmh: try Bounds.read(try speeds) }
+  }
+}
+
+pub data Unanswerable { message: Text }
+
+// The speeds that are both asked about and in the scene.
+pub data Overlap { car: CarIndex, speeds_kmh: Bounds }
+
+pub fn Question.overlap(self, scene: Scene) -> Overlap {
+  claim if succeeds {
+    scene.cars[result.car].name == @name and every speed: F32 {
+      result.speeds_kmh.has(speed)
+        == (@speeds_kmh.has(speed) and scene.cars[result.car].speed_kmh.has(speed))
+    }
+  }
+
+  car = scene.cars.find_where(each => each.name == @name)
+    else fail Unanswerable { message: "the scene has no car named \"{@name}\"" }
+  stated = scene.cars[car].speed_kmh
+  (low, high) = (max(stated.low, @speeds_kmh.low), min(stated.high, @speeds_kmh.high))
+  if low > high {
+    fail Unanswerable {
+      message: "there's no overlap between {@speeds_kmh} km/h and the scene's {stated} km/h for {@name}",
+    }
+  }
+
+  Overlap { car, speeds_kmh: Bounds { low, high } }
+}
+
+fn Overlap.narrow(self, take scene: Scene) -> Scene {
+  scene.cars[@car].speed_kmh = @speeds_kmh
+  scene
+}
+
+// Searches these speeds alone, and then steers if it has to. Returns one fit, if it finds any.
+pub fn Overlap.answer(self, scene: Scene, seed: u64, tries: Size?) -> SteeredFit? {
+  claim if result is some(fit) {
+    fit.meets_every_bound(scene) and @speeds_kmh.has(fit.version.cars[@car].speed_kmh)
+  }
+
+  narrowed = @narrow(scene)
+  findings = search.search(narrowed, seed, tries else search.default_tries(narrowed, seed))
+  version = findings.fits.first().map(fit => fit.version(narrowed, seed))
+    else try steering.find(narrowed, seed)
+  if not version.starts_within(narrowed) {
+    panic("a fit is outside the speeds that were asked about")
+  }
+
+  steering.confirm(scene, version)
+}
