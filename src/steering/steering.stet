@@ -6,10 +6,11 @@ import parallel
 import random
 import /src/plain
 import /src/scene { Scene }
+import /src/search { Fit }
 import /src/slide { Pose }
-import /src/versions { Version }
+import /src/versions { Values, Version }
 import ./trials { Trials }
-import ./walk { Walk }
+import ./walk { End, Walk }
 
 // An accepted version that can't be drawn again, and where the plain version stops its cars.
 pub data SteeredFit { version: Version, rests: [Pose; 2] }
@@ -30,6 +31,14 @@ pub fn confirm(scene: Scene, version: Version) -> SteeredFit {
   SteeredFit { version, rests }
 }
 
+pub type Steered {
+  pub readonly tried: Size,
+  pub readonly fits: List<SteeredFit>,
+  pub readonly rejected: Size,
+}
+  // Every version that's tried is accepted or rejected.
+  claim @tried == @fits.size + @rejected
+
 const walks_per_round = 32
 
 // The rounds take a few seconds on four cores. Where slides are long, the steps run out first.
@@ -41,18 +50,68 @@ pub fn find(scene: Scene, seed: u64, rounds: Size = usual_rounds) -> Version? {
   var all = Trials()
   for round in 0..rounds {
     if not all.accepted.is_empty() or all.steps > max_slide_steps { break }
-    run_round(scene, seed, round, edit all)
+    all.append(run_round(scene, seed, round, (edit walker, _) => { _ = walker.find() }))
   }
 
   all.accepted.first()
 }
 
-fn run_round(scene: Scene, seed: u64, round: Size, edit all: Trials) {
+const ends: [End; 4] = [
+  End { car: 0, sign: -1.0 },
+  End { car: 0, sign: 1.0 },
+  End { car: 1, sign: -1.0 },
+  End { car: 1, sign: 1.0 },
+]
+
+// Finds fits, and pushes both ends of both speeds outward from those and from the usual fits.
+pub fn home_in(scene: Scene, seed: u64, usual: [Fit], rounds: Size = usual_rounds) -> Steered {
+  claim every fit in result.fits { fit.meets_every_bound(scene) }
+
+  // These are the furthest toward each end so far.
+  var leaders = ends.filter_map(end => {
+    usual
+      .max_by(fit => end.sign * fit.speeds_kmh[end.car])
+      .map(fit => fit.version(scene, seed).values())
+  })
+
+  var all = Trials()
+  for round in 0..rounds {
+    if all.steps > max_slide_steps { break }
+    latest =
+      run_round(scene, seed, round, (edit walker, at) => walk_outward(edit walker, at, leaders))
+    known = leaders + latest.accepted.map(version => version.values())
+    leaders = ends.filter_map(end => known.max_by(values => end.progress(values)))
+    all.append(latest)
+  }
+
+  Steered {
+    tried: all.tried,
+    fits: parallel.map(all.accepted, version => confirm(scene, version)),
+    rejected: all.rejected,
+  }
+}
+
+// The walks of a round take the ends in turn. Half start near that end's leader, if anything has
+// fitted, and the rest start afresh, since the fits may lie in several separate regions.
+fn walk_outward(edit walker: Walk, at: Size, leaders: [Values]) {
+  end = at % ends.size
+  found = if at < walks_per_round / 2 and leaders.get(end) is some(leader) {
+    walker.find_near(leader)
+  } else {
+    walker.find()
+  }
+
+  if found is some(fit) { walker.push(fit, ends[end]) }
+}
+
+fn run_round(scene: Scene, seed: u64, round: Size, run: pure fn(edit Walk, Size)) -> Trials {
   walks = parallel.filled_by(walks_per_round, at => {
     var walker = Walk(scene, random.stream(seed, round * walks_per_round + at))
-    _ = walker.find()
+    run(edit walker, at)
     walker.trials
   })
 
+  var all = Trials()
   for later in walks { all.append(later) }
+  all
 }

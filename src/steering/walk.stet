@@ -1,11 +1,20 @@
-// One walk through a scene's versions, from a random start to one that fits.
+// One walk through a scene's versions, from a random start to one that fits, and on from there
+// toward one end of a car's speed.
 import random
 import /src/bounds { Bounds }
 import /src/measurements { Measurement }
-import /src/scene { Scene }
+import /src/scene { CarIndex, Scene }
 import /src/versions { Values, value_count }
 import ./slopes { Limits, Slopes }
 import ./trials { Aim, Trial, Trials }
+
+// One end of a car's speed. The sign is -1 for its slowest, and 1 for its fastest.
+pub data End { car: CarIndex, sign: F32 }
+
+fn End.speed_at(self) -> Int { 6 + 6 * @car }
+
+// This is larger for a version that's further toward the end.
+pub fn End.progress(self, values: Values) -> F32 { @sign * values[@speed_at()] }
 
 pub type Walk {
   scene: Scene,
@@ -51,6 +60,48 @@ pub fn Walk.find(edit self) -> Values? {
 
   start = try starts.min_by(trial => @aim.miss(trial.offsets))
   @settle(start, @limits)
+}
+
+// Looks for a fit, starting from a known one with some of its values drawn again. That gets past
+// places where no small change helps, such as while the cars stick together rather than scrape.
+pub fn Walk.find_near(edit self, fit: Values) -> Values? {
+  (drawn, share) = (@draw(), @rng.float())
+  var values = copy fit
+  for at, measurement in measurements.starting() {
+    if measurement is not :of_car(_, :speed) and @rng.chance(share) { values[at] = drawn[at] }
+  }
+
+  if values == fit { return fit }
+  start = try @trials.attempt(@scene, values)
+  @settle(start, @limits)
+}
+
+const least_stride_kmh: F32 = 0.02
+
+// Moves a fit's speed a stride toward the end, and looks for a fit that's at least that far. The
+// stride grows while that works, and shrinks when it doesn't.
+pub fn Walk.push(edit self, fit: Values, end: End) {
+  at = end.speed_at()
+  limit = @limits[at]
+  var best = copy fit, stride_kmh = F32(1.0 + 2.0 * @rng.float())
+  while stride_kmh >= least_stride_kmh {
+    var values = copy best, limits = copy @limits
+    values[at] = (best[at] + end.sign * stride_kmh).clamp(limit.low, limit.high)
+    if end.progress(values) <= end.progress(best) { return }
+
+    limits[at] = if end.sign > 0.0 {
+      Bounds { ..limit, low: values[at] }
+    } else {
+      Bounds { ..limit, high: values[at] }
+    }
+
+    if @trials.attempt(@scene, values) is some(start) and @settle(start, limits) is some(further) {
+      best = further
+      stride_kmh *= 1.5
+    } else {
+      stride_kmh /= 3.0
+    }
+  }
 }
 
 const max_moves = 30
