@@ -1,39 +1,49 @@
 // Chooses a few accepted versions to show.
+import ./fits { Fits, NamedFit }
 import ./plain
 import ./scene { Scene }
-import ./search { Fit }
 import ./slide { Pose }
 import ./speeds
-import ./versions { Version }
 
-pub data Example { label: Text, fit: Fit, version: Version, paths: [List<Pose>; 2] }
+pub data Example { label: Text, fit: NamedFit, paths: [List<Pose>; 2] }
 
-// Returns the version nearest to both median speeds, and then each car's slowest and fastest.
-pub fn choose(scene: Scene, seed: u64, fits: [Fit]) -> List<Example> {
+// Returns the typical version, and then each car's slowest and fastest.
+pub fn choose(scene: Scene, seed: u64, fits: Fits) -> List<Example> {
   require not fits.is_empty()
 
-  medians = [speeds.summarize(fits, 0).median, speeds.summarize(fits, 1).median]
-  typical = fits.min_by(fit => {
-    (speeds.speed_of(fit, 0) - medians[0]).hypot(speeds.speed_of(fit, 1) - medians[1])
-  }) else panic("there are fits")
-
-  var chosen: List<Example> = [Example(scene, seed, "typical", typical)]
-  for car in 0..2 {
-    if scene.cars[car].speed_kmh.is_exact() { continue }
-    (slowest, fastest) = speeds.extremes(fits, car)
-    chosen.push(Example(scene, seed, "slowest {scene.cars[car].name}", fits[slowest]))
-    chosen.push(Example(scene, seed, "fastest {scene.cars[car].name}", fits[fastest]))
+  var chosen: List<Example> = [Example(scene, "typical", fits.named(scene, seed, typical(fits)))]
+  for index in 0..2 {
+    car = scene.cars[index]
+    if car.speed_kmh.is_exact() { continue }
+    (slowest, fastest) = speeds.extremes(fits, index)
+    chosen.push(Example(scene, "slowest {car.name}", fits.named(scene, seed, slowest)))
+    chosen.push(Example(scene, "fastest {car.name}", fits.named(scene, seed, fastest)))
   }
 
   chosen
 }
 
-fn Example.new(scene: Scene, seed: u64, label: Str, fit: Fit) -> Example {
-  version = fit.version(scene, seed)
-  Example {
-    label,
-    fit,
-    version,
-    paths: plain.paths(scene, version) else panic("a fit has an impact"),
+// Returns the position of the usual fit that's nearest to both medians. If there are no medians,
+// it's whichever fit is nearest to the midpoints of the full ranges.
+fn typical(fits: Fits) -> Size {
+  (first, second) = (speeds.summarize(fits, 0), speeds.summarize(fits, 1))
+  if first.middle is some(a) and second.middle is some(b) {
+    return nearest(Fits { usual: fits.usual }, a.median, b.median)
   }
+
+  nearest(fits, first.all.middle(), second.all.middle())
+}
+
+fn nearest(fits: Fits, first_kmh: F32, second_kmh: F32) -> Size {
+  var best: Size = 0, least = F32.infinity()
+  for at in 0..fits.size() {
+    distance = (fits.speed_at(at, 0) - first_kmh).hypot(fits.speed_at(at, 1) - second_kmh)
+    if distance < least { (best, least) = (at, distance) }
+  }
+
+  best
+}
+
+fn Example.new(scene: Scene, label: Str, fit: NamedFit) -> Example {
+  Example { label, fit, paths: plain.paths(scene, fit.version) else panic("a fit has an impact") }
 }

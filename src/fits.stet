@@ -1,17 +1,23 @@
 // The accepted versions of both kinds, as one list that begins with the usual ones.
-import ./scene { Scene }
+import ./scene { CarIndex, Scene }
 import ./search { Fit }
 import ./slide { Pose }
 import ./steering/steering { SteeredFit }
 import ./versions { Name, Version }
 
-pub data Fits { usual: [Fit] = [], steered: [SteeredFit] = [] }
+pub data Fits { usual: [Fit] = [], steered: [SteeredFit] = [], is_homed_in: Bool = false }
+  where is_homed_in or steered.is_empty()
 
 // A fit of either kind, with all of its values.
 pub data NamedFit { name: Name, version: Version, rests: [Pose; 2] }
 
 pub fn Fits.size(self) -> Int { @usual.size + @steered.size }
 pub fn Fits.is_empty(self) -> Bool { @size() == 0 }
+
+pub fn Fits.speed_at(self, at: Size, car: CarIndex) -> F32 {
+  if at < @usual.size { return @usual[at].speeds_kmh[car] }
+  @steered[at - @usual.size].version.cars[car].speed_kmh
+}
 
 pub fn Fits.named(self, scene: Scene, seed: u64, at: Size) -> NamedFit {
   if @usual.get(at) is some(fit) {

@@ -120,7 +120,7 @@ fn run_search(scene: Scene, options: Options) -> Bool {
 
   // The CSV and the picture are made from all of its fits too.
   claim before sheet.write(shown, seed, fits, _) { is_last_search(shown, seed, fits.usual) }
-  claim before picture.draw(shown, seed, fits) { is_last_search(shown, seed, fits) }
+  claim before picture.draw(shown, seed, fits) { is_last_search(shown, seed, fits.usual) }
 
   tries = options.tries else search.default_tries(scene, options.seed)
   findings = search.search(scene, options.seed, tries)
@@ -131,7 +131,7 @@ fn run_search(scene: Scene, options: Options) -> Bool {
   }
 
   if options.svg is some(file) {
-    io.save(file.path(), picture.draw(scene, options.seed, findings.fits)) catch e {
+    io.save(file.path(), picture.draw(scene, options.seed, Fits { usual: findings.fits })) catch e {
       fail Failure.lost_output("{e}")
     }
   }
@@ -145,7 +145,7 @@ fn run_question(scene: Scene, asked: Question, options: Options) -> Bool {
   print(report.could(scene, overlap, found is not none))
   if options.csv is some(file) {
     steered: List<SteeredFit> = if found is some(fit) { [fit] } else { [] }
-    save_csv(file, scene, options.seed, Fits { steered })
+    save_csv(file, scene, options.seed, Fits { steered, is_homed_in: true })
   }
 
   found is not none

@@ -2,15 +2,16 @@
 import markup
 import ./bounds { Bounds }
 import ./examples
+import ./fits { Fits }
 import ./scene { Car, CarIndex, Scene }
-import ./search { Fit }
 import ./slide { Pose }
 import ./speeds
+import ./steering/steering { SteeredFit }
 import ./vector { Vector }
 
 const colors: [Str; 2] = ["#1f63b5", "#c4501b"]
 
-// The fits are in random order, so the first of them are a fair sample.
+// The most that are drawn of each kind of fit.
 const max_dots = 3000
 
 // A square of the picture, and the ranges that its axes show.
@@ -36,6 +37,10 @@ fn label(x: F32, y: F32, anchor: Str, text: Str, color: Str = "#333") -> Html {
 
 fn line(points: Str, color: Str, width: F32) -> Html {
   "<polyline points='{points}' fill='none' stroke='{color}' stroke-width='{width}'/>\n"
+}
+
+fn dashed_line(points: Str, color: Str) -> Html {
+  "<polyline points='{points}' fill='none' stroke='{color}' stroke-dasharray='5 3'/>\n"
 }
 
 fn shape(points: Str, color: Str, opacity: F32) -> Html {
@@ -105,15 +110,16 @@ fn outline(car: Car, pose: Pose) -> List<Vector> {
 }
 
 type Mark { car: CarIndex, kind: MarkKind, points: List<Vector> }
-type MarkKind = path | outline(opacity: F32) | measured
+type MarkKind = path | steered_path | outline(opacity: F32) | measured
 
-fn map_marks(scene: Scene, seed: u64, fits: [Fit]) -> List<Mark> {
+fn map_marks(scene: Scene, seed: u64, fits: Fits) -> List<Mark> {
   chosen = if fits.is_empty() { [] } else { examples.choose(scene, seed, fits) }
   var marks = List<Mark>()
   for index in 0..2 {
     car = scene.cars[index]
     for example in chosen {
-      marks.push(Mark { car: index, kind: :path, points: example.paths[index].map(center) })
+      kind: MarkKind = if example.fit.name.is_steered { :steered_path } else { :path }
+      marks.push(Mark { car: index, kind, points: example.paths[index].map(center) })
     }
 
     if chosen.first() is some(typical) {
@@ -132,7 +138,7 @@ fn map_marks(scene: Scene, seed: u64, fits: [Fit]) -> List<Mark> {
   marks
 }
 
-fn map(scene: Scene, seed: u64, fits: [Fit]) -> List<Html> {
+fn map(scene: Scene, seed: u64, fits: Fits) -> List<Html> {
   marks = map_marks(scene, seed, fits)
   meeting = corners(scene.impact.x_m, scene.impact.y_m)
   points = marks.flat_map(mark => mark.points) + meeting
@@ -145,6 +151,7 @@ fn map(scene: Scene, seed: u64, fits: [Fit]) -> List<Html> {
     (drawn, color) = (panel.points(mark.points), colors[mark.car])
     parts.push(match mark.kind {
       :path => line(drawn, color, 1.0)
+      :steered_path => dashed_line(drawn, color)
       :outline(opacity) => shape(drawn, color, opacity)
       :measured => shape(drawn, "#000", 0.2)
     })
@@ -154,26 +161,50 @@ fn map(scene: Scene, seed: u64, fits: [Fit]) -> List<Html> {
   parts
 }
 
-fn speed_plot(scene: Scene, fits: [Fit]) -> List<Html> {
+fn speed_plot(scene: Scene, fits: Fits) -> List<Html> {
   if fits.is_empty() { return [label(910.0, 340.0, "middle", "Nothing fits.")] }
 
   (x, y) = (speeds.summarize(fits, 0).all, speeds.summarize(fits, 1).all)
   panel = Panel { left: 660.0, x: widened(x, x.width()), y: widened(y, y.width()) }
   var parts = panel.grid("{scene.cars[0].name}, km/h", "{scene.cars[1].name}, km/h")
   parts.push(shape(panel.points(corners(x, y)), "#888", 0.05))
-  for fit in fits.first_items(max_dots) {
+  if fits.is_homed_in { parts.extend(steered_rings(panel, fits.steered)) }
+
+  // The usual fits are in random order, so the first of them are a fair sample.
+  for fit in fits.usual.first_items(max_dots) {
     dot = panel.at(Vector { x: speeds.speed_of(fit, 0), y: speeds.speed_of(fit, 1) })
     parts.push("<circle cx='{dot.x}' cy='{dot.y}' r='2.5' fill='#2b6e4f' fill-opacity='0.5'/>\n")
   }
 
-  shown = "{min(fits.size, max_dots).with_commas()} of {fits.size.with_commas()}"
-  parts.push(
-    label(660.0, 655.0, "start", "Dots: {shown} accepted versions. The box holds them all.")
-  )
+  shown = "{shown_of(fits.usual.size)} {if fits.is_homed_in { "usual fits" } else { "accepted versions" }}"
+  parts.push(label(660.0, 655.0, "start", "Dots: {shown}. The box holds them all."))
   parts
 }
 
-pub fn draw(scene: Scene, seed: u64, fits: [Fit]) -> Text {
+fn shown_of(count: Size) -> Text {
+  "{min(count, max_dots).with_commas()} of {count.with_commas()}"
+}
+
+const steered_color: Str = "#9a3fb5"
+
+// Later fits reach further, so these are taken evenly from the first to the last.
+fn steered_rings(panel: Panel, steered: [SteeredFit]) -> List<Html> {
+  count = min(steered.size, max_dots)
+  var parts = List<Html>()
+  for index in 0..count {
+    [first, second] = steered[index * steered.size / count].version.cars
+    ring = panel.at(Vector { x: first.speed_kmh, y: second.speed_kmh })
+    parts.push(
+      "<circle cx='{ring.x}' cy='{ring.y}' r='2.5' fill='none' stroke='{steered_color}' stroke-opacity='0.5'/>\n"
+    )
+  }
+
+  legend = "Rings: {shown_of(steered.size)} steered fits. Their example paths are dashed."
+  parts.push(label(660.0, 673.0, "start", legend, steered_color))
+  parts
+}
+
+pub fn draw(scene: Scene, seed: u64, fits: Fits) -> Text {
   legend: List<Html> = [
     label(
       70.0,

@@ -2,6 +2,7 @@
 import unicode
 import ./bounds { Bounds }
 import ./examples
+import ./fits { Fits }
 import ./influence
 import ./measurements { Measurement }
 import ./plain
@@ -23,22 +24,24 @@ pub fn write(scene: Scene, seed: u64, findings: Findings) -> Text {
   }
 
   // Its speeds, its ranking and its examples come from every fit.
-  claim before speeds.summarize(fits, _) { identical(fits, findings.fits[..]) }
+  claim before speeds.summarize(fits, _) { identical(fits.usual, findings.fits[..]) }
   claim before influence.rank(_, drawn_from, fits) {
     drawn_from == seed and identical(fits, findings.fits[..])
   }
 
   claim before examples.choose(_, drawn_from, fits) {
-    drawn_from == seed and identical(fits, findings.fits[..])
+    drawn_from == seed and identical(fits.usual, findings.fits[..])
   }
 
   answer = if findings.fits.is_empty() {
     nothing_fits(scene, findings)
   } else {
-    fits = findings.fits
-    [speed_ranges(scene, fits), limits(scene, seed, fits), example_paths(scene, seed, fits)].join(
-      "\n"
-    )
+    fits = Fits { usual: findings.fits }
+    [
+      speed_ranges(scene, fits),
+      limits(scene, seed, fits.usual),
+      example_paths(scene, seed, fits),
+    ].join("\n")
   }
 
   ["{scene.title}\n", answer, counts(scene, seed, findings), stated_bounds(scene)].join("\n")
@@ -78,15 +81,16 @@ fn range_text(range: Bounds) -> Text {
 }
 
 // No accepted speed is outside a car's full range, once that's rounded for printing.
-pub proof fn rounded_range_covers(fits: [Fit], car: CarIndex, at: Size) {
-  require at < fits.size and every fit in fits { -500.0 <= fit.speeds_kmh[car] <= 500.0 }
+pub proof fn rounded_range_covers(fits: Fits, car: CarIndex, at: Size) {
+  require at < fits.size()
+  require every other in 0..fits.size() { -500.0 <= fits.speed_at(other, car) <= 500.0 }
 
   claim if speeds.summarize(fits, car) returns found and Tenths.around(found.all) returns printed {
-    F64(printed.low) <= tenths_of(fits[at].speeds_kmh[car]) <= F64(printed.high)
+    F64(printed.low) <= tenths_of(fits.speed_at(at, car)) <= F64(printed.high)
   }
 
   if speeds.summarize(fits, car) returns found {
-    spec speed = fits[at].speeds_kmh[car]
+    spec speed = fits.speed_at(at, car)
     prove -500.0 <= found.all.low <= speed <= found.all.high <= 500.0
     prove tenths_of(found.all.low) <= tenths_of(speed) <= tenths_of(found.all.high)
   }
@@ -95,20 +99,22 @@ pub proof fn rounded_range_covers(fits: [Fit], car: CarIndex, at: Size) {
 // Adding zero turns -0.0 into 0.0.
 fn fixed(value: F64, places: Int) -> Text { (value.round_to(places) + 0.0).to_fixed(places) }
 
-fn speed_ranges(scene: Scene, fits: [Fit]) -> Text {
+fn speed_ranges(scene: Scene, fits: Fits) -> Text {
   var rows: List<List<Text>> = [["Speed at impact, km/h", "All that fit", "Middle 95%", "Median"]]
   var warnings = ""
   for index in 0..2 {
     car = scene.cars[index]
     found = speeds.summarize(fits, index)
-    rows.push([car.name, range_text(found.all), range_text(found.middle), fixed(found.median, 1)])
+    middle = found.middle.map(known => range_text(known.range)) else "-"
+    median = found.middle.map(known => fixed(known.median, 1)) else "-"
+    rows.push([car.name, range_text(found.all), middle, median])
     for end in found.ends_reached(car.speed_kmh) {
       warnings.add("WARNING: {car.name} fits near {end} km/h, where the search of its speed ends. ")
       warnings.add("Speeds beyond that weren't tried.\n")
     }
   }
 
-  unicode.format_table(rows, [:left, :right, :right, :right]) + sample_note(fits.size) + warnings
+  unicode.format_table(rows, [:left, :right, :right, :right]) + sample_note(fits.size()) + warnings
 }
 
 // Of n + 1 fits, each is as likely as any other to be the slowest or the fastest.
@@ -140,13 +146,13 @@ fn limits(scene: Scene, seed: u64, fits: [Fit]) -> Text {
     + unicode.format_table(rows, [:left, :right, :right])
 }
 
-fn example_paths(scene: Scene, seed: u64, fits: [Fit]) -> Text {
+fn example_paths(scene: Scene, seed: u64, fits: Fits) -> Text {
   chosen = examples.choose(scene, seed, fits)
   var rows: List<List<Text>> = [["Examples", "Version"]]
   for car in scene.cars { rows[0].extend(["{car.name} km/h", "turns, deg"]) }
   for example in chosen {
-    var row: List<Text> = [example.label, "{example.fit.number}"]
-    for car, drawn in example.version.cars {
+    var row: List<Text> = [example.label, "{example.fit.name}"]
+    for car, drawn in example.fit.version.cars {
       turn = example.fit.rests[car].heading_deg - drawn.heading_deg
       row.extend([fixed(drawn.speed_kmh, 1), fixed(turn, 0)])
     }

@@ -16,7 +16,9 @@ test "every speed that a scene allows is printed as it is" {
 
 test "each car's row has its own full range" {
   fits = [samples.fit_with_speeds(0, 61.27, -0.04), samples.fit_with_speeds(1, 48.99, 30.5)]
-  rows = speed_ranges(samples.crossroads(), fits).lines().map(row => row.words().list().join(" "))
+  rows = speed_ranges(samples.crossroads(), Fits { usual: fits })
+    .lines()
+    .map(row => row.words().list().join(" "))
   expect rows[1].starts_with("Sedan 48.9 to 61.3 ")
   expect rows[2].starts_with("Hatchback -0.1 to 30.5 ")
 }

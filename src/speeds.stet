@@ -1,49 +1,66 @@
 // What the accepted versions say about one car's speed.
 import sorted/numbers
 import ./bounds { Bounds }
+import ./fits { Fits }
 import ./scene { CarIndex }
 import ./search { Fit }
 
 pub fn speed_of(fit: Fit, car: CarIndex) -> F32 { fit.speeds_kmh[car] }
 
 // Returns the positions in `fits` of the car's slowest and fastest versions.
-pub fn extremes(fits: [Fit], car: CarIndex) -> (Size, Size) {
+pub fn extremes(fits: Fits, car: CarIndex) -> (Size, Size) {
   require not fits.is_empty()
 
-  claim result.0 < fits.size and result.1 < fits.size
-  claim every fit in fits { not speed_of(fit, car) < speed_of(fits[result.0], car) }
-  claim every fit in fits { not speed_of(fit, car) > speed_of(fits[result.1], car) }
+  claim result.0 < fits.size() and result.1 < fits.size()
+  claim every at in 0..fits.size() { not fits.speed_at(at, car) < fits.speed_at(result.0, car) }
+  claim every at in 0..fits.size() { not fits.speed_at(at, car) > fits.speed_at(result.1, car) }
 
   var slowest: Size = 0, fastest: Size = 0
-  for at, fit in fits {
-    if speed_of(fit, car) < speed_of(fits[slowest], car) { slowest = at }
-    if speed_of(fit, car) > speed_of(fits[fastest], car) { fastest = at }
+  for at in 0..fits.size() {
+    if fits.speed_at(at, car) < fits.speed_at(slowest, car) { slowest = at }
+    if fits.speed_at(at, car) > fits.speed_at(fastest, car) { fastest = at }
   }
 
   (slowest, fastest)
 }
 
-// `middle` leaves out the slowest and the fastest 2.5%.
-pub data Speeds { all: Bounds, middle: Bounds, median: F32 }
+pub data Speeds { all: Bounds, middle: Middle? }
 
-pub fn summarize(fits: [Fit], car: CarIndex) -> Speeds {
+// `range` leaves out the slowest and the fastest 2.5%.
+pub data Middle { range: Bounds, median: F32 }
+
+// After homing in, fewer usual fits than this give no middle.
+const min_usual_fits = 100
+
+pub fn summarize(fits: Fits, car: CarIndex) -> Speeds {
   require not fits.is_empty()
 
   // No accepted speed is outside the full range, and each of its ends is an accepted speed.
-  claim every fit in fits {
-    not (fit.speeds_kmh[car] < result.all.low or fit.speeds_kmh[car] > result.all.high)
+  claim every at in 0..fits.size() {
+    not (fits.speed_at(at, car) < result.all.low or fits.speed_at(at, car) > result.all.high)
   }
 
-  claim any fit in fits { fit.speeds_kmh[car] == result.all.low }
-  claim any fit in fits { fit.speeds_kmh[car] == result.all.high }
+  claim any at in 0..fits.size() { fits.speed_at(at, car) == result.all.low }
+  claim any at in 0..fits.size() { fits.speed_at(at, car) == result.all.high }
+
+  // Steered fits crowd at the ends, so they have no say in the middle.
+  claim before middle_of(usual, _) { identical(usual, fits.usual) }
+  claim (result.middle is none) == (fits.is_homed_in and fits.usual.size < 100)
 
   (slowest, fastest) = extremes(fits, car)
-  var sorted = fits.map(fit => speed_of(fit, car).ordered_bits())
+  is_too_few = fits.is_homed_in and fits.usual.size < min_usual_fits
+  Speeds {
+    all: Bounds { low: fits.speed_at(slowest, car), high: fits.speed_at(fastest, car) },
+    middle: if is_too_few { none } else { middle_of(fits.usual, car) },
+  }
+}
+
+fn middle_of(usual: [Fit], car: CarIndex) -> Middle {
+  var sorted = usual.map(fit => speed_of(fit, car).ordered_bits())
   numbers.sort_u32s(edit sorted)
   tail = sorted.size / 40
-  Speeds {
-    all: Bounds { low: speed_of(fits[slowest], car), high: speed_of(fits[fastest], car) },
-    middle: Bounds { low: speed_at(sorted, tail), high: speed_at(sorted, sorted.size - 1 - tail) },
+  Middle {
+    range: Bounds { low: speed_at(sorted, tail), high: speed_at(sorted, sorted.size - 1 - tail) },
     median: (speed_at(sorted, (sorted.size - 1) / 2) + speed_at(sorted, sorted.size / 2)) / 2.0,
   }
 }
