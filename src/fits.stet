@@ -1,8 +1,8 @@
 // The accepted versions of both kinds, as one list that begins with the usual ones.
 import ./scene { CarIndex, Scene }
-import ./search { Fit }
+import ./search { Findings, Fit }
 import ./slide { Pose }
-import ./steering/steering { SteeredFit }
+import ./steering/steering { Steered, SteeredFit }
 import ./versions { Name, Version }
 
 pub data Fits { usual: [Fit] = [], steered: [SteeredFit] = [], is_homed_in: Bool = false }
@@ -10,6 +10,15 @@ pub data Fits { usual: [Fit] = [], steered: [SteeredFit] = [], is_homed_in: Bool
 
 // A fit of either kind, with all of its values.
 pub data NamedFit { name: Name, version: Version, rests: [Pose; 2] }
+
+// `steered` is none without homing in.
+pub fn Fits.of(findings: Findings, steered: Steered?) -> Fits {
+  claim identical(result.usual, findings.fits[..]) and result.is_homed_in == (steered is not none)
+  claim if steered is some(more) { identical(result.steered, more.fits[..]) }
+
+  more = steered else return Fits { usual: findings.fits }
+  Fits { usual: findings.fits, steered: more.fits, is_homed_in: true }
+}
 
 pub fn Fits.size(self) -> Int { @usual.size + @steered.size }
 pub fn Fits.is_empty(self) -> Bool { @size() == 0 }

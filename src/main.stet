@@ -18,6 +18,7 @@ data Options {
   scene: cli.File,  // the measurements, as JSON
   tries: Tries?,  // how many versions to try: by default 50 million, or fewer if fits are common
   seed: u64 = default_seed,  // which series of versions to draw
+  home_in: Bool,  // then steer more versions, to find fits and widen the ranges
   could: Question?,  // just say whether a version fits with that car at those speeds
   replay: Name?,  // print this version in full, in place of a search
   from: cli.File?,  // take the version to replay from this saved CSV
@@ -27,6 +28,7 @@ data Options {
   where replay is none or (csv is none and svg is none), "--replay saves no files",
     could is none or (svg is none and replay is none),
     "--could can't be used with --svg or --replay",
+    replay is none or not home_in, "--replay can't be used with --home-in",
     from is none or replay is not none, "--from needs --replay",
     from is not none or replay?.is_steered != true, "a steered version needs --from, with its CSV"
 
@@ -87,56 +89,84 @@ fn save_csv(file: cli.File, scene: Scene, seed: u64, fits: Fits) {
   }
 }
 
-spec fn is_last_search(scene: Scene, seed: u64, fits: [search.Fit]) -> Bool {
+// They're all the fits of the last search, and of homing in if that was asked for.
+spec fn are_all_found(scene: Scene, seed: u64, fits: Fits, options: Options) -> Bool {
   last search.search(searched, drawn_from, _) returned found
     and identical(scene, searched)
     and seed == drawn_from
-    and identical(fits, found.fits[..])
+    and identical(fits.usual, found.fits[..])
+    and fits.is_homed_in == options.home_in
+    and if options.home_in {
+      last steering.home_in returned more and identical(fits.steered, more.fits[..])
+    }
 }
 
 // Each of these three returns true if some version fits.
 fn run_search(scene: Scene, options: Options) -> Bool {
   // No bound is loosened: there's one search, of this very scene, for as many tries as were asked
-  // for.
-  claim search.search.calls.size <= 1
+  // for. Homing in makes no difference to it, and keeps to that scene too.
+  claim search.search.calls.size <= 1 and steering.home_in.calls.size <= 1
   claim before search.search(searched, seed, count) {
     identical(searched, scene)
       and seed == options.seed
       and (options.tries is none or options.tries == count)
   }
 
-  // The report is on that search, and it's all that's printed.
-  claim before report.write(shown, seed, listed) {
+  claim before steering.home_in(steered_in, seed, _, _) {
+    identical(steered_in, scene) and seed == options.seed
+  }
+
+  // The report is on those, and it's all that's printed.
+  claim before report.write(shown, seed, listed, steered) {
     last search.search(searched, _, _) returned found
       and identical(shown, searched)
       and identical(listed, found)
       and seed == options.seed
+      and if options.home_in {
+        last steering.home_in returned more and identical(steered, some(more))
+      } else {
+        steered is none
+      }
   }
 
   claim before print(text) { last report.write returned written and text == written }
   claim if succeeds {
-    print returned _ and last search.search returned found and result == not found.fits.is_empty()
+    print returned _
+      and last search.search returned found
+      and if options.home_in {
+        last steering.home_in returned more and result == (found.fits.size + more.fits.size > 0)
+      } else {
+        result == not found.fits.is_empty()
+      }
   }
 
-  // The CSV and the picture are made from all of its fits too.
-  claim before sheet.write(shown, seed, fits, _) { is_last_search(shown, seed, fits.usual) }
-  claim before picture.draw(shown, seed, fits) { is_last_search(shown, seed, fits.usual) }
+  // The CSV and the picture are made from all of their fits too.
+  claim before sheet.write(shown, seed, fits, _) { are_all_found(shown, seed, fits, options) }
+  claim before picture.draw(shown, seed, fits) { are_all_found(shown, seed, fits, options) }
 
   tries = options.tries else search.default_tries(scene, options.seed)
   findings = search.search(scene, options.seed, tries)
-  print(report.write(scene, options.seed, findings))
+  steered = if options.home_in {
+    steering.home_in(scene, options.seed, findings.fits)
+  } else {
+    none
+  }
+
+  print(report.write(scene, options.seed, findings, steered))
+
+  found = Fits.of(findings, steered)
   if options.csv is some(file) {
-    save_csv(file, scene, options.seed, Fits { usual: findings.fits })
+    save_csv(file, scene, options.seed, found)
     refuse_overwriting(file, options.svg)  // For a new file, this couldn't be known before.
   }
 
   if options.svg is some(file) {
-    io.save(file.path(), picture.draw(scene, options.seed, Fits { usual: findings.fits })) catch e {
+    io.save(file.path(), picture.draw(scene, options.seed, found)) catch e {
       fail Failure.lost_output("{e}")
     }
   }
 
-  not findings.fits.is_empty()
+  not found.is_empty()
 }
 
 fn run_question(scene: Scene, asked: Question, options: Options) -> Bool {

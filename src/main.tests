@@ -327,6 +327,7 @@ test "options that don't go together are bad input" with scenarios {
     ("--could Behind=70 --svg out.svg", "--could can't be used with"),
     ("--could Behind=70 --replay 1", "--could can't be used with"),
     ("--could Behind=70 --csv fits", "would overwrite"),
+    ("--replay 1 --home-in", "--replay can't be used with --home-in"),
     ("--replay S1", "needs --from"),
     ("--from fits", "--from needs --replay"),
     ("--replay 1 --from missing", "no such file"),

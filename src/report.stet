@@ -11,11 +11,13 @@ import ./scene { CarIndex, Scene }
 import ./search { Findings, Fit }
 import ./slide { Pose }
 import ./speeds
+import ./steering/steering { Steered }
 import ./versions { Name, Version }
 
-pub fn write(scene: Scene, seed: u64, findings: Findings) -> Text {
+// `steered` is none without homing in.
+pub fn write(scene: Scene, seed: u64, findings: Findings, steered: Steered? = none) -> Text {
   // When nothing fits, it says so right under its title, and works out no speeds.
-  claim if findings.fits.is_empty() {
+  claim if findings.fits.is_empty() and (steered?.fits.size else 0) == 0 {
     result.starts_with("{scene.title}\n\nNOTHING FITS.")
       and speeds.summarize never called
       and examples.choose never called
@@ -23,20 +25,20 @@ pub fn write(scene: Scene, seed: u64, findings: Findings) -> Text {
     nothing_fits never called and speed_ranges returned _
   }
 
-  // Its speeds, its ranking and its examples come from every fit.
-  claim before speeds.summarize(fits, _) { identical(fits.usual, findings.fits[..]) }
+  // Its speeds and its examples come from every fit, and its ranking from every usual one.
+  claim before speeds.summarize(fits, _) { identical(fits, Fits.of(findings, steered)) }
   claim before influence.rank(_, drawn_from, fits) {
     drawn_from == seed and identical(fits, findings.fits[..])
   }
 
   claim before examples.choose(_, drawn_from, fits) {
-    drawn_from == seed and identical(fits.usual, findings.fits[..])
+    drawn_from == seed and identical(fits, Fits.of(findings, steered))
   }
 
-  answer = if findings.fits.is_empty() {
-    nothing_fits(scene, findings)
+  fits = Fits.of(findings, steered)
+  answer = if fits.is_empty() {
+    nothing_fits(scene, findings, fits.is_homed_in)
   } else {
-    fits = Fits { usual: findings.fits }
     [
       speed_ranges(scene, fits),
       limits(scene, seed, fits.usual),
@@ -44,7 +46,9 @@ pub fn write(scene: Scene, seed: u64, findings: Findings) -> Text {
     ].join("\n")
   }
 
-  ["{scene.title}\n", answer, counts(scene, seed, findings), stated_bounds(scene)].join("\n")
+  all_counts =
+    counts(scene, seed, findings) + (steered.map(more => "\n{steered_counts(more)}") else "")
+  ["{scene.title}\n", answer, all_counts, stated_bounds(scene)].join("\n")
 }
 
 // A range of speeds as it's printed, in tenths of a km/h.
@@ -114,16 +118,18 @@ fn speed_ranges(scene: Scene, fits: Fits) -> Text {
     }
   }
 
-  unicode.format_table(rows, [:left, :right, :right, :right]) + sample_note(fits.size()) + warnings
+  unicode.format_table(rows, [:left, :right, :right, :right]) + sample_note(fits) + warnings
 }
 
-// Of n + 1 fits, each is as likely as any other to be the slowest or the fastest.
-fn sample_note(fit_count: Size) -> Text {
-  if fit_count < influence.min_fits {
-    return "WARNING: Few versions fit, so these ranges are likely too narrow. Raise --tries.\n"
+fn sample_note(fits: Fits) -> Text {
+  if fits.is_homed_in { return "A version outside these ranges may still exist.\n" }
+  if fits.size() < influence.min_fits {
+    return "WARNING: Few versions fit, so these ranges are likely too narrow. "
+      + "Raise --tries or use --home-in.\n"
   }
 
-  odds = ((fit_count + 1) / 2).with_commas()
+  // Of n + 1 fits, each is as likely as any other to be the slowest or the fastest.
+  odds = ((fits.size() + 1) / 2).with_commas()
   "Another version that fits has about 1 chance in {odds} of being outside a car's full range.\n"
 }
 
@@ -162,8 +168,9 @@ fn example_paths(scene: Scene, seed: u64, fits: Fits) -> Text {
 
   // A version's number means nothing without its seed.
   options = if seed == versions.default_seed { "--replay" } else { "--seed {seed} --replay" }
+  saved = if fits.steered.is_empty() { "" } else { "; an S version needs --from and the CSV" }
   unicode.format_table(rows, [:left, :right, :right, :right, :right, :right])
-    + "\nPaths of the {chosen[0].label} version ({options} VERSION prints any other)\n"
+    + "\nPaths of the {chosen[0].label} version ({options} VERSION prints any other{saved})\n"
     + path_table(scene, chosen[0].paths, steps_per_row: 50)
 }
 
@@ -244,15 +251,17 @@ fn bounds_text(scene: Scene, measurement: Measurement) -> Text {
   "{measurement.bounds(scene)} {measurement.unit()}".trim()
 }
 
-fn nothing_fits(scene: Scene, findings: Findings) -> Text {
+fn nothing_fits(scene: Scene, findings: Findings, is_homed_in: Bool) -> Text {
   claim result.starts_with("NOTHING FITS.")
 
+  remedy = if is_homed_in { "--tries" } else { "--tries or --home-in" }
   verdict = """
     NOTHING FITS. No version that was tried meets every bound, so there are no speeds to report.
-    No bound was loosened. A fit may still exist: narrow bounds can need more --tries.
+    No bound was loosened. A fit may still exist: narrow bounds can need more {remedy}.
 
     """
-  verdict + clue(scene, findings)
+  lead_in = if is_homed_in { "Steering found no fit either. In the usual search:\n" } else { "" }
+  verdict + lead_in + clue(scene, findings)
 }
 
 fn clue(scene: Scene, findings: Findings) -> Text {
@@ -282,6 +291,15 @@ fn counts(scene: Scene, seed: u64, findings: Findings) -> Text {
     rows.push(["  misses only {label}", findings.misses_one[bound].with_commas()])
   }
 
+  unicode.format_table(rows, [:left, :right])
+}
+
+fn steered_counts(steered: Steered) -> Text {
+  rows: List<List<Text>> = [
+    ["Steered versions tried", steered.tried.with_commas()],
+    ["Steered versions accepted", steered.fits.size.with_commas()],
+    ["Steered versions rejected", steered.rejected.with_commas()],
+  ]
   unicode.format_table(rows, [:left, :right])
 }
 

@@ -87,3 +87,55 @@ test "a path's table runs from the impact to the rest" {
        2.05         8.19  0.00           0.0        12.19  0.00           0.0
     """)
 }
+
+test "without homing in, the hints suggest it" {
+  expect report_with(": 72", ": 90", 5)
+    .contains("narrow bounds can need more --tries or --home-in.\n")
+  expect report_with(": 72", ": 72", 5).contains("too narrow. Raise --tries or use --home-in.\n")
+}
+
+// Returns the report without homing in, and with it.
+fn both_reports(speeds_kmh: Str, tries: Size) -> (Text, Text) {
+  scene = samples.parsed(samples.rear_end_file.replace(": 72", ": \"{speeds_kmh}\""))
+  findings = search.search(scene, 1, tries)
+  steered = steering.home_in(scene, 1, findings.fits, rounds: 1)
+  (write(scene, 1, findings), write(scene, 1, findings, steered))
+}
+
+fn words_of(line: Str) -> Text { line.words().list().join(" ") }
+
+test "steered fits alone give full ranges and their warnings, but no middle" {
+  (usual, homed) = both_reports("0 to 72", 1)
+  expect usual.contains("NOTHING FITS")
+  expect homed.lines()[3..7].map(words_of) == [
+    "Behind 70.2 to 72.0 - -",
+    "Parked 0.0 to 0.0 - -",
+    "A version outside these ranges may still exist.",
+    "WARNING: Behind fits near 72 km/h, where the search of its speed ends. Speeds beyond that weren't tried.",
+  ]
+  expect homed.lines().map(words_of).any(line => line.starts_with("slowest Behind S"))
+  expect homed.contains("an S version needs --from")
+}
+
+test "homing in leaves the usual middle, ranking, typical version and counts as they were" {
+  (usual, homed) = both_reports("65 to 80", 600)
+  expect usual.contains("1 chance in") and not homed.contains("1 chance in")
+  expect usual.lines()[3].words().list()[4..] == homed.lines()[3].words().list()[4..]
+
+  // These are the ranking, the counts and the bounds.
+  (before, after) = (usual.split_text("\n\n").list(), homed.split_text("\n\n").list())
+  expect before[2].contains("limits the answer most: Behind rest x")
+  expect [before[2], before[5], before[6]] == [after[2], after[5], after[7]]
+  expect words_of(before[3].lines()[1]) == words_of(after[3].lines()[1])
+
+  [tried, accepted, rejected] = after[6].lines()
+      .map(row => row.words().last()?.replace(",", "").to_int() else -1)
+    else panic("not three counts")
+  expect accepted > 0 and rejected > 0 and tried == accepted + rejected
+}
+
+test "when steering finds nothing either, the report says so, with its counts" {
+  (_, homed) = both_reports("90 to 99", 5)
+  expect homed.contains("NOTHING FITS") and not homed.contains("--home-in")
+  expect homed.lines().map(words_of).has("Steered versions accepted 0")
+}

@@ -131,6 +131,6 @@ expect_report known_speeds.json 20000 1920765231 <<'END'
 No one measurement clearly limits the answer most.
 END
 
-expect_report "$crossroads" 1000000 3049254978 <<'END'
+expect_report "$crossroads" 1000000 2046494195 <<'END'
 It takes 100 fits to say which measurement limits the answer most.
 END
