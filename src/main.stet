@@ -170,6 +170,36 @@ fn run_search(scene: Scene, options: Options) -> Bool {
 }
 
 fn run_question(scene: Scene, asked: Question, options: Options) -> Bool {
+  // It's answered for the speeds that were asked about, in this very scene.
+  claim before question.Overlap.answer(answered, searched, seed, tries) {
+    last Question.overlap(read, stated) returned both
+      and identical((read, stated, both), (asked, scene, answered))
+      and identical(searched, scene)
+      and seed == options.seed
+      and tries == options.tries
+  }
+
+  // What's printed, saved and returned is that answer.
+  claim before report.could(shown, named, has_fit) {
+    last question.Overlap.answer(answered, _, _, _) returned found
+      and identical((shown, named), (scene, answered))
+      and has_fit == (found is not none)
+  }
+
+  claim before print(text) { last report.could returned written and text == written }
+  claim before sheet.write(_, _, saved, _) {
+    last question.Overlap.answer returned found
+      and saved.usual.is_empty()
+      and saved.steered.size == Int(found is not none)
+      and identical(saved.steered.first(), found)
+  }
+
+  claim if succeeds {
+    print returned _
+      and last question.Overlap.answer returned found
+      and result == (found is not none)
+  }
+
   overlap = asked.overlap(scene) catch e { fail Failure.bad_input(e.message) }
   found = overlap.answer(scene, options.seed, options.tries)
   print(report.could(scene, overlap, found is not none))

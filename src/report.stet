@@ -211,6 +211,9 @@ pub fn could(scene: Scene, overlap: Overlap, has_fit: Bool) -> Text {
 // Replays one version by the plain simulation, and sets each of its numbers beside its bounds.
 // Also returns true if it fits. `source` says where it's from, such as "seed 1".
 pub fn replay(scene: Scene, version: Version, name: Name, source: Str) -> (Text, Bool) {
+  // A version that starts outside the scene's bounds is rejected, and isn't simulated.
+  claim if not version.starts_within(scene) { plain.paths never called and not result.1 }
+
   heading = "{scene.title}\nVersion {name} from {source}"
   if not version.starts_within(scene) {
     outside = first_outside(scene, version).label(scene)

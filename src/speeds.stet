@@ -55,6 +55,15 @@ pub fn summarize(fits: Fits, car: CarIndex) -> Speeds {
   }
 }
 
+// Adding steered fits never narrows a full range.
+pub proof fn homing_in_never_narrows(usual: Fits, homed: Fits, car: CarIndex) {
+  require not usual.is_empty() and usual.steered.is_empty() and identical(homed.usual, usual.usual)
+
+  claim if summarize(usual, car) returns before and summarize(homed, car) returns after {
+    after.all.low <= before.all.low and before.all.high <= after.all.high
+  }
+}
+
 fn middle_of(usual: [Fit], car: CarIndex) -> Middle {
   var sorted = usual.map(fit => speed_of(fit, car).ordered_bits())
   numbers.sort_u32s(edit sorted)
