@@ -2,7 +2,7 @@
 # Times an expert's runs for a day's cases: slow/day.sh PROGRAM
 #
 # Each checksum covers the report, the CSV and the picture. Apart from the ranking of the
-# measurements, those are the first release's, which followed every slide to its end.
+# measurements and the hints, those are the first release's, which followed every slide to its end.
 set -e
 here=$(dirname "$0")
 . "$here/../test/common.sh"
@@ -27,11 +27,11 @@ sed "$ice" "$crossroads" > "$work/ice.json"
 sed "$no_locks; $ice" "$crossroads" > "$work/rolling_on_ice.json"
 sed '/"rest"/ { s/+- 0.5/+- 2/g; s/+- 10/+- 30/; }' "$crossroads" > "$work/rough.json"
 
-run "$here/day/side_impact.json" 201977082 -n 200000000
-run "$here/day/rear_end.json" 1124538429 -n 200000000
+run "$here/day/side_impact.json" 517877965 -n 200000000
+run "$here/day/rear_end.json" 2214162821 -n 200000000
 run "$here/day/head_on.json" 452587607 -n 200000000
 run "$here/day/left_turn.json" 414854075 -n 200000000
-run "$work/rolling.json" 960961078 -n 50000000
-run "$work/ice.json" 2817057391 -n 50000000
-run "$work/rolling_on_ice.json" 1620160726 -n 50000000
+run "$work/rolling.json" 2385631280 -n 50000000
+run "$work/ice.json" 3322972889 -n 50000000
+run "$work/rolling_on_ice.json" 2325539500 -n 50000000
 run "$work/rough.json" 3616589841
