@@ -45,6 +45,8 @@ None.
   default. It saves no files, and exits with 1 if its version is rejected.
 - Every version that steering simulates counts as tried. Only the accepted ones get names, so S1, S2
   and so on have no gaps. In the CSV they follow the usual fits.
+- Steering stops after a fixed amount of work, and never by the clock. Its starting values stay a
+  hundred-thousandth of their bounds' width inside them, where single precision allows.
 - If nothing fits with `--home-in`, the hint doesn't suggest it again, and the clue is the usual search's.
 - `--could` names its version S1 even if the usual search found it. It always steers if it has to, so
   `--home-in` adds nothing to it. Speeds that share just one end with the scene's overlap there.

@@ -28,6 +28,15 @@ pub fn Fits.speed_at(self, at: Size, car: CarIndex) -> F32 {
   @steered[at - @usual.size].version.cars[car].speed_kmh
 }
 
+// The ranges' claims go by `size` and `speed_at`. Those give each fit of either kind just once.
+pub proof fn lists_both_kinds(fits: Fits, car: CarIndex) {
+  claim fits.size() == fits.usual.size + fits.steered.size
+  claim every at, fit in fits.usual { identical(fits.speed_at(at, car), fit.speeds_kmh[car]) }
+  claim every at, fit in fits.steered {
+    identical(fits.speed_at(fits.usual.size + at, car), fit.version.cars[car].speed_kmh)
+  }
+}
+
 pub fn Fits.named(self, scene: Scene, seed: u64, at: Size) -> NamedFit {
   if @usual.get(at) is some(fit) {
     return NamedFit {

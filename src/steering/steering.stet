@@ -42,8 +42,8 @@ pub type Steered {
 const walks_per_round = 32
 
 // The rounds take a few seconds on four cores. Where slides are long, the steps run out first.
-pub const usual_rounds = 32
-const max_slide_steps = 300_000_000
+pub const usual_rounds = 20
+const max_slide_steps = 600_000_000
 
 // Steers until some version fits, or the rounds run out.
 pub fn find(scene: Scene, seed: u64, rounds: Size = usual_rounds) -> Version? {
