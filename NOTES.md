@@ -1,7 +1,13 @@
 # Notes
 
 ## Open questions about the spec
-None.
+- **Does a car's "slowest version" mean the slowest at impact, or before braking?** The ticket on skid
+  marks takes each end of the speed before braking from the car's slowest or fastest version. But each
+  version has its own grip, so the slowest at impact needn't be the slowest before braking, and a range
+  from the ends at impact can leave out versions that fit. That breaks rule 5, so the program takes
+  the slowest and the fastest before braking, of all the fits. The two agree in all the ticket's cases.
+  They differ if the example's Hatchback has `"skid_m": "14 +- 1"`. With `-n 10000000` it gets 55.4 to
+  67.3 km/h, where the ends at impact would give 56.2 to 65.9, and leave out 10 of the 102 fits.
 
 ## Rules that must always hold
 1. Every accepted version, steered or not, meets all the stated measurement bounds when the plain
@@ -18,6 +24,7 @@ None.
    a length that spans under 1 mm among the fits, or an angle that spans under 0.01°.
 10. Homing in never narrows a full range, and never changes the usual search's fits, counts or ranking.
 11. `--could` says YES only for a version that fits the scene at one of the speeds that I asked about.
+12. Skid marks never change which versions fit, the rest of the report, the CSV, the picture or a replay.
 
 ## Other rules that a user would notice
 - A scene's numbers and the simulation are in single precision, which is about seven digits.
@@ -52,3 +59,6 @@ None.
   `--home-in` adds nothing to it. Speeds that share just one end with the scene's overlap there.
 - `--from` refuses a file if any row is malformed, and not just the one that's replayed. A row needs a
   version's name, 25 cells and a number for each starting value. Its rests' cells may hold anything.
+- The versions behind the ends of a speed before braking needn't be among the report's examples, whose
+  slowest and fastest go by the speed at impact.
+- A `skid_m` of `null` counts as none. A bad `skid_m` is refused with `--replay` and `--could` too.
