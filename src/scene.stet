@@ -15,6 +15,7 @@ type Bounce = Bounds where it.is_within(0.0, 1.0), "must be from 0 to 1"
 type Friction = Bounds where it.is_within(0.0, 10.0), "must be from 0 to 10"
 type Mass = Bounds where it.is_within(100.0, 100_000.0), "must be from 100 to 100000 kg"
 type Speed = Bounds where it.is_within(-500.0, 500.0), "must be from -500 to 500 km/h"
+type Skid = Bounds where it.is_within(0.0, 500.0), "must be from 0 to 500 m"
 type Length = F32 where 0.5 <= it <= 30.0, "must be from 0.5 to 30 m"
 
 type Name = Text
@@ -49,6 +50,8 @@ pub data Car {
   rolling_drag: Drag = Bounds { low: 0.01, high: 0.15 },
   // The speeds to search.
   speed_kmh: Speed = Bounds { low: 0.0, high: 150.0 },
+  // The length of its locked-wheel marks up to the impact. The simulation makes no use of it.
+  skid_m: Skid? = none,
   heading_deg: Angle,
   contact: Contact,
   rest: Rest,
@@ -58,6 +61,7 @@ pub data Car {
     width_m / 3.0 <= (track_m else width_m) <= width_m,
     "the track must be from a third of the car's width to all of it",
     Set.of(locked_wheels).size == locked_wheels.size, "a locked wheel is listed twice",
+    skid_m is none or speed_kmh.low >= 0.0, "with skid_m, speed_kmh can't go below 0",
     contact.forward_m.is_within(-length_m / 2.0, length_m / 2.0)
       and contact.left_m.is_within(-width_m / 2.0, width_m / 2.0), "the contact is outside the car"
 

@@ -38,6 +38,32 @@ test "a mistake is refused, with its place" {
   expect refusal(`"Sedan"`, `"Se\ndan"`).contains("must be one line of printable text")
 }
 
+test "skid marks are optional, and from 0 to 500 m" {
+  (written, expected) = each(
+    (`"14 +- 1"`, some(Bounds { low: 13.0, high: 15.0 })),
+    (`"0 to 500"`, some(Bounds { low: 0.0, high: 500.0 })),
+    ("0", some(Bounds { low: 0.0, high: 0.0 })),
+    ("null", none),
+  )
+  scene = parse(crossroads.replace("4.1,", "4.1, \"skid_m\": {written},"))
+  expect scene.cars[0].skid_m is none and scene.cars[1].skid_m == expected
+}
+
+test "skid marks outside that range are refused by name" {
+  written = each(`"2 +- 3"`, "-0.01", "500.01", `"499 to 501"`)
+  expect refusal("4.7,", "4.7, \"skid_m\": {written},")
+    == `"cars[0].skid_m": must be from 0 to 500 m`
+}
+
+test "a car with skid marks can't have been in reverse, though the other can" {
+  length = each(5, 0)
+  expect refusal(`"0 to 90"`, "\"-10 to 90\", \"skid_m\": {length}")
+    == `"cars[1]": with skid_m, speed_kmh can't go below 0`
+
+  file = crossroads.replace("0 to 90", "-10 to 90").replace("4.7,", "4.7, \"skid_m\": {length},")
+  expect parse(file).cars[1].speed_kmh.low == -10.0
+}
+
 test "a misspelled measurement doesn't fall back on its default" {
   expect refusal("speed_kmh", "speed_mph").contains("speed_mph isn't allowed here")
 }
