@@ -360,3 +360,28 @@ test "--could saves one version that fits, or just the header" with scenarios {
     expect read_file("out.csv") == "{header}\n"
   })
 }
+
+// Returns all that a command prints and saves.
+fn outputs(file: Str, options: Str) -> (CommandResult, Text?, Text?) {
+  write_file("scene", file)
+  for name in ["out.csv", "out.svg"] { write_file(name, "") }
+  (run_command("scene {options}"), read_file("out.csv"), read_file("out.svg"))
+}
+
+test "skid marks add their table if something fits, and change nothing else" with scenarios {
+  (speeds, options, has_table) = each(
+    ("65 to 80", "-n 500 --seed 3 --csv out.csv --svg out.svg", true),
+    ("90 to 99", "-n 50 --csv out.csv --svg out.svg", false),
+    ("72", "--replay 7", false),
+  )
+  file = samples.rear_end_file.replace(": 72", ": \"{speeds}\"")
+  marked = samples.with_skid(file, each("Behind", "Parked"), `"14 +- 1"`)
+  with_tool(() => {
+    (result, csv, svg) = outputs(marked, options)
+    parts = result.stdout.split_text("\n\n").list()
+    others = parts.filter(part => not part.starts_with("Speed before braking"))
+    expect parts.size - others.size == Int(has_table)
+    expect (CommandResult { ..result, stdout: others.join("\n\n") }, csv, svg)
+      == outputs(file, options)
+  })
+}

@@ -9,6 +9,7 @@ import ./plain
 import ./question { Overlap }
 import ./scene { CarIndex, Scene }
 import ./search { Findings, Fit }
+import ./skids
 import ./slide { Pose }
 import ./speeds
 import ./steering/steering { Steered }
@@ -40,7 +41,7 @@ pub fn write(scene: Scene, seed: u64, findings: Findings, steered: Steered? = no
     nothing_fits(scene, findings, fits.is_homed_in)
   } else {
     [
-      speed_ranges(scene, fits),
+      speed_ranges(scene, fits) + skid_ranges(scene, seed, fits),
       limits(scene, seed, fits.usual),
       example_paths(scene, seed, fits),
     ].join("\n")
@@ -131,6 +132,19 @@ fn sample_note(fits: Fits) -> Text {
   // Of n + 1 fits, each is as likely as any other to be the slowest or the fastest.
   odds = ((fits.size() + 1) / 2).with_commas()
   "Another version that fits has about 1 chance in {odds} of being outside a car's full range.\n"
+}
+
+// Returns the table after a blank line, or nothing if neither car has skid marks.
+fn skid_ranges(scene: Scene, seed: u64, fits: Fits) -> Text {
+  var rows: List<List<Text>> = [["Speed before braking, km/h", "All that fit", "Skid marks, m"]]
+  for index in 0..2 {
+    car = scene.cars[index]
+    marks_m = car.skid_m else continue
+    found = skids.full_range(scene, seed, fits, index, marks_m)
+    rows.push([car.name, range_text(found), "{marks_m}"])
+  }
+
+  if rows.size == 1 { "" } else { "\n" + unicode.format_table(rows, [:left, :right, :right]) }
 }
 
 fn limits(scene: Scene, seed: u64, fits: [Fit]) -> Text {

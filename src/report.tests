@@ -139,3 +139,28 @@ test "when steering finds nothing either, the report says so, with its counts" {
   expect homed.contains("NOTHING FITS") and not homed.contains("--home-in")
   expect homed.lines().map(words_of).has("Steered versions accepted 0")
 }
+
+test "the speeds before braking follow the warnings, with a row for each car in the scene's order" {
+  file = samples.with_skid(samples.rear_end_file, "Parked", "0")
+  scene = samples.parsed(samples.with_skid(file, "Behind", `"20 to 22.5"`))
+  expect write(scene, 1, search.search(scene, 1, 1)).contains("""
+    Raise --tries or use --home-in.
+
+    Speed before braking, km/h  All that fit  Skid marks, m
+    Behind                      87.9 to 89.7     20 to 22.5
+    Parked                        0.0 to 0.0              0
+
+    It takes 100 fits
+    """)
+}
+
+test "steered fits alone give speeds before braking" {
+  file = samples.rear_end_file.replace(": 72", `: "0 to 72"`)
+  scene = samples.parsed(samples.with_skid(file, "Behind", "20"))
+  findings = search.search(scene, 1, 1)
+  expect not write(scene, 1, findings).contains("before braking")
+
+  homed = write(scene, 1, findings, steering.home_in(scene, 1, findings.fits, rounds: 1))
+  expect homed.lines()[7..11].map(words_of)
+    == ["", "Speed before braking, km/h All that fit Skid marks, m", "Behind 86.4 to 88.0 20", ""]
+}

@@ -26,6 +26,11 @@ pub fn parsed(file: Str) -> Scene {
   scenes.parse(file) catch e { panic("a bad sample: {e}") }
 }
 
+// Gives the car of that name skid marks, which are written as in a scene file.
+pub fn with_skid(file: Str, name: Str, written: Str) -> Text {
+  file.replace("\"{name}\",", "\"{name}\", \"skid_m\": {written},")
+}
+
 fn between(edit rng: random.Rng, low: F64, high: F64) -> F32 {
   F32(low + (high - low) * rng.float())
 }
