@@ -385,3 +385,24 @@ test "skid marks add their table if something fits, and change nothing else" wit
       == outputs(file, options)
   })
 }
+
+test "--could asks about the impact, and says so if that car has skid marks" with scenarios {
+  (name, length, unit) = each(
+    ("Behind", "20", "km/h at impact"),
+    ("Behind", "0", "km/h at impact"),
+    ("Parked", "20", "km/h"),
+  )
+  file = samples.rear_end_file.replace(": 72", `: "65 to 99"`)
+  with_tool(() => {
+    write_file("scene", samples.with_skid(file, name, length))
+    expect run_command("scene -n 50 --could Behind=72") == CommandResult {
+      stdout: "Two-car collision\n\nYES: a version fits with Behind at 72 {unit}.\n",
+    }
+
+    // With 20 m of marks, this is one of its speeds before braking.
+    expect run_command("scene -n 50 --could Behind=88") == CommandResult {
+      exit_code: 1,
+      stdout: "Two-car collision\n\nNOTHING FITS with Behind at 88 {unit}, of the versions tried. A fit may still exist.\n",
+    }
+  })
+}

@@ -214,7 +214,9 @@ pub fn could(scene: Scene, overlap: Overlap, has_fit: Bool) -> Text {
     if has_fit { "{scene.title}\n\nYES" } else { "{scene.title}\n\nNOTHING FITS" }
   )
 
-  asked = "{scene.cars[overlap.car].name} at {overlap.speeds_kmh} km/h"
+  car = scene.cars[overlap.car]
+  unit = if car.skid_m is none { "km/h" } else { "km/h at impact" }
+  asked = "{car.name} at {overlap.speeds_kmh} {unit}"
   if has_fit {
     return "{scene.title}\n\nYES: a version fits with {asked}.\n"
   }
