@@ -21,6 +21,7 @@ pub fn write(scene: Scene, seed: u64, findings: Findings, steered: Steered? = no
   claim if findings.fits.is_empty() and (steered?.fits.size else 0) == 0 {
     result.starts_with("{scene.title}\n\nNOTHING FITS.")
       and speeds.summarize never called
+      and skids.full_range never called
       and examples.choose never called
   } else {
     nothing_fits never called and speed_ranges returned _
@@ -30,6 +31,14 @@ pub fn write(scene: Scene, seed: u64, findings: Findings, steered: Steered? = no
   claim before speeds.summarize(fits, _) { identical(fits, Fits.of(findings, steered)) }
   claim before influence.rank(_, drawn_from, fits) {
     drawn_from == seed and identical(fits, findings.fits[..])
+  }
+
+  // So do the speeds before braking, each with that car's own marks.
+  claim before skids.full_range(shown, drawn_from, fits, car, marks_m) {
+    identical(shown, scene)
+      and drawn_from == seed
+      and identical(fits, Fits.of(findings, steered))
+      and identical(scene.cars[car].skid_m, some(marks_m))
   }
 
   claim before examples.choose(_, drawn_from, fits) {
@@ -57,12 +66,12 @@ data Tenths { low: Int, high: Int }
 
 // The ends are rounded outward, so that no accepted speed is outside what's printed.
 fn Tenths.around(range: Bounds) -> Tenths {
-  claim if range.is_within(-500.0, 500.0) {
+  claim if range.is_within(-1000.0, 1000.0) {
     F64(result.low) <= tenths_of(range.low) and tenths_of(range.high) <= F64(result.high)
   }
 
   // Neither end moves by more than a tenth. The last digit is room for the claim's own rounding.
-  claim if range.is_within(-500.0, 500.0) {
+  claim if range.is_within(-1000.0, 1000.0) {
     tenths_of(range.low) - F64(result.low) <= 1.000001
       and F64(result.high) - tenths_of(range.high) <= 1.000001
   }
