@@ -47,3 +47,49 @@ The other named gaps did little harm where I tried them:
   homing in again with the grip fixed at either of its ends reached no further.
 - Rests from tires that keep their drag moved the ends of the example's ranges by up to 1.3 km/h.
 - On ice, with free-rolling cars and rests known only to 20 m, a run with `--home-in` took 110 s.
+
+## 2027-01-09, a second look, where the review above didn't
+**I found no bug.** These all gave the right answer, or a clear refusal:
+- The example with its cars swapped, mirrored, moved 1,400 m, and with the Sedan in reverse. With
+  `--home-in`, all four give the example's ranges. Also scenes with a rest, a heading, the grip or the
+  point of impact given as unknown.
+- 14 ordinary scenes at 5 million versions each, against the plain version. Every count is the same, and
+  a build without AVX-512 prints the same reports.
+- 4.4 billion tries, which is past 2^32. The counts add up, no fit is repeated, and the last one replays.
+- The reports of 48 scenes, against a separate calculation from their CSVs: the ranges, the medians, 29
+  rankings, and each dot of the picture, read back through its axes. Every example replays as a fit.
+- 60 new crashes built from known speeds, with trucks and quad bikes too. `--home-in` covered both
+  speeds every time, and `--could` said YES to the first car's known speed, given as one number.
+- 720 slides against a separate simulation. 681 end within 10 cm and 1° of it. The worst is below.
+- A field given twice, decimal commas, percentages and other odd numbers. Outputs that are pipes, folders
+  or hard links to the scene. CSVs with quotes, semicolons or bare CRs, as spreadsheets save them.
+
+### For the owner to decide
+The three gaps above still stand. README.md names the first two of these, and none is a bug.
+
+1. **A car with no locked wheel can stop 3.6 m out, with little spin.** README.md's examples of the steps'
+   error are a fast spin (2 m) and a locked front wheel (0.9 m), so a reader might think this case safe.
+   Here A leaves the impact at 0.2 turns a second, and rolls for 87 m. In steps of 0.1 or 0.02 ms it stops
+   at (-4.7, -74.1). `--replay 0` stops it at (-6.7, -71.1), and so rejects the version. The next five
+   worst slides had no locked wheel either. The harm was small: with the usual uncertainties put in, the
+   two rests gave ranges whose ends differed by up to 1 km/h. Should README.md give this case too?
+
+       {"grip": 0.9, "impact": {"x_m": 0, "y_m": 0, "direction_deg": -6.6, "bounce": 0.17, "friction": 0.97},
+        "cars": [
+         {"name": "A", "mass_kg": 1970, "length_m": 3.7, "width_m": 1.84, "locked_wheels": [],
+          "rolling_drag": 0.034, "speed_kmh": 60.5, "heading_deg": 0,
+          "contact": {"forward_m": 1.65, "left_m": -0.75},
+          "rest": {"x_m": "-4.7 +- 1", "y_m": "-74.1 +- 1", "heading_deg": "-105 +- 10"}},
+         {"name": "B", "mass_kg": 1762, "length_m": 5, "width_m": 1.69, "locked_wheels": ["front_right"],
+          "rolling_drag": 0.075, "speed_kmh": 25, "heading_deg": 0.5,
+          "contact": {"forward_m": -2.3, "left_m": 0.48},
+          "rest": {"x_m": "30.5 +- 1", "y_m": "-3.8 +- 1", "heading_deg": "-14 +- 10"}}]}
+
+2. **`--could` finishes its whole search before it answers or steers,** though one fit is enough. On ice,
+   with no locked wheel and a `rolling_drag` of 0.02 or less, two questions took 29 and 46 s. With
+   `-n 1000`, each got the same YES in 0.2 s. A usual search of one of those scenes took 87 s, with its
+   rests known to 0.5 m. The example took 4 s on this machine.
+3. **A second `--could` replaces the first, with no message.** For the example, `--could Sedan=100
+   --could Hatchback=35` looks like one question about both cars. It gets a YES and exits with 0, though
+   `--could Sedan=100` alone gets NOTHING FITS. The answer does name just the Hatchback. Should a
+   second one be refused?
