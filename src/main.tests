@@ -339,6 +339,15 @@ test "options that don't go together are bad input" with scenarios {
   })
 }
 
+test "a second --could doesn't replace the first" with scenarios {
+  with_tool(() => {
+    expect run_command("fits -n 50 --could Behind=80 --could Parked=0") == CommandResult {
+      exit_code: 2,
+      stderr: "speeds: --could can be given only once (see --help)\n",
+    }
+  })
+}
+
 test "--could saves one version that fits, or just the header" with scenarios {
   with_tool(() => {
     expect run_command("fits -n 50 --could Behind=0+-71 --csv out.csv") == CommandResult {
