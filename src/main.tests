@@ -348,6 +348,29 @@ test "a second --could doesn't replace the first" with scenarios {
   })
 }
 
+test "every --could is answered, or else the command is refused and saves nothing" (seed: u64)
+    with scenarios {
+  var rng = random.new(seed)
+  questions = List.filled_by(rng.between(1, 3), _ => {
+    "--could{[" ", "="][rng.below(2)]}{["Behind=72", "Behind=71+-1", "Parked=0"][rng.below(3)]}"
+  })
+
+  var options = questions + ["fits", "-n 50", "--csv out.csv"]
+  if rng.chance(0.5) { options.push("--home-in") }
+  rng.shuffle(edit options)
+  with_tool(() => {
+    write_file("out.csv", "yesterday's answer")
+    result = run_command(options.join(" "))
+    if result.exit_code == 0 {
+      expect result.stdout.count("YES") == questions.size
+    } else {
+      expect questions.size > 1 and result.stderr.contains("can be given only once")
+      expect (result.exit_code, result.stdout[..]) == (2, "")
+      expect read_file("out.csv") == "yesterday's answer"
+    }
+  })
+}
+
 test "--could saves one version that fits, or just the header" with scenarios {
   with_tool(() => {
     expect run_command("fits -n 50 --could Behind=0+-71 --csv out.csv") == CommandResult {
