@@ -57,6 +57,7 @@
 - If nothing fits with `--home-in`, the hint doesn't suggest it again, and the clue is the usual search's.
 - `--could` names its version S1 even if the usual search found it. It always steers if it has to, so
   `--home-in` adds nothing to it. Speeds that share just one end with the scene's overlap there.
+- Only `--could` is refused if it's given twice. Any other option takes its last value.
 - `--from` refuses a file if any row is malformed, and not just the one that's replayed. A row needs a
   version's name, 25 cells and a number for each starting value. Its rests' cells may hold anything.
 - The versions behind the ends of a speed before braking needn't be among the report's examples, whose

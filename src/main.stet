@@ -281,6 +281,14 @@ fn report_error(exit_code: u8, message: Str) -> u8 {
   io.report(exit_code, "speeds: {system.unquoted_line(message)}")
 }
 
+// `cli` keeps just the last use of an option. It would keep them all in a List, but its help would
+// then say that the option can be repeated.
+fn question_count() -> Size {
+  words = Env.args()
+  options = words[..words.find_where(word => word == "--") else words.size]
+  options.count(word => word.cut('=').0 == "--could")
+}
+
 fn main() -> u8 {
   claim run.calls.size <= 1
   claim if run returned true { result == 0 }
@@ -289,6 +297,10 @@ fn main() -> u8 {
   claim never uses Stdout except [print, cli.read, cli.report]
 
   options = cli.read<Options>("speeds") catch e { return cli.report(e) }
+  if question_count() > 1 {
+    return cli.report(cli.invalid("speeds", "--could can be given only once"))
+  }
+
   has_fit = run(options) catch failure {
     return match failure {
       :bad_input(message) => report_error(2, message)

@@ -348,6 +348,13 @@ test "a second --could doesn't replace the first" with scenarios {
   })
 }
 
+test "a file that's named --could isn't a second question" with scenarios {
+  with_tool(() => {
+    write_file("--could", samples.rear_end_file)
+    expect run_command("-n 1 --could Behind=72 --csv=--could=x -- --could").exit_code == 0
+  })
+}
+
 test "every --could is answered, or else the command is refused and saves nothing" (seed: u64)
     with scenarios {
   var rng = random.new(seed)
