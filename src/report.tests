@@ -1,3 +1,4 @@
+import random
 import ./samples
 
 fn report_with(before: Str, after: Str, tries: Size) -> Text {
@@ -52,6 +53,38 @@ test "when nothing fits there are no speeds, and there's a clue" {
 
 test "a range that the search cut short has a warning" {
   expect report_with(": 72", `: "65 to 72"`, 200).contains("WARNING: Behind fits near 72 km/h")
+}
+
+test "each end that the fits come near has a warning, by car and low end first" (seed: u64) {
+  var rng = random.new(seed), scene = samples.crossroads(), expected = List<Text>()
+  var slowest = [F32(0); 2], fastest = [F32(0); 2]
+  for index, edit car in scene.cars {
+    // The fits span 20 km/h, so an end is near if it's within 2.
+    (below, above) = (rng.between(0, 4), rng.between(0, 4))
+    width = below + 20 + above
+    low = [0, -width, rng.between(-40, 40)][rng.below(3)]
+    car.speed_kmh = Bounds { low: F32(low), high: F32(low + width) }
+    if low >= 0 and rng.chance(0.5) { car.skid_m = Bounds { low: 5.0, high: 6.0 } }
+    slowest[index] = F32(low + below)
+    fastest[index] = F32(low + below + 20)
+
+    beyond = "Speeds beyond that weren't tried."
+    if below <= 2 {
+      expected.push(
+        warning(car.name, low, if low == 0 { "Reversing wasn't tried." } else { beyond })
+      )
+    }
+
+    if above <= 2 { expected.push(warning(car.name, low + width, beyond)) }
+  }
+
+  usual = [slowest, fastest].map(speeds => samples.fit_with_speeds(0, speeds[0], speeds[1]))
+  lines = speed_ranges(scene, Fits { usual, is_homed_in: rng.chance(0.5) }).lines().map(words_of)
+  expect lines[4..] == expected
+}
+
+fn warning(name: Str, end_kmh: Int, reason: Str) -> Text {
+  "WARNING: {name} fits near {end_kmh} km/h, where the search of its speed ends. {reason}"
 }
 
 test "a range from few fits has a warning" {

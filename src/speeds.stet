@@ -79,6 +79,12 @@ fn speed_at(sorted: [u32], rank: Int) -> F32 { F32.from_ordered_bits(sorted[rank
 // Returns the ends of the searched range that the fits come so near that more may lie beyond.
 // Standing still doesn't count as an end, and nor does a speed that was given exactly.
 pub fn Speeds.ends_reached(self, searched: Bounds) -> List<F32> {
+  // A range that the search cut off never goes unremarked, wherever that is.
+  claim if searched.low < searched.high and @all.is_within(-500.0, 500.0) {
+    (if @all.low == searched.low { result.has(searched.low) })
+      and if @all.high == searched.high { result.has(searched.high) }
+  }
+
   if searched.is_exact() { return [] }
   margin = @all.width() / 10.0
   var ends = List<F32>()
