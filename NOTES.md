@@ -39,8 +39,9 @@
   to 50 million. The pilot's versions are the first of the search, and are counted once.
 - Printed speed ranges are rounded outward, to 0.1 km/h.
 - The report warns if the fits come within a tenth of their range of an end of the searched speeds,
-  unless that end is 0. If fewer than 100 of the usual versions fit, it ranks no measurements, and
-  without `--home-in` it warns of that.
+  even if that end is 0. The warnings go by car, low end first, and an exact speed gets none.
+- If fewer than 100 of the usual versions fit, the report ranks no measurements, and without
+  `--home-in` it warns of that.
 - If several gaps between the fits' angles are the widest, the ranking's order starts after the one
   that ends first, going counterclockwise from west. West itself comes first.
 - An angle's span among the fits is the shortest arc that holds them all, whatever their whole turns.

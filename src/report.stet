@@ -7,7 +7,7 @@ import ./influence
 import ./measurements { Measurement }
 import ./plain
 import ./question { Overlap }
-import ./scene { CarIndex, Scene }
+import ./scene { Car, CarIndex, Scene }
 import ./search { Findings, Fit }
 import ./skids
 import ./slide { Pose }
@@ -122,13 +122,17 @@ fn speed_ranges(scene: Scene, fits: Fits) -> Text {
     middle = found.middle.map(known => range_text(known.range)) else "-"
     median = found.middle.map(known => fixed(known.median, 1)) else "-"
     rows.push([car.name, range_text(found.all), middle, median])
-    for end in found.ends_reached(car.speed_kmh) {
-      warnings.add("WARNING: {car.name} fits near {end} km/h, where the search of its speed ends. ")
-      warnings.add("Speeds beyond that weren't tried.\n")
-    }
+    for end in found.ends_reached(car.speed_kmh) { warnings.add(end_warning(car, end)) }
   }
 
   unicode.format_table(rows, [:left, :right, :right, :right]) + sample_note(fits) + warnings
+}
+
+fn end_warning(car: Car, end_kmh: F32) -> Text {
+  is_standstill = end_kmh == 0.0 and car.speed_kmh.low == 0.0
+  untried = if is_standstill { "Reversing wasn't" } else { "Speeds beyond that weren't" }
+  near = end_kmh + 0.0  // This turns -0.0 into 0.0.
+  "WARNING: {car.name} fits near {near} km/h, where the search of its speed ends. {untried} tried.\n"
 }
 
 fn sample_note(fits: Fits) -> Text {

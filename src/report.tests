@@ -87,6 +87,11 @@ fn warning(name: Str, end_kmh: Int, reason: Str) -> Text {
   "WARNING: {name} fits near {end_kmh} km/h, where the search of its speed ends. {reason}"
 }
 
+test "an end that's written -0 is 0" {
+  expect report_with(`"speed_kmh": 0`, `"speed_kmh": "-0 to 1"`, 200)
+    .contains(warning("Parked", 0, "Reversing wasn't tried.\n"))
+}
+
 test "a range from few fits has a warning" {
   expect report_with(": 72", ": 72", 99).contains("WARNING: Few versions fit")
   expect not report_with(": 72", ": 72", 100).contains("WARNING")

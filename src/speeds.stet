@@ -77,7 +77,7 @@ fn middle_of(usual: [Fit], car: CarIndex) -> Middle {
 fn speed_at(sorted: [u32], rank: Int) -> F32 { F32.from_ordered_bits(sorted[rank]) }
 
 // Returns the ends of the searched range that the fits come so near that more may lie beyond.
-// Standing still doesn't count as an end, and nor does a speed that was given exactly.
+// The low one comes first. A speed that was given exactly has none.
 pub fn Speeds.ends_reached(self, searched: Bounds) -> List<F32> {
   // A range that the search cut off never goes unremarked, wherever that is.
   claim if searched.low < searched.high and @all.is_within(-500.0, 500.0) {
@@ -88,7 +88,7 @@ pub fn Speeds.ends_reached(self, searched: Bounds) -> List<F32> {
   if searched.is_exact() { return [] }
   margin = @all.width() / 10.0
   var ends = List<F32>()
-  if searched.low != 0.0 and @all.low - searched.low <= margin { ends.push(searched.low) }
-  if searched.high != 0.0 and searched.high - @all.high <= margin { ends.push(searched.high) }
+  if @all.low - searched.low <= margin { ends.push(searched.low) }
+  if searched.high - @all.high <= margin { ends.push(searched.high) }
   ends
 }

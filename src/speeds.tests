@@ -19,8 +19,9 @@ test "one fit, and two" {
 
 test "fits that run up against the searched range" {
   speeds = Speeds { all: range(0.5, 20.5), middle: none }
-  expect speeds.ends_reached(range(0.0, 30.0)).is_empty()
-  expect speeds.ends_reached(range(0.0, 21.0)) == [21.0]
+  expect speeds.ends_reached(range(-2.0, 30.0)).is_empty()
+  expect speeds.ends_reached(range(0.0, 30.0)) == [0.0]
+  expect speeds.ends_reached(range(0.0, 21.0)) == [0.0, 21.0]
   expect speeds.ends_reached(range(0.25, 21.0)) == [0.25, 21.0]
 }
 

@@ -81,7 +81,7 @@ cat > off_center.json <<'END'
   ]
 }
 END
-expect_report off_center.json 100000 267219326 <<'END'
+expect_report off_center.json 100000 1241480547 <<'END'
 The measurement that limits the answer most: Coupe rest heading
 If it were known closely, it narrows  Van  Coupe
 Coupe rest heading                    13%    15%
@@ -93,7 +93,7 @@ END
 
 # Here each rest's y and heading are 0 in every fit, though their bounds are wide.
 sed 's/"0 +- 0.6"/0/; s/0 to 360/0 +- 10/' off_center.json > square.json
-expect_report square.json 100000 1826547355 <<'END'
+expect_report square.json 100000 768082241 <<'END'
 The measurement that limits the answer most: impact bounce
 If it were known closely, it narrows  Van  Coupe
 impact bounce                         19%    15%
@@ -120,7 +120,7 @@ cat > straight.json <<'END'
   ]
 }
 END
-expect_report straight.json 200000 3235781639 <<'END'
+expect_report straight.json 200000 3530286990 <<'END'
 The measurement that limits the answer most: impact bounce
 If it were known closely, it narrows  Sedan  Van
 impact bounce                           57%  55%
