@@ -45,6 +45,18 @@ test "bad input exits with 2" with scenarios {
   })
 }
 
+test "a backward range or a negative uncertainty is refused with its reason" with scenarios {
+  (before, after, message) = each(
+    ("25 +- 10", "350 to 35", `"cars[0].rest.heading_deg": LOW can't be above HIGH`),
+    ("0.7 +- 0.08", "0.7 +- -0.1", `"grip": an uncertainty can't be negative`),
+  )
+  with_tool(() => {
+    write_file("scene", samples.crossroads_file.replace(before, after))
+    expect run_command("scene -n 1000")
+      == CommandResult { exit_code: 2, stderr: "speeds: scene: {message}\n" }
+  })
+}
+
 test "a replay exits with 0 only if its version fits" with scenarios {
   with_tool(() => {
     rejected = run_command("too-fast --replay 7")
