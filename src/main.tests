@@ -226,14 +226,18 @@ const blank_scene: Str = """
   }
   """
 
+fn blank_file() -> Text {
+  blank_scene
+    .replace("<A>", blank_car.replace("@", "A"))
+    .replace("<B>", blank_car.replace("@", "B"))
+}
+
 fn decimal_of(hundredths: Int) -> Text { "{F64(hundredths) / 100.0}" }
 
 test "each bound reaches the report as it was written, though nothing fits" (seed: u64)
     with scenarios {
   var rng = random.new(seed), expected = List<Text>()
-  var file = blank_scene
-    .replace("<A>", blank_car.replace("@", "A"))
-    .replace("<B>", blank_car.replace("@", "B"))
+  var file = blank_file()
   for (blank, label, usual) in fields {
     (middle, half) = (usual + rng.between(-5, 5), rng.between(0, 5))
     (value, range) =
@@ -252,6 +256,43 @@ test "each bound reaches the report as it was written, though nothing fits" (see
     (answer, some(listed)) = result.stdout.cut_text("Bounds used\n") else panic("no bounds")
     expect not answer.contains("km/h")
     expect listed.lines().first_items(24).map(without_unit) == expected
+  })
+}
+
+// Returns a measurement with one mistake, and what its writer has to be told.
+fn any_mistake(edit rng: random.Rng) -> (Text, Text) {
+  value = rng.between(-9000, 9000)
+  (number, larger) = (decimal_of(value), decimal_of(value + rng.between(1, 9000)))
+  sign = ["+-", " +- ", " +/- ", "±"][rng.below(4)]
+  match rng.below(3) {
+    0 => ("{larger} to {number}", "LOW can't be above HIGH")
+    1 => ("{number}{sign}-1e{rng.between(-30, 3)}", "an uncertainty can't be negative")
+    else => ("{larger}{[" to ", sign][rng.below(2)]}{number} m", "must be ")
+  }
+}
+
+test "a mistake in any measurement, or in a question's speeds, gets its own reason" (seed: u64)
+    with scenarios {
+  var rng = random.new(seed)
+  (written, reason) = any_mistake(edit rng)
+  var valid = blank_file().replace(`"name": "A",`, `"name": "A", "skid_m": <skid>,`)
+  blanks = fields.map(field => (field.0, field.2)) + [("<skid>", 1400)]
+  var file = valid.replace(blanks[rng.below(blanks.size)].0, "\"{written}\"")
+  for (blank, usual) in blanks {
+    file = file.replace(blank, decimal_of(usual))
+    valid = valid.replace(blank, decimal_of(usual))
+  }
+
+  with_tool(() => {
+    write_file("mistaken", file)
+    write_file("valid", valid)
+    for command in ["mistaken -n 1", "valid -n 1 --could \"A={written}\""] {
+      result = run_command(command)
+      expect result.exit_code == 2 and result.stdout == ""
+      for known in ["LOW can't be above HIGH", "an uncertainty can't be negative", "must be "] {
+        expect result.stderr.contains(known) == (known == reason)
+      }
+    }
   })
 }
 
