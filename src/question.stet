@@ -5,18 +5,24 @@ import ./search
 import ./steering/steering { SteeredFit }
 
 // As the user asks it, such as "Sedan=0 to 50".
-pub data Question { name: Text, speeds_kmh: Bounds }
+pub data Question { name: Text, speeds: Text }
 
 pub Question is Shown {
-  fn text(self) -> Text { "{@name}={@speeds_kmh}" }
+  fn text(self) -> Text { "{@name}={@speeds}" }
 }
 
 pub Question is FromText {
   misfit = `must be NAME=SPEEDS, such as "Sedan=0 to 50"`
 
   fn read(text: Str) -> Question? {
-    (name, speeds) = text.cut_last('=')
-    Question { name, speeds_kmh: try Bounds.read(try speeds) }
+    (name, some(speeds)) = text.cut_last('=') else return none
+
+    // There's only one `misfit`, so `overlap` gives the reasons for the other mistakes.
+    _ = Bounds.parse(speeds) catch mistake {
+      if mistake is :unreadable { return none }
+    }
+
+    Question { name, speeds }
   }
 }
 
@@ -27,19 +33,25 @@ pub data Overlap { car: CarIndex, speeds_kmh: Bounds }
 
 pub fn Question.overlap(self, scene: Scene) -> Overlap {
   claim if succeeds {
-    scene.cars[result.car].name == @name and every speed: F32 {
-      result.speeds_kmh.has(speed)
-        == (@speeds_kmh.has(speed) and scene.cars[result.car].speed_kmh.has(speed))
-    }
+    scene.cars[result.car].name == @name
+      and Bounds.parse(@speeds) returns asked
+      and every speed: F32 {
+        result.speeds_kmh.has(speed)
+          == (asked.has(speed) and scene.cars[result.car].speed_kmh.has(speed))
+      }
+  }
+
+  asked = Bounds.parse(@speeds) catch mistake {
+    fail Unanswerable { message: "--could: {mistake.message}" }
   }
 
   car = scene.cars.find_where(each => each.name == @name)
     else fail Unanswerable { message: "the scene has no car named \"{@name}\"" }
   stated = scene.cars[car].speed_kmh
-  (low, high) = (max(stated.low, @speeds_kmh.low), min(stated.high, @speeds_kmh.high))
+  (low, high) = (max(stated.low, asked.low), min(stated.high, asked.high))
   if low > high {
     fail Unanswerable {
-      message: "there's no overlap between {@speeds_kmh} km/h and the scene's {stated} km/h for {@name}",
+      message: "there's no overlap between {asked} km/h and the scene's {stated} km/h for {@name}",
     }
   }
 

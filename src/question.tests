@@ -4,10 +4,13 @@ fn overlap_of(text: Str, scene: Scene) -> Overlap {
   (Question.read(text) else panic("not a question")).overlap(scene)
 }
 
-expect Question.read("A=B=7 +- 1")
-  == Question { name: "A=B", speeds_kmh: Bounds { low: 6.0, high: 8.0 } }
+expect Question.read("A=B=7 +- 1") == Question { name: "A=B", speeds: "7 +- 1" }
 
-expect Question.read(each("Sedan", "Sedan=", "Sedan=fast", "Sedan=60 to 50", "Sedan=NaN")) is none
+expect Question.read(each("Sedan", "Sedan=", "Sedan=fast", "Sedan=NaN")) is none
+
+expect overlap_of("Sedan=60 to 50", samples.crossroads()) fails Unanswerable {
+  message: "--could: LOW can't be above HIGH",
+}
 
 test "the overlap is the speeds in both, even if that's just one" {
   (asked, expected) = each(

@@ -27,7 +27,8 @@ test "a mistake is refused, with its place" {
   expect refusal("0.7 +- 0.08", "0.7 +- 0.7") == `"grip": must be from 0.02 to 2`
   expect refusal("1520 +- 40", "1.52") == `"cars[0].mass_kg": must be from 100 to 100000 kg`
   expect refusal("4.1", "4100") == `"cars[1].length_m": must be from 0.5 to 30 m`
-  expect refusal("20 to 110", "110 to 20").contains(`"cars[0].speed_kmh": must be a number, "VALUE`)
+  expect refusal("20 to 110", "110 to 20") == `"cars[0].speed_kmh": LOW can't be above HIGH`
+  expect refusal("20 to 110", "fast").contains(`"cars[0].speed_kmh": must be a number, "VALUE`)
   expect refusal("2.1 +- 0.1", "2.3 +- 0.1") == `"cars[0]": the contact is outside the car`
   expect refusal("front_right", "front_left") == `"cars[0]": a locked wheel is listed twice`
   expect refusal("4.1,", `4.1, "wheelbase_m": 5,`).contains("the wheelbase must be from")
