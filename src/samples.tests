@@ -22,6 +22,11 @@ pub fn surveyed_file() -> Text {
 
 pub fn surveyed() -> Scene { parsed(surveyed_file()) }
 
+// One car rolls on for 120 m. In the faster fits, the cars spin up to three turns further.
+const glancing_file: Str = embed "../test/glancing.json"
+
+pub fn glancing() -> Scene { parsed(glancing_file) }
+
 pub fn parsed(file: Str) -> Scene {
   scenes.parse(file) catch e { panic("a bad sample: {e}") }
 }

@@ -1,11 +1,12 @@
 // Simulates the versions that steering chooses, by the plain version, and counts every one.
+import /src/bounds { Bounds }
 import /src/measurements
 import /src/plain { RestBound }
 import /src/scene { Scene }
 import /src/slide { Pose }
 import /src/versions { Values, Version }
 
-// A length in meters for each `RestBound`.
+// A length in meters for each `RestBound`, times its weight.
 pub type Offsets = [F64; 6]
 
 // A heading counts as the arc that the end of a car swings through.
@@ -14,6 +15,19 @@ const meters_per_degree = 0.04
 fn scale_of(bound: RestBound) -> F64 {
   if bound % 3 == 2 { meters_per_degree } else { 1.0 }
 }
+
+// The further a car goes, the more a small change moves its rest. Past this distance its place
+// counts for less in proportion, or a long roll would drown out the headings and the other car.
+const full_weight_m = 5.0
+
+fn weight_of(scene: Scene, bound: RestBound) -> F64 {
+  if bound % 3 == 2 { return 1.0 }
+  (rest, met) = (scene.cars[bound / 3].rest, scene.impact)
+  distance_m = gap(rest.x_m, met.x_m).hypot(gap(rest.y_m, met.y_m))
+  full_weight_m / max(distance_m, full_weight_m)
+}
+
+fn gap(a: Bounds, b: Bounds) -> F64 { max(F64(max(a.low - b.high, b.low - a.high)), 0.0) }
 
 // Steering aims this far inside each bound, since its steps tend to fall a little short.
 const margin_m = 0.002
@@ -25,7 +39,7 @@ pub fn Aim.new(scene: Scene) -> Aim {
   var room: Offsets = [0.0; 6]
   for bound in 0..6 {
     half = F64(measurements.of_rest_bound(bound).bounds(scene).width()) / 2.0 * scale_of(bound)
-    room[bound] = half - min(half / 2.0, margin_m)
+    room[bound] = (half - min(half / 2.0, margin_m)) * weight_of(scene, bound)
   }
 
   Aim { room }
@@ -50,7 +64,7 @@ fn offsets_of(scene: Scene, version: Version, rests: [Pose; 2]) -> Offsets {
   for bound in 0..6 {
     rest = measurements.of_rest_bound(bound)
     offset = F64(rest.value(scene, version, rests)) - F64(rest.bounds(scene).middle())
-    offsets[bound] = offset * scale_of(bound)
+    offsets[bound] = offset * scale_of(bound) * weight_of(scene, bound)
   }
 
   offsets

@@ -21,6 +21,10 @@ test "over a third of walks find a fit where 50 million random versions find non
   expect found.size > 10 and found.all(values => is_accepted(scene, Version.of(values)))
 }
 
+test "over a third of walks find a fit though one car rolls on for 120 m" {
+  expect walks(samples.glancing(), 1, 9).size > 3
+}
+
 test "a walk finds the one speed that a straight skid allows" {
   file =
     samples.rear_end_file.replace(": 72", `: "0 to 500"`).replace("8.2 +- 0.5", "8.194 +- 0.001")
