@@ -4,6 +4,7 @@ import /src/bounds { Bounds }
 import /src/measurements { Measurement }
 import /src/scene { Scene }
 import /src/versions { Values, value_count }
+import ./levers { Lever }
 import ./trials { Aim, Offsets, Trial, Trials }
 
 // The bounds that steering keeps each of a version's `Values` within.
@@ -27,8 +28,9 @@ const nudges: List<F32> = measurements.starting().map(nudge_of)
 // The slopes say little about a change of more than this many nudges.
 const long_step: F32 = 300.0
 
-// How many times a step is refined in each value.
-const sweeps = 200
+// Moving a rest a meter within its bounds costs this share of a long step, which is next to
+// nothing.
+const room_cost = 1e-3
 
 // How far the rests move from those of `from`, for each unit of each value.
 pub type Slopes { from: Trial, per_value: [Offsets; value_count] }
@@ -58,27 +60,29 @@ pub fn Slopes.measure(scene: Scene, from: Trial, limits: Limits, edit trials: Tr
 // Returns the values that should miss least. `damping` is the cost of a long step, in square
 // meters, so more of it gives a shorter one.
 pub fn Slopes.step(self, aim: Aim, limits: Limits, damping: F64) -> Values {
-  var change = [0.0; value_count], offsets = @from.offsets
-  for _ in 0..sweeps {
-    for at, limit in limits {
-      if limit.is_exact() { continue }
-
-      // This makes the best change in one value, with the others as they are.
-      cost = damping / F64(min(limit.width(), nudges[at] * long_step)).powi(2)
-      var gradient = cost * change[at], curvature = cost
-      for bound, slope in @per_value[at] {
-        gradient += slope * aim.excess(offsets, bound)
-        curvature += slope * slope
-      }
-
-      value = F64(@from.values[at])
-      best =
-        (change[at] - gradient / curvature).clamp(F64(limit.low) - value, F64(limit.high) - value)
-      for bound, slope in @per_value[at] { offsets[bound] += slope * (best - change[at]) }
-      change[at] = best
-    }
+  var all = List<Lever>(), misses: Offsets = [0.0; 6]
+  for at, limit in limits {
+    value = F64(@from.values[at])
+    long = if limit.is_exact() { nudges[at] } else { min(limit.width(), nudges[at] * long_step) }
+    all.push(Lever {
+      effect: @per_value[at],
+      cost: damping / F64(long).powi(2),
+      low: F64(limit.low) - value,
+      high: F64(limit.high) - value,
+    })
   }
 
+  // The point that each rest is aimed at can move too, to anywhere in its room.
+  offsets = @from.offsets
+  for bound, room in aim.room {
+    misses[bound] = aim.excess(offsets, bound)
+    aimed = offsets[bound].clamp(-room, room)
+    var effect: Offsets = [0.0; 6]
+    effect[bound] = -1.0
+    all.push(Lever { effect, cost: damping * room_cost, low: -room - aimed, high: room - aimed })
+  }
+
+  change = levers.best_moves(all, misses)
   var values = @from.values
   for at, limit in limits {
     values[at] = (values[at] + F32(change[at])).clamp(limit.low, limit.high)  // The sum is rounded.

@@ -107,6 +107,9 @@ pub fn Walk.push(edit self, fit: Values, end: End) {
 const max_moves = 30
 const steps_per_move = 6
 
+// With any less, rounding would spoil the equations for a step.
+const least_damping = 1e-7
+
 // A usual walk's slides take a few hundred thousand steps. This ends one on ice in under a second.
 const max_slide_steps = 10_000_000
 
@@ -131,7 +134,7 @@ fn Walk.improve(edit self, from: Trial, limits: Limits, edit damping: F64) -> Tr
   for _ in 0..steps_per_move {
     if @trials.attempt(@scene, measured.step(@aim, limits, damping)) is some(next)
         and (next.fits or @aim.miss(next.offsets) < @aim.miss(from.offsets)) {
-      damping /= 5.0
+      damping = max(damping / 5.0, least_damping)
       return next
     }
 
