@@ -43,7 +43,8 @@ fn rough_turns(heading_deg: F32, measured: Bounds) -> Int {
   ((heading_deg - measured.middle()) / 360.0 + 0.5).floor().to_int_clamped(-(1 << 40), 1 << 40)
 }
 
-fn extra_turns(heading_deg: F32, measured: Bounds) -> Int {
+// Returns how many whole turns `nearest_heading` takes off.
+pub fn extra_turns(heading_deg: F32, measured: Bounds) -> Int {
   turns = rough_turns(heading_deg, measured)
   if measured.has(without_turns(heading_deg, turns)) { return turns }
 

@@ -73,7 +73,7 @@ pub fn Slopes.step(self, aim: Aim, limits: Limits, damping: F64) -> Values {
   }
 
   // The point that each rest is aimed at can move too, to anywhere in its room.
-  offsets = @from.offsets
+  offsets = aim.offsets(@from)
   for bound, room in aim.room {
     misses[bound] = aim.excess(offsets, bound)
     aimed = offsets[bound].clamp(-room, room)

@@ -43,7 +43,7 @@ const walks_per_round = 32
 
 // The rounds take a few seconds on four cores. Where slides are long, the steps run out first.
 pub const usual_rounds = 20
-const max_slide_steps = 600_000_000
+const max_slide_steps = 800_000_000
 
 // Steers until some version fits, or the rounds run out.
 pub fn find(scene: Scene, seed: u64, rounds: Size = usual_rounds) -> Version? {
@@ -91,14 +91,15 @@ pub fn home_in(scene: Scene, seed: u64, usual: [Fit], rounds: Size = usual_round
   }
 }
 
-// The walks of a round take the ends in turn. Half start near that end's leader, if anything has
-// fitted, and the rest start afresh, since the fits may lie in several separate regions.
+// The walks of a round take the ends in turn. The fits may lie in several separate regions. So once
+// something has fitted, some walks start near that end's leader, some start afresh, and some give
+// the leader other turns.
 fn walk_outward(edit walker: Walk, at: Size, leaders: [Values]) {
   end = at % ends.size
-  found = if at < walks_per_round / 2 and leaders.get(end) is some(leader) {
-    walker.find_near(leader)
-  } else {
-    walker.find()
+  found = match (at / ends.size % 3, leaders.get(end)) {
+    (0, some(leader)) => walker.find_near(leader)
+    (2, some(leader)) => walker.find_respun(leader)
+    else => walker.find()
   }
 
   if found is some(fit) { walker.push(fit, ends[end]) }

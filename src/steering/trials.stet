@@ -11,6 +11,7 @@ pub type Offsets = [F64; 6]
 
 // A heading counts as the arc that the end of a car swings through.
 const meters_per_degree = 0.04
+const meters_per_turn = 360.0 * meters_per_degree
 
 fn scale_of(bound: RestBound) -> F64 {
   if bound % 3 == 2 { meters_per_degree } else { 1.0 }
@@ -32,8 +33,13 @@ fn gap(a: Bounds, b: Bounds) -> F64 { max(F64(max(a.low - b.high, b.low - a.high
 // Steering aims this far inside each bound, since its steps tend to fall a little short.
 const margin_m = 0.002
 
+// For each car, how many whole turns its heading at rest is past the measured one,
+// counterclockwise.
+pub type Turns = [Int; 2]
+
 // Where steering wants the cars to stop: how far each rest may be from the middle of its bounds.
-pub data Aim { room: Offsets }
+// With no `turns`, any will do, and the slopes lead to the nearest.
+pub data Aim { room: Offsets, turns: Turns? = none }
 
 pub fn Aim.new(scene: Scene) -> Aim {
   var room: Offsets = [0.0; 6]
@@ -45,19 +51,34 @@ pub fn Aim.new(scene: Scene) -> Aim {
   Aim { room }
 }
 
+// Returns how far a trial's cars stop from the aim, counting the turns that they're out by.
+pub fn Aim.offsets(self, trial: Trial) -> Offsets {
+  var offsets = copy trial.offsets
+  for car, wanted in @turns else trial.turns {
+    offsets[3 * car + 2] += F64(trial.turns[car] - wanted) * meters_per_turn
+  }
+
+  offsets
+}
+
+pub fn Aim.is_met(self, trial: Trial) -> Bool {
+  trial.fits and (@turns is none or @turns == trial.turns)
+}
+
 pub fn Aim.excess(self, offsets: Offsets, bound: RestBound) -> F64 {
   offsets[bound] - offsets[bound].clamp(-@room[bound], @room[bound])
 }
 
 // Returns the sum of the squares of how far the rests miss.
-pub fn Aim.miss(self, offsets: Offsets) -> F64 {
+pub fn Aim.miss(self, trial: Trial) -> F64 {
+  offsets = @offsets(trial)
   var sum = 0.0
   for bound in 0..6 { sum += @excess(offsets, bound).powi(2) }
   sum
 }
 
 // A version whose cars collide, and how far they stop from the middles of their bounds.
-pub data Trial { values: Values, offsets: Offsets, fits: Bool }
+pub data Trial { values: Values, offsets: Offsets, turns: Turns, fits: Bool }
 
 fn offsets_of(scene: Scene, version: Version, rests: [Pose; 2]) -> Offsets {
   var offsets: Offsets = [0.0; 6]
@@ -70,11 +91,18 @@ fn offsets_of(scene: Scene, version: Version, rests: [Pose; 2]) -> Offsets {
   offsets
 }
 
+fn turns_of(scene: Scene, rests: [Pose; 2]) -> Turns {
+  [first, second] = scene.cars
+  [
+    plain.extra_turns(rests[0].heading_deg, first.rest.heading_deg),
+    plain.extra_turns(rests[1].heading_deg, second.rest.heading_deg),
+  ]
+}
+
 // Returns how far a rest moved since an earlier trial. A heading goes the short way round.
 pub fn Trial.moved_since(self, earlier: Trial, bound: RestBound) -> F64 {
   moved = @offsets[bound] - earlier.offsets[bound]
-  turn = 360.0 * meters_per_degree
-  if bound % 3 == 2 { moved - turn * (moved / turn).round() } else { moved }
+  if bound % 3 == 2 { moved - meters_per_turn * (moved / meters_per_turn).round() } else { moved }
 }
 
 pub type Trials {
@@ -102,7 +130,7 @@ pub fn Trials.attempt(edit self, scene: Scene, values: Values) -> Trial? {
   @steps += steps
   fits = plain.accepts(scene, version, rests)
   if fits { @accepted.push(version) } else { @rejected += 1 }
-  Trial { values, offsets: offsets_of(scene, version, rests), fits }
+  Trial { values, offsets: offsets_of(scene, version, rests), turns: turns_of(scene, rests), fits }
 }
 
 pub fn Trials.append(edit self, later: Trials) {

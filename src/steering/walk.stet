@@ -6,7 +6,7 @@ import /src/measurements { Measurement }
 import /src/scene { CarIndex, Scene }
 import /src/versions { Values, value_count }
 import ./slopes { Limits, Slopes }
-import ./trials { Aim, Trial, Trials }
+import ./trials { Aim, Trial, Trials, Turns }
 
 // One end of a car's speed. The sign is -1 for its slowest, and 1 for its fastest.
 pub data End { car: CarIndex, sign: F32 }
@@ -50,7 +50,8 @@ fn Walk.draw(edit self) -> Values {
 
 const draws_per_start = 4
 
-// Looks for a fit, starting from the nearest of a few random versions.
+// Looks for a fit, starting from the nearest of a few random versions. If that leads nowhere, half
+// of the walks try other turns from where they ended.
 pub fn Walk.find(edit self) -> Values? {
   var starts = List<Trial>()
   for _ in 0..draws_per_start {
@@ -58,8 +59,35 @@ pub fn Walk.find(edit self) -> Values? {
     if @trials.attempt(@scene, values) is some(trial) { starts.push(trial) }
   }
 
-  start = try starts.min_by(trial => @aim.miss(trial.offsets))
-  @settle(start, @limits)
+  start = try starts.min_by(trial => @aim.miss(trial))
+  nearest = @approach(start, @aim, @limits)
+  if nearest.fits { return nearest.values }
+  if @rng.chance(0.5) { @respin(nearest) } else { none }
+}
+
+// Looks for a fit with other turns than a known one has.
+pub fn Walk.find_respun(edit self, fit: Values) -> Values? {
+  @respin(try @trials.attempt(@scene, fit))
+}
+
+const changes_of_turns: [Turns; 8] = [
+  [-1, -1],
+  [-1, 0],
+  [-1, 1],
+  [0, -1],
+  [0, 1],
+  [1, -1],
+  [1, 0],
+  [1, 1],
+]
+
+// Looks for a fit in which one car or both make a whole turn more or fewer. Such fits are a
+// separate group, since the versions on the way to them stop facing the wrong way.
+fn Walk.respin(edit self, from: Trial) -> Values? {
+  change = changes_of_turns[@rng.below(changes_of_turns.size)]
+  turns = [from.turns[0] + change[0], from.turns[1] + change[1]]
+  aim = Aim { ..@aim, turns }
+  @settle(from, aim, @limits)
 }
 
 // Looks for a fit, starting from a known one with some of its values drawn again. That gets past
@@ -73,7 +101,7 @@ pub fn Walk.find_near(edit self, fit: Values) -> Values? {
 
   if values == fit { return fit }
   start = try @trials.attempt(@scene, values)
-  @settle(start, @limits)
+  @settle(start, @aim, @limits)
 }
 
 const least_stride_kmh: F32 = 0.02
@@ -95,7 +123,8 @@ pub fn Walk.push(edit self, fit: Values, end: End) {
       Bounds { ..limit, high: values[at] }
     }
 
-    if @trials.attempt(@scene, values) is some(start) and @settle(start, limits) is some(further) {
+    if @trials.attempt(@scene, values) is some(start)
+        and @settle(start, @aim, limits) is some(further) {
       best = further
       stride_kmh *= 1.5
     } else {
@@ -113,27 +142,32 @@ const least_damping = 1e-7
 // A usual walk's slides take a few hundred thousand steps. This ends one on ice in under a second.
 const max_slide_steps = 10_000_000
 
-// Moves from `start` toward a fit, and gives up once two moves in a row gain little.
-fn Walk.settle(edit self, start: Trial, limits: Limits) -> Values? {
+fn Walk.settle(edit self, start: Trial, aim: Aim, limits: Limits) -> Values? {
+  nearest = @approach(start, aim, limits)
+  if aim.is_met(nearest) { nearest.values } else { none }
+}
+
+// Moves from `start` toward the aim, and gives up once two moves in a row gain little.
+fn Walk.approach(edit self, start: Trial, aim: Aim, limits: Limits) -> Trial {
   var best = start, damping = 0.03, was_slow = false
   for _ in 0..max_moves {
-    if best.fits or @trials.steps > max_slide_steps { break }
-    next = try @improve(best, limits, edit damping)
-    is_slow = @aim.miss(next.offsets) > 0.9 * @aim.miss(best.offsets)
+    if aim.is_met(best) or @trials.steps > max_slide_steps { break }
+    next = @improve(best, aim, limits, edit damping) else break
+    is_slow = aim.miss(next) > 0.9 * aim.miss(best)
     best = next
     if is_slow and was_slow { break }
     was_slow = is_slow
   }
 
-  if best.fits { best.values } else { none }
+  best
 }
 
-// Tries shorter and shorter steps, until one fits or misses by less than `from` does.
-fn Walk.improve(edit self, from: Trial, limits: Limits, edit damping: F64) -> Trial? {
+// Tries shorter and shorter steps, until one meets the aim or misses by less than `from` does.
+fn Walk.improve(edit self, from: Trial, aim: Aim, limits: Limits, edit damping: F64) -> Trial? {
   measured = Slopes.measure(@scene, from, limits, edit @trials)
   for _ in 0..steps_per_move {
-    if @trials.attempt(@scene, measured.step(@aim, limits, damping)) is some(next)
-        and (next.fits or @aim.miss(next.offsets) < @aim.miss(from.offsets)) {
+    if @trials.attempt(@scene, measured.step(aim, limits, damping)) is some(next)
+        and (aim.is_met(next) or aim.miss(next) < aim.miss(from)) {
       damping = max(damping / 5.0, least_damping)
       return next
     }

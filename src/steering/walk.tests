@@ -45,3 +45,27 @@ test "a walk gives up if the cars never collide, or nothing can be changed" {
   scene = samples.parsed(samples.rear_end_file.replace(": 72", each(`: "-9 to 0"`, ": 90")))
   expect walks(scene, 1, 2).is_empty()
 }
+
+test "from a fit, walks find others in which either car makes a whole turn more or fewer" {
+  scene = samples.glancing()
+  fit = walks(scene, 1, 9).first_where(values => whole_turns(scene, values) == [-1, 0])
+    else panic("no fit")
+  found = List.filled_by(24, at => {
+    var walk = Walk(scene, random.stream(2, at))
+    walk.find_respun(fit)
+  })
+
+  turns = found.filter_map(values => whole_turns(scene, try values))
+  expect turns.has([0, 0]) and turns.has([-1, 1]) and not turns.has([-1, 0])
+}
+
+// In the glancing crash, each car ends up within 60° of the way that it faced.
+fn whole_turns(scene: Scene, values: Values) -> List<Int> {
+  version = Version.of(values)
+  expect is_accepted(scene, version)
+  rests = plain.rests(scene, version) else panic("no impact")
+  [0, 1].map(car => {
+    turned_deg = rests[car].heading_deg - version.cars[car].heading_deg
+    (turned_deg / 360.0).round().to_int() else panic("a heading is finite")
+  })
+}
