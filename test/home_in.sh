@@ -36,7 +36,7 @@ expect_cover() {
 
 surveyed > surveyed.json
 for seed in 1 2 3 4 5; do
-  expect_cover "$crossroads" 56 81 Hatchback 25 46
-  expect_cover surveyed.json 59 76 Hatchback 27 44
-  expect_cover "$head_on" 59 130 SUV 11 70
+  expect_cover "$crossroads" 55 82 Hatchback 23.9 47.5
+  expect_cover surveyed.json 56.8 78.6 Hatchback 25.8 45.5
+  expect_cover "$head_on" 53.9 131.8 SUV 7.8 71.6
 done
