@@ -69,6 +69,26 @@ pub fn Overlap.answer(self, scene: Scene, seed: u64, tries: Size?) -> SteeredFit
     fit.meets_every_bound(scene) and @speeds_kmh.has(fit.version.cars[@car].speed_kmh)
   }
 
+  // No answer that steering can give waits for a long search.
+  claim before search.search(_, _, count) { count <= 1000 or steering.find returned none }
+  claim before search.default_tries(_, _) { steering.find returned none }
+
+  // It only gives up once all the tries and steering have found nothing, at just these speeds.
+  claim if result is none {
+    last search.search(searched, drawn_from, count) returned found
+      and found.fits.is_empty()
+      and last steering.find(steered_in, steered_from, rounds) returned none
+      and identical((searched, steered_in), (@narrow(scene), @narrow(scene)))
+      and (drawn_from, steered_from, rounds) == (seed, seed, steering.usual_rounds)
+      and if tries is some(given) {
+        count == given
+      } else {
+        last search.default_tries(piloted, _) returned usual
+          and identical(piloted, searched)
+          and count == usual
+      }
+  }
+
   narrowed = @narrow(scene)
   findings = search.search(narrowed, seed, tries else search.default_tries(narrowed, seed))
   version = findings.fits.first().map(fit => fit.version(narrowed, seed))
