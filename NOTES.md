@@ -24,6 +24,7 @@
    a length that spans under 1 mm among the fits, or an angle that spans under 0.01°.
 10. Homing in never narrows a full range, and never changes the usual search's fits, counts or ranking.
 11. `--could` says YES only for a version that fits the scene at one of the speeds that I asked about.
+    It says NOTHING FITS only after all the tries, and steering.
 12. Skid marks never change which versions fit, the rest of the report, the CSV, the picture or a replay.
 
 ## Other rules that a user would notice

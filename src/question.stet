@@ -3,6 +3,7 @@ import ./bounds { Bounds }
 import ./scene { CarIndex, Scene }
 import ./search
 import ./steering/steering { SteeredFit }
+import ./versions { Version }
 
 // As the user asks it, such as "Sedan=0 to 50".
 pub data Question { name: Text, speeds: Text }
@@ -63,7 +64,15 @@ fn Overlap.narrow(self, take scene: Scene) -> Scene {
   scene
 }
 
-// Searches these speeds alone, and then steers if it has to. Returns one fit, if it finds any.
+// These take next to no time, and often hold a fit.
+const first_tries = 1000
+
+fn first_fit(scene: Scene, seed: u64, tries: Size) -> Version? {
+  search.search(scene, seed, tries).fits.first().map(fit => fit.version(scene, seed))
+}
+
+// Returns one fit at these speeds, if it finds any. Steering usually finds one far sooner than a
+// long search does, so that comes last.
 pub fn Overlap.answer(self, scene: Scene, seed: u64, tries: Size?) -> SteeredFit? {
   claim if result is some(fit) {
     fit.meets_every_bound(scene) and @speeds_kmh.has(fit.version.cars[@car].speed_kmh)
@@ -90,9 +99,9 @@ pub fn Overlap.answer(self, scene: Scene, seed: u64, tries: Size?) -> SteeredFit
   }
 
   narrowed = @narrow(scene)
-  findings = search.search(narrowed, seed, tries else search.default_tries(narrowed, seed))
-  version = findings.fits.first().map(fit => fit.version(narrowed, seed))
-    else try steering.find(narrowed, seed)
+  version = first_fit(narrowed, seed, min(tries else first_tries, first_tries))
+    else steering.find(narrowed, seed)
+    else try first_fit(narrowed, seed, tries else search.default_tries(narrowed, seed))
   if not version.starts_within(narrowed) {
     panic("a fit is outside the speeds that were asked about")
   }

@@ -34,6 +34,16 @@ expect_yes surveyed.json 'Sedan=57' 'Sedan at 57'
 expect_yes surveyed.json 'Sedan=78.2 to 200' 'Sedan at 78.2 to 110'
 expect_yes "$head_on" 'SUV=0 to 8' 'SUV at 0 to 8'
 
+# The Sedan hardly touched a parked car. Steering keeps clear of the very ends of its speeds, so it
+# never sees them collide, and only the whole search finds a fit.
+sed 's/"20 to 110"/"-500 to 0.004"/; s/"0 to 90"/0/
+  s/"rest": .*/"rest": { "x_m": "0 +- 5", "y_m": "0 +- 5", "heading_deg": "0 to 360" }/' \
+  "$crossroads" > touch.json
+expect_yes touch.json 'Sedan=-500 to 1' 'Sedan at -500 to 0.004'
+if "$PROGRAM" touch.json -n 1000 --could 'Sedan=-500 to 1' > report; then
+  fail "it shouldn't find that fit without the whole search"
+fi
+
 code=0
 "$PROGRAM" "$crossroads" --could 'Sedan=120 to 130' > report 2> error || code=$?
 [ $code = 2 ] && [ ! -s report ] && grep -q overlap error || fail "there should be no overlap"
