@@ -1,13 +1,7 @@
 # Notes
 
 ## Open questions about the spec
-- **Does a car's "slowest version" mean the slowest at impact, or before braking?** The ticket on skid
-  marks takes each end of the speed before braking from the car's slowest or fastest version. But each
-  version has its own grip, so the slowest at impact needn't be the slowest before braking, and a range
-  from the ends at impact can leave out versions that fit. That breaks rule 5, so the program takes
-  the slowest and the fastest before braking, of all the fits. The two agree in all the ticket's cases.
-  They differ if the example's Hatchback has `"skid_m": "14 +- 1"`. With `-n 10000000` it gets 55.4 to
-  67.3 km/h, where the ends at impact would give 56.2 to 65.9, and leave out 10 of the 102 fits.
+None.
 
 ## Rules that must always hold
 1. Every accepted version, steered or not, meets all the stated measurement bounds when the plain
@@ -59,6 +53,7 @@
 - If nothing fits with `--home-in`, the hint doesn't suggest it again, and the clue is the usual search's.
 - `--could` names its version S1 even if the usual search found it. It always steers if it has to, so
   `--home-in` adds nothing to it. Speeds that share just one end with the scene's overlap there.
+- Any uncertainty below 0 is refused, even one that's too small to change its value.
 - Only `--could` is refused if it's given twice. Any other option takes its last value.
 - `--from` refuses a file if any row is malformed, and not just the one that's replayed. A row needs a
   version's name, 25 cells and a number for each starting value. Its rests' cells may hold anything.

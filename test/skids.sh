@@ -36,6 +36,13 @@ Speed before braking, km/h  All that fit  Skid marks, m
 Hatchback                   31.4 to 40.0              0
 END
 
+# Its slowest and fastest before braking aren't its slowest and fastest at impact.
+skid Hatchback '"20 +- 1"' < "$crossroads" > hatchback.json
+expect_report 0 1514661508 hatchback.json -n 10000000 <<'END'
+Speed before braking, km/h  All that fit  Skid marks, m
+Hatchback                   63.4 to 75.6       19 to 21
+END
+
 cat > van.json <<'END'
 {
   "title": "A van runs into a slow coupe",
