@@ -20,12 +20,10 @@ run() {
   [ "$found" = "$expected" ] || fail "the answers for $scene have changed"
 }
 
-no_locks='s/"locked_wheels": .*/"locked_wheels": [],/'
-ice='s/"0.7 +- 0.08"/"0.1 +- 0.03"/'
-sed "$no_locks" "$crossroads" > "$work/rolling.json"
-sed "$ice" "$crossroads" > "$work/ice.json"
-sed "$no_locks; $ice" "$crossroads" > "$work/rolling_on_ice.json"
-sed '/"rest"/ { s/+- 0.5/+- 2/g; s/+- 10/+- 30/; }' "$crossroads" > "$work/rough.json"
+sed 's/"0.7 +- 0.08"/"0.1 +- 0.03"/' "$crossroads" > "$work/ice.json"
+rolling < "$crossroads" > "$work/rolling.json"
+rolling < "$work/ice.json" > "$work/rolling_on_ice.json"
+rough > "$work/rough.json"
 
 run "$here/day/side_impact.json" 517877965 -n 200000000
 run "$here/day/rear_end.json" 2214162821 -n 200000000

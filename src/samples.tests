@@ -23,7 +23,7 @@ pub fn surveyed_file() -> Text {
 pub fn surveyed() -> Scene { parsed(surveyed_file()) }
 
 // One car rolls on for 120 m. In the faster fits, the cars spin up to three turns further.
-const glancing_file: Str = embed "../test/glancing.json"
+const glancing_file: Str = embed "../test/scenes/glancing.json"
 
 pub fn glancing() -> Scene { parsed(glancing_file) }
 

@@ -1,9 +1,6 @@
 # Helpers for the scripts, which run the built program, $PROGRAM, in an empty folder.
-crossroads="$(dirname "$0")/../examples/crossroads.json"
-head_on="$(dirname "$0")/../slow/day/head_on.json"
-
-# Prints the example with its rests surveyed to 5 cm and 2°.
-surveyed() { sed '/"rest"/ { s/+- 0.5/+- 0.05/g; s/+- 10/+- 2/; }' "$crossroads"; }
+project="$(dirname "$0")/.."
+. "$project/test/scenes.sh"
 
 fail() { echo "$1"; exit 1; }
 
@@ -22,7 +19,7 @@ expect_counts_add_up() {
 run_optimized() {
   work=$(mktemp -d)
   trap 'rm -r "$work"' EXIT
-  (cd "$(dirname "$0")/.." && stet build "slow/$1" -o "$work/program")
+  (cd "$project" && stet build "slow/$1" -o "$work/program")
   shift
   "$work/program" "$@"
 }

@@ -10,8 +10,8 @@ expect_counts() {
   [ "$found" = "$2" ] || fail "$1 has the counts $found"
 }
 
-sed '/"rest"/ { s/+- 0.5/+- 2/g; s/+- 10/+- 30/; }' "$crossroads" > rough.json
+rough > rough.json
 expect_counts rough.json '10398 0 4937586 25415 136 230 10554 5193 10488'
 
-sed 's/"locked_wheels": .*/"locked_wheels": [],/' rough.json > rolling.json
+rough | rolling > rolling.json
 expect_counts rolling.json '155 0 4997455 1605 386 11 105 75 208'

@@ -15,7 +15,7 @@ code=0
 [ $code = 1 ] && grep -q '^NOTHING FITS' report || fail "nothing should fit"
 expect_counts_add_up 1000000
 
-sed 's/"0.7 +- 0.08"/0.02/; s/"locked_wheels": .*/"locked_wheels": [], "rolling_drag": 0.005,/
-  s/"speed_kmh": .*/"speed_kmh": "-500 to 500",/' loose.json > ice.json
+sed 's/"0.7 +- 0.08"/0.02/; s/"speed_kmh": .*/"speed_kmh": "-500 to 500",/' loose.json |
+  rolling 0.005 > ice.json
 "$PROGRAM" ice.json -n 20000 --svg ice.svg > report
 expect_counts_add_up 20000

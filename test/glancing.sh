@@ -3,7 +3,7 @@
 set -e
 . "$(dirname "$0")/common.sh"
 
-scene="$(dirname "$0")/glancing.json"
+scene="$scenes/glancing.json"
 
 expect_yes() {
   "$PROGRAM" "$scene" -n 1000 --seed "$seed" --could "$1=$2" --csv fit.csv > report || true

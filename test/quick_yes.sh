@@ -22,9 +22,9 @@ expect_yes() {
 }
 
 sed 's/Crossroads: .*hatchback/Crossroads on ice/; s/0.7 +- 0.08/0.1 +- 0.02/
-  s/"locked_wheels": .*/"locked_wheels": [], "rolling_drag": "0.01 to 0.02",/
   s/13.6 +- 0.5/100 +- 1/; s/5.5 +- 0.5/27 +- 1/; s/25 +- 10/172 +- 15/
-  s/13 +- 0.5/112 +- 1/; s/12.2 +- 0.5/99 +- 1/; s/193 +- 10/248 +- 15/' "$crossroads" > ice.json
+  s/13 +- 0.5/112 +- 1/; s/12.2 +- 0.5/99 +- 1/; s/193 +- 10/248 +- 15/' "$crossroads" |
+  rolling '"0.01 to 0.02"' > ice.json
 expect_yes ice.json 'Crossroads on ice'
 expect_yes "$crossroads" 'Crossroads: a sedan hits the side of a hatchback'
 expect_yes "$crossroads" 'Crossroads: a sedan hits the side of a hatchback' -n 1000000000000

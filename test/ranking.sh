@@ -12,7 +12,6 @@ expect_report() {
 }
 
 # The hatchback was towed before anyone marked its place. The same versions fit both of these.
-towed() { sed "/\"13 +- 0.5\"/ { s/\"[0-9.]* +- 0.5\"/\"$1\"/g; s/193 +- 10/$2/; }" "$crossroads"; }
 towed '0 +- 1000' '0 to 360' > towed.json
 expect_report towed.json 1000000 1963315858 <<'END'
 The measurement that limits the answer most: Hatchback rest y
@@ -35,8 +34,8 @@ Hatchback rest x                        36%         0%
 Sedan heading                            0%         5%
 END
 
-sed 's/+- 0.5"/+- 1.5"/g; s/25 +- 10/25 +- 20/; s/193 +- 10/193 +- 30/' "$crossroads" > rough.json
-expect_report rough.json 1000000 1085907042 <<'END'
+rests_known_to 1.5 20 30 > paced_out.json
+expect_report paced_out.json 1000000 1085907042 <<'END'
 The measurement that limits the answer most: Hatchback rest y
 If it were known closely, it narrows  Sedan  Hatchback
 Hatchback rest y                         0%        30%
@@ -46,7 +45,7 @@ impact bounce                            3%        15%
 Sedan rest heading                       2%        14%
 END
 
-sed 's/"x_m": "0 +- 0.3"/"x_m": "0 +- 100"/' rough.json > no_impact_x.json
+sed 's/"x_m": "0 +- 0.3"/"x_m": "0 +- 100"/' paced_out.json > no_impact_x.json
 expect_report no_impact_x.json 5000000 76917287 <<'END'
 The measurement that limits the answer most: impact x
 If it were known closely, it narrows  Sedan  Hatchback
@@ -58,30 +57,7 @@ impact bounce                            3%         9%
 END
 
 # Both cars end up facing either side of east, so their headings are at both ends of "0 to 360".
-cat > off_center.json <<'END'
-{
-  "title": "A van runs into a slow coupe",
-  "grip": "0.7 +- 0.05",
-  "impact": { "x_m": "0 +- 0.3", "y_m": 0, "direction_deg": 0 },
-  "cars": [
-    {
-      "name": "Van", "mass_kg": "2000 +- 50", "length_m": 5, "width_m": 2,
-      "locked_wheels": ["front_left", "front_right", "rear_left", "rear_right"],
-      "speed_kmh": "30 to 120", "heading_deg": 0,
-      "contact": { "forward_m": 2.3, "left_m": "0 +- 0.6" },
-      "rest": { "x_m": "12 +- 2", "y_m": "0 +- 3", "heading_deg": "0 to 360" }
-    },
-    {
-      "name": "Coupe", "mass_kg": "1200 +- 50", "length_m": 4.2, "width_m": 1.7,
-      "locked_wheels": ["front_left", "front_right", "rear_left", "rear_right"],
-      "speed_kmh": "0 to 60", "heading_deg": 0,
-      "contact": { "forward_m": -1.8, "left_m": "0 +- 0.6" },
-      "rest": { "x_m": "20 +- 2", "y_m": "0 +- 3", "heading_deg": "0 to 360" }
-    }
-  ]
-}
-END
-expect_report off_center.json 100000 1241480547 <<'END'
+expect_report "$scenes/van.json" 100000 1241480547 <<'END'
 The measurement that limits the answer most: Coupe rest heading
 If it were known closely, it narrows  Van  Coupe
 Coupe rest heading                    13%    15%
@@ -92,7 +68,7 @@ Van rest x                             1%     9%
 END
 
 # Here each rest's y and heading are 0 in every fit, though their bounds are wide.
-sed 's/"0 +- 0.6"/0/; s/0 to 360/0 +- 10/' off_center.json > square.json
+sed 's/"0 +- 0.6"/0/; s/0 to 360/0 +- 10/' "$scenes/van.json" > square.json
 expect_report square.json 100000 768082241 <<'END'
 The measurement that limits the answer most: impact bounce
 If it were known closely, it narrows  Van  Coupe
@@ -103,30 +79,13 @@ road grip                              1%     0%
 END
 
 # Rounding moves these rests sideways by under a micrometer, and further at higher speeds.
-cat > straight.json <<'END'
-{
-  "title": "Straight head-on",
-  "grip": "0.7 +- 0.08",
-  "impact": { "x_m": "0 +- 0.3", "y_m": 0, "direction_deg": 0 },
-  "cars": [
-    { "name": "Sedan", "mass_kg": "1500 +- 40", "length_m": 4.6, "width_m": 1.8,
-      "locked_wheels": ["front_left", "front_right", "rear_left", "rear_right"],
-      "speed_kmh": "0 to 150", "heading_deg": 0, "contact": { "forward_m": 2, "left_m": 0 },
-      "rest": { "x_m": "-0.5 +- 0.5", "y_m": "0 +- 0.5", "heading_deg": "0 +- 10" } },
-    { "name": "Van", "mass_kg": "1900 +- 40", "length_m": 4.9, "width_m": 1.9,
-      "locked_wheels": ["front_left", "front_right", "rear_left", "rear_right"],
-      "speed_kmh": "0 to 150", "heading_deg": 180, "contact": { "forward_m": 2.2, "left_m": 0 },
-      "rest": { "x_m": "6 +- 0.5", "y_m": "0 +- 0.5", "heading_deg": "180 +- 10" } }
-  ]
-}
-END
-expect_report straight.json 200000 3530286990 <<'END'
+expect_report "$scenes/straight.json" 200000 3530286990 <<'END'
 The measurement that limits the answer most: impact bounce
 If it were known closely, it narrows  Sedan  Van
 impact bounce                           57%  55%
 END
 
-sed 's/"20 to 110"/68/; s/"0 to 90"/35/' rough.json > known_speeds.json
+sed 's/"20 to 110"/68/; s/"0 to 90"/35/' paced_out.json > known_speeds.json
 expect_report known_speeds.json 20000 1920765231 <<'END'
 No one measurement clearly limits the answer most.
 END

@@ -22,8 +22,7 @@ Speed before braking, km/h  All that fit  Skid marks, m
 Sedan                       76.5 to 91.9       13 to 15
 END
 
-sed '/"13 +- 0.5"/ { s/"[0-9.]* +- 0.5"/"0 +- 1000"/g; s/193 +- 10/0 to 360/; }' "$crossroads" |
-  skid Sedan '"20 to 22.5"' | skid Hatchback '"6 +- 0.5"' > towed.json
+towed '0 +- 1000' '0 to 360' | skid Sedan '"20 to 22.5"' | skid Hatchback '"6 +- 0.5"' > towed.json
 expect_report 0 2663251652 towed.json -n 1000000 --seed 11 <<'END'
 Speed before braking, km/h   All that fit  Skid marks, m
 Sedan                       77.0 to 111.0     20 to 22.5
@@ -43,29 +42,8 @@ Speed before braking, km/h  All that fit  Skid marks, m
 Hatchback                   63.4 to 75.6       19 to 21
 END
 
-cat > van.json <<'END'
-{
-  "title": "A van runs into a slow coupe",
-  "grip": 0.7,
-  "impact": { "x_m": "0 +- 0.3", "y_m": 0, "direction_deg": 0 },
-  "cars": [
-    {
-      "name": "Van", "mass_kg": "2000 +- 50", "length_m": 5, "width_m": 2,
-      "locked_wheels": ["front_left", "front_right", "rear_left", "rear_right"],
-      "speed_kmh": "30 to 120", "heading_deg": 0,
-      "contact": { "forward_m": 2.3, "left_m": "0 +- 0.6" },
-      "rest": { "x_m": "12 +- 2", "y_m": "0 +- 3", "heading_deg": "0 to 360" }
-    },
-    {
-      "name": "Coupe", "mass_kg": "1200 +- 50", "length_m": 4.2, "width_m": 1.7,
-      "locked_wheels": ["front_left", "front_right", "rear_left", "rear_right"],
-      "speed_kmh": 0, "skid_m": 8, "heading_deg": 0,
-      "contact": { "forward_m": -1.8, "left_m": "0 +- 0.6" },
-      "rest": { "x_m": "20 +- 2", "y_m": "0 +- 3", "heading_deg": "0 to 360" }
-    }
-  ]
-}
-END
+# The Coupe had skidded to a stop, on a road whose grip is known exactly.
+sed 's/"0.7 +- 0.05"/0.7/; s/"0 to 60"/0/' "$scenes/van.json" | skid Coupe 8 > van.json
 expect_report 0 3545178140 van.json -n 100000 <<'END'
 Speed before braking, km/h  All that fit  Skid marks, m
 Coupe                       37.7 to 37.8              8
