@@ -9,14 +9,8 @@ expect_counts_add_up 50000000
 grep -q 'limits the answer most: road grip' report || fail "the grip should limit the answer"
 
 # The example's rests came from a simulated crash at 68 and 35 km/h.
-expect_speed() {
-  awk -F, -v column="$2" 'NR > 1 { print $column }' fits.csv > speeds
-  range=$(grep "^$1  " report | head -n 1 | awk '{ print $2, $4 }')
-  echo "$3" | cat - speeds | awk -v low="${range% *}" -v high="${range#* }" \
-    '$1 < low + 0 || $1 > high + 0 { exit 1 }' || fail "$1 has a speed outside $range"
-}
-expect_speed Sedan 8 68
-expect_speed Hatchback 17 35
+expect_range Sedan 68 68
+expect_range Hatchback 35 35
 
 # Each column's bounds, copied by hand from the scene.
 bounds='0.62 0.78  -0.3 0.3  -0.3 0.3  -10 10  0 0.3  0.4 1
@@ -30,7 +24,4 @@ for version in $(awk -F, 'NR > 1 && NR <= 20 { print $1 }' fits.csv); do
   "$PROGRAM" "$crossroads" --replay "$version" > replay || fail "version $version doesn't replay"
 done
 
-if taskset -c 0 true 2> /dev/null; then
-  "$PROGRAM" "$crossroads" -n 2000001 > all_cores
-  taskset -c 0 "$PROGRAM" "$crossroads" -n 2000001 | diff all_cores -
-fi
+expect_same_on_one_core "$crossroads" -n 2000001

@@ -10,9 +10,8 @@ expect_counts_add_up 100000
 [ "$(count Accepted)" = 100000 ] || fail "the lanes lost a version that fits"
 
 sed 's/"193 +- 10"/"13 +- 10"/; s/"5.5 +- 0.5"/"-5.5 +- 0.5"/' "$crossroads" > wrong.json
-code=0
-"$PROGRAM" wrong.json -n 1000000 > report || code=$?
-[ $code = 1 ] && grep -q '^NOTHING FITS' report || fail "nothing should fit"
+expect_exit 1 wrong.json -n 1000000
+grep -q '^NOTHING FITS' report || fail "nothing should fit"
 expect_counts_add_up 1000000
 
 sed 's/"0.7 +- 0.08"/0.02/; s/"speed_kmh": .*/"speed_kmh": "-500 to 500",/' loose.json |

@@ -6,25 +6,18 @@ set -e
 # Each takes a second or two of processor time, and a whole search on ice takes minutes.
 ulimit -t 20
 
-# Takes a scene, its title and any more options.
-expect_yes() {
-  scene=$1 title=$2
-  shift 2
-  "$PROGRAM" "$scene" --could 'Sedan=60 to 75' --csv fit.csv "$@" > report ||
-    fail "$scene got no quick answer"
-  printf '%s\n\nYES: a version fits with Sedan at 60 to 75 km/h.\n' "$title" | diff - report
-  "$PROGRAM" "$scene" --replay S1 --from fit.csv > replay || fail "$scene's fit doesn't replay"
-
-  if taskset -c 0 true 2> /dev/null; then
-    taskset -c 0 "$PROGRAM" "$scene" --could 'Sedan=60 to 75' --csv one.csv "$@" > one
-    cmp report one && cmp fit.csv one.csv || fail "one core differs for $scene"
-  fi
+# Takes a scene and any more options.
+ask_easy_question() {
+  asked_of=$1
+  shift
+  expect_yes "$asked_of" 'Sedan=60 to 75' 'Sedan at 60 to 75' "$@"
+  expect_same_on_one_core "$asked_of" --could 'Sedan=60 to 75' --csv fit.csv "$@"
 }
 
 sed 's/Crossroads: .*hatchback/Crossroads on ice/; s/0.7 +- 0.08/0.1 +- 0.02/
   s/13.6 +- 0.5/100 +- 1/; s/5.5 +- 0.5/27 +- 1/; s/25 +- 10/172 +- 15/
   s/13 +- 0.5/112 +- 1/; s/12.2 +- 0.5/99 +- 1/; s/193 +- 10/248 +- 15/' "$crossroads" |
   rolling '"0.01 to 0.02"' > ice.json
-expect_yes ice.json 'Crossroads on ice'
-expect_yes "$crossroads" 'Crossroads: a sedan hits the side of a hatchback'
-expect_yes "$crossroads" 'Crossroads: a sedan hits the side of a hatchback' -n 1000000000000
+ask_easy_question ice.json
+ask_easy_question "$crossroads"
+ask_easy_question "$crossroads" -n 1000000000000

@@ -55,17 +55,15 @@ expect_report 0 3914595065 sedan.json -n 1000000 --could 'Sedan=0 to 65' < /dev/
 
 skid Sedan '"2 +- 3"' < "$crossroads" > negative.json
 sed 's/"0 to 90"/"-10 to 90"/' "$crossroads" | skid Hatchback 5 > reversing.json
-for scene in negative.json reversing.json; do
-  code=0
-  "$PROGRAM" $scene -n 1000 > report 2> error || code=$?
-  [ $code = 2 ] && [ ! -s report ] && grep -q skid_m error || fail "$scene should be refused"
-done
+expect_refusal skid_m negative.json -n 1000
+expect_refusal skid_m reversing.json -n 1000
 
-# Takes a car, its column of the CSV, and its shortest and longest marks. The range has to cover
-# every fit, with no more than a tenth to spare.
+# Takes a car, and its shortest and longest marks. The range has to cover every fit, with no more
+# than a tenth to spare.
 expect_every_fit() {
   range=$(sed -n '/^Speed before braking/,/^$/p' report | awk -v car="$1" '$1 == car { print $2, $4 }')
-  awk -F, -v column="$2" -v short="$3" -v long="$4" -v low="${range% *}" -v high="${range#* }" '
+  awk -F, -v column="$(speed_column "$1")" -v short="$2" -v long="$3" \
+    -v low="${range% *}" -v high="${range#* }" '
     function before(marks) { return 3.6 * sqrt(($column / 3.6) ^ 2 + 2 * 9.81 * $2 * marks) }
     NR == 2 || NR > 2 && before(short) < least { least = before(short) }
     NR == 2 || NR > 2 && before(long) > most { most = before(long) }
@@ -76,14 +74,14 @@ expect_every_fit() {
 # The Coupe's speed at impact is the same in every fit, so only the grip sets its ends.
 sed 's/"grip": 0.7/"grip": "0.7 +- 0.1"/' van.json > any_grip.json
 "$PROGRAM" any_grip.json -n 100000 --csv fits.csv > report
-expect_every_fit Coupe 17 8 8
+expect_every_fit Coupe 8 8
 
 # The Hatchback's slowest and fastest at impact would give 56.2 to 65.9, and leave out ten fits.
 skid Hatchback '"14 +- 1"' < sedan.json > both.json
 for steering in '' --home-in; do
   "$PROGRAM" both.json -n 10000000 $steering --csv fits.csv --svg scene.svg > report
-  expect_every_fit Sedan 8 13 15
-  expect_every_fit Hatchback 17 13 15
+  expect_every_fit Sedan 13 15
+  expect_every_fit Hatchback 13 15
 
   "$PROGRAM" "$crossroads" -n 10000000 $steering --csv bare.csv --svg bare.svg > bare
   sed '/^Speed before braking/,/^$/d' report | cmp bare - && cmp bare.csv fits.csv &&
