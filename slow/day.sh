@@ -1,8 +1,9 @@
 #!/bin/sh
 # Times an expert's runs for a day's cases: slow/day.sh PROGRAM
 #
-# Each checksum covers the report, the CSV and the picture. Apart from the ranking of the
-# measurements and the hints, those are the first release's, which followed every slide to its end.
+# Each report is beside the scenes, in slow/day. Each checksum covers the report, the CSV and the
+# picture. Apart from the ranking of the measurements and the hints, those are the first release's,
+# which followed every slide to its end.
 set -e
 here=$(dirname "$0")
 . "$here/../test/common.sh"
@@ -12,12 +13,13 @@ work=$(mktemp -d)
 trap 'rm -r "$work"' EXIT
 
 run() {
-  scene=$1 expected=$2
+  scene=$1 expected=$2 name=$(basename "$1" .json)
   shift 2
-  /usr/bin/time -q -f "%e s, %M KB: $(basename "$scene" .json)" \
+  /usr/bin/time -q -f "%e s, %M KB: $name" \
     "$program" "$scene" "$@" --csv "$work/csv" --svg "$work/svg" > "$work/report" || [ $? = 1 ]
+  diff -u "$here/day/$name.txt" "$work/report" || fail "the report for $name has changed"
   found=$(cat "$work/report" "$work/csv" "$work/svg" | cksum | cut -d ' ' -f 1)
-  [ "$found" = "$expected" ] || fail "the answers for $scene have changed"
+  [ "$found" = "$expected" ] || fail "the CSV or the picture for $name has changed"
 }
 
 sed 's/"0.7 +- 0.08"/"0.1 +- 0.03"/' "$crossroads" > "$work/ice.json"

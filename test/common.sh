@@ -12,6 +12,14 @@ expect_exit() {
   [ $code = "$wanted_code" ] || fail "$* exits with $code, not $wanted_code: $(cat error)"
 }
 
+# Takes the name of a file in test/reports, an exit code and the program's arguments.
+expect_report() {
+  expected="$project/test/reports/$1.txt"
+  shift
+  expect_exit "$@"
+  diff -u "$expected" report || fail "the report isn't the one in $expected"
+}
+
 # Takes words that the reason has to contain, and the program's arguments.
 expect_refusal() {
   reason=$1

@@ -3,16 +3,17 @@
 set -e
 . "$(dirname "$0")/common.sh"
 
-# Takes the Hatchback's speeds, a number of tries, the whole report's checksum and the reason given.
-expect_warning() {
+# Prints that crash. Takes the Hatchback's speeds.
+backing_out() {
   sed "s/Crossroads: .*hatchback/The Hatchback was backing out/; s/0 to 90/$1/
     s/13.6 +-/13.35 +-/; s/5.5 +-/-3.19 +-/; s/25 +-/346.7 +-/
-    s/13 +-/13.43 +-/; s/12.2 +-/0.91 +-/; s/193 +-/357.1 +-/" "$crossroads" > backing.json
-  "$PROGRAM" backing.json -n "$2" > report
-  grep -qxF "WARNING: Hatchback fits near 0 km/h, where the search of its speed ends. $4" report ||
-    fail "there's no warning for $1 km/h"
-  [ "$(cksum < report | cut -d ' ' -f 1)" = "$3" ] || fail "the rest of the report for $1 is wrong"
+    s/13 +-/13.43 +-/; s/12.2 +-/0.91 +-/; s/193 +-/357.1 +-/" "$crossroads"
 }
 
-expect_warning '0 to 20' 20000000 1110416596 "Reversing wasn't tried."
-expect_warning '-30 to 0' 5000000 2575100170 "Speeds beyond that weren't tried."
+# The warning ends "Reversing wasn't tried."
+backing_out '0 to 20' > forward.json
+expect_report reversing_untried 0 forward.json -n 20000000
+
+# It ends "Speeds beyond that weren't tried."
+backing_out '-30 to 0' > backward.json
+expect_report reversing_only 0 backward.json -n 5000000

@@ -6,52 +6,27 @@ set -e
 # Gives the car of that name skid marks, in the scene on standard input.
 skid() { sed "s/\"name\": \"$1\",/& \"skid_m\": $2,/"; }
 
-# Takes an exit code, the whole output's checksum and the arguments, and reads the expected table.
-expect_report() {
-  expected="$1 $2" code=0
-  shift 2
-  "$PROGRAM" "$@" > report || code=$?
-  sed -n '/^Speed before braking/,/^$/ { /./p; }' report > table
-  diff - table || fail "$* has the wrong speeds before braking"
-  [ "$code $(cksum < report | cut -d ' ' -f 1)" = "$expected" ] || fail "$* has the wrong report"
-}
-
 skid Sedan '"14 +- 1"' < "$crossroads" > sedan.json
-expect_report 0 566289762 sedan.json -n 10000000 <<'END'
-Speed before braking, km/h  All that fit  Skid marks, m
-Sedan                       76.5 to 91.9       13 to 15
-END
+expect_report skids_sedan 0 sedan.json -n 10000000
 
 towed '0 +- 1000' '0 to 360' | skid Sedan '"20 to 22.5"' | skid Hatchback '"6 +- 0.5"' > towed.json
-expect_report 0 2663251652 towed.json -n 1000000 --seed 11 <<'END'
-Speed before braking, km/h   All that fit  Skid marks, m
-Sedan                       77.0 to 111.0     20 to 22.5
-Hatchback                    39.0 to 96.4     5.5 to 6.5
-END
+expect_report skids_towed 0 towed.json -n 1000000 --seed 11
 
 skid Hatchback 0 < "$crossroads" > no_length.json
-expect_report 0 128873943 no_length.json -n 1000000 <<'END'
-Speed before braking, km/h  All that fit  Skid marks, m
-Hatchback                   31.4 to 40.0              0
-END
+expect_report skids_no_length 0 no_length.json -n 1000000
 
 # Its slowest and fastest before braking aren't its slowest and fastest at impact.
 skid Hatchback '"20 +- 1"' < "$crossroads" > hatchback.json
-expect_report 0 1514661508 hatchback.json -n 10000000 <<'END'
-Speed before braking, km/h  All that fit  Skid marks, m
-Hatchback                   63.4 to 75.6       19 to 21
-END
+expect_report skids_hatchback 0 hatchback.json -n 10000000
 
 # The Coupe had skidded to a stop, on a road whose grip is known exactly.
 sed 's/"0.7 +- 0.05"/0.7/; s/"0 to 60"/0/' "$scenes/van.json" | skid Coupe 8 > van.json
-expect_report 0 3545178140 van.json -n 100000 <<'END'
-Speed before braking, km/h  All that fit  Skid marks, m
-Coupe                       37.7 to 37.8              8
-END
+expect_report skids_van 0 van.json -n 100000
 
+# There's no table when nothing fits, or in the answer to a question.
 surveyed | skid Sedan '"14 +- 1"' > surveyed.json
-expect_report 1 3031405843 surveyed.json -n 100000 < /dev/null
-expect_report 0 3914595065 sedan.json -n 1000000 --could 'Sedan=0 to 65' < /dev/null
+expect_report skids_surveyed 1 surveyed.json -n 100000
+expect_report skids_could 0 sedan.json -n 1000000 --could 'Sedan=0 to 65'
 
 skid Sedan '"2 +- 3"' < "$crossroads" > negative.json
 sed 's/"0 to 90"/"-10 to 90"/' "$crossroads" | skid Hatchback 5 > reversing.json
