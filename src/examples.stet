@@ -1,23 +1,24 @@
 // Chooses a few accepted versions to show.
-import ./fits { Fits, NamedFit }
+import ./fits { Fit, Fits }
 import ./plain
 import ./scene { Scene }
 import ./slide { Pose }
 import ./speeds
+import ./versions { Name }
 
-pub data Example { label: Text, fit: NamedFit, paths: [List<Pose>; 2] }
+pub data Example { label: Text, name: Name, fit: Fit, paths: [List<Pose>; 2] }
 
 // Returns the typical version, and then each car's slowest and fastest.
 pub fn choose(scene: Scene, seed: u64, fits: Fits) -> List<Example> {
   require not fits.is_empty()
 
-  var chosen: List<Example> = [Example(scene, "typical", fits.named(scene, seed, typical(fits)))]
+  var chosen: List<Example> = [Example(scene, seed, fits, typical(fits), "typical")]
   for index in 0..2 {
     car = scene.cars[index]
     if car.speed_kmh.is_exact() { continue }
     (slowest, fastest) = speeds.extremes(fits, index)
-    chosen.push(Example(scene, "slowest {car.name}", fits.named(scene, seed, slowest)))
-    chosen.push(Example(scene, "fastest {car.name}", fits.named(scene, seed, fastest)))
+    chosen.push(Example(scene, seed, fits, slowest, "slowest {car.name}"))
+    chosen.push(Example(scene, seed, fits, fastest, "fastest {car.name}"))
   }
 
   chosen
@@ -37,13 +38,15 @@ fn typical(fits: Fits) -> Size {
 fn nearest(fits: Fits, first_kmh: F32, second_kmh: F32) -> Size {
   var best: Size = 0, least = F32.infinity()
   for at in 0..fits.size() {
-    distance = (fits.speed_at(at, 0) - first_kmh).hypot(fits.speed_at(at, 1) - second_kmh)
+    distance = (fits.impact_kmh(at, 0) - first_kmh).hypot(fits.impact_kmh(at, 1) - second_kmh)
     if distance < least { (best, least) = (at, distance) }
   }
 
   best
 }
 
-fn Example.new(scene: Scene, label: Str, fit: NamedFit) -> Example {
-  Example { label, fit, paths: plain.paths(scene, fit.version) else panic("a fit has an impact") }
+fn Example.new(scene: Scene, seed: u64, fits: Fits, at: Size, label: Str) -> Example {
+  fit = fits.fit_at(scene, seed, at)
+  paths = plain.paths(scene, fit.version) else panic("a fit has an impact")
+  Example { label, name: fits.name_at(at), fit, paths }
 }

@@ -25,7 +25,7 @@ test "the ends may be steered, and the typical version is too only with under 10
     ((a, b)) => samples.steered_with_speeds(F32(a), F32(b))
   )
   chosen = choose(samples.crossroads(), 1, Fits { usual, steered, is_homed_in: true })
-  expect chosen.map(example => "{example.fit.name}").join(" ") == "{expected} S1 S3 S1 S4"
+  expect chosen.map(example => "{example.name}").join(" ") == "{expected} S1 S3 S1 S4"
 }
 
 test "with few usual fits, one of them is typical if it's nearest to the midpoints" {

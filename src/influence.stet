@@ -4,10 +4,9 @@
 // The spread of the speeds inside a group is what would be left if it were known closely.
 import parallel
 import ./deciles { Decile }
+import ./fits { PackedFit }
 import ./measurements { Measurement }
 import ./scene { Car, CarIndex, Scene }
-import ./search { Fit }
-import ./speeds
 
 // With fewer fits than this, a ranking would be mostly chance.
 pub const min_fits = 100
@@ -42,7 +41,7 @@ pub data Influence { measurement: Measurement, cars: [Spread; 2] }
 fn Influence.removed_variance(self) -> F64 { @cars.sum(car => car.overall() - car.remaining()) }
 
 // Returns the measurements that clearly affect a speed, with the one that limits it most first.
-pub fn rank(scene: Scene, seed: u64, fits: [Fit]) -> List<Influence> {
+pub fn rank(scene: Scene, seed: u64, fits: [PackedFit]) -> List<Influence> {
   require fits.size >= min_fits
 
   candidates = measurements.all().filter(measurement => measurement is not :of_car(_, :speed))
@@ -54,7 +53,7 @@ pub fn rank(scene: Scene, seed: u64, fits: [Fit]) -> List<Influence> {
     .sorted_by(influence => -influence.removed_variance())
 }
 
-fn value_in(fit: Fit, measurement: Measurement, scene: Scene, seed: u64) -> F32 {
+fn value_in(fit: PackedFit, measurement: Measurement, scene: Scene, seed: u64) -> F32 {
   // `Measurement.value` moves a rest heading toward its bounds, and so they'd decide its rounding.
   if measurement is :of_car(car, :rest_heading) { return fit.rests[car].heading_deg }
   measurement.value(scene, fit.version(scene, seed), fit.rests)
@@ -62,7 +61,7 @@ fn value_in(fit: Fit, measurement: Measurement, scene: Scene, seed: u64) -> F32 
 
 // The ranking sees the scene only through `value_in`, where the rests' bounds make no difference.
 pub proof fn ignores_rest_bounds(
-  fit: Fit,
+  fit: PackedFit,
   measurement: Measurement,
   scene: Scene,
   other: Scene,
@@ -79,7 +78,7 @@ pub proof fn ignores_rest_bounds(
 }
 
 // `values` has the measurement's value in each fit.
-fn Influence.new(measurement: Measurement, values: [F32], fits: [Fit]) -> Influence {
+fn Influence.new(measurement: Measurement, values: [F32], fits: [PackedFit]) -> Influence {
   groups = if is_too_close_to_measure(measurement, values) {
     List.filled(values.size, Decile(0))
   } else if measurement.is_angle() {
@@ -120,11 +119,11 @@ fn Group.add(edit self, value: F64) {
   @squares += deviation * (value - @mean)
 }
 
-fn spread_of(car: CarIndex, fits: [Fit], group_of_fit: [Decile]) -> Spread {
+fn spread_of(car: CarIndex, fits: [PackedFit], group_of_fit: [Decile]) -> Spread {
   var whole = Group {}, groups = [Group {}; deciles.count]
   for at, fit in fits {
-    whole.add(speeds.speed_of(fit, car))
-    groups[group_of_fit[at]].add(speeds.speed_of(fit, car))
+    whole.add(fit.speeds_kmh[car])
+    groups[group_of_fit[at]].add(fit.speeds_kmh[car])
   }
 
   Spread {

@@ -3,6 +3,7 @@ import ./bounds { Bounds }
 import ./plain
 import ./samples
 import ./scene { Car }
+import ./search
 import ./slide { Pose }
 import ./versions { Version }
 
@@ -42,7 +43,7 @@ test "in a real search, the vaguest measurement is the one that limits the answe
 
 // Makes up a fit whose two speeds go round a circle as this angle does. Knowing the angle to a
 // tenth of a turn, whichever tenth that is, takes `(sin 18° / (π / 10))²` off their variance of 1.
-fn circling(number: Size, degrees: F32) -> Fit {
+fn circling(number: Size, degrees: F32) -> PackedFit {
   samples.fit_with_speeds(number, degrees.to_radians().cos(), degrees.to_radians().sin())
 }
 
@@ -79,7 +80,7 @@ test "any angle that could be anything is ranked by tenths of one turn" (turns: 
     var rests = [Pose { x_m: 0.0, y_m: 0.0, heading_deg: 0.0 }; 2]
     if measurement is :of_car(car, :rest_heading) { rests[car].heading_deg = F32(number) * 3.6 }
     degrees = measurement.value(scene, versions.draw(scene, 1, number), rests)
-    Fit { ..circling(number, degrees), rests }
+    PackedFit { ..circling(number, degrees), rests }
   })
 
   most = rank(scene, 1, fits).first() else panic("nothing limits it")
@@ -97,7 +98,7 @@ fn widened(edit rng: random.Rng, bounds: Bounds, limit: F32) -> Bounds {
 
 test "the same fits get the same ranking, however wide the rests' bounds are" (seed: u64) {
   scene = samples.crossroads()
-  var rng = random.new(seed), wider = copy scene, fits = List<Fit>()
+  var rng = random.new(seed), wider = copy scene, fits = List<PackedFit>()
   for edit car in wider.cars {
     car.rest.x_m = widened(edit rng, car.rest.x_m, 1000.0)
     car.rest.y_m = widened(edit rng, car.rest.y_m, 1000.0)
@@ -109,7 +110,7 @@ test "the same fits get the same ranking, however wide the rests' bounds are" (s
     var rests = [any_pose(edit rng, scene.cars[0]), any_pose(edit rng, scene.cars[1])]
     speeds_kmh = rests.map(rest => rest.x_m + rest.y_m + rest.heading_deg / 20.0)
     for edit rest in rests { rest.heading_deg += 360.0 * F32(rng.between(-3, 3)) }
-    fits.push(Fit { number, speeds_kmh: [speeds_kmh[0], speeds_kmh[1]], rests })
+    fits.push(PackedFit { number, speeds_kmh: [speeds_kmh[0], speeds_kmh[1]], rests })
   }
 
   expect rank(scene, seed, fits).size >= 6
@@ -126,12 +127,14 @@ test "what decides a speed comes first, however little of its bounds the fits co
   candidates = measurements.all().filter(measurement => measurement is not :of_car(_, :speed))
   measurement = candidates[each(0..22)]
   bounds = measurement.bounds(scene)
-  var rng = random.new(seed), fits = List<Fit>(), number: Size = 0
+  var rng = random.new(seed), fits = List<PackedFit>(), number: Size = 0
   while fits.size < min_fits {
     rests = [any_pose(edit rng, scene.cars[0]), any_pose(edit rng, scene.cars[1])]
     value = measurement.value(scene, versions.draw(scene, seed, number), rests)
     tenths = (value - bounds.low) / bounds.width() * 10.0
-    if tenths.floor() == F32(tenth) { fits.push(Fit { number, speeds_kmh: [tenths, 30.0], rests }) }
+    if tenths.floor() == F32(tenth) {
+      fits.push(PackedFit { number, speeds_kmh: [tenths, 30.0], rests })
+    }
 
     number += 1
   }
@@ -206,7 +209,11 @@ test "the least span holds for starting lengths and angles too, and for nothing 
 
 // A slow model of the ranking, from the words in README.md. It returns each listed measurement with
 // each car's narrowing, and the variance that it removes.
-fn model_ranking(scene: Scene, seed: u64, fits: [Fit]) -> List<(Measurement, List<F64>, F64)> {
+fn model_ranking(
+  scene: Scene,
+  seed: u64,
+  fits: [PackedFit],
+) -> List<(Measurement, List<F64>, F64)> {
   n = F64(fits.size)
   drawn = fits.map(fit => versions.draw(scene, seed, fit.number))
   var listed = List<(Measurement, List<F64>, F64)>()
@@ -259,7 +266,7 @@ fn model_squares(values: [F64]) -> F64 {
 
 test "the ranking is the slow model's, with ties, empty groups and angles all round" (seed: u64) {
   scene = samples.any_scene(seed)
-  var rng = random.new(seed), fits = List<Fit>()
+  var rng = random.new(seed), fits = List<PackedFit>()
   (levels, facing) = (rng.between(1, 40), rng.between(-36, 36))
   y_step: F32 = if rng.chance(0.3) { 0.0004 } else { 1.0 }
   for number in 0..rng.between(100, 119) {

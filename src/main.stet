@@ -2,14 +2,14 @@
 import cli
 import io
 import system
-import ./fits { Fits }
+import ./fits { Fit, Fits }
 import ./picture
 import ./question { Question }
 import ./report
 import ./scene as scenes { Scene }
 import ./search
 import ./sheet
-import ./steering/steering { SteeredFit }
+import ./steering/steering
 import ./versions { Name, Version, default_seed }
 
 // Simulates many versions of a two-car collision, and reports the speeds of those that fit the
@@ -204,7 +204,7 @@ fn run_question(scene: Scene, asked: Question, options: Options) -> Bool {
   found = overlap.answer(scene, options.seed, options.tries)
   print(report.could(scene, overlap, found is not none))
   if options.csv is some(file) {
-    steered: List<SteeredFit> = if found is some(fit) { [fit] } else { [] }
+    steered: List<Fit> = if found is some(fit) { [fit] } else { [] }
     save_csv(file, scene, options.seed, Fits { steered, is_homed_in: true })
   }
 

@@ -2,11 +2,10 @@
 import markup
 import ./bounds { Bounds }
 import ./examples
-import ./fits { Fits }
+import ./fits { Fit, Fits }
 import ./scene { Car, CarIndex, Scene }
 import ./slide { Pose }
 import ./speeds
-import ./steering/steering { SteeredFit }
 import ./vector { Vector }
 
 const colors: [Str; 2] = ["#1f63b5", "#c4501b"]
@@ -118,7 +117,7 @@ fn map_marks(scene: Scene, seed: u64, fits: Fits) -> List<Mark> {
   for index in 0..2 {
     car = scene.cars[index]
     for example in chosen {
-      kind: MarkKind = if example.fit.name.is_steered { :steered_path } else { :path }
+      kind: MarkKind = if example.name.is_steered { :steered_path } else { :path }
       marks.push(Mark { car: index, kind, points: example.paths[index].map(center) })
     }
 
@@ -172,7 +171,7 @@ fn speed_plot(scene: Scene, fits: Fits) -> List<Html> {
 
   // The usual fits are in random order, so the first of them are a fair sample.
   for fit in fits.usual.first_items(max_dots) {
-    dot = panel.at(Vector { x: speeds.speed_of(fit, 0), y: speeds.speed_of(fit, 1) })
+    dot = panel.at(Vector { x: fit.speeds_kmh[0], y: fit.speeds_kmh[1] })
     parts.push("<circle cx='{dot.x}' cy='{dot.y}' r='2.5' fill='#2b6e4f' fill-opacity='0.5'/>\n")
   }
 
@@ -188,7 +187,7 @@ fn shown_of(count: Size) -> Text {
 const steered_color: Str = "#9a3fb5"
 
 // Later fits reach further, so these are taken evenly from the first to the last.
-fn steered_rings(panel: Panel, steered: [SteeredFit]) -> List<Html> {
+fn steered_rings(panel: Panel, steered: [Fit]) -> List<Html> {
   count = min(steered.size, max_dots)
   var parts = List<Html>()
   for index in 0..count {

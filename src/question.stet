@@ -1,8 +1,9 @@
 // Answers whether some version fits with one car at certain speeds.
 import ./bounds { Bounds }
+import ./fits { Fit }
 import ./scene { CarIndex, Scene }
 import ./search
-import ./steering/steering { SteeredFit }
+import ./steering/steering
 import ./versions { Version }
 
 // As the user asks it, such as "Sedan=0 to 50".
@@ -73,7 +74,7 @@ fn first_fit(scene: Scene, seed: u64, tries: Size) -> Version? {
 
 // Returns one fit at these speeds, if it finds any. Steering usually finds one far sooner than a
 // long search does, so that comes last.
-pub fn Overlap.answer(self, scene: Scene, seed: u64, tries: Size?) -> SteeredFit? {
+pub fn Overlap.answer(self, scene: Scene, seed: u64, tries: Size?) -> Fit? {
   claim if result is some(fit) {
     fit.meets_every_bound(scene) and @speeds_kmh.has(fit.version.cars[@car].speed_kmh)
   }

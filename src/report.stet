@@ -2,13 +2,13 @@
 import unicode
 import ./bounds { Bounds }
 import ./examples
-import ./fits { Fits }
+import ./fits { Fits, PackedFit }
 import ./influence
 import ./measurements { Measurement }
 import ./plain
 import ./question { Overlap }
 import ./scene { Car, CarIndex, Scene }
-import ./search { Findings, Fit }
+import ./search { Findings }
 import ./skids
 import ./slide { Pose }
 import ./speeds
@@ -97,14 +97,14 @@ fn range_text(range: Bounds) -> Text {
 // No accepted speed is outside a car's full range, once that's rounded for printing.
 pub proof fn rounded_range_covers(fits: Fits, car: CarIndex, at: Size) {
   require at < fits.size()
-  require every other in 0..fits.size() { -500.0 <= fits.speed_at(other, car) <= 500.0 }
+  require every other in 0..fits.size() { -500.0 <= fits.impact_kmh(other, car) <= 500.0 }
 
   claim if speeds.summarize(fits, car) returns found and Tenths.around(found.all) returns printed {
-    F64(printed.low) <= tenths_of(fits.speed_at(at, car)) <= F64(printed.high)
+    F64(printed.low) <= tenths_of(fits.impact_kmh(at, car)) <= F64(printed.high)
   }
 
   if speeds.summarize(fits, car) returns found {
-    spec speed = fits.speed_at(at, car)
+    spec speed = fits.impact_kmh(at, car)
     prove -500.0 <= found.all.low <= speed <= found.all.high <= 500.0
     prove tenths_of(found.all.low) <= tenths_of(speed) <= tenths_of(found.all.high)
   }
@@ -160,7 +160,7 @@ fn skid_ranges(scene: Scene, seed: u64, fits: Fits) -> Text {
   if rows.size == 1 { "" } else { "\n" + unicode.format_table(rows, [:left, :right, :right]) }
 }
 
-fn limits(scene: Scene, seed: u64, fits: [Fit]) -> Text {
+fn limits(scene: Scene, seed: u64, fits: [PackedFit]) -> Text {
   if fits.size < influence.min_fits {
     return "It takes {influence.min_fits} fits to say which measurement limits the answer most.\n"
   }
@@ -184,7 +184,7 @@ fn example_paths(scene: Scene, seed: u64, fits: Fits) -> Text {
   var rows: List<List<Text>> = [["Examples", "Version"]]
   for car in scene.cars { rows[0].extend(["{car.name} km/h", "turns, deg"]) }
   for example in chosen {
-    var row: List<Text> = [example.label, "{example.fit.name}"]
+    var row: List<Text> = [example.label, "{example.name}"]
     for car, drawn in example.fit.version.cars {
       turn = example.fit.rests[car].heading_deg - drawn.heading_deg
       row.extend([fixed(drawn.speed_kmh, 1), fixed(turn, 0)])

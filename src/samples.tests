@@ -1,11 +1,10 @@
 // Scenes for the other modules' tests.
 import random
 import ./bounds { Bounds }
+import ./fits { Fit, PackedFit }
 import ./plain
 import ./scene as scenes { Car, Contact, Impact, Rest, Scene, Wheel }
-import ./search { Fit }
 import ./slide { Pose }
-import ./steering/steering { SteeredFit }
 import ./versions
 
 pub const crossroads_file: Str = embed "../examples/crossroads.json"
@@ -114,8 +113,8 @@ pub const rear_end_file: Str = """
 pub fn rear_end() -> Scene { parsed(rear_end_file) }
 
 // Returns a made-up fit of the crossroads scene, which was never simulated.
-pub fn fit_with_speeds(number: Size, first_kmh: F32, second_kmh: F32) -> Fit {
-  Fit {
+pub fn fit_with_speeds(number: Size, first_kmh: F32, second_kmh: F32) -> PackedFit {
+  PackedFit {
     number,
     speeds_kmh: [first_kmh, second_kmh],
     rests: [Pose { x_m: 0.0, y_m: 0.0, heading_deg: 0.0 }; 2],
@@ -123,11 +122,11 @@ pub fn fit_with_speeds(number: Size, first_kmh: F32, second_kmh: F32) -> Fit {
 }
 
 // The same, for a steered fit.
-pub fn steered_with_speeds(first_kmh: F32, second_kmh: F32) -> SteeredFit {
+pub fn steered_with_speeds(first_kmh: F32, second_kmh: F32) -> Fit {
   var version = versions.draw(crossroads(), 1, 0)
   version.cars[0].speed_kmh = first_kmh
   version.cars[1].speed_kmh = second_kmh
-  SteeredFit { version, rests: [Pose { x_m: 0.0, y_m: 0.0, heading_deg: 0.0 }; 2] }
+  Fit { version, rests: [Pose { x_m: 0.0, y_m: 0.0, heading_deg: 0.0 }; 2] }
 }
 
 // Returns a point on the unit sphere, which is often near an axis or a plane between two.

@@ -1,11 +1,11 @@
 // Tries many versions of a scene on all cores, and keeps those that fit.
 import parallel
+import ./fits { Fit, PackedFit }
 import ./lanes/audit
 import ./lanes/verdicts { Plan }
 import ./plain { Tally }
 import ./scene { Scene }
-import ./slide { Pose }
-import ./versions { Version }
+import ./versions
 
 // A core takes a batch at a time. Its lanes run half empty at the end of one, so batches are as
 // large as they can be while there are enough to share out evenly.
@@ -14,15 +14,9 @@ fn batch_size(tries: Size) -> Step { tries.ceil_div(64).clamp(4096, 1 << 22) }
 // Batches are run in waves, so that the memory that's used doesn't grow with the number of tries.
 const wave_size = 1 << 32
 
-// An accepted version, and where the plain version says that its cars stop. There can be millions,
-// so its other values aren't kept, and are drawn again when they're needed.
-pub data Fit { number: Size, speeds_kmh: [F32; 2], rests: [Pose; 2] }
-
-pub fn Fit.version(self, scene: Scene, seed: u64) -> Version { versions.draw(scene, seed, @number) }
-
 pub type Findings {
   pub readonly tried: Size = 0,
-  pub readonly fits: List<Fit> = [],
+  pub readonly fits: List<PackedFit> = [],
   // The rejected versions, by reason. `misses_one` has a count for each `plain.RestBound`.
   pub readonly no_impact: Size = 0,
   pub readonly misses_one: [Size; 6] = [0; 6],
@@ -40,20 +34,16 @@ pub fn Findings.rejected(self) -> Int {
   @no_impact + @misses_one.sum() + @misses_several
 }
 
-// The fit has the speeds of the version that its number names, that version starts within every
-// bound, and the plain version stops its cars within every bound.
-spec fn meets_every_bound(fit: Fit, scene: Scene, seed: u64) -> Bool {
-  version = versions.draw(scene, seed, fit.number)
-  identical(fit.speeds_kmh, [version.cars[0].speed_kmh, version.cars[1].speed_kmh])
-    and version.starts_within(scene)
-    and plain.rests(scene, version) is some(rests)
-    and identical(rests, fit.rests)
-    and plain.stops_within(scene, rests)
+// It has the speeds of the version that its number names, and that version meets every bound.
+spec fn meets_every_bound(packed: PackedFit, scene: Scene, seed: u64) -> Bool {
+  version = versions.draw(scene, seed, packed.number)
+  identical(packed.speeds_kmh, [version.cars[0].speed_kmh, version.cars[1].speed_kmh])
+    and Fit { version, rests: packed.rests }.meets_every_bound(scene)
 }
 
 // Replays a version that the search found to fit. If it doesn't, the search has a bug and may be
 // losing versions too, so no report would be safe.
-fn confirm(scene: Scene, seed: u64, number: Size) -> Fit {
+fn confirm(scene: Scene, seed: u64, number: Size) -> PackedFit {
   claim result.number == number and meets_every_bound(result, scene, seed)
 
   version = versions.draw(scene, seed, number)
@@ -62,7 +52,7 @@ fn confirm(scene: Scene, seed: u64, number: Size) -> Fit {
     panic("version {number} doesn't fit when replayed")
   }
 
-  Fit { number, speeds_kmh: [version.cars[0].speed_kmh, version.cars[1].speed_kmh], rests }
+  PackedFit { number, speeds_kmh: [version.cars[0].speed_kmh, version.cars[1].speed_kmh], rests }
 }
 
 // How many of a search's first versions are audited, and how many of its first fits. That's 221 of

@@ -44,8 +44,8 @@ fn rows(
 ) -> Text {
   var text = ""
   for at in start..end {
-    fit = fits.named(scene, seed, at)
-    text.add("{fit.name}")
+    fit = fits.fit_at(scene, seed, at)
+    text.add("{fits.name_at(at)}")
     for column in columns { text.add(",{column.value(scene, fit.version, fit.rests)}") }
     text.push('\n')
   }

@@ -1,5 +1,5 @@
+import ./fits { PackedFit }
 import ./samples
-import ./search { Fit }
 
 test "each fit has one row, in order, however the rows are shared out" {
   count = each(0, 1, rows_per_piece + 1, rows_per_wave, 2 * rows_per_wave + rows_per_piece + 1)
@@ -18,7 +18,7 @@ test "each fit has one row, in order, however the rows are shared out" {
     == fits.map(fit => "{fit.number}") + List.filled_by(steered.size, at => "S{at + 1}")
 }
 
-fn saved_text(scene: Scene, seed: u64, fits: [Fit]) -> Text {
+fn saved_text(scene: Scene, seed: u64, fits: [PackedFit]) -> Text {
   var saved = List<u8>()
   write(scene, seed, Fits { usual: fits }, bytes => saved.extend(bytes))
   saved.into_text() else panic("it isn't text")

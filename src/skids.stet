@@ -39,34 +39,35 @@ pub fn full_range(scene: Scene, seed: u64, fits: Fits, car: CarIndex, marks_m: B
 
   // No fit is outside the range, and each of its ends is some fit's.
   claim every at in 0..fits.size() {
-    not (speed_of(scene, seed, fits, at, car, marks_m.low) < result.low)
-      and not (speed_of(scene, seed, fits, at, car, marks_m.high) > result.high)
+    not (before_braking_of(scene, seed, fits, at, car, marks_m.low) < result.low)
+      and not (before_braking_of(scene, seed, fits, at, car, marks_m.high) > result.high)
   }
 
   claim any at in 0..fits.size() {
-    speed_of(scene, seed, fits, at, car, marks_m.low) == result.low
+    before_braking_of(scene, seed, fits, at, car, marks_m.low) == result.low
   }
 
   claim any at in 0..fits.size() {
-    speed_of(scene, seed, fits, at, car, marks_m.high) == result.high
+    before_braking_of(scene, seed, fits, at, car, marks_m.high) == result.high
   }
 
   var low = F32.infinity(), high = -F32.infinity()
   for at in 0..fits.size() {
     invariant at > 0 or (low == F32.infinity() and high == -F32.infinity())
     invariant every done in 0..at {
-      not (speed_of(scene, seed, fits, done, car, marks_m.low) < low)
-        and not (speed_of(scene, seed, fits, done, car, marks_m.high) > high)
+      not (before_braking_of(scene, seed, fits, done, car, marks_m.low) < low)
+        and not (before_braking_of(scene, seed, fits, done, car, marks_m.high) > high)
     }
 
-    invariant at == 0
-      or low.is_nan()
-      or any done in 0..at { speed_of(scene, seed, fits, done, car, marks_m.low) == low }
-    invariant at == 0
-      or high.is_nan()
-      or any done in 0..at { speed_of(scene, seed, fits, done, car, marks_m.high) == high }
+    invariant at == 0 or low.is_nan() or any done in 0..at {
+      before_braking_of(scene, seed, fits, done, car, marks_m.low) == low
+    }
 
-    (speed_kmh, grip) = (fits.speed_at(at, car), fits.named(scene, seed, at).version.grip)
+    invariant at == 0 or high.is_nan() or any done in 0..at {
+      before_braking_of(scene, seed, fits, done, car, marks_m.high) == high
+    }
+
+    (speed_kmh, grip) = (fits.impact_kmh(at, car), fits.fit_at(scene, seed, at).version.grip)
     low = min(low, before_braking(speed_kmh, grip, marks_m.low))
     high = max(high, before_braking(speed_kmh, grip, marks_m.high))
   }
@@ -75,7 +76,7 @@ pub fn full_range(scene: Scene, seed: u64, fits: Fits, car: CarIndex, marks_m: B
 }
 
 // A fit's speed before braking, with its own grip.
-spec fn speed_of(
+spec fn before_braking_of(
   scene: Scene,
   seed: u64,
   fits: Fits,
@@ -89,7 +90,7 @@ spec fn speed_of(
     fits.steered[at - fits.usual.size].version.grip
   }
 
-  before_braking(fits.speed_at(at, car), grip, length_m)
+  before_braking(fits.impact_kmh(at, car), grip, length_m)
 }
 
 // Skid marks make no difference to the versions that are drawn, or to which of them fit.

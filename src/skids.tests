@@ -1,6 +1,6 @@
+import ./fits { Fit }
 import ./samples
 import ./speeds
-import ./steering/steering { SteeredFit }
 import ./versions { Version }
 
 // 10² + 2 × 9.81 × 0.5 × 20 = 296.2, which is the square of 17.2105 m/s.
@@ -12,7 +12,7 @@ test "marks of no length give back the speed at impact, to the last bit" (drawn:
   expect before_braking(speed_kmh, each(0.02, 0.7, 2.0), 0.0) == speed_kmh
 }
 
-fn steered_with(speed_kmh: F32, grip: F32) -> SteeredFit {
+fn steered_with(speed_kmh: F32, grip: F32) -> Fit {
   var fit = samples.steered_with_speeds(50.0, speed_kmh)
   fit.version.grip = grip
   fit
@@ -49,7 +49,7 @@ test "the range is a slow model's, for any mix of usual and steered fits" (
     samples.fit_with_speeds(at, drawn[at].cars[0].speed_kmh, drawn[at].cars[1].speed_kmh)
   })
 
-  steered = drawn[steered_from..].map(version => SteeredFit { ..steered_with(0.0, 0.7), version })
+  steered = drawn[steered_from..].map(version => Fit { ..steered_with(0.0, 0.7), version })
   fits = Fits { usual, steered, is_homed_in: true }
   marks_m = Bounds { low: F32(min(a, b)) / 132.0, high: F32(max(a, b)) / 132.0 }
 

@@ -1,24 +1,26 @@
 // What the accepted versions say about one car's speed.
 import sorted/numbers
 import ./bounds { Bounds }
-import ./fits { Fits }
+import ./fits { Fits, PackedFit }
 import ./scene { CarIndex }
-import ./search { Fit }
-
-pub fn speed_of(fit: Fit, car: CarIndex) -> F32 { fit.speeds_kmh[car] }
 
 // Returns the positions in `fits` of the car's slowest and fastest versions.
 pub fn extremes(fits: Fits, car: CarIndex) -> (Size, Size) {
   require not fits.is_empty()
 
   claim result.0 < fits.size() and result.1 < fits.size()
-  claim every at in 0..fits.size() { not fits.speed_at(at, car) < fits.speed_at(result.0, car) }
-  claim every at in 0..fits.size() { not fits.speed_at(at, car) > fits.speed_at(result.1, car) }
+  claim every at in 0..fits.size() {
+    not fits.impact_kmh(at, car) < fits.impact_kmh(result.0, car)
+  }
+
+  claim every at in 0..fits.size() {
+    not fits.impact_kmh(at, car) > fits.impact_kmh(result.1, car)
+  }
 
   var slowest: Size = 0, fastest: Size = 0
   for at in 0..fits.size() {
-    if fits.speed_at(at, car) < fits.speed_at(slowest, car) { slowest = at }
-    if fits.speed_at(at, car) > fits.speed_at(fastest, car) { fastest = at }
+    if fits.impact_kmh(at, car) < fits.impact_kmh(slowest, car) { slowest = at }
+    if fits.impact_kmh(at, car) > fits.impact_kmh(fastest, car) { fastest = at }
   }
 
   (slowest, fastest)
@@ -37,11 +39,11 @@ pub fn summarize(fits: Fits, car: CarIndex) -> Speeds {
 
   // No accepted speed is outside the full range, and each of its ends is an accepted speed.
   claim every at in 0..fits.size() {
-    not (fits.speed_at(at, car) < result.all.low or fits.speed_at(at, car) > result.all.high)
+    not (fits.impact_kmh(at, car) < result.all.low or fits.impact_kmh(at, car) > result.all.high)
   }
 
-  claim any at in 0..fits.size() { fits.speed_at(at, car) == result.all.low }
-  claim any at in 0..fits.size() { fits.speed_at(at, car) == result.all.high }
+  claim any at in 0..fits.size() { fits.impact_kmh(at, car) == result.all.low }
+  claim any at in 0..fits.size() { fits.impact_kmh(at, car) == result.all.high }
 
   // Steered fits crowd at the ends, so they have no say in the middle.
   claim before middle_of(usual, _) { identical(usual, fits.usual) }
@@ -50,7 +52,7 @@ pub fn summarize(fits: Fits, car: CarIndex) -> Speeds {
   (slowest, fastest) = extremes(fits, car)
   is_too_few = fits.is_homed_in and fits.usual.size < min_usual_fits
   Speeds {
-    all: Bounds { low: fits.speed_at(slowest, car), high: fits.speed_at(fastest, car) },
+    all: Bounds { low: fits.impact_kmh(slowest, car), high: fits.impact_kmh(fastest, car) },
     middle: if is_too_few { none } else { middle_of(fits.usual, car) },
   }
 }
@@ -64,17 +66,17 @@ pub proof fn homing_in_never_narrows(usual: Fits, homed: Fits, car: CarIndex) {
   }
 }
 
-fn middle_of(usual: [Fit], car: CarIndex) -> Middle {
-  var sorted = usual.map(fit => speed_of(fit, car).ordered_bits())
+fn middle_of(usual: [PackedFit], car: CarIndex) -> Middle {
+  var sorted = usual.map(fit => fit.speeds_kmh[car].ordered_bits())
   numbers.sort_u32s(edit sorted)
-  tail = sorted.size / 40
+  (last, tail) = (sorted.size - 1, sorted.size / 40)
   Middle {
-    range: Bounds { low: speed_at(sorted, tail), high: speed_at(sorted, sorted.size - 1 - tail) },
-    median: (speed_at(sorted, (sorted.size - 1) / 2) + speed_at(sorted, sorted.size / 2)) / 2.0,
+    range: Bounds { low: kmh_of_rank(sorted, tail), high: kmh_of_rank(sorted, last - tail) },
+    median: (kmh_of_rank(sorted, last / 2) + kmh_of_rank(sorted, sorted.size / 2)) / 2.0,
   }
 }
 
-fn speed_at(sorted: [u32], rank: Int) -> F32 { F32.from_ordered_bits(sorted[rank]) }
+fn kmh_of_rank(sorted: [u32], rank: Int) -> F32 { F32.from_ordered_bits(sorted[rank]) }
 
 // Returns the ends of the searched range that the fits come so near that more may lie beyond.
 // The low one comes first. A speed that was given exactly has none.

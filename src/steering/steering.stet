@@ -4,36 +4,25 @@
 // no difference.
 import parallel
 import random
+import /src/fits { Fit, PackedFit }
 import /src/plain
 import /src/scene { Scene }
-import /src/search { Fit }
-import /src/slide { Pose }
 import /src/versions { Values, Version }
 import ./trials { Trials }
 import ./walk { End, Walk }
 
-// An accepted version that can't be drawn again, and where the plain version stops its cars.
-pub data SteeredFit { version: Version, rests: [Pose; 2] }
-
-pub spec fn SteeredFit.meets_every_bound(self, scene: Scene) -> Bool {
-  @version.starts_within(scene)
-    and plain.rests(scene, @version) is some(rests)
-    and identical(rests, @rests)
-    and plain.stops_within(scene, rests)
-}
-
 // Replays a version that was found to fit. If it doesn't, no report would be safe.
-pub fn confirm(scene: Scene, version: Version) -> SteeredFit {
+pub fn confirm(scene: Scene, version: Version) -> Fit {
   claim identical(result.version, version) and result.meets_every_bound(scene)
 
   rests = plain.rests(scene, version) else panic("a steered fit has no impact when replayed")
   if not plain.accepts(scene, version, rests) { panic("a steered fit doesn't fit when replayed") }
-  SteeredFit { version, rests }
+  Fit { version, rests }
 }
 
 pub type Steered {
   pub readonly tried: Size,
-  pub readonly fits: List<SteeredFit>,
+  pub readonly fits: List<Fit>,
   pub readonly rejected: Size,
 }
   // Every version that's tried is accepted or rejected.
@@ -64,7 +53,12 @@ const ends: [End; 4] = [
 ]
 
 // Finds fits, and pushes both ends of both speeds outward from those and from the usual fits.
-pub fn home_in(scene: Scene, seed: u64, usual: [Fit], rounds: Size = usual_rounds) -> Steered {
+pub fn home_in(
+  scene: Scene,
+  seed: u64,
+  usual: [PackedFit],
+  rounds: Size = usual_rounds,
+) -> Steered {
   claim every fit in result.fits { fit.meets_every_bound(scene) }
 
   // These are the furthest toward each end so far.
