@@ -2,7 +2,7 @@
 import cli
 import io
 import system
-import ./fits { Fit, Fits }
+import ./fits { Fits }
 import ./picture
 import ./question { Question }
 import ./report
@@ -83,12 +83,6 @@ fn print(text: Str) {
   io.write_stdout(text) catch e { fail Failure.lost_output("the report is incomplete: {e}") }
 }
 
-fn save_csv(file: cli.File, scene: Scene, seed: u64, fits: Fits) {
-  io.save_with(file.path(), add => sheet.write(scene, seed, fits, add)) catch e {
-    fail Failure.lost_output("{e}")
-  }
-}
-
 // They're all the fits of the last search, and of homing in if that was asked for.
 spec fn are_all_found(scene: Scene, seed: u64, fits: Fits, options: Options) -> Bool {
   last search.search(searched, drawn_from, _) returned found
@@ -156,7 +150,10 @@ fn run_search(scene: Scene, options: Options) -> Bool {
 
   found = Fits.of(findings, steered)
   if options.csv is some(file) {
-    save_csv(file, scene, options.seed, found)
+    io.save_with(file.path(), add => sheet.write(scene, options.seed, found, add)) catch e {
+      fail Failure.lost_output("{e}")
+    }
+
     refuse_overwriting(file, options.svg)  // For a new file, this couldn't be known before.
   }
 
@@ -187,11 +184,9 @@ fn run_question(scene: Scene, asked: Question, options: Options) -> Bool {
   }
 
   claim before print(text) { last report.could returned written and text == written }
-  claim before sheet.write(_, _, saved, _) {
-    last question.Overlap.answer returned found
-      and saved.usual.is_empty()
-      and saved.steered.size == Int(found is not none)
-      and identical(saved.steered.first(), found)
+  claim sheet.write never called
+  claim before sheet.write_answer(_, saved, _) {
+    last question.Overlap.answer returned found and identical(saved, found)
   }
 
   claim if succeeds {
@@ -204,8 +199,9 @@ fn run_question(scene: Scene, asked: Question, options: Options) -> Bool {
   found = overlap.answer(scene, options.seed, options.tries)
   print(report.could(scene, overlap, found is not none))
   if options.csv is some(file) {
-    steered: List<Fit> = if found is some(fit) { [fit] } else { [] }
-    save_csv(file, scene, options.seed, Fits { steered, is_homed_in: true })
+    io.save_with(file.path(), add => sheet.write_answer(scene, found, add)) catch e {
+      fail Failure.lost_output("{e}")
+    }
   }
 
   found is not none

@@ -1,7 +1,7 @@
 // The accepted versions as CSV, one to a row, with all their digits.
 import csv
 import parallel
-import ./fits { Fits }
+import ./fits { Fit, Fits }
 import ./measurements { Measurement }
 import ./scene { Scene }
 import ./versions { Name, Values, Version }
@@ -11,14 +11,37 @@ fn titles(scene: Scene) -> List<Text> {
     + measurements.all().map(column => Text("{column.label(scene)} {column.unit()}".trim()))
 }
 
+fn header(scene: Scene) -> Text {
+  // A car's name goes in the header, and this writer keeps a spreadsheet from running it.
+  var writer = csv.Writer.for_people(',', line_ending: :lf)
+  writer.write_row(titles(scene))
+  writer.take_text()
+}
+
+fn add_row(edit text: Text, scene: Scene, columns: [Measurement], name: Name, fit: Fit) {
+  text.add("{name}")
+  for column in columns { text.add(",{column.value(scene, fit.version, fit.rests)}") }
+  text.push('\n')
+}
+
+// However `--could` found its version, the scene and the seed alone won't draw it again. So it has
+// a steered version's name.
+const answer_name = Name { number: 1, is_steered: true }
+
+// Writes the sheet for `--could`, which has its one fit or just the header.
+pub fn write_answer<E>(scene: Scene, found: Fit?, add: fn([u8]) fails E) {
+  var text = header(scene)
+  if found is some(fit) {
+    add_row(edit text, scene, measurements.all(), answer_name, fit)
+  }
+
+  add(text)
+}
+
+// Writes the sheet for a search, a piece at a time.
 pub fn write<E>(scene: Scene, seed: u64, fits: Fits, add: fn([u8]) fails E) {
   columns = measurements.all()
-
-  // A car's name goes in the header, and this writer keeps a spreadsheet from running it.
-  var header = csv.Writer.for_people(',', line_ending: :lf)
-  header.write_row(titles(scene))
-  add(header.take_text())
-
+  add(header(scene))
   for first in 0..fits.size() by rows_per_wave {
     end = min(first + rows_per_wave, fits.size())
     pieces = parallel.filled_by((end - first).ceil_div(rows_per_piece), piece => {
@@ -44,10 +67,7 @@ fn rows(
 ) -> Text {
   var text = ""
   for at in start..end {
-    fit = fits.fit_at(scene, seed, at)
-    text.add("{fits.name_at(at)}")
-    for column in columns { text.add(",{column.value(scene, fit.version, fit.rests)}") }
-    text.push('\n')
+    add_row(edit text, scene, columns, fits.name_at(at), fits.fit_at(scene, seed, at))
   }
 
   text
@@ -104,7 +124,7 @@ pub fn Finder.add_line(edit self, bytes: [u8]) {
   @found = values
 }
 
-// A spreadsheet may have dropped the marks that `write` put before a name like a formula.
+// A spreadsheet may have dropped the marks that `header` put before a name like a formula.
 fn Finder.is_header(self, cells: [Text]) -> Bool {
   cells.size == @titles.size and every at, cell in cells {
     cell == @titles[at] or csv.unescape_formula(cell) == @titles[at]
