@@ -5,6 +5,7 @@ import system
 import ./fits { Fits }
 import ./picture
 import ./question { Question }
+import ./replay
 import ./report
 import ./scene as scenes { Scene }
 import ./search
@@ -208,9 +209,9 @@ fn run_question(scene: Scene, asked: Question, options: Options) -> Bool {
 }
 
 fn run_replay(scene: Scene, name: Name, options: Options) -> Bool {
-  claim before report.replay(shown, version, named, _) {
-    identical(shown, scene)
-      and named == name
+  // It replays the version that was named, in this very scene.
+  claim before replay.run(replayed_in, version) {
+    identical(replayed_in, scene)
       and if options.from is none {
         identical(version, versions.draw(scene, options.seed, name.number))
       } else {
@@ -220,15 +221,25 @@ fn run_replay(scene: Scene, name: Name, options: Options) -> Bool {
       }
   }
 
-  (text, has_fit) = if options.from is some(file) {
-    report.replay(scene, read_version(scene, name, file), name, file.text())
-  } else {
-    version = versions.draw(scene, options.seed, name.number)
-    report.replay(scene, version, name, "seed {options.seed}")
+  // What's printed and returned is that replay.
+  claim before report.replayed(shown, named, _, outcome) {
+    identical(shown, scene)
+      and named == name
+      and last replay.run returned found
+      and identical(outcome, found)
   }
 
-  print(text)
-  has_fit
+  claim if succeeds { last replay.run returned found and result == found.fits() }
+
+  (version, source) = if options.from is some(file) {
+    (read_version(scene, name, file), Text(file.text()))
+  } else {
+    (versions.draw(scene, options.seed, name.number), "seed {options.seed}")
+  }
+
+  outcome = replay.run(scene, version)
+  print(report.replayed(scene, name, source, outcome))
+  outcome.fits()
 }
 
 spec fn is_as_read(scene: Scene) -> Bool {

@@ -5,8 +5,8 @@ import ./examples
 import ./fits { Fits, PackedFit }
 import ./influence
 import ./measurements { Measurement }
-import ./plain
 import ./question { Overlap }
+import ./replay { Outcome, Simulation }
 import ./scene { Car, CarIndex, Scene }
 import ./search { Findings }
 import ./skids
@@ -237,35 +237,22 @@ pub fn could(scene: Scene, overlap: Overlap, has_fit: Bool) -> Text {
   "{scene.title}\n\nNOTHING FITS with {asked}, of the versions tried. A fit may still exist.\n"
 }
 
-// Replays one version by the plain simulation, and sets each of its numbers beside its bounds.
-// Also returns true if it fits. `source` says where it's from, such as "seed 1".
-pub fn replay(scene: Scene, version: Version, name: Name, source: Str) -> (Text, Bool) {
-  // A version that starts outside the scene's bounds is rejected, and isn't simulated.
-  claim if not version.starts_within(scene) { plain.paths never called and not result.1 }
-
+// Sets each number of a replayed version beside its bounds. `source` says where it's from, such as
+// "seed 1".
+pub fn replayed(scene: Scene, name: Name, source: Str, outcome: Outcome) -> Text {
   heading = "{scene.title}\nVersion {name} from {source}"
-  if not version.starts_within(scene) {
-    outside = first_outside(scene, version).label(scene)
-    return ("{heading} is rejected: {outside} is outside its bounds.\n", false)
+  match outcome {
+    :starts_outside(measurement) => {
+      "{heading} is rejected: {measurement.label(scene)} is outside its bounds.\n"
+    }
+    :no_impact => "{heading} is rejected: the cars don't collide.\n"
+    :simulated(Simulation { version, paths, rests, fits }) => {
+      verdict = "{heading} {if fits { "fits" } else { "is rejected" }}.\n"
+      [verdict, values(scene, version, rests), path_table(scene, paths, steps_per_row: 10)].join(
+        "\n"
+      )
+    }
   }
-
-  paths = plain.paths(scene, version)
-    else return ("{heading} is rejected: the cars don't collide.\n", false)
-
-  rests = [paths[0][paths[0].size - 1], paths[1][paths[1].size - 1]]
-  fits = plain.accepts(scene, version, rests)
-  verdict = "{heading} {if fits { "fits" } else { "is rejected" }}.\n"
-  tables = [values(scene, version, rests), path_table(scene, paths, steps_per_row: 10)]
-  ("{verdict}\n{tables.join("\n")}", fits)
-}
-
-fn first_outside(scene: Scene, version: Version) -> Measurement {
-  started = version.values()
-  for at, measurement in measurements.starting() {
-    if not measurement.bounds(scene).has(started[at]) { return measurement }
-  }
-
-  panic("a starting value is outside its bounds")
 }
 
 fn values(scene: Scene, version: Version, rests: [Pose; 2]) -> Text {

@@ -1,4 +1,5 @@
 import random
+import ./plain
 import ./samples
 
 fn report_with(before: Str, after: Str, tries: Size) -> Text {
@@ -108,7 +109,8 @@ test "a replay says that a version fits exactly when the search accepted it" (se
   scene = samples.any_scene(seed)
   accepted = search.search(scene, seed, 6).fits.map(fit => fit.number)
   for number in 0..6 {
-    (text, fits) = replay(scene, versions.draw(scene, seed, number), Name { number }, "a test")
+    outcome = replay.run(scene, versions.draw(scene, seed, number))
+    (text, fits) = (replayed(scene, Name { number }, "a test", outcome), outcome.fits())
     expect fits == accepted.has(number)
     expect fits == not (text.contains("MISSED") or text.contains("don't collide"))
   }

@@ -1,7 +1,7 @@
 // steer FIRST COUNT: homes in on the drawn scenes that have these seeds, without any usual fit, and
 // replays each steered fit from its saved row.
 import /src/fits { Fits }
-import /src/report
+import /src/replay
 import /src/scene { Scene }
 import /src/sheet
 import /src/steering/steering { Steered }
@@ -27,7 +27,7 @@ fn replays(scene: Scene, name: Name, header: Str, row: Str) -> Bool {
   {
     finder.add_line(header)
     finder.add_line(row)
-    report.replay(scene, finder.finish(), name, "its row").1
+    replay.run(scene, finder.finish()).fits()
   } catch _ {
     false
   }
