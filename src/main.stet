@@ -6,7 +6,9 @@ import ./fits { Fits }
 import ./picture
 import ./question { Question }
 import ./replay
-import ./report
+import ./report/could
+import ./report/replayed
+import ./report/report
 import ./scene as scenes { Scene }
 import ./search
 import ./sheet
@@ -178,13 +180,13 @@ fn run_question(scene: Scene, asked: Question, options: Options) -> Bool {
   }
 
   // What's printed, saved and returned is that answer.
-  claim before report.could(shown, named, has_fit) {
+  claim before could.write(shown, named, has_fit) {
     last question.Overlap.answer(answered, _, _, _) returned found
       and identical((shown, named), (scene, answered))
       and has_fit == (found is not none)
   }
 
-  claim before print(text) { last report.could returned written and text == written }
+  claim before print(text) { last could.write returned written and text == written }
   claim sheet.write never called
   claim before sheet.write_answer(_, saved, _) {
     last question.Overlap.answer returned found and identical(saved, found)
@@ -198,7 +200,7 @@ fn run_question(scene: Scene, asked: Question, options: Options) -> Bool {
 
   overlap = asked.overlap(scene) catch e { fail Failure.bad_input(e.message) }
   found = overlap.answer(scene, options.seed, options.tries)
-  print(report.could(scene, overlap, found is not none))
+  print(could.write(scene, overlap, found is not none))
   if options.csv is some(file) {
     io.save_with(file.path(), add => sheet.write_answer(scene, found, add)) catch e {
       fail Failure.lost_output("{e}")
@@ -222,7 +224,7 @@ fn run_replay(scene: Scene, name: Name, options: Options) -> Bool {
   }
 
   // What's printed and returned is that replay.
-  claim before report.replayed(shown, named, _, outcome) {
+  claim before replayed.write(shown, named, _, outcome) {
     identical(shown, scene)
       and named == name
       and last replay.run returned found
@@ -238,7 +240,7 @@ fn run_replay(scene: Scene, name: Name, options: Options) -> Bool {
   }
 
   outcome = replay.run(scene, version)
-  print(report.replayed(scene, name, source, outcome))
+  print(replayed.write(scene, name, source, outcome))
   outcome.fits()
 }
 

@@ -1,19 +1,11 @@
 import random
-import ./plain
-import ./samples
+import /src/bounds { Bounds }
+import /src/plain
+import /src/samples
 
 fn report_with(before: Str, after: Str, tries: Size) -> Text {
   scene = samples.parsed(samples.rear_end_file.replace(before, after))
   write(scene, 1, search.search(scene, 1, tries))
-}
-
-expect range_text(Bounds { low: 50.09, high: 60.01 }) == "50.0 to 60.1"
-expect range_text(Bounds { low: -3.01, high: -0.01 }) == "-3.1 to 0.0"
-
-test "every speed that a scene allows is printed as it is" {
-  for tenths in -5000..=5000 {
-    expect tenths_text(tenths) == (F64(tenths) / 10.0).to_fixed(1)
-  }
 }
 
 test "each car's row has its own full range" {
@@ -32,13 +24,6 @@ test "each count is on its own row" (seed: u64) {
   rows = counts(scene, seed, search.search(scene, seed, 60)).lines()
   expect rows.map(row => row.words().last()?.to_int() else -1)
     == [60, fits, 60 - fits, expected.no_impact, expected.misses_several] + one.map(n => Int(n))
-}
-
-test "a printed range covers the real one, by less than a tenth at each end" (a: i32, b: i32) {
-  range = Bounds { low: F32(min(a, b)) / 5e6, high: F32(max(a, b)) / 5e6 }
-  (low, some(high)) = range_text(range).cut_text(" to ") else panic("not a range")
-  expect 0.0 <= F64(range.low) - (low.to_float() else F64.nan()) < 0.1
-  expect 0.0 <= (high.to_float() else F64.nan()) - F64(range.high) < 0.1
 }
 
 test "when nothing fits there are no speeds, and there's a clue" {
@@ -103,17 +88,6 @@ test "the limiting measurement is named only when the fits show one" {
     .contains("limits the answer most: Behind rest x\n")
   expect report_with(": 72", `: "70 to 74"`, 50).contains("It takes 100 fits to say")
   expect report_with(": 72", ": 72", 100).contains("No one measurement clearly limits")
-}
-
-test "a replay says that a version fits exactly when the search accepted it" (seed: u64) {
-  scene = samples.any_scene(seed)
-  accepted = search.search(scene, seed, 6).fits.map(fit => fit.number)
-  for number in 0..6 {
-    outcome = replay.run(scene, versions.draw(scene, seed, number))
-    (text, fits) = (replayed(scene, Name { number }, "a test", outcome), outcome.fits())
-    expect fits == accepted.has(number)
-    expect fits == not (text.contains("MISSED") or text.contains("don't collide"))
-  }
 }
 
 test "a path's table runs from the impact to the rest" {

@@ -1,19 +1,17 @@
 // The report on a search, as plain text.
 import unicode
-import ./bounds { Bounds }
-import ./examples
-import ./fits { Fits, PackedFit }
-import ./influence
-import ./measurements { Measurement }
-import ./question { Overlap }
-import ./replay { Outcome, Simulation }
-import ./scene { Car, CarIndex, Scene }
-import ./search { Findings }
-import ./skids
-import ./slide { Pose }
-import ./speeds
-import ./steering/steering { Steered }
-import ./versions { Name, Version }
+import /src/examples
+import /src/fits { Fits, PackedFit }
+import /src/influence
+import /src/measurements
+import /src/scene { Car, Scene }
+import /src/search { Findings }
+import /src/skids
+import /src/speeds
+import /src/steering/steering { Steered }
+import /src/versions
+import ./rounding { fixed, range_text }
+import ./tables { bounds_text, path_table }
 
 // `steered` is none without homing in.
 pub fn write(scene: Scene, seed: u64, findings: Findings, steered: Steered? = none) -> Text {
@@ -51,7 +49,7 @@ pub fn write(scene: Scene, seed: u64, findings: Findings, steered: Steered? = no
   } else {
     [
       speed_ranges(scene, fits) + skid_ranges(scene, seed, fits),
-      limits(scene, seed, fits.usual),
+      ranking(scene, seed, fits.usual),
       example_paths(scene, seed, fits),
     ].join("\n")
   }
@@ -60,58 +58,6 @@ pub fn write(scene: Scene, seed: u64, findings: Findings, steered: Steered? = no
     counts(scene, seed, findings) + (steered.map(more => "\n{steered_counts(more)}") else "")
   ["{scene.title}\n", answer, all_counts, stated_bounds(scene)].join("\n")
 }
-
-// A range of speeds as it's printed, in tenths of a km/h.
-data Tenths { low: Int, high: Int }
-
-// The ends are rounded outward, so that no accepted speed is outside what's printed.
-fn Tenths.around(range: Bounds) -> Tenths {
-  claim if range.is_within(-1000.0, 1000.0) {
-    F64(result.low) <= tenths_of(range.low) and tenths_of(range.high) <= F64(result.high)
-  }
-
-  // Neither end moves by more than a tenth. The last digit is room for the claim's own rounding.
-  claim if range.is_within(-1000.0, 1000.0) {
-    tenths_of(range.low) - F64(result.low) <= 1.000001
-      and F64(result.high) - tenths_of(range.high) <= 1.000001
-  }
-
-  Tenths {
-    low: (F64(range.low) * 10.0).floor().to_int() else panic("a speed is finite"),
-    high: (F64(range.high) * 10.0).ceil().to_int() else panic("a speed is finite"),
-  }
-}
-
-// This doesn't round, since an F64 has bits to spare.
-spec fn tenths_of(speed_kmh: F32) -> F64 { F64(speed_kmh) * 10.0 }
-
-fn tenths_text(tenths: Int) -> Text {
-  "{if tenths < 0 { "-" } else { "" }}{tenths.abs() / 10}.{tenths.abs() % 10}"
-}
-
-fn range_text(range: Bounds) -> Text {
-  Tenths { low, high } = Tenths.around(range)
-  "{tenths_text(low)} to {tenths_text(high)}"
-}
-
-// No accepted speed is outside a car's full range, once that's rounded for printing.
-pub proof fn rounded_range_covers(fits: Fits, car: CarIndex, at: Size) {
-  require at < fits.size()
-  require every other in 0..fits.size() { -500.0 <= fits.impact_kmh(other, car) <= 500.0 }
-
-  claim if speeds.summarize(fits, car) returns found and Tenths.around(found.all) returns printed {
-    F64(printed.low) <= tenths_of(fits.impact_kmh(at, car)) <= F64(printed.high)
-  }
-
-  if speeds.summarize(fits, car) returns found {
-    spec speed = fits.impact_kmh(at, car)
-    prove -500.0 <= found.all.low <= speed <= found.all.high <= 500.0
-    prove tenths_of(found.all.low) <= tenths_of(speed) <= tenths_of(found.all.high)
-  }
-}
-
-// Adding zero turns -0.0 into 0.0.
-fn fixed(value: F64, places: Int) -> Text { (value.round_to(places) + 0.0).to_fixed(places) }
 
 fn speed_ranges(scene: Scene, fits: Fits) -> Text {
   var rows: List<List<Text>> = [["Speed at impact, km/h", "All that fit", "Middle 95%", "Median"]]
@@ -160,7 +106,7 @@ fn skid_ranges(scene: Scene, seed: u64, fits: Fits) -> Text {
   if rows.size == 1 { "" } else { "\n" + unicode.format_table(rows, [:left, :right, :right]) }
 }
 
-fn limits(scene: Scene, seed: u64, fits: [PackedFit]) -> Text {
+fn ranking(scene: Scene, seed: u64, fits: [PackedFit]) -> Text {
   if fits.size < influence.min_fits {
     return "It takes {influence.min_fits} fits to say which measurement limits the answer most.\n"
   }
@@ -199,75 +145,6 @@ fn example_paths(scene: Scene, seed: u64, fits: Fits) -> Text {
   unicode.format_table(rows, [:left, :right, :right, :right, :right, :right])
     + "\nPaths of the {chosen[0].label} version ({options} VERSION prints any other{saved})\n"
     + path_table(scene, chosen[0].paths, steps_per_row: 50)
-}
-
-// The last row is where both cars rest.
-fn path_table(scene: Scene, paths: [List<Pose>; 2], steps_per_row: Size) -> Text {
-  var rows: List<List<Text>> = [["Time, s"]]
-  for car in scene.cars { rows[0].extend(["{car.name} x, m", "y, m", "heading, deg"]) }
-
-  last_step = max(paths[0].size, paths[1].size) - 1
-  for index in 0..=last_step.ceil_div(steps_per_row) {
-    step = min(index * steps_per_row, last_step)
-    var row: List<Text> = [fixed(F64(step) * slide.step_seconds, 2)]
-    for path in paths {
-      pose = path[min(step, path.size - 1)]  // A car that has stopped stays there.
-      row.extend([fixed(pose.x_m, 2), fixed(pose.y_m, 2), fixed(pose.heading_deg, 1)])
-    }
-
-    rows.push(row)
-  }
-
-  unicode.format_table(rows, [unicode.Align.right; 7])
-}
-
-// The answer to `--could`.
-pub fn could(scene: Scene, overlap: Overlap, has_fit: Bool) -> Text {
-  claim result.starts_with(
-    if has_fit { "{scene.title}\n\nYES" } else { "{scene.title}\n\nNOTHING FITS" }
-  )
-
-  car = scene.cars[overlap.car]
-  unit = if car.skid_m is none { "km/h" } else { "km/h at impact" }
-  asked = "{car.name} at {overlap.speeds_kmh} {unit}"
-  if has_fit {
-    return "{scene.title}\n\nYES: a version fits with {asked}.\n"
-  }
-
-  "{scene.title}\n\nNOTHING FITS with {asked}, of the versions tried. A fit may still exist.\n"
-}
-
-// Sets each number of a replayed version beside its bounds. `source` says where it's from, such as
-// "seed 1".
-pub fn replayed(scene: Scene, name: Name, source: Str, outcome: Outcome) -> Text {
-  heading = "{scene.title}\nVersion {name} from {source}"
-  match outcome {
-    :starts_outside(measurement) => {
-      "{heading} is rejected: {measurement.label(scene)} is outside its bounds.\n"
-    }
-    :no_impact => "{heading} is rejected: the cars don't collide.\n"
-    :simulated(Simulation { version, paths, rests, fits }) => {
-      verdict = "{heading} {if fits { "fits" } else { "is rejected" }}.\n"
-      [verdict, values(scene, version, rests), path_table(scene, paths, steps_per_row: 10)].join(
-        "\n"
-      )
-    }
-  }
-}
-
-fn values(scene: Scene, version: Version, rests: [Pose; 2]) -> Text {
-  var rows: List<List<Text>> = [["Measurement", "Value", "Bounds"]]
-  for measurement in measurements.all() {
-    value = measurement.value(scene, version, rests)
-    rows.push([measurement.label(scene), "{value}", bounds_text(scene, measurement)])
-    if not measurement.bounds(scene).has(value) { rows[rows.size - 1].push("MISSED") }
-  }
-
-  unicode.format_table(rows, [])
-}
-
-fn bounds_text(scene: Scene, measurement: Measurement) -> Text {
-  "{measurement.bounds(scene)} {measurement.unit()}".trim()
 }
 
 fn nothing_fits(scene: Scene, findings: Findings, is_homed_in: Bool) -> Text {
