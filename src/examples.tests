@@ -24,12 +24,12 @@ test "the ends may be steered, and the typical version is too only with under 10
   steered = [(50, 20), (71, 41), (90, 30), (59, 60)].map(
     ((a, b)) => samples.steered_with_speeds(F32(a), F32(b))
   )
-  chosen = choose(samples.crossroads(), 1, Fits { usual, steered, is_homed_in: true })
+  chosen = choose(samples.crossroads(), 1, Fits { usual, steered })
   expect chosen.map(example => "{example.name}").join(" ") == "{expected} S1 S3 S1 S4"
 }
 
 test "with few usual fits, one of them is typical if it's nearest to the midpoints" {
   usual = [samples.fit_with_speeds(3, 51.0, 30.0), samples.fit_with_speeds(8, 69.0, 30.0)]
   steered = [samples.steered_with_speeds(50.0, 30.0), samples.steered_with_speeds(90.0, 30.0)]
-  expect typical(Fits { usual, steered, is_homed_in: true }) == 1
+  expect typical(Fits { usual, steered }) == 1
 }

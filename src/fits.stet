@@ -1,9 +1,7 @@
 // The accepted versions. The usual search draws its fits at random, and homing in steers to others.
 import ./plain
 import ./scene { CarIndex, Scene }
-import ./search { Findings }
 import ./slide { Pose }
-import ./steering/steering { Steered }
 import ./versions { Name, Version }
 
 // An accepted version, and where the plain version stops its cars.
@@ -26,37 +24,34 @@ pub fn PackedFit.version(self, scene: Scene, seed: u64) -> Version {
 }
 
 // The fits of both kinds, as one list that begins with the usual ones.
-pub data Fits { usual: [PackedFit] = [], steered: [Fit] = [], is_homed_in: Bool = false }
-  where is_homed_in or steered.is_empty()
-
-// `steered` is none without homing in.
-pub fn Fits.of(findings: Findings, steered: Steered?) -> Fits {
-  claim identical(result.usual, findings.fits[..]) and result.is_homed_in == (steered is not none)
-  claim if steered is some(more) { identical(result.steered, more.fits[..]) }
-
-  more = steered else return Fits { usual: findings.fits }
-  Fits { usual: findings.fits, steered: more.fits, is_homed_in: true }
+pub data Fits {
+  usual: [PackedFit] = [],
+  steered: [Fit]? = none,  // none without homing in, and empty if that found nothing
 }
 
-pub fn Fits.size(self) -> Int { @usual.size + @steered.size }
+pub fn Fits.is_homed_in(self) -> Bool { @steered is not none }
+pub fn Fits.all_steered(self) -> [Fit] { @steered else [] }
+
+pub fn Fits.size(self) -> Int { @usual.size + @all_steered().size }
 pub fn Fits.is_empty(self) -> Bool { @size() == 0 }
 
 pub fn Fits.impact_kmh(self, at: Size, car: CarIndex) -> F32 {
   if at < @usual.size { return @usual[at].speeds_kmh[car] }
-  @steered[at - @usual.size].version.cars[car].speed_kmh
+  @all_steered()[at - @usual.size].version.cars[car].speed_kmh
 }
 
 // The ranges' claims go by `size` and `impact_kmh`. Those give each fit of either kind just once.
 pub proof fn lists_both_kinds(fits: Fits, car: CarIndex) {
-  claim fits.size() == fits.usual.size + fits.steered.size
+  spec steered = fits.steered else []
+  claim fits.size() == fits.usual.size + steered.size
   claim every at, fit in fits.usual { identical(fits.impact_kmh(at, car), fit.speeds_kmh[car]) }
-  claim every at, fit in fits.steered {
+  claim every at, fit in steered {
     identical(fits.impact_kmh(fits.usual.size + at, car), fit.version.cars[car].speed_kmh)
   }
 }
 
 pub fn Fits.fit_at(self, scene: Scene, seed: u64, at: Size) -> Fit {
-  packed = @usual.get(at) else return @steered[at - @usual.size]
+  packed = @usual.get(at) else return @all_steered()[at - @usual.size]
   Fit { version: packed.version(scene, seed), rests: packed.rests }
 }
 

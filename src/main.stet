@@ -7,6 +7,7 @@ import ./picture
 import ./question { Question }
 import ./replay
 import ./report/could
+import ./report/counts { Counts }
 import ./report/replayed
 import ./report/report
 import ./scene as scenes { Scene }
@@ -92,9 +93,10 @@ spec fn are_all_found(scene: Scene, seed: u64, fits: Fits, options: Options) -> 
     and identical(scene, searched)
     and seed == drawn_from
     and identical(fits.usual, found.fits[..])
-    and fits.is_homed_in == options.home_in
     and if options.home_in {
-      last steering.home_in returned more and identical(fits.steered, more.fits[..])
+      last steering.home_in returned more and identical(fits.steered, some(more.fits[..]))
+    } else {
+      fits.steered is none
     }
 }
 
@@ -114,15 +116,14 @@ fn run_search(scene: Scene, options: Options) -> Bool {
   }
 
   // The report is on those, and it's all that's printed.
-  claim before report.write(shown, seed, listed, steered) {
-    last search.search(searched, _, _) returned found
-      and identical(shown, searched)
-      and identical(listed, found)
-      and seed == options.seed
+  claim before report.write(shown, seed, fits, counts) {
+    are_all_found(shown, seed, fits, options)
+      and last search.search returned found
+      and identical(counts.usual, found)
       and if options.home_in {
-        last steering.home_in returned more and identical(steered, some(more))
+        last steering.home_in returned more and identical(counts.steered, some(more))
       } else {
-        steered is none
+        counts.steered is none
       }
   }
 
@@ -149,9 +150,8 @@ fn run_search(scene: Scene, options: Options) -> Bool {
     none
   }
 
-  print(report.write(scene, options.seed, findings, steered))
-
-  found = Fits.of(findings, steered)
+  found = Fits { usual: findings.fits, steered: steered?.fits }
+  print(report.write(scene, options.seed, found, Counts { usual: findings, steered }))
   if options.csv is some(file) {
     io.save_with(file.path(), add => sheet.write(scene, options.seed, found, add)) catch e {
       fail Failure.lost_output("{e}")

@@ -167,7 +167,7 @@ fn speed_plot(scene: Scene, fits: Fits) -> List<Html> {
   panel = Panel { left: 660.0, x: widened(x, x.width()), y: widened(y, y.width()) }
   var parts = panel.grid("{scene.cars[0].name}, km/h", "{scene.cars[1].name}, km/h")
   parts.push(shape(panel.points(corners(x, y)), "#888", 0.05))
-  if fits.is_homed_in { parts.extend(steered_rings(panel, fits.steered)) }
+  if fits.steered is some(steered) { parts.extend(steered_rings(panel, steered)) }
 
   // The usual fits are in random order, so the first of them are a fair sample.
   for fit in fits.usual.first_items(max_dots) {
@@ -175,7 +175,8 @@ fn speed_plot(scene: Scene, fits: Fits) -> List<Html> {
     parts.push("<circle cx='{dot.x}' cy='{dot.y}' r='2.5' fill='#2b6e4f' fill-opacity='0.5'/>\n")
   }
 
-  shown = "{shown_of(fits.usual.size)} {if fits.is_homed_in { "usual fits" } else { "accepted versions" }}"
+  kind = if fits.is_homed_in() { "usual fits" } else { "accepted versions" }
+  shown = "{shown_of(fits.usual.size)} {kind}"
   parts.push(label(660.0, 655.0, "start", "Dots: {shown}. The box holds them all."))
   parts
 }

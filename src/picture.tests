@@ -36,7 +36,7 @@ test "steered fits are rings, and their paths are dashed" {
     each(1, max_dots + 1),
     at => samples.steered_with_speeds(40.0 + F32(at) / 50.0, 20.0),
   )
-  svg = draw(samples.crossroads(), 1, Fits { usual, steered, is_homed_in: true })
+  svg = draw(samples.crossroads(), 1, Fits { usual, steered })
   circles = svg.lines().filter(row => row.starts_with("<circle"))
   expect circles.count(row => row.contains("fill='none'")) == min(steered.size, max_dots)
   expect circles.count(row => not row.contains("fill='none'")) == usual.size

@@ -6,12 +6,7 @@ test "each fit has one row, in order, however the rows are shared out" {
   fits = List.filled_by(count, at => samples.fit_with_speeds(3 * at, 50.0, 30.0))
   steered = List.filled(each(0, 2), samples.steered_with_speeds(40.0, 20.0))
   var saved = List<u8>()
-  write(
-    samples.crossroads(),
-    1,
-    Fits { usual: fits, steered, is_homed_in: true },
-    bytes => saved.extend(bytes),
-  )
+  write(samples.crossroads(), 1, Fits { usual: fits, steered }, bytes => saved.extend(bytes))
 
   text = saved.utf8() else panic("it isn't text")
   expect text.lines()[1..].map(row => Text(row.cut(',').0))

@@ -87,7 +87,7 @@ spec fn before_braking_of(
   grip = if at < fits.usual.size {
     versions.draw(scene, seed, fits.usual[at].number).grip
   } else {
-    fits.steered[at - fits.usual.size].version.grip
+    (fits.steered else [])[at - fits.usual.size].version.grip
   }
 
   before_braking(fits.impact_kmh(at, car), grip, length_m)

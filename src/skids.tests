@@ -22,11 +22,10 @@ test "the ends needn't come from the slowest and the fastest at impact, which ma
   (slow, fast) = each((30.0, 31.0), (30.0, 30.0))
   steered = [steered_with(F32(slow), 0.78), steered_with(F32(fast), 0.62)]
   marks_m = Bounds { low: 13.0, high: 15.0 }
-  expect full_range(samples.crossroads(), 1, Fits { steered, is_homed_in: true }, 1, marks_m)
-    == Bounds {
-      low: before_braking(F32(fast), 0.62, 13.0),
-      high: before_braking(F32(slow), 0.78, 15.0),
-    }
+  expect full_range(samples.crossroads(), 1, Fits { steered }, 1, marks_m) == Bounds {
+    low: before_braking(F32(fast), 0.62, 13.0),
+    high: before_braking(F32(slow), 0.78, 15.0),
+  }
 }
 
 // The textbook's formula, in meters and seconds.
@@ -50,7 +49,7 @@ test "the range is a slow model's, for any mix of usual and steered fits" (
   })
 
   steered = drawn[steered_from..].map(version => Fit { ..steered_with(0.0, 0.7), version })
-  fits = Fits { usual, steered, is_homed_in: true }
+  fits = Fits { usual, steered }
   marks_m = Bounds { low: F32(min(a, b)) / 132.0, high: F32(max(a, b)) / 132.0 }
 
   found = full_range(scene, seed, fits, car, marks_m)

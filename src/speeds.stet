@@ -47,10 +47,10 @@ pub fn summarize(fits: Fits, car: CarIndex) -> Speeds {
 
   // Steered fits crowd at the ends, so they have no say in the middle.
   claim before middle_of(usual, _) { identical(usual, fits.usual) }
-  claim (result.middle is none) == (fits.is_homed_in and fits.usual.size < 100)
+  claim (result.middle is none) == (fits.steered is not none and fits.usual.size < 100)
 
   (slowest, fastest) = extremes(fits, car)
-  is_too_few = fits.is_homed_in and fits.usual.size < min_usual_fits
+  is_too_few = fits.is_homed_in() and fits.usual.size < min_usual_fits
   Speeds {
     all: Bounds { low: fits.impact_kmh(slowest, car), high: fits.impact_kmh(fastest, car) },
     middle: if is_too_few { none } else { middle_of(fits.usual, car) },
@@ -59,7 +59,9 @@ pub fn summarize(fits: Fits, car: CarIndex) -> Speeds {
 
 // Adding steered fits never narrows a full range.
 pub proof fn homing_in_never_narrows(usual: Fits, homed: Fits, car: CarIndex) {
-  require not usual.is_empty() and usual.steered.is_empty() and identical(homed.usual, usual.usual)
+  require not usual.is_empty()
+    and usual.all_steered().is_empty()
+    and identical(homed.usual, usual.usual)
 
   claim if summarize(usual, car) returns before and summarize(homed, car) returns after {
     after.all.low <= before.all.low and before.all.high <= after.all.high

@@ -28,7 +28,7 @@ test "fits that run up against the searched range" {
 test "steered fits widen the full range, and leave the middle to 100 or more usual ones" {
   usual = List.filled_by(each(99, 100), i => samples.fit_with_speeds(i, F32(i + 10), 5.0))
   steered = List.filled_by(500, i => samples.steered_with_speeds(F32(i + 50), 4.0))
-  fits = Fits { usual, steered, is_homed_in: true }
+  fits = Fits { usual, steered }
   expect summarize(fits, 0).all == range(10.0, 549.0) and summarize(fits, 1).all == range(4.0, 5.0)
   expect summarize(fits, 0).middle
     == if usual.size == 100 { Middle { range: range(12.0, 107.0), median: 59.5 } } else { none }

@@ -10,12 +10,7 @@ import ./wild
 
 fn rows_replay(scene: Scene, steered: Steered) -> Bool {
   var saved = List<u8>()
-  sheet.write(
-    scene,
-    1,
-    Fits { steered: steered.fits, is_homed_in: true },
-    bytes => saved.extend(bytes),
-  )
+  sheet.write(scene, 1, Fits { steered: steered.fits }, bytes => saved.extend(bytes))
   lines = (saved.utf8() else panic("it isn't text")).lines()
   every number in 1..=steered.fits.size {
     replays(scene, Name { number, is_steered: true }, lines[0], lines[number])

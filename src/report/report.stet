@@ -5,18 +5,16 @@ import /src/fits { Fits, PackedFit }
 import /src/influence
 import /src/measurements
 import /src/scene { Car, Scene }
-import /src/search { Findings }
 import /src/skids
 import /src/speeds
-import /src/steering/steering { Steered }
 import /src/versions
+import ./counts { Counts }
 import ./rounding { fixed, range_text }
 import ./tables { bounds_text, path_table }
 
-// `steered` is none without homing in.
-pub fn write(scene: Scene, seed: u64, findings: Findings, steered: Steered? = none) -> Text {
+pub fn write(scene: Scene, seed: u64, fits: Fits, counts: Counts) -> Text {
   // When nothing fits, it says so right under its title, and works out no speeds.
-  claim if findings.fits.is_empty() and (steered?.fits.size else 0) == 0 {
+  claim if fits.usual.is_empty() and (fits.steered?.size else 0) == 0 {
     result.starts_with("{scene.title}\n\nNOTHING FITS.")
       and speeds.summarize never called
       and skids.full_range never called
@@ -26,26 +24,25 @@ pub fn write(scene: Scene, seed: u64, findings: Findings, steered: Steered? = no
   }
 
   // Its speeds and its examples come from every fit, and its ranking from every usual one.
-  claim before speeds.summarize(fits, _) { identical(fits, Fits.of(findings, steered)) }
-  claim before influence.rank(_, drawn_from, fits) {
-    drawn_from == seed and identical(fits, findings.fits[..])
+  claim before speeds.summarize(given, _) { identical(given, fits) }
+  claim before examples.choose(_, drawn_from, given) {
+    drawn_from == seed and identical(given, fits)
+  }
+
+  claim before influence.rank(_, drawn_from, given) {
+    drawn_from == seed and identical(given, fits.usual)
   }
 
   // So do the speeds before braking, each with that car's own marks.
-  claim before skids.full_range(shown, drawn_from, fits, car, marks_m) {
+  claim before skids.full_range(shown, drawn_from, given, car, marks_m) {
     identical(shown, scene)
       and drawn_from == seed
-      and identical(fits, Fits.of(findings, steered))
+      and identical(given, fits)
       and identical(scene.cars[car].skid_m, some(marks_m))
   }
 
-  claim before examples.choose(_, drawn_from, fits) {
-    drawn_from == seed and identical(fits, Fits.of(findings, steered))
-  }
-
-  fits = Fits.of(findings, steered)
   answer = if fits.is_empty() {
-    nothing_fits(scene, findings, fits.is_homed_in)
+    nothing_fits(scene, fits, counts)
   } else {
     [
       speed_ranges(scene, fits) + skid_ranges(scene, seed, fits),
@@ -54,9 +51,7 @@ pub fn write(scene: Scene, seed: u64, findings: Findings, steered: Steered? = no
     ].join("\n")
   }
 
-  all_counts =
-    counts(scene, seed, findings) + (steered.map(more => "\n{steered_counts(more)}") else "")
-  ["{scene.title}\n", answer, all_counts, stated_bounds(scene)].join("\n")
+  ["{scene.title}\n", answer, counts.tables(scene, seed), stated_bounds(scene)].join("\n")
 }
 
 fn speed_ranges(scene: Scene, fits: Fits) -> Text {
@@ -82,7 +77,7 @@ fn end_warning(car: Car, end_kmh: F32) -> Text {
 }
 
 fn sample_note(fits: Fits) -> Text {
-  if fits.is_homed_in { return "A version outside these ranges may still exist.\n" }
+  if fits.is_homed_in() { return "A version outside these ranges may still exist.\n" }
   if fits.size() < influence.min_fits {
     return "WARNING: Few versions fit, so these ranges are likely too narrow. "
       + "Raise --tries or use --home-in.\n"
@@ -141,62 +136,28 @@ fn example_paths(scene: Scene, seed: u64, fits: Fits) -> Text {
 
   // A version's number means nothing without its seed.
   options = if seed == versions.default_seed { "--replay" } else { "--seed {seed} --replay" }
-  saved = if fits.steered.is_empty() { "" } else { "; an S version needs --from and the CSV" }
+  saved = if fits.all_steered().is_empty() { "" } else { "; an S version needs --from and the CSV" }
   unicode.format_table(rows, [:left, :right, :right, :right, :right, :right])
     + "\nPaths of the {chosen[0].label} version ({options} VERSION prints any other{saved})\n"
     + path_table(scene, chosen[0].paths, steps_per_row: 50)
 }
 
-fn nothing_fits(scene: Scene, findings: Findings, is_homed_in: Bool) -> Text {
+fn nothing_fits(scene: Scene, fits: Fits, counts: Counts) -> Text {
   claim result.starts_with("NOTHING FITS.")
 
-  remedy = if is_homed_in { "--tries" } else { "--tries or --home-in" }
+  remedy = if fits.is_homed_in() { "--tries" } else { "--tries or --home-in" }
   verdict = """
     NOTHING FITS. No version that was tried meets every bound, so there are no speeds to report.
     No bound was loosened. A fit may still exist: narrow bounds can need more {remedy}.
 
     """
-  lead_in = if is_homed_in { "Steering found no fit either. In the usual search:\n" } else { "" }
-  verdict + lead_in + clue(scene, findings)
-}
-
-fn clue(scene: Scene, findings: Findings) -> Text {
-  if findings.no_impact == findings.tried {
-    return "The cars never collide. Check their headings, their speeds and the impact direction.\n"
+  lead_in = if fits.is_homed_in() {
+    "Steering found no fit either. In the usual search:\n"
+  } else {
+    ""
   }
 
-  if findings.misses_one.find_max_by(count => count) is some(bound)
-      and findings.misses_one[bound] > 0 {
-    label = measurements.of_rest_bound(bound).label(scene)
-    return "Of the versions that miss just one bound, the most miss {label}. Check that first.\n"
-  }
-
-  "Every version with an impact misses at least two bounds.\n"
-}
-
-fn counts(scene: Scene, seed: u64, findings: Findings) -> Text {
-  var rows: List<List<Text>> = [
-    ["Versions tried, from seed {seed}", findings.tried.with_commas()],
-    ["Accepted, and confirmed by a plain replay", findings.fits.size.with_commas()],
-    ["Rejected", findings.rejected().with_commas()],
-    ["  the cars don't collide", findings.no_impact.with_commas()],
-    ["  misses two or more bounds", findings.misses_several.with_commas()],
-  ]
-  for bound in 0..6 {
-    label = measurements.of_rest_bound(bound).label(scene)
-    rows.push(["  misses only {label}", findings.misses_one[bound].with_commas()])
-  }
-
-  unicode.format_table(rows, [:left, :right])
-}
-
-fn steered_counts(steered: Steered) -> Text {
-  rows: List<List<Text>> = [
-    ["Steered versions tried", steered.tried.with_commas()],
-    ["Steered versions accepted", steered.fits.size.with_commas()],
-    ["Steered versions rejected", steered.rejected.with_commas()],
-  ]
-  unicode.format_table(rows, [:left, :right])
+  verdict + lead_in + counts.clue(scene)
 }
 
 // Lists all that the search assumed, since some of it may be a default.

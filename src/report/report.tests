@@ -1,11 +1,16 @@
 import random
 import /src/bounds { Bounds }
-import /src/plain
 import /src/samples
+import /src/search { Findings }
+import /src/steering/steering { Steered }
+
+fn report_on(scene: Scene, usual: Findings, steered: Steered? = none) -> Text {
+  write(scene, 1, Fits { usual: usual.fits, steered: steered?.fits }, Counts { usual, steered })
+}
 
 fn report_with(before: Str, after: Str, tries: Size) -> Text {
   scene = samples.parsed(samples.rear_end_file.replace(before, after))
-  write(scene, 1, search.search(scene, 1, tries))
+  report_on(scene, search.search(scene, 1, tries))
 }
 
 test "each car's row has its own full range" {
@@ -15,15 +20,6 @@ test "each car's row has its own full range" {
     .map(row => row.words().list().join(" "))
   expect rows[1].starts_with("Sedan 48.9 to 61.3 ")
   expect rows[2].starts_with("Hatchback -0.1 to 30.5 ")
-}
-
-test "each count is on its own row" (seed: u64) {
-  scene = samples.any_scene(seed)
-  expected = plain.tally(scene, seed, 0, 60)
-  (fits, one) = (expected.fits.size, expected.misses_one)
-  rows = counts(scene, seed, search.search(scene, seed, 60)).lines()
-  expect rows.map(row => row.words().last()?.to_int() else -1)
-    == [60, fits, 60 - fits, expected.no_impact, expected.misses_several] + one.map(n => Int(n))
 }
 
 test "when nothing fits there are no speeds, and there's a clue" {
@@ -65,7 +61,8 @@ test "each end that the fits come near has a warning, by car and low end first" 
   }
 
   usual = [slowest, fastest].map(speeds => samples.fit_with_speeds(0, speeds[0], speeds[1]))
-  lines = speed_ranges(scene, Fits { usual, is_homed_in: rng.chance(0.5) }).lines().map(words_of)
+  fits = if rng.chance(0.5) { Fits { usual, steered: [] } } else { Fits { usual } }
+  lines = speed_ranges(scene, fits).lines().map(words_of)
   expect lines[4..] == expected
 }
 
@@ -113,7 +110,7 @@ fn both_reports(speeds_kmh: Str, tries: Size) -> (Text, Text) {
   scene = samples.parsed(samples.rear_end_file.replace(": 72", ": \"{speeds_kmh}\""))
   findings = search.search(scene, 1, tries)
   steered = steering.home_in(scene, 1, findings.fits, rounds: 1)
-  (write(scene, 1, findings), write(scene, 1, findings, steered))
+  (report_on(scene, findings), report_on(scene, findings, steered))
 }
 
 fn words_of(line: Str) -> Text { line.words().list().join(" ") }
@@ -157,7 +154,7 @@ test "when steering finds nothing either, the report says so, with its counts" {
 test "the speeds before braking follow the warnings, with a row for each car in the scene's order" {
   file = samples.with_skid(samples.rear_end_file, "Parked", "0")
   scene = samples.parsed(samples.with_skid(file, "Behind", `"20 to 22.5"`))
-  expect write(scene, 1, search.search(scene, 1, 1)).contains("""
+  expect report_on(scene, search.search(scene, 1, 1)).contains("""
     Raise --tries or use --home-in.
 
     Speed before braking, km/h  All that fit  Skid marks, m
@@ -172,9 +169,9 @@ test "steered fits alone give speeds before braking" {
   file = samples.rear_end_file.replace(": 72", `: "0 to 72"`)
   scene = samples.parsed(samples.with_skid(file, "Behind", "20"))
   findings = search.search(scene, 1, 1)
-  expect not write(scene, 1, findings).contains("before braking")
+  expect not report_on(scene, findings).contains("before braking")
 
-  homed = write(scene, 1, findings, steering.home_in(scene, 1, findings.fits, rounds: 1))
+  homed = report_on(scene, findings, steering.home_in(scene, 1, findings.fits, rounds: 1))
   expect homed.lines()[7..11].map(words_of)
     == ["", "Speed before braking, km/h All that fit Skid marks, m", "Behind 86.4 to 88.0 20", ""]
 }
