@@ -7,7 +7,8 @@ import ./slide { Pose, Slide }
 import ./versions { Version }
 
 // The six bounds on where the cars stopped: x, y and heading of the first car, then of the second.
-pub type RestBound = Int where 0 <= it < 6
+pub const rest_bound_count = 6
+pub type RestBound = Int where 0 <= it < rest_bound_count
 
 pub type Verdict = fits | no_impact | misses_one(RestBound) | misses_several
 

@@ -1,6 +1,7 @@
 // Least squares within limits, by Stark and Parker's method: it solves exactly for the levers that
 // are free, holds one that reaches its limit, and lets go of one that would move back inside.
-import ./trials { Offsets }
+import /src/plain { rest_bound_count }
+import ./offsets { Offsets, no_offsets }
 
 // Moving it by x, from `low` to `high`, adds x times `effect` to the misses and costs `cost` × x².
 pub data Lever { effect: Offsets, cost: F64, low: F64, high: F64 }
@@ -44,36 +45,36 @@ pub fn best_moves(levers: [Lever], misses: Offsets) -> List<F64> {
 
 fn dot(a: Offsets, b: Offsets) -> F64 {
   var sum = 0.0
-  for at in 0..6 { sum += a[at] * b[at] }
+  for at in 0..rest_bound_count { sum += a[at] * b[at] }
   sum
 }
 
 // Returns the misses that would be left if the free levers had no limits.
 fn least_misses(levers: [Lever], misses: Offsets, moves: [F64], is_held: [Bool]) -> Offsets {
-  var rows = [[0.0; 6]; 6], left = copy misses
+  var rows = [no_offsets; rest_bound_count], left = copy misses
   for at, lever in levers {
     for row, effect in lever.effect {
       if is_held[at] {
         left[row] += effect * moves[at]
       } else {
         scale = effect / lever.cost
-        for column in 0..6 { rows[row][column] += scale * lever.effect[column] }
+        for column in 0..rest_bound_count { rows[row][column] += scale * lever.effect[column] }
       }
     }
   }
 
-  for row in 0..6 { rows[row][row] += 1.0 }
+  for row in 0..rest_bound_count { rows[row][row] += 1.0 }
 
   // The matrix is positive definite, so elimination needs no pivoting.
-  for pivot in 0..6 {
-    for row in 0..6 {
+  for pivot in 0..rest_bound_count {
+    for row in 0..rest_bound_count {
       if row == pivot { continue }
       factor = rows[row][pivot] / rows[pivot][pivot]
-      for column in pivot..6 { rows[row][column] -= factor * rows[pivot][column] }
+      for column in pivot..rest_bound_count { rows[row][column] -= factor * rows[pivot][column] }
       left[row] -= factor * left[pivot]
     }
   }
 
-  for row in 0..6 { left[row] /= rows[row][row] }
+  for row in 0..rest_bound_count { left[row] /= rows[row][row] }
   left
 }

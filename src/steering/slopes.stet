@@ -2,10 +2,13 @@
 // when each value is nudged. It's Levenberg and Marquardt's method, within limits.
 import /src/bounds { Bounds }
 import /src/measurements { Measurement }
+import /src/plain { rest_bound_count }
 import /src/scene { Scene }
 import /src/versions { Values, value_count }
+import ./aim { Aim }
 import ./levers { Lever }
-import ./trials { Aim, Offsets, Trial, Trials }
+import ./offsets { Offsets, no_offsets }
+import ./trials { Trial, Trials }
 
 // The bounds that steering keeps each of a version's `Values` within.
 pub type Limits = List<Bounds> where it.size == value_count
@@ -36,7 +39,7 @@ const room_cost = 1e-3
 pub type Slopes { from: Trial, per_value: [Offsets; value_count] }
 
 pub fn Slopes.measure(scene: Scene, from: Trial, limits: Limits, edit trials: Trials) -> Slopes {
-  var per_value = [[0.0; 6]; value_count]
+  var per_value = [no_offsets; value_count]
   for at, limit in limits {
     value = from.values[at]
     var nudged = copy from.values
@@ -49,8 +52,9 @@ pub fn Slopes.measure(scene: Scene, from: Trial, limits: Limits, edit trials: Tr
     if nudged[at] == value { continue }
 
     trial = trials.attempt(scene, nudged) else continue
-    for bound in 0..6 {
-      per_value[at][bound] = trial.moved_since(from, bound) / F64(nudged[at] - value)
+    for bound in 0..rest_bound_count {
+      moved = offsets.movement(from.offsets_without_turns, trial.offsets_without_turns, bound)
+      per_value[at][bound] = moved / F64(nudged[at] - value)
     }
   }
 
@@ -60,7 +64,7 @@ pub fn Slopes.measure(scene: Scene, from: Trial, limits: Limits, edit trials: Tr
 // Returns the values that should miss least. `damping` is the cost of a long step, in square
 // meters, so more of it gives a shorter one.
 pub fn Slopes.step(self, aim: Aim, limits: Limits, damping: F64) -> Values {
-  var all = List<Lever>(), misses: Offsets = [0.0; 6]
+  var all = List<Lever>(), misses = no_offsets
   for at, limit in limits {
     value = F64(@from.values[at])
     long = if limit.is_exact() { nudges[at] } else { min(limit.width(), nudges[at] * long_step) }
@@ -73,11 +77,11 @@ pub fn Slopes.step(self, aim: Aim, limits: Limits, damping: F64) -> Values {
   }
 
   // The point that each rest is aimed at can move too, to anywhere in its room.
-  offsets = aim.offsets(@from)
+  offsets = aim.offsets_with_turns(@from)
   for bound, room in aim.room {
     misses[bound] = aim.excess(offsets, bound)
     aimed = offsets[bound].clamp(-room, room)
-    var effect: Offsets = [0.0; 6]
+    var effect = no_offsets
     effect[bound] = -1.0
     all.push(Lever { effect, cost: damping * room_cost, low: -room - aimed, high: room - aimed })
   }

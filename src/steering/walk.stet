@@ -5,8 +5,10 @@ import /src/bounds { Bounds }
 import /src/measurements { Measurement }
 import /src/scene { CarIndex, Scene }
 import /src/versions { Values, value_count }
+import ./aim { Aim }
+import ./offsets { Turns }
 import ./slopes { Limits, Slopes }
-import ./trials { Aim, Trial, Trials, Turns }
+import ./trials { Trial, Trials }
 
 // One end of a car's speed. The sign is -1 for its slowest, and 1 for its fastest.
 pub data End { car: CarIndex, sign: F32 }
