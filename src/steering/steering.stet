@@ -32,13 +32,13 @@ const walks_per_round = 32
 
 // The rounds take a few seconds on four cores. Where slides are long, the steps run out first.
 pub const usual_rounds = 20
-const max_slide_steps = 800_000_000
+const max_slide_steps_in_all = 800_000_000
 
 // Steers until some version fits, or the rounds run out.
 pub fn find(scene: Scene, seed: u64, rounds: Size = usual_rounds) -> Version? {
   var all = Trials()
   for round in 0..rounds {
-    if not all.accepted.is_empty() or all.steps > max_slide_steps { break }
+    if not all.accepted.is_empty() or all.steps > max_slide_steps_in_all { break }
     all.append(run_round(scene, seed, round, (edit walker, _) => { _ = walker.find() }))
   }
 
@@ -70,7 +70,7 @@ pub fn home_in(
 
   var all = Trials()
   for round in 0..rounds {
-    if all.steps > max_slide_steps { break }
+    if all.steps > max_slide_steps_in_all { break }
     latest =
       run_round(scene, seed, round, (edit walker, at) => walk_outward(edit walker, at, leaders))
     known = leaders + latest.accepted.map(version => version.values())
@@ -85,15 +85,21 @@ pub fn home_in(
   }
 }
 
-// The walks of a round take the ends in turn. The fits may lie in several separate regions. So once
-// something has fitted, some walks start near that end's leader, some start afresh, and some give
-// the leader other turns.
+// The fits may lie in several separate regions, so walks start in several ways.
+type Start =
+  | near_leader    // from the leader, with some of its values drawn again
+  | afresh         // from random versions
+  | respun_leader  // from the leader, aimed at other turns
+
+// The walks of a round take the ends in turn, and each end takes the starts in turn. Until
+// something has fitted there are no leaders, and every walk starts afresh.
 fn walk_outward(edit walker: Walk, at: Size, leaders: [Values]) {
   end = at % ends.size
-  found = match (at / ends.size % 3, leaders.get(end)) {
-    (0, some(leader)) => walker.find_near(leader)
-    (2, some(leader)) => walker.find_respun(leader)
-    else => walker.find()
+  start = Start.all[at / ends.size % Start.all.size]
+  found = match (start, leaders.get(end)) {
+    (:near_leader, some(leader)) => walker.find_near(leader)
+    (:respun_leader, some(leader)) => walker.find_respun(leader)
+    (:afresh, _) | (_, none) => walker.find()
   }
 
   if found is some(fit) { walker.push(fit, ends[end]) }

@@ -13,10 +13,13 @@ import ./trials { Trial, Trials }
 // One end of a car's speed. The sign is -1 for its slowest, and 1 for its fastest.
 pub data End { car: CarIndex, sign: F32 }
 
-fn End.speed_at(self) -> Int { 6 + 6 * @car }
+// Where each car's speed is in a version's `Values`.
+const speed_positions: List<Size> = [0, 1].map(car => {
+  measurements.starting().find(:of_car(car, :speed)) else panic("a version starts from its speeds")
+})
 
 // This is larger for a version that's further toward the end.
-pub fn End.progress(self, values: Values) -> F32 { @sign * values[@speed_at()] }
+pub fn End.progress(self, values: Values) -> F32 { @sign * values[speed_positions[@car]] }
 
 pub type Walk {
   scene: Scene,
@@ -111,7 +114,7 @@ const least_stride_kmh: F32 = 0.02
 // Moves a fit's speed a stride toward the end, and looks for a fit that's at least that far. The
 // stride grows while that works, and shrinks when it doesn't.
 pub fn Walk.push(edit self, fit: Values, end: End) {
-  at = end.speed_at()
+  at = speed_positions[end.car]
   limit = @limits[at]
   var best = copy fit, stride_kmh = F32(1.0 + 2.0 * @rng.float())
   while stride_kmh >= least_stride_kmh {
@@ -142,7 +145,7 @@ const steps_per_move = 6
 const least_damping = 1e-7
 
 // A usual walk's slides take a few hundred thousand steps. This ends one on ice in under a second.
-const max_slide_steps = 10_000_000
+const max_slide_steps_per_walk = 10_000_000
 
 fn Walk.settle(edit self, start: Trial, aim: Aim, limits: Limits) -> Values? {
   nearest = @approach(start, aim, limits)
@@ -153,7 +156,7 @@ fn Walk.settle(edit self, start: Trial, aim: Aim, limits: Limits) -> Values? {
 fn Walk.approach(edit self, start: Trial, aim: Aim, limits: Limits) -> Trial {
   var best = start, damping = 0.03, was_slow = false
   for _ in 0..max_moves {
-    if aim.is_met(best) or @trials.steps > max_slide_steps { break }
+    if aim.is_met(best) or @trials.steps > max_slide_steps_per_walk { break }
     next = @improve(best, aim, limits, edit damping) else break
     is_slow = aim.miss(next) > 0.9 * aim.miss(best)
     best = next

@@ -29,7 +29,8 @@ test "a walk finds the one speed that a straight skid allows" {
   file =
     samples.rear_end_file.replace(": 72", `: "0 to 500"`).replace("8.2 +- 0.5", "8.194 +- 0.001")
   found = walks(samples.parsed(file), 1, 3)
-  expect found.size == 3 and found.all(values => values[6].is_near(72.0, 0.02))
+  expect found.size == 3
+    and found.all(values => Version.of(values).cars[0].speed_kmh.is_near(72.0, 0.02))
 }
 
 test "in any scene, a walk accepts only fits, and counts what it tries" (seed: u64) {
