@@ -89,6 +89,18 @@ pub Name is FromText {
 const words_per_version: u64 = 9
 const golden_gamma: u64 = 0x9e37_79b9_7f4a_7c15
 
+// Which of a version's words gives which two values. Another order would draw other versions.
+pub const grip_and_direction_word: u64 = 1
+pub const x_and_y_word: u64 = 2
+pub const bounce_and_friction_word: u64 = 3
+
+pub data CarWords { speed_and_mass: u64, heading_and_drag: u64, contact: u64 }
+
+pub const car_words: [CarWords; 2] = [
+  CarWords { speed_and_mass: 4, heading_and_drag: 5, contact: 6 },
+  CarWords { speed_and_mass: 7, heading_and_drag: 8, contact: 9 },
+]
+
 inline fn mix(state: u64) -> u64 {
   first = (state ^ (state >> 30)) *% 0xbf58_476d_1ce4_e5b9
   second = (first ^ (first >> 27)) *% 0x94d0_49bb_1331_11eb
@@ -122,20 +134,26 @@ pub fn draw(scene: Scene, seed: u64, number: Int) -> Version {
   claim result.starts_within(scene)
 
   start = start_of(seed, number)
-  (grip, direction_deg) = draw_pair(start, 1, scene.grip, scene.impact.direction_deg)
-  (x_m, y_m) = draw_pair(start, 2, scene.impact.x_m, scene.impact.y_m)
-  (bounce, friction) = draw_pair(start, 3, scene.impact.bounce, scene.impact.friction)
-  cars = [draw_car(scene.cars[0], start, 4), draw_car(scene.cars[1], start, 7)]
+  (grip, direction_deg) =
+    draw_pair(start, grip_and_direction_word, scene.grip, scene.impact.direction_deg)
+  (x_m, y_m) = draw_pair(start, x_and_y_word, scene.impact.x_m, scene.impact.y_m)
+  (bounce, friction) =
+    draw_pair(start, bounce_and_friction_word, scene.impact.bounce, scene.impact.friction)
+  cars = [
+    draw_car(scene.cars[0], start, car_words[0]),
+    draw_car(scene.cars[1], start, car_words[1]),
+  ]
   Version { grip, x_m, y_m, direction_deg, bounce, friction, cars }
 }
 
-pub fn draw_car(car: Car, start: u64, word: u64) -> CarVersion {
+pub fn draw_car(car: Car, start: u64, words: CarWords) -> CarVersion {
   claim result.starts_within(car)
 
   prove car.contact.forward_m.is_within(-1e6, 1e6) and car.contact.left_m.is_within(-1e6, 1e6)
-  (speed_kmh, mass_kg) = draw_pair(start, word, car.speed_kmh, car.mass_kg)
-  (heading_deg, rolling_drag) = draw_pair(start, word + 1, car.heading_deg, car.rolling_drag)
-  (forward_m, left_m) = draw_pair(start, word + 2, car.contact.forward_m, car.contact.left_m)
+  (speed_kmh, mass_kg) = draw_pair(start, words.speed_and_mass, car.speed_kmh, car.mass_kg)
+  (heading_deg, rolling_drag) =
+    draw_pair(start, words.heading_and_drag, car.heading_deg, car.rolling_drag)
+  (forward_m, left_m) = draw_pair(start, words.contact, car.contact.forward_m, car.contact.left_m)
   CarVersion { speed_kmh, mass_kg, heading_deg, rolling_drag, forward_m, left_m }
 }
 

@@ -12,7 +12,7 @@ import /src/reach/sliding { Course }
 import /src/scene { Car, CarIndex, Scene }
 import /src/slide { rolling_slip, step_seconds, wheel_braking }
 import /src/vector
-import /src/versions { CarVersion, Version }
+import /src/versions { CarVersion, CarWords, Version, car_words }
 import ./draws { Row, Slot, Starts, block_size, zeros }
 
 // The most that the two can differ in a car's motion, as a share of the sum of the cars' speeds,
@@ -60,8 +60,10 @@ spec fn is_right_about(version: Version, is_apart: Bool, is_colliding: Bool) -> 
   if impact.has_impact(version) { not is_apart } else { not is_colliding }
 }
 
-// A car as it meets the other. `along` is the impact's direction, and `across` is square to it.
-type Bodies {
+// One of the two cars in each of a block's versions, worked out with the quick sines. Its velocity
+// and its levers are `along` the impact's direction and `across` it, so a glance needn't keep its
+// heading.
+type QuickCars {
   mass_kg: Row,
   drag: Row,
   speed: Row = zeros,  // whichever way it's going
@@ -71,33 +73,45 @@ type Bodies {
   lever_across: Row = zeros,
 }
 
-inline fn Bodies.new(car: Car, starts: Starts, word: u64, direction_deg: Row) -> Bodies {
+inline fn QuickCars.new(
+  car: Car,
+  starts: Starts,
+  words: CarWords,
+  direction_deg: Row,
+) -> QuickCars {
   claim every k in 0..block_size {
-    result.has(k, versions.draw_car(car, starts[k], word), direction_deg[k])
+    result.has(k, versions.draw_car(car, starts[k], words), direction_deg[k])
   }
 
-  (speed_kmh, mass_kg) = draws.rows(starts, word, car.speed_kmh, car.mass_kg)
-  (heading_deg, drag) = draws.rows(starts, word + 1, car.heading_deg, car.rolling_drag)
-  (forward_m, left_m) = draws.rows(starts, word + 2, car.contact.forward_m, car.contact.left_m)
-  var bodies = Bodies { mass_kg, drag }
+  (speed_kmh, mass_kg) = draws.rows(starts, words.speed_and_mass, car.speed_kmh, car.mass_kg)
+  (heading_deg, drag) =
+    draws.rows(starts, words.heading_and_drag, car.heading_deg, car.rolling_drag)
+  (forward_m, left_m) = draws.rows(starts, words.contact, car.contact.forward_m, car.contact.left_m)
+  var cars = QuickCars { mass_kg, drag }
   for k in 0..block_size {
     (cos, sin) = direction(direction_deg[k] - heading_deg[k])
     speed = speed_kmh[k] * (1.0 / kmh_per_mps)
-    bodies.speed[k] = speed.abs()
-    bodies.along[k] = speed * cos
-    bodies.across[k] = -speed * sin
-    bodies.lever_along[k] = forward_m[k].mul_add(sin, -left_m[k] * cos)
-    bodies.lever_across[k] = forward_m[k].mul_add(cos, left_m[k] * sin)
+    cars.speed[k] = speed.abs()
+    cars.along[k] = speed * cos
+    cars.across[k] = -speed * sin
+    cars.lever_along[k] = forward_m[k].mul_add(sin, -left_m[k] * cos)
+    cars.lever_across[k] = forward_m[k].mul_add(cos, left_m[k] * sin)
   }
 
-  bodies
+  cars
 }
 
 // The impulse on the second car, over the product of the masses. So a car's change of velocity is
 // this times the other's mass. `doubt` is in m/s.
 type Impulses { along: Row = zeros, across: Row = zeros, doubt: Row = zeros }
 
-inline fn impulses(scene: Scene, a: Bodies, b: Bodies, bounce: Row, friction: Row) -> Impulses {
+inline fn impulses(
+  scene: Scene,
+  a: QuickCars,
+  b: QuickCars,
+  bounce: Row,
+  friction: Row,
+) -> Impulses {
   (per_a, per_b) = (1.0 / scene.cars[0].gyration(), 1.0 / scene.cars[1].gyration())
   var xxs = zeros, xys = zeros, yys = zeros, found = Impulses {}
   for k in 0..block_size {
@@ -139,7 +153,7 @@ type Impacts {
   // The impact's direction.
   cos: Row,
   sin: Row,
-  cars: [Bodies; 2],
+  cars: [QuickCars; 2],
   pushes: Impulses,
 }
 
@@ -147,14 +161,17 @@ inline fn Impacts.new(scene: Scene, seed: u64, first: Size) -> Impacts {
   claim every k in 0..block_size { result.has(k, versions.draw(scene, seed, first + k)) }
 
   starts = draws.starts_from(seed, first)
-  (grip, direction_deg) = draws.rows(starts, 1, scene.grip, scene.impact.direction_deg)
-  (x_m, y_m) = draws.rows(starts, 2, scene.impact.x_m, scene.impact.y_m)
-  (bounce, friction) = draws.rows(starts, 3, scene.impact.bounce, scene.impact.friction)
+  (grip, direction_deg) =
+    draws.rows(starts, versions.grip_and_direction_word, scene.grip, scene.impact.direction_deg)
+  (x_m, y_m) = draws.rows(starts, versions.x_and_y_word, scene.impact.x_m, scene.impact.y_m)
+  (bounce, friction) = draws.rows(
+    starts, versions.bounce_and_friction_word, scene.impact.bounce, scene.impact.friction,
+  )
   var cos = zeros, sin = zeros
   for k in 0..block_size { (cos[k], sin[k]) = direction(direction_deg[k]) }
 
-  a = Bodies(scene.cars[0], starts, 4, direction_deg)
-  b = Bodies(scene.cars[1], starts, 7, direction_deg)
+  a = QuickCars(scene.cars[0], starts, car_words[0], direction_deg)
+  b = QuickCars(scene.cars[1], starts, car_words[1], direction_deg)
   Impacts {
     grip,
     x_m,

@@ -6,6 +6,7 @@ import cpu/simd512
 import /src/impact { kmh_per_mps }
 import /src/scene { Car, CarIndex, Scene }
 import /src/slide { rolling_slip, step_seconds, stopped_speed, wheel_braking }
+import /src/versions { CarWords, car_words }
 import ./draws { Row, Slot, Starts, block_size, zeros }
 
 // One of the two cars in each of a block's versions, after the half step that begins its slide.
@@ -29,9 +30,10 @@ pub data Launches {
   rolling: Row = zeros,
 }
 
-// A car as it meets the other. `along` is the impact's direction, whose angle from the car's
-// heading has this cosine and sine, and `across` is square to it.
-type Bodies {
+// What the plain version works out for one of the two cars before its impact, to the last bit, in
+// each of a block's versions. `along` is the impact's direction, whose angle from the car's heading
+// has this cosine and sine, and `across` is square to it.
+type ExactCars {
   heading_deg: Row,
   drag: Row,
   forward_m: Row,
@@ -45,30 +47,35 @@ type Bodies {
   per_inertia: Row = zeros,
 }
 
-// Draws a car's numbers, from the given word on.
-inline fn Bodies.new(car: Car, direction_deg: Row, starts: Starts, word: u64) -> Bodies {
-  (speed_kmh, mass_kg) = draws.rows(starts, word, car.speed_kmh, car.mass_kg)
-  (heading_deg, drag) = draws.rows(starts, word + 1, car.heading_deg, car.rolling_drag)
-  (forward_m, left_m) = draws.rows(starts, word + 2, car.contact.forward_m, car.contact.left_m)
-  var bodies = Bodies { heading_deg, drag, forward_m, left_m }
+inline fn ExactCars.new(
+  car: Car,
+  direction_deg: Row,
+  starts: Starts,
+  words: CarWords,
+) -> ExactCars {
+  (speed_kmh, mass_kg) = draws.rows(starts, words.speed_and_mass, car.speed_kmh, car.mass_kg)
+  (heading_deg, drag) =
+    draws.rows(starts, words.heading_and_drag, car.heading_deg, car.rolling_drag)
+  (forward_m, left_m) = draws.rows(starts, words.contact, car.contact.forward_m, car.contact.left_m)
+  var cars = ExactCars { heading_deg, drag, forward_m, left_m }
   gyration = car.gyration()
   for k in 0..block_size {
     angle = (direction_deg[k] - heading_deg[k]).to_radians()
     (cos, sin) = (angle.cos(), angle.sin())
-    bodies.speed[k] = speed_kmh[k] / kmh_per_mps
-    bodies.cos[k] = cos
-    bodies.sin[k] = sin
-    bodies.lever_along[k] = forward_m[k] * sin - left_m[k] * cos
-    bodies.lever_across[k] = forward_m[k] * cos + left_m[k] * sin
-    bodies.per_mass[k] = 1.0 / mass_kg[k]
-    bodies.per_inertia[k] = bodies.per_mass[k] / gyration
+    cars.speed[k] = speed_kmh[k] / kmh_per_mps
+    cars.cos[k] = cos
+    cars.sin[k] = sin
+    cars.lever_along[k] = forward_m[k] * sin - left_m[k] * cos
+    cars.lever_across[k] = forward_m[k] * cos + left_m[k] * sin
+    cars.per_mass[k] = 1.0 / mass_kg[k]
+    cars.per_inertia[k] = cars.per_mass[k] / gyration
   }
 
-  bodies
+  cars
 }
 
 // Puts the car on the road, with its contact at the point of impact.
-inline fn Launches.place(edit self, car: Bodies, grip: Row, x_m: Row, y_m: Row) {
+inline fn Launches.place(edit self, car: ExactCars, grip: Row, x_m: Row, y_m: Row) {
   for k in 0..block_size {
     (cos, sin) = (car.heading_deg[k].to_radians().cos(), car.heading_deg[k].to_radians().sin())
     @x_m[k] = x_m[k] - (car.forward_m[k] * cos - car.left_m[k] * sin)
@@ -84,7 +91,7 @@ inline fn Launches.place(edit self, car: Bodies, grip: Row, x_m: Row, y_m: Row) 
 }
 
 // Returns the xx, xy and yy of the car's mobility.
-inline fn Bodies.mobility(self, k: Slot) -> (F32, F32, F32) {
+inline fn ExactCars.mobility(self, k: Slot) -> (F32, F32, F32) {
   (along, across) = (@lever_along[k], @lever_across[k])
   (
     @per_mass[k] + along * along * @per_inertia[k],
@@ -93,12 +100,12 @@ inline fn Bodies.mobility(self, k: Slot) -> (F32, F32, F32) {
   )
 }
 
-inline fn closing_speed(a: Bodies, b: Bodies, k: Slot) -> F32 {
+inline fn closing_speed(a: ExactCars, b: ExactCars, k: Slot) -> F32 {
   a.speed[k] * a.cos[k] - b.speed[k] * b.cos[k]
 }
 
 // Returns the impulse on `b`, along and across, by the time that the cars stop closing.
-inline fn crushing_impulse(a: Bodies, b: Bodies, k: Slot, friction: F32) -> (F32, F32) {
+inline fn crushing_impulse(a: ExactCars, b: ExactCars, k: Slot, friction: F32) -> (F32, F32) {
   closing = closing_speed(a, b, k)
   scraping = b.speed[k] * b.sin[k] - a.speed[k] * a.sin[k]
   (a_xx, a_xy, a_yy) = a.mobility(k)
@@ -116,7 +123,7 @@ inline fn crushing_impulse(a: Bodies, b: Bodies, k: Slot, friction: F32) -> (F32
 }
 
 // `sign` is 1 for the car that gets the impulse, and -1 for the one that gets its opposite.
-inline fn Launches.push(edit self, car: Bodies, sign: F32, alongs: Row, acrosses: Row) {
+inline fn Launches.push(edit self, car: ExactCars, sign: F32, alongs: Row, acrosses: Row) {
   for k in 0..block_size {
     (along, across) = (sign * alongs[k], sign * acrosses[k])
     @forward[k] = car.speed[k] + (along * car.cos[k] - across * car.sin[k]) * car.per_mass[k]
@@ -166,11 +173,14 @@ pub simd fn Launches.launch(
   simd512.enable()
 
   starts = draws.starts_of(seed, numbers)
-  (grip, direction_deg) = draws.rows(starts, 1, scene.grip, scene.impact.direction_deg)
-  (x_m, y_m) = draws.rows(starts, 2, scene.impact.x_m, scene.impact.y_m)
-  (bounce, friction) = draws.rows(starts, 3, scene.impact.bounce, scene.impact.friction)
-  a = Bodies(scene.cars[0], direction_deg, starts, 4)
-  b = Bodies(scene.cars[1], direction_deg, starts, 7)
+  (grip, direction_deg) =
+    draws.rows(starts, versions.grip_and_direction_word, scene.grip, scene.impact.direction_deg)
+  (x_m, y_m) = draws.rows(starts, versions.x_and_y_word, scene.impact.x_m, scene.impact.y_m)
+  (bounce, friction) = draws.rows(
+    starts, versions.bounce_and_friction_word, scene.impact.bounce, scene.impact.friction,
+  )
+  a = ExactCars(scene.cars[0], direction_deg, starts, car_words[0])
+  b = ExactCars(scene.cars[1], direction_deg, starts, car_words[1])
 
   var alongs = zeros, acrosses = zeros
   for k in 0..block_size {

@@ -1,5 +1,4 @@
 import /src/samples
-import /src/versions
 
 test "each lane's impact is exactly the plain version's" (seed: u64, first: u32, car: CarIndex) {
   scene = samples.any_scene(seed)

@@ -2,7 +2,7 @@
 part of glance
 
 // Slot `k` has what a glance works out for this car.
-spec fn Bodies.has(self, k: Slot, car: CarVersion, direction_deg: F32) -> Bool {
+spec fn QuickCars.has(self, k: Slot, car: CarVersion, direction_deg: F32) -> Bool {
   (cos, sin) = direction(direction_deg - car.heading_deg)
   speed = car.speed_kmh * (1.0 / kmh_per_mps)
   identical(@speed[k], speed.abs())
@@ -61,15 +61,15 @@ proof fn contact_is_near(car: Car, drawn: CarVersion, cos: F32, sin: F32, exact:
   product_is_near(left, sin, exact.y)
 }
 
-proof fn body_is_near(car: Car, drawn: CarVersion, direction_deg: F32, bodies: Bodies, k: Slot) {
+proof fn body_is_near(car: Car, drawn: CarVersion, direction_deg: F32, cars: QuickCars, k: Slot) {
   require sines_are_near() and -720.0 <= direction_deg <= 720.0
-  require drawn.starts_within(car) and bodies.has(k, drawn, direction_deg)
+  require drawn.starts_within(car) and cars.has(k, drawn, direction_deg)
 
-  claim 0.0 <= bodies.speed[k] <= 200.0
-  claim bodies.along[k].abs() <= 200.0 and bodies.lever_across[k].abs() <= 100.0
-  claim apart(bodies.along[k], impact.speed_along(drawn, direction_deg))
-    <= 2e-6 * F64(bodies.speed[k]) + 1e-20
-  claim apart(bodies.lever_across[k], impact.contact_along(drawn, direction_deg))
+  claim 0.0 <= cars.speed[k] <= 200.0
+  claim cars.along[k].abs() <= 200.0 and cars.lever_across[k].abs() <= 100.0
+  claim apart(cars.along[k], impact.speed_along(drawn, direction_deg))
+    <= 2e-6 * F64(cars.speed[k]) + 1e-20
+  claim apart(cars.lever_across[k], impact.contact_along(drawn, direction_deg))
     <= 2e-6 * (F64(car.length_m) + F64(car.width_m))
 
   spec degrees = direction_deg - drawn.heading_deg
