@@ -216,6 +216,11 @@ inline fn Group.coast(edit self) {
 //
 // A step is one long chain of operations that each wait for the last. So it's cut into stages, and
 // each tick runs every stage on a different group, like an assembly line.
+//
+// Nothing runs at stage 3. The square roots and divisions of `invert_slips` are the slowest part of
+// a step, so they get a spare tick to finish before `brake` reads them. That's only for speed. The
+// answers need just that the stages keep their order, and that the last is under `group_count`,
+// which is when the same group enters again.
 pub simd fn advance(
   edit groups: [Group; group_count],
   chassis: Chassis,
