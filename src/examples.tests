@@ -2,7 +2,7 @@ import ./samples
 import ./search
 
 test "the examples are the middle and the ends, and their paths end at their rests" {
-  scene = samples.parsed(samples.rear_end_file.replace(": 72", `: "65 to 80"`))
+  scene = samples.rear_end(behind_kmh: "65 to 80")
   fits = Fits { usual: search.search(scene, 1, 300).fits }
   found = speeds.summarize(fits, 0)
   chosen = choose(scene, 1, fits)

@@ -36,7 +36,7 @@ test "chance isn't reported as an effect" {
 
 test "in a real search, the vaguest measurement is the one that limits the answer" {
   (grip, expected) = each((`"0.4 to 0.6"`, "road grip"), (`"0.499 to 0.501"`, "Behind rest x"))
-  file = samples.rear_end_file.replace(": 72", `: "60 to 85"`).replace(": 0.5,", ": {grip},")
+  file = samples.rear_end_file(behind_kmh: "60 to 85").replace(": 0.5,", ": {grip},")
   scene = samples.parsed(file)
   expect rank(scene, 1, search.search(scene, 1, 2000).fits)[0].measurement.label(scene) == expected
 }

@@ -4,9 +4,9 @@ import server/scenarios { CommandResult, read_file, run_command, write_file }
 import ./samples
 
 fn with_tool(commands: fn()) {
-  fits = samples.rear_end_file.replace(": 72", `: "65 to 80"`)
-  too_fast = samples.rear_end_file.replace(": 72", `: "90 to 99"`)
-  slippery = samples.rear_end_file.replace(`"grip": 0.5`, `"grip": 0`)
+  fits = samples.rear_end_file(behind_kmh: "65 to 80")
+  too_fast = samples.rear_end_file(behind_kmh: "90 to 99")
+  slippery = samples.rear_end_file().replace(`"grip": 0.5`, `"grip": 0`)
   scenarios.run(
     main,
     autostart: false,
@@ -403,7 +403,7 @@ test "a second --could doesn't replace the first" with scenarios {
 
 test "a file that's named --could isn't a second question" with scenarios {
   with_tool(() => {
-    write_file("--could", samples.rear_end_file)
+    write_file("--could", samples.rear_end_file())
     expect run_command("-n 1 --could Behind=72 --csv=--could=x -- --could").exit_code == 0
   })
 }
@@ -466,7 +466,7 @@ test "skid marks add their table if something fits, and change nothing else" wit
     ("90 to 99", "-n 50 --csv out.csv --svg out.svg", false),
     ("72", "--replay 7", false),
   )
-  file = samples.rear_end_file.replace(": 72", ": \"{speeds}\"")
+  file = samples.rear_end_file(behind_kmh: speeds)
   marked = samples.with_skid(file, each("Behind", "Parked"), `"14 +- 1"`)
   with_tool(() => {
     (result, csv, svg) = outputs(marked, options)
@@ -484,7 +484,7 @@ test "--could asks about the impact, and says so if that car has skid marks" wit
     ("Behind", "0", "km/h at impact"),
     ("Parked", "20", "km/h"),
   )
-  file = samples.rear_end_file.replace(": 72", `: "65 to 99"`)
+  file = samples.rear_end_file(behind_kmh: "65 to 99")
   with_tool(() => {
     write_file("scene", samples.with_skid(file, name, length))
     expect run_command("scene -n 50 --could Behind=72") == CommandResult {

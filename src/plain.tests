@@ -1,7 +1,10 @@
 import ./samples
 
+fn first_verdict(scene: Scene) -> Verdict { verdicts(scene, 1, 0, 1)[0] }
+
+// Returns the verdict on the rear-end crash, once one of its bounds is written differently.
 fn verdict_with(before: Str, after: Str) -> Verdict {
-  verdicts(samples.parsed(samples.rear_end_file.replace(before, after)), 1, 0, 1)[0]
+  first_verdict(samples.parsed(samples.rear_end_file().replace(before, after)))
 }
 
 test "the rear-end crash stops where the textbook says" {
@@ -20,8 +23,8 @@ test "each bound is enough to reject a version" {
   expect verdict_with(`"360 +- 5"`, `"354 +- 5"`) == :misses_one(5)
 }
 
-expect verdict_with(`"speed_kmh": 72`, `"speed_kmh": 90`) == :misses_several
-expect verdict_with(`"speed_kmh": 72`, `"speed_kmh": 0`) == :no_impact
+expect first_verdict(samples.rear_end(behind_kmh: "90")) == :misses_several
+expect first_verdict(samples.rear_end(behind_kmh: "0")) == :no_impact
 
 test "a heading only moves by whole turns, to the measured one" {
   turns = F32(each(-3..=3))

@@ -34,7 +34,7 @@ test "a question needs a car of the scene's, and some of its speeds" {
 test "an answer is at the speeds asked about, whether or not it took steering" {
   (scene, asked) = each(
     (samples.surveyed(), "Hatchback=0 to 27"),
-    (samples.parsed(samples.rear_end_file.replace(": 72", `: "0 to 99"`)), "Behind=73 to 73.5"),
+    (samples.rear_end(behind_kmh: "0 to 99"), "Behind=73 to 73.5"),
   )
   overlap = overlap_of(asked, scene)
   fit = overlap.answer(scene, 1, 1) else panic("nothing fits")

@@ -88,29 +88,36 @@ pub fn any_scene(seed: u64) -> Scene {
 }
 
 // A car of 1,000 kg runs square into the back of a parked one at 72 km/h, and both skid. They leave
-// together at 10 m/s, and so slide 10² / (2 × 0.5 × 9.81) = 10.19 m.
-pub const rear_end_file: Str = """
-  \{
-    "grip": 0.5,
-    "impact": \{ "x_m": 0, "y_m": 0, "direction_deg": 0, "bounce": 0 },
-    "cars": [
-      \{
-        "name": "Behind", "mass_kg": 1000, "length_m": 4, "width_m": 2, "speed_kmh": 72,
-        "locked_wheels": ["front_left", "front_right", "rear_left", "rear_right"],
-        "heading_deg": 0, "contact": \{ "forward_m": 2, "left_m": 0 },
-        "rest": \{ "x_m": "8.2 +- 0.5", "y_m": "0 +- 0.5", "heading_deg": "0 +- 5" }
-      },
-      \{
-        "name": "Parked", "mass_kg": 1000, "length_m": 4, "width_m": 2, "speed_kmh": 0,
-        "locked_wheels": ["front_left", "front_right", "rear_left", "rear_right"],
-        "heading_deg": 0, "contact": \{ "forward_m": -2, "left_m": 0 },
-        "rest": \{ "x_m": "12.2 +- 1", "y_m": "0 +- 1", "heading_deg": "360 +- 5" }
-      }
-    ]
-  }
+// together at 10 m/s, and so slide 10² / (2 × 0.5 × 9.81) = 10.19 m. A test may give either car
+// other speeds, which are written like any measurement.
+pub fn rear_end_file(behind_kmh: Str = "72", parked_kmh: Str = "0") -> Text {
   """
+    \{
+      "grip": 0.5,
+      "impact": \{ "x_m": 0, "y_m": 0, "direction_deg": 0, "bounce": 0 },
+      "cars": [
+        \{
+          "name": "Behind", "mass_kg": 1000, "length_m": 4, "width_m": 2,
+          "speed_kmh": "{behind_kmh}",
+          "locked_wheels": ["front_left", "front_right", "rear_left", "rear_right"],
+          "heading_deg": 0, "contact": \{ "forward_m": 2, "left_m": 0 },
+          "rest": \{ "x_m": "8.2 +- 0.5", "y_m": "0 +- 0.5", "heading_deg": "0 +- 5" }
+        },
+        \{
+          "name": "Parked", "mass_kg": 1000, "length_m": 4, "width_m": 2,
+          "speed_kmh": "{parked_kmh}",
+          "locked_wheels": ["front_left", "front_right", "rear_left", "rear_right"],
+          "heading_deg": 0, "contact": \{ "forward_m": -2, "left_m": 0 },
+          "rest": \{ "x_m": "12.2 +- 1", "y_m": "0 +- 1", "heading_deg": "360 +- 5" }
+        }
+      ]
+    }
+    """
+}
 
-pub fn rear_end() -> Scene { parsed(rear_end_file) }
+pub fn rear_end(behind_kmh: Str = "72", parked_kmh: Str = "0") -> Scene {
+  parsed(rear_end_file(behind_kmh, parked_kmh))
+}
 
 // Returns a made-up fit of the crossroads scene, which was never simulated.
 pub fn fit_with_speeds(number: Size, first_kmh: F32, second_kmh: F32) -> PackedFit {

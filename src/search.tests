@@ -31,7 +31,7 @@ test "however the work is cut up, the findings are those of one plain loop" (
 }
 
 test "the speeds that fit a straight skid are the textbook's" {
-  scene = samples.parsed(samples.rear_end_file.replace(": 72", `: "65 to 80"`))
+  scene = samples.rear_end(behind_kmh: "65 to 80")
   speeds = search(scene, 1, 600).fits.map(fit => fit.speeds_kmh[0])
 
   // The car behind slid 9.7 to 10.7 m, at half of its speed before the impact.

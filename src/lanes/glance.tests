@@ -61,6 +61,5 @@ test "and so it is in any scene that a file allows" (seed: u64) {
 
 test "it's sure of a real crash, and not of cars that barely close or don't" {
   expect expect_near_plain(samples.crossroads(), 1)
-  file = samples.rear_end_file.replace(`"speed_kmh": 0`, `"speed_kmh": "71.9999 to 72.0001"`)
-  expect not expect_near_plain(samples.parsed(file), 1)
+  expect not expect_near_plain(samples.rear_end(parked_kmh: "71.9999 to 72.0001"), 1)
 }

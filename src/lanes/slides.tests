@@ -27,5 +27,5 @@ test "each lane's car stops exactly where the plain version's does" (seed: u64, 
 test "lanes that are refilled many times" { expect_plain_rests(samples.crossroads(), 1, 500) }
 
 test "a touch so light that the cars barely move, or don't" {
-  expect_plain_rests(samples.parsed(samples.rear_end_file.replace(": 72", `: "0 to 0.4"`)), 1, 100)
+  expect_plain_rests(samples.rear_end(behind_kmh: "0 to 0.4"), 1, 100)
 }

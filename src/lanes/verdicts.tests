@@ -72,7 +72,6 @@ test "the bounds save more than half of the steps" {
 }
 
 test "they agree on cars that barely close, or don't" {
-  speeds = each(`"71.9999 to 72.0001"`, "72")
-  scene = samples.parsed(samples.rear_end_file.replace(`"speed_kmh": 0`, `"speed_kmh": ` + speeds))
+  scene = samples.rear_end(parked_kmh: each("71.9999 to 72.0001", "72"))
   expect_plain_tally(scene, plan_for(scene, :fair, :first_then_second), 1, 0, 100)
 }

@@ -119,7 +119,7 @@ test "a car that's rolling straight misses what's off its line, or faces another
     (90.0, -5.0, -30.0, 3),
   )
   scene = samples.parsed(
-    samples.rear_end_file.replace(
+    samples.rear_end_file().replace(
       `["front_left", "front_right", "rear_left", "rear_right"]`,
       `[], "rolling_drag": 0.1`,
     )

@@ -8,8 +8,7 @@ fn report_on(scene: Scene, usual: Findings, steered: Steered? = none) -> Text {
   write(scene, 1, Fits { usual: usual.fits, steered: steered?.fits }, Counts { usual, steered })
 }
 
-fn report_with(before: Str, after: Str, tries: Size) -> Text {
-  scene = samples.parsed(samples.rear_end_file.replace(before, after))
+fn report_after(tries: Size, scene: Scene) -> Text {
   report_on(scene, search.search(scene, 1, tries))
 }
 
@@ -23,18 +22,20 @@ test "each car's row has its own full range" {
 }
 
 test "when nothing fits there are no speeds, and there's a clue" {
-  (before, after, expected) = each(
-    (`"8.2 +- 0.5"`, `"8.21 to 9"`, "the most miss Behind rest x. Check that first."),
-    (": 72", ": 0", "The cars never collide."),
-    (": 72", ": 90", "misses at least two bounds."),
+  stops_short = samples.rear_end_file().replace("8.2 +- 0.5", "8.21 to 9")
+  (scene, expected) = each(
+    (samples.parsed(stops_short), "the most miss Behind rest x. Check that first."),
+    (samples.rear_end(behind_kmh: "0"), "The cars never collide."),
+    (samples.rear_end(behind_kmh: "90"), "misses at least two bounds."),
   )
-  report = report_with(before, after, 5)
+  report = report_after(5, scene)
   expect report.contains("NOTHING FITS") and report.contains(expected)
   expect not report.contains("Speed at impact")
 }
 
 test "a range that the search cut short has a warning" {
-  expect report_with(": 72", `: "65 to 72"`, 200).contains("WARNING: Behind fits near 72 km/h")
+  expect report_after(200, samples.rear_end(behind_kmh: "65 to 72"))
+    .contains("WARNING: Behind fits near 72 km/h")
 }
 
 test "each end that the fits come near has a warning, by car and low end first" (seed: u64) {
@@ -71,24 +72,25 @@ fn warning(name: Str, end_kmh: Int, reason: Str) -> Text {
 }
 
 test "an end that's written -0 is 0" {
-  expect report_with(`"speed_kmh": 0`, `"speed_kmh": "-0 to 1"`, 200)
+  expect report_after(200, samples.rear_end(parked_kmh: "-0 to 1"))
     .contains(warning("Parked", 0, "Reversing wasn't tried.\n"))
 }
 
 test "a range from few fits has a warning" {
-  expect report_with(": 72", ": 72", 99).contains("WARNING: Few versions fit")
-  expect not report_with(": 72", ": 72", 100).contains("WARNING")
+  expect report_after(99, samples.rear_end()).contains("WARNING: Few versions fit")
+  expect not report_after(100, samples.rear_end()).contains("WARNING")
 }
 
 test "the limiting measurement is named only when the fits show one" {
-  expect report_with(": 72", `: "70 to 74"`, 200)
+  expect report_after(200, samples.rear_end(behind_kmh: "70 to 74"))
     .contains("limits the answer most: Behind rest x\n")
-  expect report_with(": 72", `: "70 to 74"`, 50).contains("It takes 100 fits to say")
-  expect report_with(": 72", ": 72", 100).contains("No one measurement clearly limits")
+  expect report_after(50, samples.rear_end(behind_kmh: "70 to 74"))
+    .contains("It takes 100 fits to say")
+  expect report_after(100, samples.rear_end()).contains("No one measurement clearly limits")
 }
 
 test "a path's table runs from the impact to the rest" {
-  expect report_with(": 72", ": 72", 1).contains("""
+  expect report_after(1, samples.rear_end()).contains("""
     Time, s  Behind x, m  y, m  heading, deg  Parked x, m  y, m  heading, deg
        0.00        -2.00  0.00           0.0         2.00  0.00           0.0
        0.50         2.39  0.00           0.0         6.39  0.00           0.0
@@ -100,14 +102,15 @@ test "a path's table runs from the impact to the rest" {
 }
 
 test "without homing in, the hints suggest it" {
-  expect report_with(": 72", ": 90", 5)
+  expect report_after(5, samples.rear_end(behind_kmh: "90"))
     .contains("narrow bounds can need more --tries or --home-in.\n")
-  expect report_with(": 72", ": 72", 5).contains("too narrow. Raise --tries or use --home-in.\n")
+  expect report_after(5, samples.rear_end())
+    .contains("too narrow. Raise --tries or use --home-in.\n")
 }
 
-// Returns the report without homing in, and with it.
-fn both_reports(speeds_kmh: Str, tries: Size) -> (Text, Text) {
-  scene = samples.parsed(samples.rear_end_file.replace(": 72", ": \"{speeds_kmh}\""))
+// Returns the report on the rear-end crash without homing in, and with it.
+fn both_reports(behind_kmh: Str, tries: Size) -> (Text, Text) {
+  scene = samples.rear_end(behind_kmh)
   findings = search.search(scene, 1, tries)
   steered = steering.home_in(scene, 1, findings.fits, rounds: 1)
   (report_on(scene, findings), report_on(scene, findings, steered))
@@ -116,7 +119,7 @@ fn both_reports(speeds_kmh: Str, tries: Size) -> (Text, Text) {
 fn words_of(line: Str) -> Text { line.words().list().join(" ") }
 
 test "steered fits alone give full ranges and their warnings, but no middle" {
-  (usual, homed) = both_reports("0 to 72", 1)
+  (usual, homed) = both_reports(behind_kmh: "0 to 72", tries: 1)
   expect usual.contains("NOTHING FITS")
   expect homed.lines()[3..7].map(words_of) == [
     "Behind 70.2 to 72.0 - -",
@@ -129,7 +132,7 @@ test "steered fits alone give full ranges and their warnings, but no middle" {
 }
 
 test "homing in leaves the usual middle, ranking, typical version and counts as they were" {
-  (usual, homed) = both_reports("65 to 80", 600)
+  (usual, homed) = both_reports(behind_kmh: "65 to 80", tries: 600)
   expect usual.contains("1 chance in") and not homed.contains("1 chance in")
   expect usual.lines()[3].words().list()[4..] == homed.lines()[3].words().list()[4..]
 
@@ -146,13 +149,13 @@ test "homing in leaves the usual middle, ranking, typical version and counts as 
 }
 
 test "when steering finds nothing either, the report says so, with its counts" {
-  (_, homed) = both_reports("90 to 99", 5)
+  (_, homed) = both_reports(behind_kmh: "90 to 99", tries: 5)
   expect homed.contains("NOTHING FITS") and not homed.contains("--home-in")
   expect homed.lines().map(words_of).has("Steered versions accepted 0")
 }
 
 test "the speeds before braking follow the warnings, with a row for each car in the scene's order" {
-  file = samples.with_skid(samples.rear_end_file, "Parked", "0")
+  file = samples.with_skid(samples.rear_end_file(), "Parked", "0")
   scene = samples.parsed(samples.with_skid(file, "Behind", `"20 to 22.5"`))
   expect report_on(scene, search.search(scene, 1, 1)).contains("""
     Raise --tries or use --home-in.
@@ -166,7 +169,7 @@ test "the speeds before braking follow the warnings, with a row for each car in 
 }
 
 test "steered fits alone give speeds before braking" {
-  file = samples.rear_end_file.replace(": 72", `: "0 to 72"`)
+  file = samples.rear_end_file(behind_kmh: "0 to 72")
   scene = samples.parsed(samples.with_skid(file, "Behind", "20"))
   findings = search.search(scene, 1, 1)
   expect not report_on(scene, findings).contains("before braking")

@@ -5,11 +5,11 @@ import /src/search
 import /src/versions
 
 test "steering gives up unaided if nothing fits" {
-  expect find(samples.parsed(samples.rear_end_file.replace(": 72", ": 0")), 1) is none
+  expect find(samples.rear_end(behind_kmh: "0"), 1) is none
 }
 
 test "a version that doesn't fit is never confirmed" {
-  scene = samples.parsed(samples.rear_end_file.replace(": 72", ": 90"))
+  scene = samples.rear_end(behind_kmh: "90")
   sim.allow_panics(1)
   expect tasks.isolated(() => confirm(scene, versions.draw(scene, 1, 0))) fails tasks.StopReport {
     ..,
@@ -22,7 +22,7 @@ fn speeds_of(steered: Steered, car: Int) -> (F32, F32) {
 }
 
 test "homing in reaches the textbook's ends for a straight skid, with or without a usual fit" {
-  scene = samples.parsed(samples.rear_end_file.replace(": 72", `: "0 to 150"`))
+  scene = samples.rear_end(behind_kmh: "0 to 150")
   usual = search.search(scene, 1, each(0, 100)).fits
   (slowest, fastest) = speeds_of(home_in(scene, 1, usual, rounds: 1), 0)
 
@@ -32,20 +32,20 @@ test "homing in reaches the textbook's ends for a straight skid, with or without
 }
 
 test "homing in stops just inside the ends of the searched speeds" {
-  scene = samples.parsed(samples.rear_end_file.replace(": 72", `: "71 to 73"`))
+  scene = samples.rear_end(behind_kmh: "71 to 73")
   (slowest, fastest) = speeds_of(home_in(scene, 1, [], rounds: 1), 0)
   expect 71.0 < slowest < 71.001 and 72.999 < fastest < 73.0
 }
 
 test "homing in pushes the second car's speed too" {
-  file = samples.rear_end_file.replace(`"speed_kmh": 0`, `"speed_kmh": "-20 to 20"`)
-  (slowest, fastest) = speeds_of(home_in(samples.parsed(file), 1, [], rounds: 1), 1)
+  scene = samples.rear_end(parked_kmh: "-20 to 20")
+  (slowest, fastest) = speeds_of(home_in(scene, 1, [], rounds: 1), 1)
   expect (72.0 + slowest).is_near(7.2 * F32(9.81 * 9.7).sqrt(), 0.03)
   expect (72.0 + fastest).is_near(7.2 * F32(9.81 * 10.7).sqrt(), 0.03)
 }
 
 test "when nothing fits, every steered version is rejected" {
-  scene = samples.parsed(samples.rear_end_file.replace(": 72", `: "90 to 99"`))
+  scene = samples.rear_end(behind_kmh: "90 to 99")
   steered = home_in(scene, 1, [], rounds: 1)
   expect steered.fits.is_empty() and steered.tried == steered.rejected and steered.tried > 0
 }

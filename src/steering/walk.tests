@@ -26,8 +26,7 @@ test "over a third of walks find a fit though one car rolls on for 120 m" {
 }
 
 test "a walk finds the one speed that a straight skid allows" {
-  file =
-    samples.rear_end_file.replace(": 72", `: "0 to 500"`).replace("8.2 +- 0.5", "8.194 +- 0.001")
+  file = samples.rear_end_file(behind_kmh: "0 to 500").replace("8.2 +- 0.5", "8.194 +- 0.001")
   found = walks(samples.parsed(file), 1, 3)
   expect found.size == 3
     and found.all(values => Version.of(values).cars[0].speed_kmh.is_near(72.0, 0.02))
@@ -43,7 +42,7 @@ test "in any scene, a walk accepts only fits, and counts what it tries" (seed: u
 }
 
 test "a walk gives up if the cars never collide, or nothing can be changed" {
-  scene = samples.parsed(samples.rear_end_file.replace(": 72", each(`: "-9 to 0"`, ": 90")))
+  scene = samples.rear_end(behind_kmh: each("-9 to 0", "90"))
   expect walks(scene, 1, 2).is_empty()
 }
 
