@@ -36,7 +36,8 @@ test "chance isn't reported as an effect" {
 
 test "in a real search, the vaguest measurement is the one that limits the answer" {
   (grip, expected) = each((`"0.4 to 0.6"`, "road grip"), (`"0.499 to 0.501"`, "Behind rest x"))
-  file = samples.rear_end_file(behind_kmh: "60 to 85").replace(": 0.5,", ": {grip},")
+  file =
+    samples.edited(samples.rear_end_file(behind_kmh: "60 to 85"), `"grip": 0.5`, `"grip": ` + grip)
   scene = samples.parsed(file)
   expect rank(scene, 1, search.search(scene, 1, 2000).fits)[0].measurement.label(scene) == expected
 }
@@ -57,7 +58,7 @@ test "a rest heading that's unknown limits the answer, however that's written" {
   })
 
   heading = each("0 +- 180", "0 to 360", "0 +- 720", "0 +- 360")
-  scene = samples.parsed(samples.crossroads_file.replace("25 +- 10", heading))
+  scene = samples.parsed(samples.edited(samples.crossroads_file, "25 +- 10", heading))
   most = rank(scene, 1, fits).first() else panic("nothing limits it")
   expect most.measurement == :of_car(0, :rest_heading)
   expect most.removed_variance().is_near(tenth_of_a_turn_removes, 0.01)
@@ -74,8 +75,9 @@ test "any angle that could be anything is ranked by tenths of one turn" (turns: 
     (`"25 +- 10"`, :of_car(0, :rest_heading)),
     (`"193 +- 10"`, :of_car(1, :rest_heading)),
   )
-  scene =
-    samples.parsed(samples.crossroads_file.replace(before, "\"{low} to {low + 360 * turns}\""))
+  scene = samples.parsed(
+    samples.edited(samples.crossroads_file, before, "\"{low} to {low + 360 * turns}\"")
+  )
   fits = List.filled_by(1000, number => {
     var rests = [Pose { x_m: 0.0, y_m: 0.0, heading_deg: 0.0 }; 2]
     if measurement is :of_car(car, :rest_heading) { rests[car].heading_deg = F32(number) * 3.6 }
@@ -152,7 +154,9 @@ fn any_pose(edit rng: random.Rng, car: Car) -> Pose {
 }
 
 test "a rest heading that's exact is never listed, though whole turns round others to it" {
-  scene = samples.parsed(samples.crossroads_file.replace("25 +- 10", each("360", "-720", "0 +- 5")))
+  scene = samples.parsed(
+    samples.edited(samples.crossroads_file, "25 +- 10", each("360", "-720", "0 +- 5"))
+  )
   fits = List.filled_by(200, number => {
     var fit = samples.fit_with_speeds(number, F32(number), 30.0)
     fit.rests[0].heading_deg = F32(number) * -5e-8
@@ -197,7 +201,7 @@ test "the least span holds for starting lengths and angles too, and for nothing 
     (`"0 +- 10"`, `"0 +- 0.006"`, Measurement.of_scene(:direction), true),
     (`"0.7 +- 0.08"`, `"0.7 +- 0.0001"`, Measurement.of_scene(:grip), true),
   )
-  scene = samples.parsed(samples.crossroads_file.replace(before, after))
+  scene = samples.parsed(samples.edited(samples.crossroads_file, before, after))
   fits = List.filled_by(100, number => {
     var fit = samples.fit_with_speeds(number, 0.0, 30.0)
     fit.speeds_kmh[0] = measurement.value(scene, fit.version(scene, 1), fit.rests)

@@ -6,7 +6,7 @@ import ./samples
 fn with_tool(commands: fn()) {
   fits = samples.rear_end_file(behind_kmh: "65 to 80")
   too_fast = samples.rear_end_file(behind_kmh: "90 to 99")
-  slippery = samples.rear_end_file().replace(`"grip": 0.5`, `"grip": 0`)
+  slippery = samples.edited(samples.rear_end_file(), `"grip": 0.5`, `"grip": 0`)
   scenarios.run(
     main,
     autostart: false,
@@ -51,7 +51,7 @@ test "a backward range or a negative uncertainty is refused with its reason" wit
     ("0.7 +- 0.08", "0.7 +- -0.1", `"grip": an uncertainty can't be negative`),
   )
   with_tool(() => {
-    write_file("scene", samples.crossroads_file.replace(before, after))
+    write_file("scene", samples.edited(samples.crossroads_file, before, after))
     expect run_command("scene -n 1000")
       == CommandResult { exit_code: 2, stderr: "speeds: scene: {message}\n" }
   })
@@ -275,7 +275,7 @@ test "a mistake in any measurement, or in a question's speeds, gets its own reas
     with scenarios {
   var rng = random.new(seed)
   (written, reason) = any_mistake(edit rng)
-  var valid = blank_file().replace(`"name": "A",`, `"name": "A", "skid_m": <skid>,`)
+  var valid = samples.with_skid(blank_file(), "A", "<skid>")
   blanks = fields.map(field => (field.0, field.2)) + [("<skid>", 1400)]
   var file = valid.replace(blanks[rng.below(blanks.size)].0, "\"{written}\"")
   for (blank, usual) in blanks {
@@ -313,9 +313,9 @@ fn replay_from(file: Str, options: Str) -> CommandResult {
 test "a saved row is replayed from its starting values alone" with scenarios {
   file = each(
     Text(theirs),
-    theirs.replace(",0,0,0", ",,unknown,"),
-    "\u{feff}{theirs.replace("\n", "\r\n")}\r\n",
-    theirs.replace("S7,0.6201", `"S7","6.201E-1"`).trim_end(),
+    samples.edited(theirs, ",0,0,0", ",,unknown,"),
+    "\u{feff}{samples.edited(theirs, "\n", "\r\n")}\r\n",
+    samples.edited(theirs, "S7,0.6201", `"S7","6.201E-1"`).trim_end(),
   )
   with_tool(() => {
     for options in ["--replay S7", "--replay S7 --seed 9"] {
@@ -334,8 +334,10 @@ test "a usual version's row replays as its seed does" with scenarios {
 
 test "a saved row is rejected for the first starting value that's outside its bounds"
     with scenarios {
-  (file, outside) =
-    each((Text(theirs), "road grip"), (theirs.replace("S8,0.5", "S8,0.62"), "Hatchback mass"))
+  (file, outside) = each(
+    (Text(theirs), "road grip"),
+    (samples.edited(theirs, "S8,0.5", "S8,0.62"), "Hatchback mass"),
+  )
   title = samples.crossroads().title
   with_tool(() => {
     expect replay_from(file, "--replay S8") == CommandResult {
@@ -347,7 +349,7 @@ test "a saved row is rejected for the first starting value that's outside its bo
 
 test "a saved row whose cars stop elsewhere is rejected, whatever rests it gives" with scenarios {
   with_tool(() => {
-    result = replay_from(theirs.replace("68.48744", "60"), "--replay 443012")
+    result = replay_from(samples.edited(theirs, "68.48744", "60"), "--replay 443012")
     expect result.exit_code == 1 and result.stdout.contains("MISSED")
     expect result.stdout.lines()[1] == "Version 443012 from theirs.csv is rejected."
   })
@@ -367,7 +369,7 @@ test "a saved file that can't give the version is bad input" with scenarios {
     ("54.951", "", "line 3 is malformed: Sedan speed km/h isn't a number"),
   )
   with_tool(() => {
-    expect replay_from(theirs.replace(before, after), "--replay S7")
+    expect replay_from(samples.edited(theirs, before, after), "--replay S7")
       == CommandResult { exit_code: 2, stderr: "speeds: theirs.csv: {message}\n" }
   })
 }

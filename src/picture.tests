@@ -25,7 +25,7 @@ test "any findings can be drawn, with a dot for each fit" (seed: u64) {
 }
 
 test "a name can't add markup" {
-  scene = samples.parsed(samples.rear_end_file().replace("Parked", "<b>&"))
+  scene = samples.parsed(samples.edited(samples.rear_end_file(), "Parked", "<b>&"))
   expect draw(scene, 1, Fits { usual: search.search(scene, 1, 1).fits })
     .contains("&lt;b&gt;&amp;, km/h")
 }

@@ -4,7 +4,7 @@ fn first_verdict(scene: Scene) -> Verdict { verdicts(scene, 1, 0, 1)[0] }
 
 // Returns the verdict on the rear-end crash, once one of its bounds is written differently.
 fn verdict_with(before: Str, after: Str) -> Verdict {
-  first_verdict(samples.parsed(samples.rear_end_file().replace(before, after)))
+  first_verdict(samples.parsed(samples.edited(samples.rear_end_file(), before, after)))
 }
 
 test "the rear-end crash stops where the textbook says" {

@@ -1,5 +1,6 @@
 // Scenes for the other modules' tests.
 import random
+import /slow/drawn/wild { between }
 import ./bounds { Bounds }
 import ./fits { Fit, PackedFit }
 import ./plain
@@ -13,10 +14,8 @@ pub fn crossroads() -> Scene { parsed(crossroads_file) }
 
 // The same crash, with its rests surveyed to 5 cm and 2°.
 pub fn surveyed_file() -> Text {
-  crossroads_file
-    .replace(`+- 0.5"`, `+- 0.05"`)
-    .replace("25 +- 10", "25 +- 2")
-    .replace("193 +- 10", "193 +- 2")
+  places = edited(crossroads_file, `+- 0.5"`, `+- 0.05"`)
+  edited(edited(places, "25 +- 10", "25 +- 2"), "193 +- 10", "193 +- 2")
 }
 
 pub fn surveyed() -> Scene { parsed(surveyed_file()) }
@@ -30,13 +29,20 @@ pub fn parsed(file: Str) -> Scene {
   scenes.parse(file) catch e { panic("a bad sample: {e}") }
 }
 
-// Gives the car of that name skid marks, which are written as in a scene file.
-pub fn with_skid(file: Str, name: Str, written: Str) -> Text {
-  file.replace("\"{name}\",", "\"{name}\", \"skid_m\": {written},")
+// Replaces a piece of a sample. If that's no longer there, the test fails, where it would otherwise
+// go on with the sample as it was.
+pub fn edited(file: Str, before: Str, after: Str) -> Text {
+  if not file.contains(before) { panic("the sample doesn't have {before}") }
+  file.replace(before, after)
 }
 
-fn between(edit rng: random.Rng, low: F64, high: F64) -> F32 {
-  F32(low + (high - low) * rng.float())
+// Gives the car of that name one more field, whose value is written as in a scene file.
+pub fn with_field(file: Str, name: Str, field: Str, written: Str) -> Text {
+  edited(file, "\"{name}\",", "\"{name}\", \"{field}\": {written},")
+}
+
+pub fn with_skid(file: Str, name: Str, written: Str) -> Text {
+  with_field(file, name, "skid_m", written)
 }
 
 // Returns bounds from `low` to `high`, or sometimes one exact value between them.

@@ -1,18 +1,20 @@
-const crossroads: Str = embed "../examples/crossroads.json"
+import ./samples { crossroads_file, edited, with_field, with_skid }
 
-// Returns why the example is refused once a piece of its text is replaced.
-fn refusal(before: Str, after: Str) -> Text {
-  _ = parse(crossroads.replace(before, after)) catch e { return "{e}" }
+fn refusal_of(file: Str) -> Text {
+  _ = parse(file) catch e { return "{e}" }
   "accepted"
 }
 
+// Returns why the example is refused once a piece of its text is replaced.
+fn refusal(before: Str, after: Str) -> Text { refusal_of(edited(crossroads_file, before, after)) }
+
 test "a scene is read with its defaults" {
-  scene = parse(crossroads)
+  scene = parse(crossroads_file)
   expect scene.grip == Bounds { low: 0.62, high: 0.78 }
   expect scene.impact.bounce == Bounds { low: 0.0, high: 0.3 }
   expect scene.impact.friction == Bounds { low: 0.4, high: 1.0 }
   expect scene.cars[0].rolling_drag == Bounds { low: 0.01, high: 0.15 }
-  expect parse(crossroads.replace(`"speed_kmh": "20 to 110",`, "")).cars[0].speed_kmh
+  expect parse(edited(crossroads_file, `"speed_kmh": "20 to 110",`, "")).cars[0].speed_kmh
     == Bounds { low: 0.0, high: 150.0 }
   expect scene.cars[0].locked_wheels == [:front_left, :front_right]
   expect scene.cars[0].wheelbase().is_near(2.82, 1e-5)
@@ -20,7 +22,8 @@ test "a scene is read with its defaults" {
 }
 
 test "an exact measurement can be a number" {
-  expect parse(crossroads.replace(`"0.7 +- 0.08"`, "0.7")).grip == Bounds { low: 0.7, high: 0.7 }
+  expect parse(edited(crossroads_file, `"0.7 +- 0.08"`, "0.7")).grip
+    == Bounds { low: 0.7, high: 0.7 }
 }
 
 test "a mistake is refused, with its place" {
@@ -31,12 +34,18 @@ test "a mistake is refused, with its place" {
   expect refusal("20 to 110", "fast").contains(`"cars[0].speed_kmh": must be a number, "VALUE`)
   expect refusal("2.1 +- 0.1", "2.3 +- 0.1") == `"cars[0]": the contact is outside the car`
   expect refusal("front_right", "front_left") == `"cars[0]": a locked wheel is listed twice`
-  expect refusal("4.1,", `4.1, "wheelbase_m": 5,`).contains("the wheelbase must be from")
-  expect refusal("4.1,", `4.1, "wheelbase_m": 1,`).contains("the wheelbase must be from")
-  expect refusal("4.1,", `4.1, "track_m": 2,`).contains("the track must be from")
-  expect refusal("4.1,", `4.1, "track_m": 0.5,`).contains("the track must be from")
   expect refusal(`"Sedan"`, `"Hatchback"`).contains("the two cars need different names")
   expect refusal(`"Sedan"`, `"Se\ndan"`).contains("must be one line of printable text")
+}
+
+test "wheels that are too far apart or too close for their car are refused" {
+  (field, written, reason) = each(
+    ("wheelbase_m", "5", "the wheelbase must be from"),
+    ("wheelbase_m", "1", "the wheelbase must be from"),
+    ("track_m", "2", "the track must be from"),
+    ("track_m", "0.5", "the track must be from"),
+  )
+  expect refusal_of(with_field(crossroads_file, "Hatchback", field, written)).contains(reason)
 }
 
 test "skid marks are optional, and from 0 to 500 m" {
@@ -46,23 +55,22 @@ test "skid marks are optional, and from 0 to 500 m" {
     ("0", some(Bounds { low: 0.0, high: 0.0 })),
     ("null", none),
   )
-  scene = parse(crossroads.replace("4.1,", "4.1, \"skid_m\": {written},"))
+  scene = parse(with_skid(crossroads_file, "Hatchback", written))
   expect scene.cars[0].skid_m is none and scene.cars[1].skid_m == expected
 }
 
 test "skid marks outside that range are refused by name" {
   written = each(`"2 +- 3"`, "-0.01", "500.01", `"499 to 501"`)
-  expect refusal("4.7,", "4.7, \"skid_m\": {written},")
+  expect refusal_of(with_skid(crossroads_file, "Sedan", written))
     == `"cars[0].skid_m": must be from 0 to 500 m`
 }
 
 test "a car with skid marks can't have been in reverse, though the other can" {
-  length = each(5, 0)
-  expect refusal(`"0 to 90"`, "\"-10 to 90\", \"skid_m\": {length}")
+  length = each("5", "0")
+  hatchback_reverses = edited(crossroads_file, "0 to 90", "-10 to 90")
+  expect refusal_of(with_skid(hatchback_reverses, "Hatchback", length))
     == `"cars[1]": with skid_m, speed_kmh can't go below 0`
-
-  file = crossroads.replace("0 to 90", "-10 to 90").replace("4.7,", "4.7, \"skid_m\": {length},")
-  expect parse(file).cars[1].speed_kmh.low == -10.0
+  expect parse(with_skid(hatchback_reverses, "Sedan", length)).cars[1].speed_kmh.low == -10.0
 }
 
 test "a misspelled measurement doesn't fall back on its default" {
@@ -75,7 +83,7 @@ test "nor does one that's null, and one that's given twice is refused" {
 }
 
 test "damaged input is read or refused, without a panic" (position: u16, new_byte: u8?) {
-  var source = copy crossroads.bytes
+  var source = copy crossroads_file.bytes
   at = Int(position) % source.size
   if new_byte is some(byte) { source[at] = byte } else { source.truncate(at) }
   _ = parse(source) catch _ { return }

@@ -7,10 +7,7 @@ import /src/scene { Car, Contact, Impact, Rest, Scene, Wheel }
 import /src/slide { Pose }
 import /src/steering/steering
 import /src/versions { Version }
-
-fn between(edit rng: random.Rng, low: F64, high: F64) -> F32 {
-  F32(low + (high - low) * rng.float())
-}
+import ./wild { between }
 
 fn around(middle: F32, half: F32) -> Bounds { Bounds { low: middle - half, high: middle + half } }
 

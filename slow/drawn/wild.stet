@@ -7,6 +7,10 @@ import /src/scene { Car, Contact, Impact, Rest, Scene, Wheel }
 import /src/slide { Pose }
 import /src/versions
 
+pub fn between(edit rng: random.Rng, low: F64, high: F64) -> F32 {
+  F32(low + (high - low) * rng.float())
+}
+
 // Returns a number from 0 to 1, and often one of those.
 fn any_share(edit rng: random.Rng) -> F64 { (rng.float() * 1.2 - 0.1).clamp(0.0, 1.0) }
 

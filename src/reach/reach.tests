@@ -119,7 +119,8 @@ test "a car that's rolling straight misses what's off its line, or faces another
     (90.0, -5.0, -30.0, 3),
   )
   scene = samples.parsed(
-    samples.rear_end_file().replace(
+    samples.edited(
+      samples.rear_end_file(),
       `["front_left", "front_right", "rear_left", "rear_right"]`,
       `[], "rolling_drag": 0.1`,
     )

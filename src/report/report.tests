@@ -22,7 +22,7 @@ test "each car's row has its own full range" {
 }
 
 test "when nothing fits there are no speeds, and there's a clue" {
-  stops_short = samples.rear_end_file().replace("8.2 +- 0.5", "8.21 to 9")
+  stops_short = samples.edited(samples.rear_end_file(), "8.2 +- 0.5", "8.21 to 9")
   (scene, expected) = each(
     (samples.parsed(stops_short), "the most miss Behind rest x. Check that first."),
     (samples.rear_end(behind_kmh: "0"), "The cars never collide."),

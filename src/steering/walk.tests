@@ -26,7 +26,8 @@ test "over a third of walks find a fit though one car rolls on for 120 m" {
 }
 
 test "a walk finds the one speed that a straight skid allows" {
-  file = samples.rear_end_file(behind_kmh: "0 to 500").replace("8.2 +- 0.5", "8.194 +- 0.001")
+  file =
+    samples.edited(samples.rear_end_file(behind_kmh: "0 to 500"), "8.2 +- 0.5", "8.194 +- 0.001")
   found = walks(samples.parsed(file), 1, 3)
   expect found.size == 3
     and found.all(values => Version.of(values).cars[0].speed_kmh.is_near(72.0, 0.02))
