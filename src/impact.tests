@@ -88,7 +88,7 @@ test "any impact keeps momentum, adds no energy, and obeys its bounce and fricti
   }
 }
 
-test "it keeps momentum and adds no energy in any scene that a file allows" (seed: u64) {
+test "an impact keeps momentum and adds no energy in any scene that a file allows" (seed: u64) {
   var rng = random.new(seed)
   scene = wild.any_start(edit rng)
   for number in 0..50 {

@@ -193,7 +193,7 @@ test "a rest is listed only if it spans 1 mm" {
     == if is_listed { [Measurement.of_car(1, :rest_y)] } else { [] }
 }
 
-test "the least span holds for starting lengths and angles too, and for nothing else" {
+test "a starting length or angle has to span 1 mm or 0.01° to be listed, and the grip doesn't" {
   (before, after, measurement, is_listed) = each(
     (`"2.1 +- 0.1"`, `"2.1 +- 0.0004"`, Measurement.of_car(0, :forward), false),
     (`"2.1 +- 0.1"`, `"2.1 +- 0.0006"`, Measurement.of_car(0, :forward), true),

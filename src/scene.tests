@@ -59,7 +59,7 @@ test "skid marks are optional, and from 0 to 500 m" {
   expect scene.cars[0].skid_m is none and scene.cars[1].skid_m == expected
 }
 
-test "skid marks outside that range are refused by name" {
+test "skid marks under 0 or over 500 m are refused by name" {
   written = each(`"2 +- 3"`, "-0.01", "500.01", `"499 to 501"`)
   expect refusal_of(with_skid(crossroads_file, "Sedan", written))
     == `"cars[0].skid_m": must be from 0 to 500 m`
@@ -77,7 +77,7 @@ test "a misspelled measurement doesn't fall back on its default" {
   expect refusal("speed_kmh", "speed_mph").contains("speed_mph isn't allowed here")
 }
 
-test "nor does one that's null, and one that's given twice is refused" {
+test "a measurement that's null or is given twice is refused" {
   expect refusal(`"20 to 110"`, "null") == `"cars[0].speed_kmh": is null`
   expect refusal(`"grip"`, `"grip": "0.1 to 1", "grip"`) == `"grip": appears twice`
 }

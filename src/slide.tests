@@ -69,7 +69,10 @@ test "every step of any slide loses energy, and its path ends where it rests" (s
   }
 }
 
-test "so does each of the first steps, in any scene that a file allows" (seed: u64, car: CarIndex) {
+test "a slide's first steps each lose energy, in any scene that a file allows" (
+  seed: u64,
+  car: CarIndex,
+) {
   var rng = random.new(seed)
   scene = wild.any_start(edit rng)
   for number in 0..4 {

@@ -9,7 +9,7 @@ test "unsorted speeds from 0 to 80, for each car" {
   expect summarize(Fits { usual: fits }, 1).all == range(-80.0, 0.0)
 }
 
-test "one fit, and two" {
+test "one fit gives a range of one speed, and two have their median between them" {
   fits = [samples.fit_with_speeds(0, 50.0, 5.0), samples.fit_with_speeds(1, 40.0, 5.0)]
   expect summarize(Fits { usual: fits[..1] }, 0).all == range(50.0, 50.0)
   expect summarize(Fits { usual: fits }, 0)

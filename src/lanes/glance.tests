@@ -6,7 +6,7 @@ import /src/slide { Slide }
 import /src/vector
 import /src/versions
 
-test "its sines and cosines are near the plain version's" (thousandths: i32) {
+test "a glance's sines and cosines are near the plain version's" (thousandths: i32) {
   degrees = F32(thousandths % 1_440_000) / 1000.0
   (cos, sin) = direction(degrees)
   expect cos.is_near(vector.direction(degrees).x, 3e-7)
@@ -41,7 +41,7 @@ fn expect_near_plain(scene: Scene, seed: u64) -> Bool {
   (seen.colliding | seen.no_impact).count_ones() == block_size
 }
 
-test "each impact is within its doubt of the plain version's" (seed: u64, is_extreme: Bool) {
+test "a glance's impact is within its doubt of the plain version's" (seed: u64, is_extreme: Bool) {
   var scene = samples.any_scene(seed)
   if is_extreme {
     scene.impact.friction = Bounds { low: 0.0, high: 10.0 }
@@ -54,12 +54,12 @@ test "each impact is within its doubt of the plain version's" (seed: u64, is_ext
   _ = expect_near_plain(scene, seed)
 }
 
-test "and so it is in any scene that a file allows" (seed: u64) {
+test "a glance's impact is within its doubt in any scene that a file allows" (seed: u64) {
   var rng = random.new(seed)
   for _ in 0..10 { _ = expect_near_plain(wild.any_start(edit rng), seed) }
 }
 
-test "it's sure of a real crash, and not of cars that barely close or don't" {
+test "a glance is sure of a real crash, and not of cars that barely close or don't" {
   expect expect_near_plain(samples.crossroads(), 1)
   expect not expect_near_plain(samples.rear_end(parked_kmh: "71.9999 to 72.0001"), 1)
 }

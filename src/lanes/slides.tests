@@ -24,8 +24,10 @@ test "each lane's car stops exactly where the plain version's does" (seed: u64, 
   expect_plain_rests(samples.any_scene(seed), seed, count)
 }
 
-test "lanes that are refilled many times" { expect_plain_rests(samples.crossroads(), 1, 500) }
+test "lanes that are refilled many times still give the plain version's rests" {
+  expect_plain_rests(samples.crossroads(), 1, 500)
+}
 
-test "a touch so light that the cars barely move, or don't" {
+test "lanes give the plain version's rests for cars that barely move, or don't" {
   expect_plain_rests(samples.rear_end(behind_kmh: "0 to 0.4"), 1, 100)
 }

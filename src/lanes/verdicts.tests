@@ -27,7 +27,7 @@ test "the lanes give the plain version's verdicts, so they lose no fit" (
   expect_plain_tally(scene, Plan { ..plan, round }, seed, first, count)
 }
 
-test "they agree on every kind of verdict" {
+test "the lanes and the plain version agree on every kind of verdict" {
   set_time_limit(120s)
   var seen = List<plain.Verdict>()
   for seed in 0..20 {
@@ -39,7 +39,7 @@ test "they agree on every kind of verdict" {
   expect seen.size == 9
 }
 
-test "they agree on a real scene, in any order" {
+test "the lanes and the plain version agree on a real scene, in any order" {
   scene = samples.crossroads()
   expect_plain_tally(scene, plan_for(scene, :fair, each(Order.all)), 1, 0, 2000)
 }
@@ -71,7 +71,7 @@ test "the bounds save more than half of the steps" {
   expect steps[1] * 2 < steps[0]
 }
 
-test "they agree on cars that barely close, or don't" {
+test "the lanes and the plain version agree on cars that barely close, or don't" {
   scene = samples.rear_end(parked_kmh: each("71.9999 to 72.0001", "72"))
   expect_plain_tally(scene, plan_for(scene, :fair, :first_then_second), 1, 0, 100)
 }

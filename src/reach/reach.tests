@@ -44,7 +44,7 @@ test "the place where a car does stop is never ruled out" (seed: u64, is_extreme
   expect_rests_within_reach(scene, seed, :fair, 10)
 }
 
-test "nor by the tightest bounds, with any number of wheels locked" {
+test "the tightest bounds never rule out a car's rest, with any number of wheels locked" {
   set_time_limit(120s)
   var scene = samples.crossroads()
   scene.cars[0].locked_wheels = copy Wheel.all[..each(0..=4)]
@@ -89,7 +89,7 @@ test "a skid is ruled out from its start, if it's much too long or short or off 
   expect Reach(scene, scene.cars[0], :none_at_all).aimed_at(x, y).misses(car.course()) == 0
 }
 
-test "nor is the rest of a rolling car ruled out, from the very edge of having settled" (
+test "a rolling car's rest is never ruled out, even from the very edge of having settled" (
   seed: u64,
 ) {
   var scene = samples.any_extreme_scene(seed), rng = random.new(seed)

@@ -1,7 +1,7 @@
 import random
 import /src/samples
 
-test "it finds a peak in any direction, and adds little to it" (seed: u64) {
+test "the upper bound covers a peak in any direction, and adds little to it" (seed: u64) {
   var rng = random.new(seed)
   peak = samples.any_direction(edit rng)
 
