@@ -231,6 +231,7 @@ fn run_replay(scene: Scene, name: Name, options: Options) -> Bool {
       and identical(outcome, found)
   }
 
+  claim before print(text) { last replayed.write returned written and text == written }
   claim if succeeds { last replay.run returned found and result == found.fits() }
 
   (version, source) = if options.from is some(file) {
